@@ -1,0 +1,27 @@
+# Notes
+
+## Open questions
+SPEC.md leaves these open. Each has the answer that the program gives today.
+
+- **What is a duplicate?** An event that has the account and kind of an earlier one, and either
+  the same id, or the same time, source and details. So `id` has to name one complaint, and not
+  a ticket that gathers several.
+- **Does a duplicate break a silence?** No. A complaint that's sent again isn't news, so it's left
+  out of the replay altogether.
+- **What does a match use up?** All of that account's events up to its end, for that rule alone,
+  and not only the ones that it cites. Otherwise leftover reports from one outbreak could earn the
+  customer a second warning or escalation.
+- **When has time passed?** A replay ends at the last event, or at `--until`, and not at the
+  present. An old export says nothing about the silence since it was made.
+- **Is a proposal an event?** No. A rule that waits for a warning needs the row that says that
+  staff sent one.
+
+## Rules that always hold
+1. A duplicate report never counts twice toward a threshold.
+2. A pattern that requires silence fires only after the whole period has passed, with nothing in it
+   that breaks the silence.
+3. Events used up by one match never trigger the same rule again.
+4. Events from different accounts never combine.
+5. The events printed with a proposal justify it: they meet every step of its rule, in order and
+   on time.
+6. No pattern is missed: a rule fires at the first moment that the events it hasn't used up meet it.
