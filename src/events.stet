@@ -1,0 +1,92 @@
+// Reads the desk's events from CSV.
+import csv
+import unicode
+import ./moments
+
+pub data Event {
+  line: Size,  // where its row starts in the file
+  time: Moment,
+  account: Text,
+  kind: Text,
+  id: Text = "",
+  source: Text = "",
+  reporter: Text = "",       // the source, in the form in which sources are compared
+  details: List<Text> = [],  // one for each of the file's detail columns
+}
+
+pub data EventFile { has_source: Bool, detail_columns: List<Text>, events: List<Event> }
+
+pub data BadRow { line: Size, message: Text }
+
+// Where each column is in a row.
+data Layout { time: Size, account: Size, kind: Size, id: Size?, source: Size?, details: List<Size> }
+
+const standard_columns: List<Text> = ["time", "account", "kind", "id", "source"]
+
+fn required_column(names: [Text], name: Str, line: Size) -> Size {
+  names.find_where(each => each == name)
+    else fail BadRow { line, message: "the header has no column called {name}" }
+}
+
+fn Layout.of(names: [Text], line: Size) -> Layout {
+  var details = List<Size>()
+  for index, name in names {
+    if not standard_columns.has(name) { details.push(index) }
+  }
+
+  Layout {
+    time: required_column(names, "time", line),
+    account: required_column(names, "account", line),
+    kind: required_column(names, "kind", line),
+    id: names.find_where(name => name == "id"),
+    source: names.find_where(name => name == "source"),
+    details,
+  }
+}
+
+fn cell(row: [Text], column: Size?) -> Text {
+  if column is some(index) { unicode.trim(row[index]) } else { "" }
+}
+
+fn Layout.event(self, row: [Text], line: Size) -> Event {
+  written_time = cell(row, @time)
+  time = moments.parse(written_time)
+    else fail BadRow { line, message: "expected {moments.expected_form}, not \"{written_time}\"" }
+  account = cell(row, @account)
+  if account.is_empty() { fail BadRow { line, message: "the account is blank" } }
+  kind = cell(row, @kind).lower_ascii()
+  if kind.is_empty() { fail BadRow { line, message: "the kind is blank" } }
+  source = cell(row, @source)
+
+  Event {
+    line,
+    time,
+    account,
+    kind,
+    id: cell(row, @id),
+    reporter: unicode.name_key(source),
+    source,
+    details: @details.map(column => cell(row, column)),
+  }
+}
+
+fn read_rows(text: Str) -> EventFile {
+  var reader = csv.named_reader(text, ',')
+  reader.rename_columns(name => unicode.name_key(name))
+  layout = Layout.of(reader.names, reader.line)
+  var events = List<Event>()
+  while reader.next() { events.push(layout.event(reader.row, reader.line)) }
+
+  EventFile {
+    has_source: layout.source is not none,
+    detail_columns: layout.details.map(column => reader.names[column]),
+    events,
+  }
+}
+
+// One bad row refuses the whole file, since a report that was skipped would look like silence.
+pub fn parse(text: Str) -> EventFile {
+  read_rows(text) catch csv.ParseError(e) {
+    fail BadRow { line: e.line, message: "{e.kind.message()}" }
+  }
+}

@@ -1,0 +1,48 @@
+test "columns are found by name, and the others are details" {
+  file =
+    parse("Category, Kind ,source,account,id,time\nspam, Report ,SpamCop, A-1 ,r1,1970-01-02\n")
+  expect file.has_source and file.detail_columns == ["category"]
+  expect file.events == [
+    Event {
+      line: 2,
+      time: Moment.epoch() + 24h,
+      account: "A-1",
+      kind: "report",
+      id: "r1",
+      source: "SpamCop",
+      reporter: "spamcop",
+      details: ["spam"],
+    },
+  ]
+}
+
+test "only the time, the account and the kind are needed" {
+  file = parse("time,account,kind\n1970-01-01,a,report\n")
+  expect not file.has_source
+  expect file.events == [Event { line: 2, time: Moment.epoch(), account: "a", kind: "report" }]
+}
+
+test "line numbers count blank lines and the line breaks in a cell" {
+  file = parse("time,account,kind,note\r\n\r\n2027-01-01,a,b,\"x\ny\"\r\n2027-01-01,a,b,z\r\n")
+  expect file.events.map(event => event.line) == [3, 5]
+}
+
+fn problem(text: Str) -> Text {
+  _ = parse(text) catch e { return "{e.line}: {e.message}" }
+  "none"
+}
+
+test problem {
+  ""                                         => "1: the header has no column called time"
+  "time,kind\n"                              => "1: the header has no column called account"
+  "time,account,kind\n"                      => "none"
+  "time,account,kind\n2027-01-01, ,report"   => "2: the account is blank"
+  "time,account,kind\n2027-01-01,a,"         => "2: the kind is blank"
+  "time,account,kind\n2027-01-01,a,\"report" => "2: a quote isn't closed"
+  "time,account,kind\n1/2/27,a,report"       => "2: expected {moments.expected_form}, not \"1/2/27\""
+}
+
+test "a short row and a repeated column are refused" {
+  expect parse("time,account,kind\n2027-01-01,a") fails BadRow { line: 2, .. }
+  expect parse("time,account,kind,Time\n") fails BadRow { line: 1, .. }
+}
