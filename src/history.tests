@@ -1,0 +1,61 @@
+import ./events
+import ./moments
+
+// Returns each account with the lines that it keeps. The first row is line 2.
+fn kept_lines(rows: [Str], until: Str = "2030-01-01") -> Text {
+  histories(rows, until)
+    .map(each => "{each.account}{each.events.map(event => event.line)}")
+    .join(" ")
+}
+
+fn histories(rows: [Str], until: Str = "2030-01-01") -> List<History> {
+  file = events.parse("time,account,kind,id,source,note\n" + rows.join("\n"))
+  by_account(file.events, moments.parse(until) else panic("that's a date"))
+}
+
+test "each account's events are in order of time, and ties keep the file's order" {
+  expect kept_lines([
+    "2027-01-03,a,report,,x,",
+    "2027-01-01,b,report,,x,",
+    "2027-01-02,a,warning,,x,",
+    "2027-01-02,a,report,,x,",
+  ]) == "a[4, 5, 2] b[3]"
+}
+
+test "an event at the end of the replay is kept, and a later one isn't" {
+  rows = ["2027-01-02,a,report,,x,", "2027-01-02T00:00:01Z,a,report,,x,"]
+  expect kept_lines(rows, until: "2027-01-02") == "a[2]"
+}
+
+test "the earliest event with an id is kept, whoever forwards it later" {
+  expect kept_lines(["2027-01-05,a,report,r1,y,", "2027-01-01,a,report,r1,x,"]) == "a[3]"
+}
+
+test "the same complaint under a new id is a duplicate, and so is a copy of that" {
+  [only] = histories([
+    "2027-01-01,a,report,r1,SpamCop,n",
+    "2027-01-01T02:00:00+02:00,a,report,r2,spamcop,n",
+    "2027-01-09,a,report,r2,spamcop,n",
+  ]) else panic("there's one account")
+  expect only.events.size == 1
+  expect only.duplicates
+    == [Duplicate { line: 3, earlier_line: 2 }, Duplicate { line: 4, earlier_line: 2 }]
+}
+
+test "events that differ aren't duplicates" {
+  other = each(
+    "2027-01-02,a,report,,x,n",
+    "2027-01-01,a,warning,,x,n",
+    "2027-01-01,a,report,,y,n",
+    "2027-01-01,a,report,,x,m",
+  )
+  expect kept_lines(["2027-01-01,a,report,,x,n", other]) == "a[2, 3]"
+}
+
+test "an id may be used again by another account or another kind of event" {
+  expect kept_lines([
+    "2027-01-01,a,report,r1,x,",
+    "2027-01-01,b,report,r1,x,",
+    "2027-01-02,a,warning,r1,x,",
+  ]) == "a[2, 4] b[3]"
+}
