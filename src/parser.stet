@@ -1,0 +1,165 @@
+// Reads a file of patterns. README.md describes the language.
+import ./rules { Action, Count, Filter, Period, Rule, Step, Threshold }
+import ./tokens { Tokens }
+
+pub data Patterns { kinds: List<Text>, rules: List<Rule> }
+
+// These can't name a kind of event.
+const keywords: List<Text> = [
+  "events", "rule", "then", "propose", "independent", "or", "in", "after", "within",
+]
+
+type Parser { tokens: Tokens, has_source: Bool, kinds: List<Text> = [] }
+
+pub fn parse(text: Str, has_source: Bool) -> Patterns {
+  var parser = Parser { tokens: Tokens.of(text), has_source }
+  parser.declare_kinds()
+  var rules = List<Rule>()
+  loop {
+    rules.push(parser.rule(rules))
+    if parser.tokens.is_at_end() { break }
+  }
+
+  Patterns { kinds: parser.kinds, rules }
+}
+
+// Kinds are declared so that a misspelled one is an error, and doesn't just fail to match.
+fn Parser.declare_kinds(edit self) {
+  if not @tokens.eat("events") {
+    fail @tokens.expected("the kinds of event first, as in \"events report, warning\"")
+  }
+
+  loop {
+    kind = @tokens.name("a kind of event").lower_ascii()
+    if keywords.has(kind) {
+      fail @tokens.error_at_last("\"{kind}\" is a keyword, so it can't be a kind")
+    }
+
+    @kinds.push_unique(kind)
+    if not @tokens.eat(",") { break }
+  }
+}
+
+fn Parser.rule(edit self, earlier: [Rule]) -> Rule {
+  @tokens.need("rule")
+  name = @tokens.name("the rule's name")
+  if earlier.any(rule => rule.name == name) {
+    fail @tokens.error_at_last("there's already a rule called {name}")
+  }
+
+  @tokens.need(":")
+  start = @tokens.position()
+  first = @step()
+  if not first.can_be_first() {
+    fail @tokens.error_at(
+      start,
+      "\"after\" and \"within\" count from an earlier step, and this has none. To keep events close together, write \"in\", as in \"3 reports in 7d\"",
+    )
+  }
+
+  var steps: List<Step> = [first]
+  while @tokens.eat("then") { steps.push(@step()) }
+  if not @tokens.eat("propose") { fail @tokens.expected("\"then\" or \"propose\"") }
+  action = Action.all.first_where(each => @tokens.is_next(each.name))
+    else fail @tokens.expected("warning, escalation or closure")
+  @tokens.need(action.name)
+
+  Rule { name, steps, action, note: @tokens.eat_quoted() }
+}
+
+fn Parser.step(edit self) -> Step {
+  start = @tokens.position()
+  var threshold = Threshold {}
+  if @tokens.eat_number() is some(number) {
+    threshold.count = Count.of(number) else fail @tokens.error_at_last("a count is at least 1")
+  }
+
+  threshold.is_independent = @tokens.eat("independent")
+  if threshold.is_independent and not @has_source {
+    fail @tokens.error_at_last(
+      "\"independent\" compares sources, but the events have no source column"
+    )
+  }
+
+  filter = @filter()
+  @timing(edit threshold)
+  Step { text: @tokens.text_since(start), filter, threshold }
+}
+
+fn Parser.timing(edit self, edit threshold: Threshold) {
+  loop {
+    if @tokens.eat("in") {
+      if threshold.count == 1 {
+        fail @tokens.error_at_last(
+          "\"in\" keeps two or more events close together. For a deadline, write \"within\""
+        )
+      }
+
+      threshold.window = @only_period(threshold.window)
+    } else if @tokens.eat("after") {
+      threshold.grace = @only_period(threshold.grace)
+    } else if @tokens.eat("within") {
+      threshold.deadline = @only_period(threshold.deadline)
+    } else {
+      break
+    }
+  }
+
+  if threshold.grace is some(grace) and threshold.deadline is some(deadline) and deadline <= grace {
+    fail @tokens.error_at_last(
+      "this step can never happen, since \"within\" has to be longer than \"after\""
+    )
+  }
+}
+
+fn Parser.only_period(edit self, earlier: Period?) -> Period {
+  if earlier is not none {
+    fail @tokens.error_at_last("this step already has such a period")
+  }
+
+  @period()
+}
+
+fn Parser.period(edit self) -> Period {
+  start = @tokens.position()
+  number = @tokens.eat_number() else fail @tokens.expected("a period, such as 48h or 7 days")
+  unit = units.first_where(each => each.names.any(name => @tokens.is_next(name)))
+    else fail @tokens.expected("minutes, hours, days or weeks")
+  @tokens.skip()
+  length = unit.times(number) else fail @tokens.error_at(start, "this period is too long")
+  Period.of(length) else fail @tokens.error_at(start, "a period can't be zero")
+}
+
+data Unit { names: List<Text>, length: Duration }
+
+fn Unit.times(self, number: Int) -> Duration? {
+  Duration.checked_from_micros(try number.checked_mul(@length.micros()))
+}
+
+// There's no "m", which could be meant as months.
+const units: List<Unit> = [
+  Unit { names: ["min", "minute", "minutes"], length: 1m },
+  Unit { names: ["h", "hour", "hours"], length: 1h },
+  Unit { names: ["d", "day", "days"], length: 24h },
+  Unit { names: ["w", "week", "weeks"], length: 168h },
+]
+
+fn Parser.filter(edit self) -> Filter {
+  var kinds: List<Text> = [@kind()]
+  while @tokens.eat("or") { kinds.push(@kind()) }
+  Filter { kinds }
+}
+
+fn Parser.kind(edit self) -> Text {
+  kind = @kinds.first_where(each => @tokens.is_next(each))
+    else @kinds.first_where(each => is_plural_next(@tokens, each))
+    else fail @tokens.expected("a kind of event ({@kinds.join(", ")})")
+  @tokens.skip()
+  kind
+}
+
+fn is_plural_next(tokens: Tokens, kind: Str) -> Bool {
+  tokens.is_next("{kind}s")
+    or tokens.is_next("{kind}es")
+    or (kind.strip_suffix("y") is some(stem) and tokens.is_next("{stem}ies"))
+}

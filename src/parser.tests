@@ -1,0 +1,71 @@
+const header = "events report, reply, warning\n"
+
+fn parse_rules(text: Str) -> List<Rule> { parse(header + text, has_source: true).rules }
+
+test "a rule is a list of steps and an action" {
+  expect parse_rules("""
+    rule again:  # a comment
+      3 independent reports in 1 week
+      then Warning or replies within 90min after 1h
+      propose escalation "Call them"
+    """)
+    == [
+      Rule {
+        name: "again",
+        steps: [
+          Step {
+            text: "3 independent reports in 1 week",
+            filter: Filter { kinds: ["report"] },
+            threshold: Threshold { count: 3, is_independent: true, window: 168h },
+          },
+          Step {
+            text: "Warning or replies within 90min after 1h",
+            filter: Filter { kinds: ["warning", "reply"] },
+            threshold: Threshold { grace: 1h, deadline: 90m },
+          },
+        ],
+        action: :escalation,
+        note: "Call them",
+      },
+    ]
+}
+
+test "a declared kind isn't taken for another's plural" {
+  patterns = parse("events new, news rule a: news propose closure", has_source: false)
+  expect patterns.rules[0].steps[0].filter.kinds == ["news"]
+}
+
+// Returns the column of the mistake, and the start of its message.
+fn problem(text: Str) -> Text {
+  _ = parse_rules(text) catch e { return "{e.column}: {e.message.cut(',').0}" }
+  "none"
+}
+
+test problem {
+  ""                                       => `1: expected "rule"`
+  "rule a report"                          => `8: expected ":"`
+  "rule a: propose warning"                => "9: expected a kind of event (report"
+  "rule a: report warning"                 => `16: expected "then" or "propose"`
+  "rule a: report propose lunch"           => "24: expected warning"
+  "rule a: report propose warning rule a:" => "37: there's already a rule called a"
+  "rule a: 0 reports"                      => "9: a count is at least 1"
+  "rule a: 2 reports in 0d"                => "22: a period can't be zero"
+  "rule a: 2 reports in 3m"                => "23: expected minutes"
+  "rule a: 2 reports in days"              => "22: expected a period"
+  "rule a: 2 reports in 9999999999999w"    => "22: this period is too long"
+  "rule a: 2 reports in 1d in 2d"          => "25: this step already has such a period"
+  "rule a: report in 1d"                   => `16: "in" keeps two or more events close together. For a deadline`
+  "rule a: 2 reports within 1d"            => `9: "after" and "within" count from an earlier step`
+  "rule a: report then reply after 1d within 24h" => "45: this step can never happen"
+}
+
+test "the kinds come first, and none is a keyword" {
+  expect parse("rule a: report propose warning", has_source: true) fails _
+  expect parse("events then rule a: then propose warning", has_source: true) fails _
+}
+
+test "independence needs a source column" {
+  text = header + "rule a: 2 independent reports propose warning"
+  expect parse(text, has_source: true) succeeds
+  expect parse(text, has_source: false) fails _
+}
