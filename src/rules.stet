@@ -20,6 +20,23 @@ pub data Threshold {
   deadline: Period? = none,      // the most time from the previous step to its last event
 }
 
+// Nothing shows that an event with no source is independent of the others.
+pub fn Threshold.can_count(self, event: Event) -> Bool {
+  not @is_independent or not event.reporter.is_empty()
+}
+
+pub fn Threshold.fits_window(self, first: Moment, last: Moment) -> Bool {
+  if @window is some(window) { last - first <= window } else { true }
+}
+
+pub fn Threshold.is_past_grace(self, previous_end: Moment, now: Moment) -> Bool {
+  if @grace is some(grace) { now - previous_end > grace } else { true }
+}
+
+pub fn Threshold.meets_deadline(self, previous_end: Moment, now: Moment) -> Bool {
+  if @deadline is some(deadline) { now - previous_end <= deadline } else { true }
+}
+
 pub data Step { text: Text, filter: Filter, threshold: Threshold }
 
 // The first step has no previous one to measure time from.

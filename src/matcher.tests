@@ -1,0 +1,86 @@
+import ./history
+import ./parser
+
+// Reads events such as "3 report x", which is a report from x on day 3. Each one's line is its
+// place in the list, from 1, and also its detail, so that none is a duplicate.
+fn history_of(story: Str, until_day: Int) -> History {
+  var events = List<Event>()
+  for line, written in story.split(',').list() {
+    words = written.words().list()
+    day = words[0].to_int() else panic("an event starts with its day")
+    events.push(Event {
+      line: line + 1,
+      time: Moment.epoch() + 24h * day,
+      account: "ann",
+      kind: words[1],
+      reporter: words.get(2) else "",
+      details: ["{line + 1}"],
+    })
+  }
+
+  history.by_account(events, Moment.epoch() + 24h * until_day)[0]
+}
+
+fn rule_of(pattern: Str) -> Rule {
+  text = "events report, warning, fixed rule r: {pattern} propose warning"
+  parser.parse(text, has_source: true).rules[0]
+}
+
+// Returns the day of each match, and the lines that it cites.
+fn fires(pattern: Str, story: Str, until_day: Int = 99) -> Text {
+  account = history_of(story, until_day)
+  find_matches(rule_of(pattern), account)
+    .map(found => {
+      lines = found.stages.flat_map(stage => stage.positions.map(at => account.events[at].line))
+      "day {(found.end() - Moment.epoch()) / 24h} {lines}"
+    })
+    .join(", ")
+}
+
+test "a threshold fires when it's reached, and its events are used up" {
+  expect fires("2 reports", "1 report, 2 warning") == ""
+  expect fires("2 reports", "1 report, 2 report, 3 report") == "day 2 [1, 2]"
+  expect fires("2 reports", "1 report, 2 report, 3 report, 4 report")
+    == "day 2 [1, 2], day 4 [3, 4]"
+}
+
+test "a window slides, and includes its last instant" {
+  expect fires("3 reports in 7d", "0 report, 5 report, 7 report") == "day 7 [1, 2, 3]"
+  expect fires("3 reports in 7d", "0 report, 5 report, 8 report, 9 report") == "day 9 [2, 3, 4]"
+}
+
+test "independent events need different sources, and each source's latest is cited" {
+  pattern = "3 independent reports in 7d"
+  expect fires(pattern, "0 report x, 1 report x, 2 report y, 3 report") == ""
+  expect fires(pattern, "0 report x, 5 report y, 6 report x, 9 report z") == "day 9 [2, 3, 4]"
+}
+
+test "reports that a match passed over don't start another" {
+  expect fires("2 independent reports", "0 report x, 1 report x, 2 report y, 3 report z")
+    == "day 2 [2, 3]"
+}
+
+test "steps happen in order, and one event meets only one of them" {
+  expect fires("report then warning", "1 warning, 2 report") == ""
+  expect fires("report then warning", "1 warning, 1 report") == ""
+  expect fires("report then warning", "1 report, 1 warning") == "day 1 [1, 2]"
+  expect fires("report then report", "1 report") == ""
+  expect fires("warning then 2 reports", "1 report, 2 warning, 3 report") == ""
+}
+
+test "a report during the grace period doesn't count" {
+  pattern = "warning then report after 2d"
+  expect fires(pattern, "0 warning, 1 report, 2 report") == ""
+  expect fires(pattern, "0 warning, 1 report, 3 report") == "day 3 [1, 3]"
+}
+
+test "a step has to end by its deadline" {
+  pattern = "warning then 2 reports within 5d"
+  expect fires(pattern, "0 warning, 1 report, 5 report") == "day 5 [1, 2, 3]"
+  expect fires(pattern, "0 warning, 1 report, 6 report") == ""
+}
+
+test "of several partial matches, the one that fits is found" {
+  pattern = "warning then report after 2d within 4d"
+  expect fires(pattern, "0 warning, 3 warning, 5 warning, 6 report") == "day 6 [2, 4]"
+}
