@@ -90,3 +90,11 @@ pub fn parse(text: Str) -> EventFile {
     fail BadRow { line: e.line, message: "{e.kind.message()}" }
   }
 }
+
+// A misspelled report would look like silence, so each event has to be of a declared kind.
+pub fn EventFile.check_kinds(self, declared: [Text]) {
+  if @events.first_where(event => not declared.has(event.kind)) is some(event) {
+    message = "the patterns' \"events\" line doesn't list the kind \"{event.kind}\""
+    fail BadRow { line: event.line, message }
+  }
+}

@@ -2,21 +2,35 @@ import cli
 import io
 import system
 import ./events
+import ./history
 import ./parser
+import ./proposals
+import ./text_report
 
-// Checks a file of patterns against a file of events.
-data Options { patterns: cli.File, events: cli.FileOrDash }
+// Replays an abuse desk's events against its patterns, and proposes warnings, escalations and
+// closures.
+data Options {
+  patterns: cli.File,      // the rules
+  events: cli.FileOrDash,  // CSV with the columns time, account and kind, or - for standard input
+}
 
 Options is cli.Cli { patterns as "PATTERNS", events as "EVENTS" }
 
 // A mistake in one of the files, with its place.
 data BadInput { message: Text }
 
+fn bad_row(file: cli.FileOrDash, row: events.BadRow) -> BadInput {
+  BadInput { message: "{name_of(file)}:{row.line}: {row.message}" }
+}
+
+fn name_of(file: cli.FileOrDash) -> Str {
+  if file.file() is none { "standard input" } else { file.text() }
+}
+
 fn read_events(file: cli.FileOrDash) -> events.EventFile {
-  name = if file.file() is none { "standard input" } else { file.text() }
   text = io.reader_or_stdin(file.path()).read_all().into_text()
-    else fail BadInput { message: "{name}: the file isn't UTF-8" }
-  events.parse(text) catch e { fail BadInput { message: "{name}:{e.line}: {e.message}" } }
+    else fail BadInput { message: "{name_of(file)}: the file isn't UTF-8" }
+  events.parse(text) catch row { fail bad_row(file, row) }
 }
 
 fn read_patterns(file: cli.File, event_file: events.EventFile) -> parser.Patterns {
@@ -28,8 +42,19 @@ fn read_patterns(file: cli.File, event_file: events.EventFile) -> parser.Pattern
 }
 
 fn run(options: Options) {
-  event_file = read_events(options.events)
-  _ = read_patterns(options.patterns, event_file)
+  var file = read_events(options.events)
+  patterns = read_patterns(options.patterns, file)
+  file.check_kinds(patterns.kinds) catch row { fail bad_row(options.events, row) }
+
+  until = file.events.map(event => event.time).max()
+    else return io.print_error("There are no events to replay.")
+  histories = history.by_account(take file.events, until)
+  proposed = proposals.propose(patterns.rules, histories)
+  io.with_stdout(add => {
+    for proposal in proposed { add(text_report.proposal(proposal, file.detail_columns)) }
+  })
+
+  io.print_error(text_report.summary(histories, until, proposed.size))
 }
 
 fn main() -> u8 {

@@ -48,3 +48,56 @@ test "a missing file or operand ends with 2" with scenarios {
     expect run_command("--help").stdout.contains("usage")
   })
 }
+
+test "a proposal is printed with the events that justify it" with scenarios {
+  with_tool(() => {
+    expect run_command("rules in") == CommandResult {
+      stdout: """
+        2027-01-04T08:00:00Z ann: propose warning (rule first-warning)
+          note: Ask the customer to scan their machine
+          3 independent reports in 7d
+            line 2: 2027-01-01T08:00:00Z report id=r1 source=spamcop category=spam
+            line 3: 2027-01-02T08:00:00Z report id=r2 source=abusix category=spam
+            line 6: 2027-01-04T08:00:00Z report id=r4 source=cert
+
+
+        """,
+      stderr: "Replayed 4 events of 2 accounts up to 2027-01-04T08:00:00Z, leaving out 1 duplicate: 1 proposal.\n",
+    }
+  })
+}
+
+fn headlines(result: CommandResult) -> List<Text> {
+  expect result.exit_code == 0
+  result.stdout.lines().filter(line => line.starts_with("20")).map(line => "{line}")
+}
+
+test "rules share events, and proposals come in order of time, account and rule" with scenarios {
+  with_tool(() => {
+    write_file("two", "events report rule z: report propose warning rule a: report propose closure")
+    input = "time,account,kind\n2027-01-02,al,report\n2027-01-01,cy,report\n2027-01-01,bo,report"
+    expect headlines(run_command("two -", input: input)) == [
+      "2027-01-01T00:00:00Z bo: propose warning (rule z)",
+      "2027-01-01T00:00:00Z bo: propose closure (rule a)",
+      "2027-01-01T00:00:00Z cy: propose warning (rule z)",
+      "2027-01-01T00:00:00Z cy: propose closure (rule a)",
+      "2027-01-02T00:00:00Z al: propose warning (rule z)",
+      "2027-01-02T00:00:00Z al: propose closure (rule a)",
+    ]
+  })
+}
+
+test "an event of an undeclared kind is refused" with scenarios {
+  with_tool(() => {
+    write_file("in", complaints.replace("bo,report", "bo,reprot"))
+    expect run_command("rules in")
+      == refused(1, `in:4: the patterns' "events" line doesn't list the kind "reprot"`)
+  })
+}
+
+test "a file with no events proposes nothing" with scenarios {
+  with_tool(() => {
+    expect run_command("rules -", input: "time,account,kind,source\n")
+      == CommandResult { stderr: "There are no events to replay.\n" }
+  })
+}

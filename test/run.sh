@@ -21,6 +21,7 @@ expect_text() {
 echo 'events report rule any: report propose warning' > rules
 printf 'time,account,kind\n2020-01-01,ann,report\n' > in
 expect_exit 0 "$PROGRAM" rules in
+expect_text out '2020-01-01T00:00:00Z ann: propose warning (rule any)'
 
 expect_exit 2 "$PROGRAM" rules missing
 expect_text err 'no such file or folder'

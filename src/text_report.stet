@@ -1,0 +1,68 @@
+// Writes what a replay found, for people to read.
+import json
+import printf
+import ./events { Event }
+import ./history { History }
+import ./matches { Match }
+import ./moments
+import ./proposals { Proposal }
+import ./rules { Rule }
+
+pub fn proposal(proposed: Proposal, detail_columns: [Text]) -> Text {
+  rule = proposed.rule
+  var text = "{moments.format(proposed.time())} {quoted(proposed.history.account)}: "
+  text.add("propose {rule.action.name} (rule {rule.name})\n")
+  if rule.note is some(note) { text.add("  note: {printf.replace_control_chars(note)}\n") }
+  text + stages(rule, proposed.history, proposed.evidence, detail_columns) + "\n"
+}
+
+pub fn summary(histories: [History], until: Moment, proposal_count: Size) -> Text {
+  events = histories.sum(each => each.events.size).with_noun("event", "events")
+  accounts = histories.size.with_noun("account", "accounts")
+  duplicates = histories.sum(each => each.duplicates.size).with_noun("duplicate", "duplicates")
+  proposed = proposal_count.with_noun("proposal", "proposals")
+  "Replayed {events} of {accounts} up to {moments.format(until)}, leaving out {duplicates}: {proposed}."
+}
+
+fn stages(rule: Rule, history: History, evidence: Match, detail_columns: [Text]) -> Text {
+  var text = ""
+  for index, stage in evidence.stages {
+    text.add("  {step_title(rule, index)}\n")
+    for at in stage.positions {
+      text.add("    {event_line(history.events[at], detail_columns)}\n")
+    }
+  }
+
+  text
+}
+
+fn step_title(rule: Rule, index: Size) -> Text {
+  title = printf.replace_control_chars(rule.steps[index].text)
+  if index == 0 { title } else { "then {title}" }
+}
+
+fn event_line(event: Event, detail_columns: [Text]) -> Text {
+  var text = "line {event.line}: {moments.format(event.time)} {event.kind}"
+  text.add(field("id", event.id) + field("source", event.source))
+  for index, detail in event.details { text.add(field(detail_columns[index], detail)) }
+  text
+}
+
+fn field(name: Str, value: Str) -> Text {
+  if value.is_empty() { "" } else { " {quoted(name)}={quoted(value)}" }
+}
+
+const plain = ascii_set_where(c => c.is_letter() or c.is_digit() or "-_.@:/+".has(c))
+
+// Outsiders write complaints, so a value mustn't be able to forge a line or drive the terminal.
+fn quoted(value: Str) -> Text {
+  is_plain = not value.is_empty() and value.bytes.all(byte => plain.has(byte))
+  if is_plain { value } else { printf.replace_control_chars(json.quote(value)) }
+}
+
+test quoted {
+  "abuse@example.net" => "abuse@example.net"
+  "port scan"         => `"port scan"`
+  "a\nline 9: \"b\""  => `"a\nline 9: \"b\""`
+  "\u{202e}x"         => "\"\u{fffd}x\""
+}
