@@ -101,3 +101,22 @@ test "a file with no events proposes nothing" with scenarios {
       == CommandResult { stderr: "There are no events to replay.\n" }
   })
 }
+
+const closing = "events report, warning rule quiet: warning then no report for 14d propose closure"
+
+test "another account's event shows that time has passed, and doesn't break the silence"
+    with scenarios {
+  with_tool(() => {
+    write_file("rules", closing)
+    input = "time,account,kind\n2027-01-01,ann,warning\n2027-01-15,bo,report"
+    expect run_command("rules -", input: input).stdout == """
+      2027-01-15T00:00:00Z ann: propose closure (rule quiet)
+        warning
+          line 2: 2027-01-01T00:00:00Z warning
+        then no report for 14d
+          silent from 2027-01-01T00:00:00Z to 2027-01-15T00:00:00Z
+
+
+      """
+  })
+}

@@ -6,7 +6,7 @@
 import ./events { Event }
 import ./history { History }
 import ./matches { Match, Stage }
-import ./rules { Rule, Step, Threshold }
+import ./rules { Filter, Period, Rule, Step, Threshold }
 
 // An event that counts toward a step, and the latest partial match that it could follow.
 data Counted { position: Size, follows: Frozen<Match> }
@@ -37,10 +37,25 @@ fn Progress.count(edit self, threshold: Threshold, events: [Event], take newest:
 
 // Returns a match that's one step longer, if the event at `position` completes this step.
 fn Progress.see(edit self, step: Step, events: [Event], position: Size) -> Match? {
+  match step.demand {
+    :events(threshold) => @see_toward(threshold, step.filter, events, position)
+    :silence(_) => {
+      if step.filter.matches(events[position]) { @waiting.clear() }
+      none
+    }
+  }
+}
+
+fn Progress.see_toward(
+  edit self,
+  threshold: Threshold,
+  filter: Filter,
+  events: [Event],
+  position: Size,
+) -> Match? {
   event = events[position]
-  threshold = step.threshold
   @end_grace(threshold, event.time)
-  if not step.filter.matches(event) or not threshold.can_count(event) { return none }
+  if not filter.matches(event) or not threshold.can_count(event) { return none }
   @count(threshold, events, Counted { position, follows: try @ready })
 
   if @counted.size < threshold.count { return none }
@@ -54,6 +69,14 @@ fn Progress.see(edit self, step: Step, events: [Event], position: Size) -> Match
 fn is_in_time(threshold: Threshold, events: [Event], first: Counted, now: Moment) -> Bool {
   threshold.fits_window(events[first.position].time, now)
     and (first.follows.stages.is_empty() or threshold.meets_deadline(first.follows.end(), now))
+}
+
+// Returns a match that's one step longer, if the oldest has been silent for the whole period. The
+// events before `next` have been seen, and there are no others up to and including `through`.
+fn Progress.end_silence(edit self, period: Period, through: Moment, next: Size) -> Match? {
+  start = (try @waiting.first()).end()
+  if through - start < period { return none }
+  (try @waiting.pop_front()).followed_by(Stage { positions: [], end: start + period, next })
 }
 
 // One rule's progress at each of its steps, since the last match.
@@ -77,15 +100,39 @@ fn Attempt.see(edit self, rule: Rule, events: [Event], position: Size) -> Match?
   none
 }
 
-// A match uses up every event so far, so the rule starts afresh after each one.
-pub fn find_matches(rule: Rule, history: History) -> List<Match> {
-  var matches = List<Match>(), attempt = Attempt(rule)
-  for position in 0..history.events.size {
-    if attempt.see(rule, history.events, position) is some(found) {
-      matches.push(found)
-      attempt = Attempt(rule)
+// Returns the earliest whole match that a silence completes, up to and including `through`.
+fn Attempt.pass_time(edit self, rule: Rule, through: Moment, next: Size) -> Match? {
+  // Going forward lets one silence end and the next one pass, with no event between them.
+  for index, step in rule.steps {
+    :silence(period) = step.demand else continue
+    while @steps[index].end_silence(period, through, next) is some(longer) {
+      if index + 1 == rule.steps.size { return longer }
+      @steps[index + 1].waiting.push_back(longer)
     }
   }
 
-  matches
+  none
+}
+
+// One rule's run through one history.
+type Replay { matches: List<Match> = [], attempt: Attempt }
+
+// A match uses up every event so far, so the rule starts afresh after each one.
+fn Replay.record(edit self, rule: Rule, take found: Match?) {
+  if found is some(whole) {
+    @matches.push(whole)
+    @attempt = Attempt(rule)
+  }
+}
+
+pub fn find_matches(rule: Rule, history: History) -> List<Match> {
+  var replay = Replay { attempt: Attempt(rule) }
+  for position, event in history.events {
+    // An event at the last instant of a silence still breaks it.
+    replay.record(rule, replay.attempt.pass_time(rule, event.time - 1us, position))
+    replay.record(rule, replay.attempt.see(rule, history.events, position))
+  }
+
+  replay.record(rule, replay.attempt.pass_time(rule, history.until, history.events.size))
+  replay.matches
 }

@@ -84,3 +84,35 @@ test "of several partial matches, the one that fits is found" {
   pattern = "warning then report after 2d within 4d"
   expect fires(pattern, "0 warning, 3 warning, 5 warning, 6 report") == "day 6 [2, 4]"
 }
+
+const quiet = "warning then no report for 14d"
+
+test "a silence fires only once its whole period has passed" {
+  expect fires(quiet, "0 warning", until_day: 13) == ""
+  expect fires(quiet, "0 warning", until_day: 14) == "day 14 [1]"
+  expect fires(quiet, "0 warning, 5 fixed, 15 report") == "day 14 [1]"
+}
+
+test "an event breaks a silence from its first instant to its last" {
+  expect fires(quiet, "0 warning, {each(0, 7, 14)} report") == ""
+  expect fires(quiet, "0 warning, 14 fixed, 14 report") == ""
+  expect fires(quiet, "0 report, 0 warning") == "day 14 [2]"
+}
+
+test "a silence that could start at several events fires once" {
+  expect fires(quiet, "0 warning, 5 warning") == "day 14 [1]"
+  expect fires(quiet, "0 warning, 3 report, 5 warning") == "day 19 [3]"
+  expect fires("report then no report for 3d", "0 report, 2 report, 9 report")
+    == "day 5 [2], day 12 [3]"
+}
+
+test "other steps may follow a silence" {
+  expect fires("{quiet} then no fixed for 2d", "0 warning, 1 fixed") == "day 16 [1]"
+  expect fires("{quiet} then no fixed for 2d", "0 warning, 15 fixed") == ""
+  expect fires("{quiet} then report within 2d", "0 warning, 16 report") == "day 16 [1, 2]"
+  expect fires("{quiet} then report within 2d", "0 warning, 17 report") == ""
+}
+
+test "a silence of thousands of years doesn't fire early" {
+  expect fires("warning then no report for 1900000w", "0 warning", until_day: 2_900_000) == ""
+}

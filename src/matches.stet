@@ -2,6 +2,7 @@
 // history.
 
 // How one step was met. The next step starts at the time `end`, with the event at `next`.
+// A silence has no positions.
 pub data Stage { positions: List<Size>, end: Moment, next: Size }
 
 // One stage for each step that has been met.

@@ -1,12 +1,12 @@
 // Reads a file of patterns. README.md describes the language.
-import ./rules { Action, Count, Filter, Period, Rule, Step, Threshold }
+import ./rules { Action, Count, Demand, Filter, Period, Rule, Step, Threshold }
 import ./tokens { Tokens }
 
 pub data Patterns { kinds: List<Text>, rules: List<Rule> }
 
 // These can't name a kind of event.
 const keywords: List<Text> = [
-  "events", "rule", "then", "propose", "independent", "or", "in", "after", "within",
+  "events", "rule", "then", "propose", "independent", "or", "in", "after", "within", "no", "for",
 ]
 
 type Parser { tokens: Tokens, has_source: Bool, kinds: List<Text> = [] }
@@ -51,10 +51,10 @@ fn Parser.rule(edit self, earlier: [Rule]) -> Rule {
   start = @tokens.position()
   first = @step()
   if not first.can_be_first() {
-    fail @tokens.error_at(
-      start,
-      "\"after\" and \"within\" count from an earlier step, and this has none. To keep events close together, write \"in\", as in \"3 reports in 7d\"",
-    )
+    fail @tokens.error_at(start, match first.demand {
+      :silence(_) => "a silence counts from an earlier step, and this has none"
+      :events(_) => `"after" and "within" count from an earlier step, and this has none. To keep events close together, write "in", as in "3 reports in 7d"`
+    })
   }
 
   var steps: List<Step> = [first]
@@ -69,6 +69,17 @@ fn Parser.rule(edit self, earlier: [Rule]) -> Rule {
 
 fn Parser.step(edit self) -> Step {
   start = @tokens.position()
+  (filter, demand) = if @tokens.eat("no") { @silence() } else { @repetition() }
+  Step { text: @tokens.text_since(start), filter, demand }
+}
+
+fn Parser.silence(edit self) -> (Filter, Demand) {
+  filter = @filter()
+  @tokens.need("for")
+  (filter, :silence(@period()))
+}
+
+fn Parser.repetition(edit self) -> (Filter, Demand) {
   var threshold = Threshold {}
   if @tokens.eat_number() is some(number) {
     threshold.count = Count.of(number) else fail @tokens.error_at_last("a count is at least 1")
@@ -83,7 +94,7 @@ fn Parser.step(edit self) -> Step {
 
   filter = @filter()
   @timing(edit threshold)
-  Step { text: @tokens.text_since(start), filter, threshold }
+  (filter, :events(threshold))
 }
 
 fn Parser.timing(edit self, edit threshold: Threshold) {

@@ -7,6 +7,7 @@ test "a rule is a list of steps and an action" {
     rule again:  # a comment
       3 independent reports in 1 week
       then Warning or replies within 90min after 1h
+      then no reply for 2 days
       propose escalation "Call them"
     """)
     == [
@@ -16,12 +17,17 @@ test "a rule is a list of steps and an action" {
           Step {
             text: "3 independent reports in 1 week",
             filter: Filter { kinds: ["report"] },
-            threshold: Threshold { count: 3, is_independent: true, window: 168h },
+            demand: :events(Threshold { count: 3, is_independent: true, window: 168h }),
           },
           Step {
             text: "Warning or replies within 90min after 1h",
             filter: Filter { kinds: ["warning", "reply"] },
-            threshold: Threshold { grace: 1h, deadline: 90m },
+            demand: :events(Threshold { grace: 1h, deadline: 90m }),
+          },
+          Step {
+            text: "no reply for 2 days",
+            filter: Filter { kinds: ["reply"] },
+            demand: :silence(48h),
           },
         ],
         action: :escalation,
@@ -48,6 +54,8 @@ test problem {
   "rule a: report warning"                 => `16: expected "then" or "propose"`
   "rule a: report propose lunch"           => "24: expected warning"
   "rule a: report propose warning rule a:" => "37: there's already a rule called a"
+  "rule a: no report for 1d"               => "9: a silence counts from an earlier step"
+  "rule a: warning then no report in 1d"   => `32: expected "for"`
   "rule a: 0 reports"                      => "9: a count is at least 1"
   "rule a: 2 reports in 0d"                => "22: a period can't be zero"
   "rule a: 2 reports in 3m"                => "23: expected minutes"

@@ -37,10 +37,15 @@ pub fn Threshold.meets_deadline(self, previous_end: Moment, now: Moment) -> Bool
   if @deadline is some(deadline) { now - previous_end <= deadline } else { true }
 }
 
-pub data Step { text: Text, filter: Filter, threshold: Threshold }
+// A step needs some events that match its filter, or else a period with none.
+pub type Demand = events(Threshold) | silence(Period)
+
+pub data Step { text: Text, filter: Filter, demand: Demand }
 
 // The first step has no previous one to measure time from.
-pub fn Step.can_be_first(self) -> Bool { @threshold.grace is none and @threshold.deadline is none }
+pub fn Step.can_be_first(self) -> Bool {
+  @demand is :events(threshold) and threshold.grace is none and threshold.deadline is none
+}
 
 pub data Rule { name: Text, steps: List<Step>, action: Action, note: Text? = none }
   where steps.size > 0 and steps[0].can_be_first()

@@ -28,6 +28,11 @@ fn stages(rule: Rule, history: History, evidence: Match, detail_columns: [Text])
   var text = ""
   for index, stage in evidence.stages {
     text.add("  {step_title(rule, index)}\n")
+    if rule.steps[index].demand is :silence(_) {
+      start = evidence.stages[index - 1].end
+      text.add("    silent from {moments.format(start)} to {moments.format(stage.end)}\n")
+    }
+
     for at in stage.positions {
       text.add("    {event_line(history.events[at], detail_columns)}\n")
     }
