@@ -98,3 +98,15 @@ pub fn EventFile.check_kinds(self, declared: [Text]) {
     fail BadRow { line: event.line, message }
   }
 }
+
+// An event from the future is refused, since one mistyped year would end every account's silence.
+pub fn EventFile.last_time(self, now: Moment) -> Moment? {
+  last = try @events.max_by(event => event.time)
+  if last.time > now {
+    message =
+      "{moments.format(last.time)} is in the future. Correct it, or choose an end with --until"
+    fail BadRow { line: last.line, message }
+  }
+
+  last.time
+}

@@ -3,6 +3,7 @@ import io
 import system
 import ./events
 import ./history
+import ./moments
 import ./parser
 import ./proposals
 import ./text_report
@@ -12,9 +13,31 @@ import ./text_report
 data Options {
   patterns: cli.File,      // the rules
   events: cli.FileOrDash,  // CSV with the columns time, account and kind, or - for standard input
+  until: End?,             // replay to this date or time, or "now", instead of to the last event
 }
 
-Options is cli.Cli { patterns as "PATTERNS", events as "EVENTS" }
+Options is cli.Cli {
+  patterns as "PATTERNS", events as "EVENTS", until as "--until TIME"
+}
+
+type End = now | at(Moment)
+
+End is Shown {
+  fn text(self) -> Text {
+    match self {
+      :now => "now"
+      :at(moment) => moments.format(moment)
+    }
+  }
+}
+
+End is FromText {
+  misfit = "must be now, a date such as 2027-01-31, or a time such as 2027-01-31T09:30:00Z"
+
+  fn read(text: Str) -> End? {
+    if text == "now" { :now } else { :at(try moments.parse(text)) }
+  }
+}
 
 // A mistake in one of the files, with its place.
 data BadInput { message: Text }
@@ -41,20 +64,33 @@ fn read_patterns(file: cli.File, event_file: events.EventFile) -> parser.Pattern
   }
 }
 
+// Returns none if nothing was asked for and there are no events.
+fn end_of_replay(asked: End?, file: events.EventFile, now: Moment) -> Moment? {
+  match asked {
+    some(:now) => now
+    some(:at(moment)) => moment
+    none => file.last_time(now)
+  }
+}
+
 fn run(options: Options) {
   var file = read_events(options.events)
   patterns = read_patterns(options.patterns, file)
   file.check_kinds(patterns.kinds) catch row { fail bad_row(options.events, row) }
 
-  until = file.events.map(event => event.time).max()
-    else return io.print_error("There are no events to replay.")
-  histories = history.by_account(take file.events, until)
+  now = Clock.now()
+  until = end_of_replay(options.until, file, now) catch row { fail bad_row(options.events, row) }
+  end = until else return io.print_error("There are no events to replay.")
+  histories = history.by_account(take file.events, end)
   proposed = proposals.propose(patterns.rules, histories)
   io.with_stdout(add => {
     for proposal in proposed { add(text_report.proposal(proposal, file.detail_columns)) }
   })
 
-  io.print_error(text_report.summary(histories, until, proposed.size))
+  io.print_error(text_report.summary(histories, end, proposed.size))
+  if end > now {
+    io.print_error("That time is still to come, so this is only a forecast.")
+  }
 }
 
 fn main() -> u8 {

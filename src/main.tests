@@ -120,3 +120,38 @@ test "another account's event shows that time has passed, and doesn't break the 
       """
   })
 }
+
+// The simulated clock starts on 2027-03-01.
+const warned = "time,account,kind\n2027-01-01,ann,warning\n"
+const closure = "2027-01-15T00:00:00Z ann: propose closure (rule quiet)"
+
+test "time only passes as far as the last event, or as far as --until says" with scenarios {
+  with_tool(() => {
+    write_file("rules", closing)
+    write_file("in", warned)
+    expect headlines(run_command("rules in")) == []
+    expect headlines(run_command("rules in --until 2027-01-14T23:59:59.999999Z")) == []
+    expect headlines(run_command("rules in --until 2027-01-15")) == [closure]
+    expect headlines(run_command("rules in --until now")) == [closure]
+    expect run_command("rules in --until soon").exit_code == 2
+  })
+}
+
+test "an event from the future doesn't end a silence" with scenarios {
+  with_tool(() => {
+    write_file("rules", closing)
+    write_file("in", warned + "2072-01-02,bo,report")
+    expect run_command("rules in") == refused(
+      1,
+      "in:3: 2072-01-02T00:00:00Z is in the future. Correct it, or choose an end with --until",
+    )
+    expect headlines(run_command("rules in --until 2027-01-10")) == []
+  })
+}
+
+test "a replay into the future is called a forecast" with scenarios {
+  with_tool(() => {
+    expect run_command("rules in --until 2028-01-01").stderr.contains("forecast")
+    expect not run_command("rules in --until now").stderr.contains("forecast")
+  })
+}
