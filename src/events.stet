@@ -14,7 +14,10 @@ pub data Event {
   details: List<Text> = [],  // one for each of the file's detail columns
 }
 
-pub data EventFile { has_source: Bool, detail_columns: List<Text>, events: List<Event> }
+// The columns that a pattern can refer to.
+pub data Columns { has_source: Bool = true, details: List<Text> = [] }
+
+pub data EventFile { columns: Columns, events: List<Event> }
 
 pub data BadRow { line: Size, message: Text }
 
@@ -78,8 +81,10 @@ fn read_rows(text: Str) -> EventFile {
   while reader.next() { events.push(layout.event(reader.row, reader.line)) }
 
   EventFile {
-    has_source: layout.source is not none,
-    detail_columns: layout.details.map(column => reader.names[column]),
+    columns: Columns {
+      has_source: layout.source is not none,
+      details: layout.details.map(column => reader.names[column]),
+    },
     events,
   }
 }

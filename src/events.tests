@@ -1,7 +1,7 @@
 test "columns are found by name, and the others are details" {
   file =
     parse("Category, Kind ,source,account,id,time\nspam, Report ,SpamCop, A-1 ,r1,1970-01-02\n")
-  expect file.has_source and file.detail_columns == ["category"]
+  expect file.columns == Columns { has_source: true, details: ["category"] }
   expect file.events == [
     Event {
       line: 2,
@@ -18,7 +18,7 @@ test "columns are found by name, and the others are details" {
 
 test "only the time, the account and the kind are needed" {
   file = parse("time,account,kind\n1970-01-01,a,report\n")
-  expect not file.has_source
+  expect not file.columns.has_source
   expect file.events == [Event { line: 2, time: Moment.epoch(), account: "a", kind: "report" }]
 }
 

@@ -56,10 +56,10 @@ fn read_events(file: cli.FileOrDash) -> events.EventFile {
   events.parse(text) catch row { fail bad_row(file, row) }
 }
 
-fn read_patterns(file: cli.File, event_file: events.EventFile) -> parser.Patterns {
+fn read_patterns(file: cli.File, columns: events.Columns) -> parser.Patterns {
   text = io.read(file.path()).into_text()
     else fail BadInput { message: "{file.text()}: the file isn't UTF-8" }
-  parser.parse(text, event_file.has_source) catch e {
+  parser.parse(text, columns) catch e {
     fail BadInput { message: "{file.text()}:{e.line}:{e.column}: {e.message}" }
   }
 }
@@ -75,7 +75,7 @@ fn end_of_replay(asked: End?, file: events.EventFile, now: Moment) -> Moment? {
 
 fn run(options: Options) {
   var file = read_events(options.events)
-  patterns = read_patterns(options.patterns, file)
+  patterns = read_patterns(options.patterns, file.columns)
   file.check_kinds(patterns.kinds) catch row { fail bad_row(options.events, row) }
 
   now = Clock.now()
@@ -84,7 +84,7 @@ fn run(options: Options) {
   histories = history.by_account(take file.events, end)
   proposed = proposals.propose(patterns.rules, histories)
   io.with_stdout(add => {
-    for proposal in proposed { add(text_report.proposal(proposal, file.detail_columns)) }
+    for proposal in proposed { add(text_report.proposal(proposal, file.columns.details)) }
   })
 
   io.print_error(text_report.summary(histories, end, proposed.size))

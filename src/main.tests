@@ -155,3 +155,17 @@ test "a replay into the future is called a forecast" with scenarios {
     expect not run_command("rules in --until now").stderr.contains("forecast")
   })
 }
+
+// Returns the days in January on which a rule of this one step fires.
+fn days_matching(step: Str) -> List<Text> {
+  write_file("rules", "events report rule r: {step} propose warning")
+  headlines(run_command("rules in")).map(line => "{line[8..10]}")
+}
+
+test "conditions pick events by their source and details" with scenarios {
+  with_tool(() => {
+    expect days_matching(`report where category is "SPAM"`) == ["01", "02"]
+    expect days_matching(`report where category is not "spam" or "scan"`) == ["04"]
+    expect days_matching(`report where source is "Cert" and category is not ""`) == ["02"]
+  })
+}

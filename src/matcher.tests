@@ -1,3 +1,4 @@
+import ./events { Columns }
 import ./history
 import ./parser
 
@@ -23,7 +24,7 @@ fn history_of(story: Str, until_day: Int) -> History {
 
 fn rule_of(pattern: Str) -> Rule {
   text = "events report, warning, fixed rule r: {pattern} propose warning"
-  parser.parse(text, has_source: true).rules[0]
+  parser.parse(text, Columns {}).rules[0]
 }
 
 // Returns the day of each match, and the lines that it cites.

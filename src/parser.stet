@@ -1,5 +1,7 @@
 // Reads a file of patterns. README.md describes the language.
-import ./rules { Action, Count, Demand, Filter, Period, Rule, Step, Threshold }
+import unicode
+import ./events { Columns }
+import ./rules { Action, Condition, Count, Demand, Field, Filter, Period, Rule, Step, Threshold }
 import ./tokens { Tokens }
 
 pub data Patterns { kinds: List<Text>, rules: List<Rule> }
@@ -7,12 +9,13 @@ pub data Patterns { kinds: List<Text>, rules: List<Rule> }
 // These can't name a kind of event.
 const keywords: List<Text> = [
   "events", "rule", "then", "propose", "independent", "or", "in", "after", "within", "no", "for",
+  "where", "and", "is", "not",
 ]
 
-type Parser { tokens: Tokens, has_source: Bool, kinds: List<Text> = [] }
+type Parser { tokens: Tokens, columns: Columns, kinds: List<Text> = [] }
 
-pub fn parse(text: Str, has_source: Bool) -> Patterns {
-  var parser = Parser { tokens: Tokens.of(text), has_source }
+pub fn parse(text: Str, columns: Columns) -> Patterns {
+  var parser = Parser { tokens: Tokens.of(text), columns }
   parser.declare_kinds()
   var rules = List<Rule>()
   loop {
@@ -86,7 +89,7 @@ fn Parser.repetition(edit self) -> (Filter, Demand) {
   }
 
   threshold.is_independent = @tokens.eat("independent")
-  if threshold.is_independent and not @has_source {
+  if threshold.is_independent and not @columns.has_source {
     fail @tokens.error_at_last(
       "\"independent\" compares sources, but the events have no source column"
     )
@@ -158,7 +161,35 @@ const units: List<Unit> = [
 fn Parser.filter(edit self) -> Filter {
   var kinds: List<Text> = [@kind()]
   while @tokens.eat("or") { kinds.push(@kind()) }
-  Filter { kinds }
+  var conditions = List<Condition>()
+  if @tokens.eat("where") {
+    conditions.push(@condition())
+    while @tokens.eat("and") { conditions.push(@condition()) }
+  }
+
+  Filter { kinds, conditions }
+}
+
+fn Parser.condition(edit self) -> Condition {
+  field = @field()
+  @tokens.need("is")
+  is_negated = @tokens.eat("not")
+  var values = List<Text>()
+  loop {
+    value = @tokens.eat_quoted() else fail @tokens.expected("a value in quotes")
+    values.push(if field is :reporter { unicode.name_key(value) } else { unicode.trim(value) })
+    if not @tokens.eat("or") { break }
+  }
+
+  Condition { field, values, is_negated }
+}
+
+fn Parser.field(edit self) -> Field {
+  name = unicode.name_key(@tokens.eat_quoted() else @tokens.name("a column's name"))
+  if name == "source" and @columns.has_source { return :reporter }
+  index = @columns.details.find_where(column => column == name)
+    else fail @tokens.error_at_last("the events have no source or detail column called \"{name}\"")
+  :detail(index)
 }
 
 fn Parser.kind(edit self) -> Text {

@@ -1,6 +1,8 @@
 const header = "events report, reply, warning\n"
 
-fn parse_rules(text: Str) -> List<Rule> { parse(header + text, has_source: true).rules }
+fn parse_rules(text: Str) -> List<Rule> {
+  parse(header + text, Columns { details: ["category", "ip address"] }).rules
+}
 
 test "a rule is a list of steps and an action" {
   expect parse_rules("""
@@ -37,8 +39,18 @@ test "a rule is a list of steps and an action" {
 }
 
 test "a declared kind isn't taken for another's plural" {
-  patterns = parse("events new, news rule a: news propose closure", has_source: false)
+  patterns = parse("events new, news rule a: news propose closure", Columns { has_source: false })
   expect patterns.rules[0].steps[0].filter.kinds == ["news"]
+}
+
+test "conditions name a column and its values" {
+  rules = parse_rules(
+    `rule a: report where Source is not "SpamCop" and "IP address" is "x" or "" propose warning`
+  )
+  expect rules[0].steps[0].filter.conditions == [
+    Condition { field: :reporter, values: ["spamcop"], is_negated: true },
+    Condition { field: :detail(1), values: ["x", ""] },
+  ]
 }
 
 // Returns the column of the mistake, and the start of its message.
@@ -56,6 +68,8 @@ test problem {
   "rule a: report propose warning rule a:" => "37: there's already a rule called a"
   "rule a: no report for 1d"               => "9: a silence counts from an earlier step"
   "rule a: warning then no report in 1d"   => `32: expected "for"`
+  "rule a: report where colour is"         => `22: the events have no source or detail column called "colour"`
+  "rule a: report where category is spam"  => "34: expected a value in quotes"
   "rule a: 0 reports"                      => "9: a count is at least 1"
   "rule a: 2 reports in 0d"                => "22: a period can't be zero"
   "rule a: 2 reports in 3m"                => "23: expected minutes"
@@ -68,12 +82,12 @@ test problem {
 }
 
 test "the kinds come first, and none is a keyword" {
-  expect parse("rule a: report propose warning", has_source: true) fails _
-  expect parse("events then rule a: then propose warning", has_source: true) fails _
+  expect parse("rule a: report propose warning", Columns {}) fails _
+  expect parse("events then rule a: then propose warning", Columns {}) fails _
 }
 
 test "independence needs a source column" {
   text = header + "rule a: 2 independent reports propose warning"
-  expect parse(text, has_source: true) succeeds
-  expect parse(text, has_source: false) fails _
+  expect parse(text, Columns {}) succeeds
+  expect parse(text, Columns { has_source: false }) fails _
 }

@@ -3,10 +3,27 @@ import ./events { Event }
 
 pub type Action = warning | escalation | closure
 
-// Picks out the events that a step is about.
-pub data Filter { kinds: List<Text> }
+// What a condition looks at. A detail is known by its place among the file's detail columns.
+pub type Field = reporter | detail(Size)
 
-pub fn Filter.matches(self, event: Event) -> Bool { @kinds.has(event.kind) }
+pub data Condition { field: Field, values: List<Text>, is_negated: Bool = false }
+
+fn Condition.holds(self, event: Event) -> Bool {
+  has_value = match @field {
+    :reporter => @values.has(event.reporter)
+    :detail(index) => event.details.get(index) is some(detail)
+      and @values.any(value => value.equals_no_case_ascii(detail))
+  }
+
+  has_value != @is_negated
+}
+
+// Picks out the events that a step is about.
+pub data Filter { kinds: List<Text>, conditions: List<Condition> = [] }
+
+pub fn Filter.matches(self, event: Event) -> Bool {
+  @kinds.has(event.kind) and @conditions.all(condition => condition.holds(event))
+}
 
 pub type Count = Int where it >= 1
 pub type Period = Duration where it > 0s
