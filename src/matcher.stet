@@ -90,6 +90,11 @@ fn Attempt.new(rule: Rule) -> Attempt {
 
 // Returns a whole match, if the event at `position` completes one.
 fn Attempt.see(edit self, rule: Rule, events: [Event], position: Size) -> Match? {
+  if rule.is_canceled_by(events[position]) {
+    self = Attempt(rule)
+    return none
+  }
+
   // Going backward keeps one event from meeting two steps of the same match.
   for index in reverse 0..rule.steps.size {
     longer = @steps[index].see(rule.steps[index], events, position) else continue

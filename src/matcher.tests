@@ -117,3 +117,14 @@ test "other steps may follow a silence" {
 test "a silence of thousands of years doesn't fire early" {
   expect fires("warning then no report for 1900000w", "0 warning", until_day: 2_900_000) == ""
 }
+
+test "an event named by unless drops every partial match" {
+  expect fires("2 reports unless fixed", "1 report, 2 fixed, 3 report, 4 report") == "day 4 [3, 4]"
+  expect fires("{quiet} unless fixed", "0 warning, 14 fixed") == ""
+  expect fires("{quiet} unless fixed", "0 fixed, 0 warning, 15 fixed") == "day 14 [2]"
+  expect fires("2 reports unless fixed unless warning", "1 report, 2 warning, 3 report") == ""
+}
+
+test "an event that cancels a match doesn't also count toward one" {
+  expect fires(`report unless report where source is "x"`, "1 report x, 2 report y") == "day 2 [2]"
+}

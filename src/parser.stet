@@ -9,7 +9,7 @@ pub data Patterns { kinds: List<Text>, rules: List<Rule> }
 // These can't name a kind of event.
 const keywords: List<Text> = [
   "events", "rule", "then", "propose", "independent", "or", "in", "after", "within", "no", "for",
-  "where", "and", "is", "not",
+  "unless", "where", "and", "is", "not",
 ]
 
 type Parser { tokens: Tokens, columns: Columns, kinds: List<Text> = [] }
@@ -62,12 +62,19 @@ fn Parser.rule(edit self, earlier: [Rule]) -> Rule {
 
   var steps: List<Step> = [first]
   while @tokens.eat("then") { steps.push(@step()) }
-  if not @tokens.eat("propose") { fail @tokens.expected("\"then\" or \"propose\"") }
+  var unless = List<Filter>()
+  while @tokens.eat("unless") { unless.push(@filter()) }
+  if not @tokens.eat("propose") {
+    fail @tokens.expected(
+      if unless.is_empty() { `"then", "unless" or "propose"` } else { `"unless" or "propose"` }
+    )
+  }
+
   action = Action.all.first_where(each => @tokens.is_next(each.name))
     else fail @tokens.expected("warning, escalation or closure")
   @tokens.need(action.name)
 
-  Rule { name, steps, action, note: @tokens.eat_quoted() }
+  Rule { name, steps, unless, action, note: @tokens.eat_quoted() }
 }
 
 fn Parser.step(edit self) -> Step {

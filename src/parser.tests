@@ -63,7 +63,8 @@ test problem {
   ""                                       => `1: expected "rule"`
   "rule a report"                          => `8: expected ":"`
   "rule a: propose warning"                => "9: expected a kind of event (report"
-  "rule a: report warning"                 => `16: expected "then" or "propose"`
+  "rule a: report warning"                 => `16: expected "then"`
+  "rule a: report unless reply then"       => `29: expected "unless" or "propose"`
   "rule a: report propose lunch"           => "24: expected warning"
   "rule a: report propose warning rule a:" => "37: there's already a rule called a"
   "rule a: no report for 1d"               => "9: a silence counts from an earlier step"

@@ -64,5 +64,14 @@ pub fn Step.can_be_first(self) -> Bool {
   @demand is :events(threshold) and threshold.grace is none and threshold.deadline is none
 }
 
-pub data Rule { name: Text, steps: List<Step>, action: Action, note: Text? = none }
-  where steps.size > 0 and steps[0].can_be_first()
+pub data Rule {
+  name: Text,
+  steps: List<Step>,
+  unless: List<Filter> = [],  // an event that matches one of these drops every partial match
+  action: Action,
+  note: Text? = none,
+} where steps.size > 0 and steps[0].can_be_first()
+
+pub fn Rule.is_canceled_by(self, event: Event) -> Bool {
+  @unless.any(filter => filter.matches(event))
+}
