@@ -1,143 +1,152 @@
 // Replays one account's history against one rule.
-//
-// Each step keeps the partial matches that have reached it. It never tries combinations of events,
-// because the latest are always the best: they span the least time, and they follow the latest
-// partial match, which has the latest deadline.
-import ./events { Event }
 import ./history { History }
-import ./matches { Match, Stage }
-import ./rules { Filter, Period, Rule, Step, Threshold }
+import ./matches { Match, is_not_canceled, justifies, next_free }
+import ./progress { Progress, Scope, end_of, is_quiet_between }
+import ./rules { Rule }
 
-// An event that counts toward a step, and the latest partial match that it could follow.
-data Counted { position: Size, follows: Frozen<Match> }
+// A rule's progress at each of its steps, since it last started afresh.
+type Attempt { scope: Scope, steps: List<Progress> }
 
-// The partial matches that have met every step before one.
-type Progress {
-  waiting: Deque<Match> = Deque(),  // those whose period is still running, oldest first
-  ready: Frozen<Match>? = none,     // the latest whose grace is over
-  counted: List<Counted> = [],      // the latest events that count, and no more than the step needs
-}
-
-fn Progress.end_grace(edit self, threshold: Threshold, now: Moment) {
-  while @waiting.first() is some(oldest) and threshold.is_past_grace(oldest.end(), now) {
-    @ready = Frozen.of(oldest)
-    @waiting.pop_front()
-  }
-}
-
-fn Progress.count(edit self, threshold: Threshold, events: [Event], take newest: Counted) {
-  if threshold.is_independent {
-    reporter = events[newest.position].reporter
-    @counted.retain(each => events[each.position].reporter != reporter)
-  }
-
-  if @counted.size == threshold.count { @counted.remove(0) }
-  @counted.push(newest)
-}
-
-// Returns a match that's one step longer, if the event at `position` completes this step.
-fn Progress.see(edit self, step: Step, events: [Event], position: Size) -> Match? {
-  match step.demand {
-    :events(threshold) => @see_toward(threshold, step.filter, events, position)
-    :silence(_) => {
-      if step.filter.matches(events[position]) { @waiting.clear() }
-      none
+spec fn Attempt.is_sound(self, seen: Int, now: Moment) -> Bool {
+  @steps.size == @scope.rule.steps.size
+    and is_not_canceled(@scope.rule, @scope.history, @scope.start, seen)
+    and every index, step in @steps {
+      step.is_sound(@scope, index, seen) and step.is_current(@scope, index, now)
     }
+}
+
+spec fn is_whole(found: Match, scope: Scope, seen: Int) -> Bool {
+  justifies(scope.rule, scope.history, found)
+    and found.start == scope.start
+    and next_free(found) == seen
+}
+
+fn Attempt.new(scope: Scope) -> Attempt {
+  proved require scope.start <= scope.history.events.size
+  claim identical(result.scope, scope)
+  claim every now: Moment { result.is_sound(scope.start, now) }
+
+  var steps = List<Progress>()
+  for index in 0..scope.rule.steps.size {
+    invariant steps.size == index
+    invariant every at, step in steps {
+      step.is_sound(scope, at, scope.start) and step.has_no_waiting()
+    }
+
+    steps.push(Progress(scope, index))
   }
-}
 
-fn Progress.see_toward(
-  edit self,
-  threshold: Threshold,
-  filter: Filter,
-  events: [Event],
-  position: Size,
-) -> Match? {
-  event = events[position]
-  @end_grace(threshold, event.time)
-  if not filter.matches(event) or not threshold.can_count(event) { return none }
-  @count(threshold, events, Counted { position, follows: try @ready })
-
-  if @counted.size < threshold.count { return none }
-  first = @counted[0]
-  if not is_in_time(threshold, events, first, event.time) { return none }
-  positions = @counted.map(each => each.position)
-  first.follows.followed_by(Stage { positions, end: event.time, next: position + 1 })
-}
-
-// Returns whether a step that began with `first` could end now.
-fn is_in_time(threshold: Threshold, events: [Event], first: Counted, now: Moment) -> Bool {
-  threshold.fits_window(events[first.position].time, now)
-    and (first.follows.stages.is_empty() or threshold.meets_deadline(first.follows.end(), now))
-}
-
-// Returns a match that's one step longer, if the oldest has been silent for the whole period. The
-// events before `next` have been seen, and there are no others up to and including `through`.
-fn Progress.end_silence(edit self, period: Period, through: Moment, next: Size) -> Match? {
-  start = (try @waiting.first()).end()
-  if through - start < period { return none }
-  (try @waiting.pop_front()).followed_by(Stage { positions: [], end: start + period, next })
-}
-
-// One rule's progress at each of its steps, since the last match.
-type Attempt { steps: List<Progress> }
-
-fn Attempt.new(rule: Rule) -> Attempt {
-  var steps = List.filled(rule.steps.size, Progress {})
-  steps[0].ready = Frozen.of(Match {})
-  Attempt { steps }
+  Attempt { scope, steps }
 }
 
 // Returns a whole match, if the event at `position` completes one.
-fn Attempt.see(edit self, rule: Rule, events: [Event], position: Size) -> Match? {
-  if rule.is_canceled_by(events[position]) {
-    self = Attempt(rule)
-    return none
+fn Attempt.see(edit self, position: Size) -> Match? {
+  proved require position < @scope.history.events.size
+  proved require @is_sound(position, @scope.history.events[position].time)
+  proved require not @scope.rule.is_canceled_by(@scope.history.events[position])
+  claim identical(@scope, old @scope)
+  claim if result is some(found) {
+    is_whole(found, @scope, position + 1)
+  } else {
+    @is_sound(position + 1, @scope.history.events[position].time)
   }
 
+  spec now = @scope.history.events[position].time
+
   // Going backward keeps one event from meeting two steps of the same match.
-  for index in reverse 0..rule.steps.size {
-    longer = @steps[index].see(rule.steps[index], events, position) else continue
-    if index + 1 == rule.steps.size { return longer }
-    @steps[index + 1].waiting.push_back(longer)
+  for index in reverse 0..@steps.size {
+    invariant @steps.size == @scope.rule.steps.size
+    invariant every at, step in @steps { step.is_current(@scope, at, now) }
+    invariant every at in 0..index { @steps[at].is_sound(@scope, at, position) }
+    invariant every at in index..@steps.size { @steps[at].is_sound(@scope, at, position + 1) }
+
+    longer = @steps[index].see(@scope, index, position) else continue
+    if index + 1 == @steps.size { return longer }
+    @steps[index + 1].admit(longer)
   }
 
   none
 }
 
-// Returns the earliest whole match that a silence completes, up to and including `through`.
-fn Attempt.pass_time(edit self, rule: Rule, through: Moment, next: Size) -> Match? {
+// Returns the earliest whole match that a silence completes before `now`.
+fn Attempt.pass_time(edit self, now: Moment, next: Size, since: ProofOnly<Moment>) -> Match? {
+  proved require @is_sound(next, since) and is_quiet_between(@scope.history, next, since, now)
+  claim identical(@scope, old @scope)
+  claim if result is some(found) { is_whole(found, @scope, next) } else { @is_sound(next, now) }
+
   // Going forward lets one silence end and the next one pass, with no event between them.
-  for index, step in rule.steps {
-    :silence(period) = step.demand else continue
-    while @steps[index].end_silence(period, through, next) is some(longer) {
-      if index + 1 == rule.steps.size { return longer }
-      @steps[index + 1].waiting.push_back(longer)
+  for index in 0..@steps.size {
+    invariant @steps.size == @scope.rule.steps.size
+    invariant every at, step in @steps { step.is_sound(@scope, at, next) and step.ends_by(now) }
+    invariant every at in 0..index { @steps[at].is_open_at(@scope, at, now) }
+    invariant every at in index..@steps.size { @steps[at].is_open_at(@scope, at, since) }
+    invariant every at in index + 1..@steps.size { @steps[at].ends_by(since) }
+
+    spec var reached: Moment = since
+    loop {
+      invariant @steps.size == @scope.rule.steps.size and since <= reached <= now
+      invariant every at, step in @steps { step.is_sound(@scope, at, next) and step.ends_by(now) }
+      invariant every at in 0..index { @steps[at].is_open_at(@scope, at, now) }
+      invariant @steps[index].is_open_at(@scope, index, reached)
+      invariant every at in index + 1..@steps.size {
+        @steps[at].is_open_at(@scope, at, since) and @steps[at].ends_by(reached)
+      }
+
+      invariant every at in index + 2..@steps.size { @steps[at].ends_by(since) }
+
+      longer = @steps[index].end_silence(@scope, index, now, next, proof_only(reached)) else break
+      if index + 1 == @steps.size { return longer }
+      spec reached = end_of(longer)
+      @steps[index + 1].admit(longer)
     }
   }
 
   none
 }
 
-// One rule's run through one history.
-type Replay { matches: List<Match> = [], attempt: Attempt }
-
-// A match uses up every event so far, so the rule starts afresh after each one.
-fn Replay.record(edit self, rule: Rule, take found: Match?) {
-  if found is some(whole) {
-    @matches.push(whole)
-    @attempt = Attempt(rule)
+// Each match starts after the one before it has ended.
+pub spec fn are_apart(matches: [Match]) -> Bool {
+  every j in 0..matches.size {
+    every i in 0..j { next_free(matches[i]) <= matches[j].start }
   }
 }
 
 pub fn find_matches(rule: Rule, history: History) -> List<Match> {
-  var replay = Replay { attempt: Attempt(rule) }
+  claim every found in result { justifies(rule, history, found) }
+  claim are_apart(result)
+
+  var matches = List<Match>(), attempt = Attempt(Scope { rule, history, start: 0 })
+  spec var since = history.events.first()?.time else history.until
   for position, event in history.events {
-    // An event at the last instant of a silence still breaks it.
-    replay.record(rule, replay.attempt.pass_time(rule, event.time - 1us, position))
-    replay.record(rule, replay.attempt.see(rule, history.events, position))
+    invariant identical(attempt.scope.rule, rule) and identical(attempt.scope.history, history)
+    invariant attempt.is_sound(position, since)
+    invariant since == (history.events.get(max(position - 1, 0))?.time else history.until)
+    invariant every found in matches {
+      justifies(rule, history, found) and next_free(found) <= attempt.scope.start
+    }
+
+    invariant are_apart(matches)
+
+    // A match uses up every event so far, so the rule starts afresh after each one.
+    if attempt.pass_time(event.time, position, proof_only(since)) is some(found) {
+      matches.push(found)
+      attempt = Attempt(Scope { rule, history, start: position })
+    }
+
+    if rule.is_canceled_by(event) {
+      attempt = Attempt(Scope { rule, history, start: position + 1 })
+    } else if attempt.see(position) is some(found) {
+      matches.push(found)
+      attempt = Attempt(Scope { rule, history, start: position + 1 })
+    }
+
+    spec since = event.time
   }
 
-  replay.record(rule, replay.attempt.pass_time(rule, history.until, history.events.size))
-  replay.matches
+  // The history includes its last instant.
+  if attempt.pass_time(history.until + 1us, history.events.size, proof_only(since)) is some(found) {
+    matches.push(found)
+  }
+
+  matches
 }

@@ -1,4 +1,4 @@
-import ./events { Columns }
+import ./events { Columns, Event }
 import ./history
 import ./parser
 

@@ -1,17 +1,137 @@
-// A match of a rule, or of its first few steps. It refers to events by their position in one
-// history.
+// A match of a rule, or of its first few steps, and what it takes for one to be right. A match
+// refers to events by their position in one account's history.
+import ./events { Event }
+import ./history { History }
+import ./rules { Filter, Period, Rule, Step, Threshold }
 
-// How one step was met. The next step starts at the time `end`, with the event at `next`.
-// A silence has no positions.
+// How one step was met. The next step starts at the time `end`, with the event at `next`. A silence
+// has no positions.
 pub data Stage { positions: List<Size>, end: Moment, next: Size }
 
-// One stage for each step that has been met.
-pub data Match { stages: List<Stage> = [] }
+// One stage for each step that has been met. The events before `start` were used up or canceled.
+pub data Match { start: Size, stages: List<Stage> = [] }
 
-pub fn Match.followed_by(self, take stage: Stage) -> Match { Match { stages: @stages + [stage] } }
+pub fn Match.followed_by(self, take stage: Stage) -> Match {
+  Match { start: @start, stages: @stages + [stage] }
+}
 
 pub fn Match.end(self) -> Moment {
   require @stages.size > 0
 
   @stages[@stages.size - 1].end
+}
+
+// Where and when the step with this index starts. The first step has no time.
+pub spec fn first_free(found: Match, index: Int) -> Int {
+  if 0 < index <= found.stages.size { found.stages[index - 1].next } else { found.start }
+}
+
+pub spec fn start_time(found: Match, index: Int) -> Moment? {
+  if 0 < index <= found.stages.size { found.stages[index - 1].end } else { none }
+}
+
+pub spec fn next_free(found: Match) -> Int { first_free(found, found.stages.size) }
+
+pub spec fn counts(threshold: Threshold, filter: Filter, event: Event) -> Bool {
+  filter.matches(event) and not (threshold.is_independent and event.reporter.is_empty())
+}
+
+pub spec fn outlasts(grace: Period?, start: Moment?, time: Moment) -> Bool {
+  if grace is some(period) and start is some(since) { time - since > period } else { true }
+}
+
+pub spec fn is_within(limit: Period?, start: Moment?, time: Moment) -> Bool {
+  if limit is some(period) and start is some(since) { time - since <= period } else { true }
+}
+
+pub spec fn meets_threshold(
+  threshold: Threshold,
+  filter: Filter,
+  events: [Event],
+  from: Int,
+  start: Moment?,
+  stage: Stage,
+) -> Bool {
+  positions = stage.positions
+  positions.size == threshold.count
+    and stage.next <= events.size
+    and every at in positions {
+      from <= at < stage.next and counts(threshold, filter, events[at])
+    }
+    and every j in 0..positions.size {
+      every i in 0..j {
+        positions[i] < positions[j]
+          and not (threshold.is_independent
+            and events[positions[i]].reporter == events[positions[j]].reporter)
+      }
+    }
+    and stage.next == positions[positions.size - 1] + 1
+    and stage.end == events[stage.next - 1].time
+    and is_within(threshold.window, events[positions[0]].time, stage.end)
+    and outlasts(threshold.grace, start, events[positions[0]].time)
+    and is_within(threshold.deadline, start, stage.end)
+}
+
+pub spec fn has_none(filter: Filter, events: [Event], from: Int, to: Int) -> Bool {
+  0 <= from <= to <= events.size and every at in from..to { not filter.matches(events[at]) }
+}
+
+pub spec fn meets_silence(
+  period: Period,
+  filter: Filter,
+  events: [Event],
+  from: Int,
+  start: Moment?,
+  stage: Stage,
+) -> Bool {
+  stage.positions.is_empty()
+    and start is some(since)
+    and stage.end - since == period
+    and has_none(filter, events, from, stage.next)
+    and every at in stage.next..events.size { events[at].time > stage.end }
+}
+
+pub spec fn meets_step(
+  step: Step,
+  history: History,
+  from: Int,
+  start: Moment?,
+  stage: Stage,
+) -> Bool {
+  from <= stage.next <= history.events.size
+    and stage.end <= history.until
+    and every at in 0..stage.next { history.events[at].time <= stage.end }
+    and match step.demand {
+      :events(threshold) =>
+        meets_threshold(threshold, step.filter, history.events, from, start, stage)
+      :silence(period) => meets_silence(period, step.filter, history.events, from, start, stage)
+    }
+}
+
+pub spec fn meets_steps(rule: Rule, history: History, found: Match, count: Int) -> Bool {
+  found.stages.size == count
+    and count <= rule.steps.size
+    and found.start <= next_free(found)
+    and every index in 0..count {
+      meets_step(
+        rule.steps[index],
+        history,
+        first_free(found, index),
+        start_time(found, index),
+        found.stages[index],
+      )
+    }
+    and every stage in found.stages {
+      every at in stage.positions { found.start <= at < next_free(found) }
+    }
+}
+
+pub spec fn is_not_canceled(rule: Rule, history: History, from: Int, to: Int) -> Bool {
+  0 <= from <= to <= history.events.size
+    and every at in from..to { not rule.is_canceled_by(history.events[at]) }
+}
+
+pub spec fn justifies(rule: Rule, history: History, found: Match) -> Bool {
+  meets_steps(rule, history, found, rule.steps.size)
+    and is_not_canceled(rule, history, found.start, next_free(found))
 }

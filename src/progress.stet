@@ -1,0 +1,169 @@
+// The partial matches that have reached one step of a rule.
+//
+// A step never tries combinations of events, because the latest are always the best: they span the
+// least time, and they follow the latest partial match, which has the latest deadline.
+part proofs/progress
+
+import ./events { Event }
+import ./history { History }
+import ./matches {
+  Match, Stage, counts, has_none, meets_step, meets_steps, next_free, outlasts, start_time,
+}
+import ./rules { Period, Rule, Threshold }
+
+// What an attempt at a match has to work with: one rule, and one history from `start` on.
+pub data Scope { rule: read Rule, history: read History, start: Size }
+
+// An event that counts toward a step, and the latest partial match that it could follow.
+data Counted { position: Size, follows: Frozen<Match> }
+
+pub type Progress {
+  waiting: Deque<Match> = Deque(),  // those whose grace or silence is still running, oldest first
+  ready: Frozen<Match>? = none,     // the latest whose grace is over
+  counted: List<Counted> = [],      // the latest events that count, and no more than the step needs
+}
+
+pub fn Progress.new(scope: Scope, index: Size) -> Progress {
+  proved require index < scope.rule.steps.size and scope.start <= scope.history.events.size
+  claim result.is_sound(scope, index, scope.start)
+  claim result.has_no_waiting()
+
+  // The first step has nothing to wait for.
+  Progress { ready: if index == 0 { Frozen.of(Match { start: scope.start }) } else { none } }
+}
+
+// Takes a partial match that has just met the step before this one.
+pub fn Progress.admit(edit self, take partial: Match) {
+  claim identical(self, Progress { ..old self, waiting: @waiting })
+  claim identical(@waiting.items(), old @waiting.items() + [old partial])
+
+  @waiting.push_back(partial)
+}
+
+// Returns a match that's one step longer, if the event at `position` completes this step.
+pub fn Progress.see(edit self, scope: Scope, index: Size, position: Size) -> Match? {
+  proved require position < scope.history.events.size and @is_sound(scope, index, position)
+  proved require @is_current(scope, index, scope.history.events[position].time)
+  claim @is_sound(scope, index, position + 1)
+  claim @is_current(scope, index, scope.history.events[position].time)
+  claim if result is some(longer) {
+    has_just_met(longer, scope, index, position + 1)
+      and end_of(longer) == scope.history.events[position].time
+  }
+
+  step = scope.rule.steps[index]
+  event = scope.history.events[position]
+  match step.demand {
+    :events(threshold) => {
+      @end_grace(scope, index, threshold, position)
+      if not step.filter.matches(event) or not threshold.can_count(event) { return none }
+      @count(scope, index, threshold, Counted { position, follows: try @ready })
+      @completed(scope, index, threshold, position)
+    }
+    :silence(_) => {
+      if step.filter.matches(event) { @waiting.clear() }
+      none
+    }
+  }
+}
+
+fn Progress.end_grace(edit self, scope: Scope, index: Size, threshold: Threshold, position: Size) {
+  proved require position < scope.history.events.size and @is_sound(scope, index, position)
+  proved require scope.rule.steps[index].demand == :events(threshold)
+  proved require @is_current(scope, index, scope.history.events[position].time)
+  claim @is_sound(scope, index, position)
+  claim @is_current(scope, index, scope.history.events[position].time)
+
+  now = scope.history.events[position].time
+  while @waiting.first() is some(oldest) and threshold.is_past_grace(oldest.end(), now) {
+    invariant @is_sound(scope, index, position) and @is_current(scope, index, now)
+
+    @ready = Frozen.of(oldest)
+    @waiting.pop_front()
+  }
+}
+
+fn Progress.count(
+  edit self,
+  scope: Scope,
+  index: Size,
+  threshold: Threshold,
+  take newest: Counted,
+) {
+  proved require are_counted(@counted, scope, index, threshold, newest.position)
+  proved require is_counted(newest, scope, index, threshold)
+  claim are_counted(@counted, scope, index, threshold, old newest.position + 1)
+  claim @counted.size > 0 and @counted[@counted.size - 1].position == old newest.position
+  claim identical(self, Progress { ..old self, counted: @counted })
+
+  events = scope.history.events
+  if threshold.is_independent {
+    reporter = events[newest.position].reporter
+    @counted.retain(each => events[each.position].reporter != reporter)
+  }
+
+  if @counted.size == threshold.count { @counted.remove(0) }
+  @counted.push(newest)
+}
+
+// Returns the longer match if enough events have been counted in time. The last is at `position`.
+fn Progress.completed(
+  self,
+  scope: Scope,
+  index: Size,
+  threshold: Threshold,
+  position: Size,
+) -> Match? {
+  proved require index < scope.rule.steps.size
+    and scope.rule.steps[index].demand == :events(threshold)
+  proved require are_counted(@counted, scope, index, threshold, position + 1)
+  proved require @counted.size > 0 and @counted[@counted.size - 1].position == position
+  claim if result is some(longer) {
+    has_just_met(longer, scope, index, position + 1)
+      and end_of(longer) == scope.history.events[position].time
+  }
+
+  if @counted.size < threshold.count { return none }
+  first = @counted[0]
+  now = scope.history.events[position].time
+  if not is_in_time(threshold, scope.history.events, first, now) { return none }
+  stage = Stage { positions: @counted.map(each => each.position), end: now, next: position + 1 }
+  proof one_step_longer(first.follows, stage, scope, index)
+  first.follows.followed_by(stage)
+}
+
+// Returns whether a step that began with `first` could end now.
+fn is_in_time(threshold: Threshold, events: [Event], first: Counted, now: Moment) -> Bool {
+  threshold.fits_window(events[first.position].time, now)
+    and (first.follows.stages.is_empty() or threshold.meets_deadline(first.follows.end(), now))
+}
+
+// Returns a match that's one step longer, if the oldest one's silence ended before `now`. The event
+// at `next`, if there is one, is the first that hasn't been seen, and is no earlier than `now`.
+pub fn Progress.end_silence(
+  edit self,
+  scope: Scope,
+  index: Size,
+  now: Moment,
+  next: Size,
+  since: ProofOnly<Moment>,
+) -> Match? {
+  proved require @is_sound(scope, index, next) and is_quiet_between(scope.history, next, since, now)
+  proved require @ends_by(now) and @is_open_at(scope, index, since)
+  claim @is_sound(scope, index, next) and @ends_by(now)
+  claim if result is some(longer) {
+    has_just_met(longer, scope, index, next)
+      and since <= end_of(longer) <= now
+      and @is_open_at(scope, index, end_of(longer))
+  } else {
+    @is_open_at(scope, index, now)
+  }
+
+  :silence(period) = scope.rule.steps[index].demand else return none
+  start = (try @waiting.first()).end()
+  if now - start <= period { return none }
+  oldest = try @waiting.pop_front()
+  stage = Stage { positions: [], end: start + period, next }
+  proof one_step_longer(oldest, stage, scope, index)
+  oldest.followed_by(stage)
+}
