@@ -1,6 +1,6 @@
 // Replays one account's history against one rule.
 import ./history { History }
-import ./matches { Match, is_not_canceled, justifies, next_free }
+import ./matches { Match, cites, is_not_canceled, justifies, next_free }
 import ./progress { Progress, Scope, end_of, is_quiet_between }
 import ./rules { Rule }
 
@@ -114,6 +114,13 @@ pub spec fn are_apart(matches: [Match]) -> Bool {
 pub fn find_matches(rule: Rule, history: History) -> List<Match> {
   claim every found in result { justifies(rule, history, found) }
   claim are_apart(result)
+
+  // No event is cited by two matches.
+  claim every j in 0..result.size {
+    every i in 0..j {
+      every at: Size { not (cites(result[i], at) and cites(result[j], at)) }
+    }
+  }
 
   var matches = List<Match>(), attempt = Attempt(Scope { rule, history, start: 0 })
   spec var since = history.events.first()?.time else history.until

@@ -135,3 +135,9 @@ pub spec fn justifies(rule: Rule, history: History, found: Match) -> Bool {
   meets_steps(rule, history, found, rule.steps.size)
     and is_not_canceled(rule, history, found.start, next_free(found))
 }
+
+pub spec fn cites(found: Match, position: Int) -> Bool {
+  any stage in found.stages {
+    any at in stage.positions { at == position }
+  }
+}

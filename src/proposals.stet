@@ -1,7 +1,7 @@
 // Runs every rule over every account.
 import ./history { History }
 import ./matcher
-import ./matches { Match }
+import ./matches { Match, justifies }
 import ./rules { Rule }
 
 // A rule's action, proposed for an account because of this match.
@@ -10,6 +10,7 @@ pub type Proposal {
   pub readonly history: read History,
   pub readonly evidence: Match,
 }
+  claim justifies(@rule, @history, @evidence)
 
 pub fn Proposal.time(self) -> Moment { @evidence.end() }
 
