@@ -14,6 +14,7 @@ data Options {
   patterns: cli.File,      // the rules
   events: cli.FileOrDash,  // CSV with the columns time, account and kind, or - for standard input
   until: End?,             // replay to this date or time, or "now", instead of to the last event
+  pending: Bool,           // also list the partial matches that are still open at the end
 }
 
 Options is cli.Cli {
@@ -82,12 +83,15 @@ fn run(options: Options) {
   until = end_of_replay(options.until, file, now) catch row { fail bad_row(options.events, row) }
   end = until else return io.print_error("There are no events to replay.")
   histories = history.by_account(take file.events, end)
-  proposed = proposals.propose(patterns.rules, histories)
+  findings = proposals.replay(patterns.rules, histories)
   io.with_stdout(add => {
-    for proposal in proposed { add(text_report.proposal(proposal, file.columns.details)) }
+    for proposal in findings.proposals { add(text_report.proposal(proposal, file.columns.details)) }
+    if options.pending {
+      for watch in findings.watches { add(text_report.watch(watch, file.columns.details)) }
+    }
   })
 
-  io.print_error(text_report.summary(histories, end, proposed.size))
+  io.print_error(text_report.summary(histories, end, findings.proposals.size))
   if end > now {
     io.print_error("That time is still to come, so this is only a forecast.")
   }

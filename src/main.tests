@@ -169,3 +169,46 @@ test "conditions pick events by their source and details" with scenarios {
     expect days_matching(`report where source is "Cert" and category is not ""`) == ["02"]
   })
 }
+
+const waiting_rules = """
+  events report, warning
+  rule again: warning then 2 reports after 2d within 30d in 7d propose escalation
+  rule quiet: warning then no report for 14d propose closure
+  """
+
+const waiting_events = """
+  time,account,kind
+  2027-01-01,bo,warning
+  2027-01-04,bo,report
+  2027-01-05,ann,warning
+  """
+
+test "--pending says what each partial match still needs" with scenarios {
+  with_tool(() => {
+    write_file("rules", waiting_rules)
+    write_file("in", waiting_events)
+    expect run_command("rules in").stdout == ""
+    expect run_command("rules in --pending").stdout == """
+      ann: pending escalation (rule again)
+        warning
+          line 4: 2027-01-05T00:00:00Z warning
+        then 2 reports after 2d within 30d in 7d
+          needs 2 more after 2027-01-07T00:00:00Z by 2027-02-04T00:00:00Z
+
+      ann: pending closure (rule quiet)
+        warning
+          line 4: 2027-01-05T00:00:00Z warning
+        then no report for 14d
+          needs silence until 2027-01-19T00:00:00Z
+
+      bo: pending escalation (rule again)
+        warning
+          line 2: 2027-01-01T00:00:00Z warning
+        then 2 reports after 2d within 30d in 7d
+          line 3: 2027-01-04T00:00:00Z report
+          needs 1 more by 2027-01-11T00:00:00Z
+
+
+      """
+  })
+}

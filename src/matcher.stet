@@ -1,6 +1,6 @@
 // Replays one account's history against one rule.
 import ./history { History }
-import ./matches { Match, cites, is_not_canceled, justifies, next_free }
+import ./matches { Match, Pending, cites, is_not_canceled, justifies, next_free }
 import ./progress { Progress, Scope, end_of, is_quiet_between }
 import ./rules { Rule }
 
@@ -104,6 +104,15 @@ fn Attempt.pass_time(edit self, now: Moment, next: Size, since: ProofOnly<Moment
   none
 }
 
+// Returns the partial match that has come furthest.
+fn Attempt.pending(self, now: Moment) -> Pending? {
+  for index, step in reverse @steps {
+    if step.pending(@scope, index, now) is some(pending) { return pending }
+  }
+
+  none
+}
+
 // Each match starts after the one before it has ended.
 pub spec fn are_apart(matches: [Match]) -> Bool {
   every j in 0..matches.size {
@@ -111,14 +120,18 @@ pub spec fn are_apart(matches: [Match]) -> Bool {
   }
 }
 
-pub fn find_matches(rule: Rule, history: History) -> List<Match> {
-  claim every found in result { justifies(rule, history, found) }
-  claim are_apart(result)
+pub data Replay { matches: List<Match>, pending: Pending? }
+
+pub fn replay(rule: Rule, history: History) -> Replay {
+  claim every found in result.matches { justifies(rule, history, found) }
+  claim are_apart(result.matches)
 
   // No event is cited by two matches.
-  claim every j in 0..result.size {
+  claim every j in 0..result.matches.size {
     every i in 0..j {
-      every at: Size { not (cites(result[i], at) and cites(result[j], at)) }
+      every at: Size {
+        not (cites(result.matches[i], at) and cites(result.matches[j], at))
+      }
     }
   }
 
@@ -151,9 +164,11 @@ pub fn find_matches(rule: Rule, history: History) -> List<Match> {
   }
 
   // The history includes its last instant.
-  if attempt.pass_time(history.until + 1us, history.events.size, proof_only(since)) is some(found) {
+  after_end = history.until + 1us
+  if attempt.pass_time(after_end, history.events.size, proof_only(since)) is some(found) {
     matches.push(found)
+    return Replay { matches, pending: none }
   }
 
-  matches
+  Replay { matches, pending: attempt.pending(after_end) }
 }

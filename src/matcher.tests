@@ -30,7 +30,7 @@ fn rule_of(pattern: Str) -> Rule {
 // Returns the day of each match, and the lines that it cites.
 fn fires(pattern: Str, story: Str, until_day: Int = 99) -> Text {
   account = history_of(story, until_day)
-  find_matches(rule_of(pattern), account)
+  replay(rule_of(pattern), account).matches
     .map(found => {
       lines = found.stages.flat_map(stage => stage.positions.map(at => account.events[at].line))
       "day {(found.end() - Moment.epoch()) / 24h} {lines}"
@@ -127,4 +127,27 @@ test "an event named by unless drops every partial match" {
 
 test "an event that cancels a match doesn't also count toward one" {
   expect fires(`report unless report where source is "x"`, "1 report x, 2 report y") == "day 2 [2]"
+}
+
+// Returns the lines of each step that has been met, and then those that count toward the next.
+fn waits(pattern: Str, story: Str, until_day: Int) -> Text {
+  account = history_of(story, until_day)
+  pending = replay(rule_of(pattern), account).pending else return "nothing"
+  met = pending.partial.stages.map(stage => stage.positions.map(at => account.events[at].line))
+  "{met} + {pending.counted.map(at => account.events[at].line)}"
+}
+
+test waits {
+  "3 reports in 7d", "0 report, 4 report", 6                            => "[] + [1, 2]"
+  "3 reports in 7d", "0 report, 4 report", 7                            => "[] + [2]"
+  "3 reports in 7d", "0 report, 4 report", 11                           => "nothing"
+  "2 reports", "0 report, 4 report", 4                                  => "nothing"
+  quiet, "0 warning, 2 warning", 13                                     => "[[1]] + []"
+  quiet, "0 warning, 2 warning", 14                                     => "nothing"
+  quiet, "0 warning, 2 report", 3                                       => "nothing"
+  "warning then 2 reports after 2d", "0 warning, 1 report, 3 report", 9 => "[[1]] + [3]"
+  "warning then report after 2d", "0 warning, 1 report, 5 warning", 6   => "[[1]] + []"
+  "warning then report after 2d within 4d", "0 warning, 3 warning", 4   => "[[2]] + []"
+  "2 reports then warning within 2d", "0 report, 1 report", 2           => "[[1, 2]] + []"
+  "2 reports then warning within 2d", "0 report, 1 report", 3           => "[] + [2]"
 }

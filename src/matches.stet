@@ -11,6 +11,9 @@ pub data Stage { positions: List<Size>, end: Moment, next: Size }
 // One stage for each step that has been met. The events before `start` were used up or canceled.
 pub data Match { start: Size, stages: List<Stage> = [] }
 
+// A partial match that can still go on, and the events that count toward its next step so far.
+pub data Pending { partial: Match, counted: List<Size> = [] }
+
 pub fn Match.followed_by(self, take stage: Stage) -> Match {
   Match { start: @start, stages: @stages + [stage] }
 }

@@ -7,7 +7,7 @@ part proofs/progress
 import ./events { Event }
 import ./history { History }
 import ./matches {
-  Match, Stage, counts, has_none, meets_step, meets_steps, next_free, outlasts, start_time,
+  Match, Pending, Stage, counts, has_none, meets_step, meets_steps, next_free, outlasts, start_time,
 }
 import ./rules { Period, Rule, Threshold }
 
@@ -166,4 +166,28 @@ pub fn Progress.end_silence(
   stage = Stage { positions: [], end: start + period, next }
   proof one_step_longer(oldest, stage, scope, index)
   oldest.followed_by(stage)
+}
+
+// Returns the partial match that's nearest to meeting this step, of those that still can.
+pub fn Progress.pending(self, scope: Scope, index: Size, now: Moment) -> Pending? {
+  :events(threshold) = scope.rule.steps[index].demand
+    else return Pending { partial: try @waiting.first() }
+
+  // The step has to end with a new event, so one that's been counted may have to make room.
+  counted = @counted.last_items(threshold.count - 1)
+    .filter(each => is_in_time(threshold, scope.history.events, each, now))
+  if counted.first() is some(first) {
+    return Pending { partial: first.follows, counted: counted.map(each => each.position) }
+  }
+
+  if index == 0 { return none }
+  if @ready is some(partial) and threshold.meets_deadline(partial.end(), now) {
+    return Pending { partial }
+  }
+
+  for partial in @waiting {
+    if threshold.meets_deadline(partial.end(), now) { return Pending { partial } }
+  }
+
+  none
 }

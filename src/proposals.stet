@@ -1,7 +1,7 @@
 // Runs every rule over every account.
 import ./history { History }
 import ./matcher
-import ./matches { Match, justifies }
+import ./matches { Match, Pending, justifies }
 import ./rules { Rule }
 
 // A rule's action, proposed for an account because of this match.
@@ -14,17 +14,49 @@ pub type Proposal {
 
 pub fn Proposal.time(self) -> Moment { @evidence.end() }
 
-// Returns the proposals in order of time, then of account, and then of rule as they were given.
-pub fn propose(rules: [Rule], histories: [History]) -> List<Proposal> {
-  var proposals = List<Proposal>()
+// A rule that an account had begun to meet when the replay ended.
+pub data Watch { rule: read Rule, history: read History, pending: Pending }
+
+// What the next step still takes: this many events between these times, or with 0, silence until
+// `end`. `after` is only given while a grace period is running.
+pub data Need { events: Size, after: Moment? = none, end: Moment? = none }
+
+pub fn Watch.need(self) -> Need {
+  Pending { partial, counted } = @pending
+  match @rule.steps[partial.stages.size].demand {
+    :silence(period) => Need { events: 0, end: partial.end() + period }
+    :events(threshold) => {
+      var need = Need { events: threshold.count - counted.size }
+      if threshold.grace is some(grace) and partial.end() + grace > @history.until {
+        need.after = partial.end() + grace
+      }
+
+      if threshold.deadline is some(deadline) { need.end = partial.end() + deadline }
+      if threshold.window is some(window) and counted.first() is some(first) {
+        window_end = @history.events[first].time + window
+        need.end = min(need.end else window_end, window_end)
+      }
+
+      need
+    }
+  }
+}
+
+pub data Findings { proposals: List<Proposal>, watches: List<Watch> }
+
+// The proposals come in order of time, then of account, and then of rule as they were given. The
+// watches come in order of account and rule.
+pub fn replay(rules: [Rule], histories: [History]) -> Findings {
+  var proposals = List<Proposal>(), watches = List<Watch>()
   for history in histories {
     for rule in rules {
-      for evidence in matcher.find_matches(rule, history) {
-        proposals.push(Proposal { rule, history, evidence })
-      }
+      matcher.Replay { matches, pending } = matcher.replay(rule, history)
+      for evidence in matches { proposals.push(Proposal { rule, history, evidence }) }
+      if pending is some(begun) { watches.push(Watch { rule, history, pending: begun }) }
     }
   }
 
   proposals.sort_by(each => (each.time(), each.history.account[..]))
-  proposals
+  watches.sort_by(each => each.history.account[..])
+  Findings { proposals, watches }
 }

@@ -130,7 +130,7 @@ fn compare(rule: ModelRule, rows: [Row], until: Int) -> Int {
   file = events.parse("time,account,kind,id,source\n" + lines.join("\n"))
   patterns = parser.parse(rule.text(), file.columns)
   histories = history.by_account(file.events, Moment.epoch() + 24h * until)
-  proposed = propose(patterns.rules, histories)
+  proposed = replay(patterns.rules, histories).proposals
 
   for account in ["ann", "bo"] {
     own = model_history(rows, account, until)

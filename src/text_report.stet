@@ -5,7 +5,7 @@ import ./events { Event }
 import ./history { History }
 import ./matches { Match }
 import ./moments
-import ./proposals { Proposal }
+import ./proposals { Proposal, Watch }
 import ./rules { Rule }
 
 pub fn proposal(proposed: Proposal, detail_columns: [Text]) -> Text {
@@ -14,6 +14,26 @@ pub fn proposal(proposed: Proposal, detail_columns: [Text]) -> Text {
   text.add("propose {rule.action.name} (rule {rule.name})\n")
   if rule.note is some(note) { text.add("  note: {printf.replace_control_chars(note)}\n") }
   text + stages(rule, proposed.history, proposed.evidence, detail_columns) + "\n"
+}
+
+pub fn watch(watched: Watch, detail_columns: [Text]) -> Text {
+  Watch { rule, history, pending } = watched
+  index = pending.partial.stages.size
+  var text = "{quoted(history.account)}: pending {rule.action.name} (rule {rule.name})\n"
+  text.add(stages(rule, history, pending.partial, detail_columns))
+  text.add("  {step_title(rule, index)}\n")
+  for at in pending.counted {
+    text.add("    {event_line(history.events[at], detail_columns)}\n")
+  }
+
+  need = watched.need()
+  text.add(if need.events > 0 { "    needs {need.events} more" } else { "    needs silence" })
+  if need.after is some(time) { text.add(" after {moments.format(time)}") }
+  if need.end is some(time) {
+    text.add(" {if need.events > 0 { "by" } else { "until" }} {moments.format(time)}")
+  }
+
+  text + "\n\n"
 }
 
 pub fn summary(histories: [History], until: Moment, proposal_count: Size) -> Text {
