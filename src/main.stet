@@ -15,6 +15,7 @@ data Options {
   events: cli.FileOrDash,  // CSV with the columns time, account and kind, or - for standard input
   until: End?,             // replay to this date or time, or "now", instead of to the last event
   pending: Bool,           // also list the partial matches that are still open at the end
+  duplicates: Bool,        // also list the events that were left out as duplicates
 }
 
 Options is cli.Cli {
@@ -88,6 +89,12 @@ fn run(options: Options) {
     for proposal in findings.proposals { add(text_report.proposal(proposal, file.columns.details)) }
     if options.pending {
       for watch in findings.watches { add(text_report.watch(watch, file.columns.details)) }
+    }
+
+    if options.duplicates {
+      for each in histories {
+        for duplicate in each.duplicates { add(text_report.duplicate(each.account, duplicate)) }
+      }
     }
   })
 

@@ -212,3 +212,10 @@ test "--pending says what each partial match still needs" with scenarios {
       """
   })
 }
+
+test "--duplicates says what each one repeats" with scenarios {
+  with_tool(() => {
+    expect run_command("rules in --duplicates").stdout
+      == run_command("rules in").stdout + "ann: line 5 is a duplicate of line 2\n"
+  })
+}

@@ -2,7 +2,7 @@
 import json
 import printf
 import ./events { Event }
-import ./history { History }
+import ./history { Duplicate, History }
 import ./matches { Match }
 import ./moments
 import ./proposals { Proposal, Watch }
@@ -34,6 +34,10 @@ pub fn watch(watched: Watch, detail_columns: [Text]) -> Text {
   }
 
   text + "\n\n"
+}
+
+pub fn duplicate(account: Str, repeat: Duplicate) -> Text {
+  "{quoted(account)}: line {repeat.line} is a duplicate of line {repeat.earlier_line}\n"
 }
 
 pub fn summary(histories: [History], until: Moment, proposal_count: Size) -> Text {
