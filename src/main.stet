@@ -3,6 +3,7 @@ import io
 import system
 import ./events
 import ./history
+import ./json_report
 import ./moments
 import ./parser
 import ./proposals
@@ -16,6 +17,7 @@ data Options {
   until: End?,             // replay to this date or time, or "now", instead of to the last event
   pending: Bool,           // also list the partial matches that are still open at the end
   duplicates: Bool,        // also list the events that were left out as duplicates
+  json: Bool,              // print one JSON object on each line
 }
 
 Options is cli.Cli {
@@ -75,6 +77,51 @@ fn end_of_replay(asked: End?, file: events.EventFile, now: Moment) -> Moment? {
   }
 }
 
+fn print(
+  findings: proposals.Findings,
+  histories: [history.History],
+  columns: [Text],
+  options: Options,
+) {
+  io.with_stdout(add => {
+    for each in findings.proposals {
+      add(
+        if options.json {
+          json_report.proposal(each, columns)
+        } else {
+          text_report.proposal(each, columns)
+        }
+      )
+    }
+
+    if options.pending {
+      for each in findings.watches {
+        add(
+          if options.json {
+            json_report.watch(each, columns)
+          } else {
+            text_report.watch(each, columns)
+          }
+        )
+      }
+    }
+
+    if options.duplicates {
+      for past in histories {
+        for each in past.duplicates {
+          add(
+            if options.json {
+              json_report.duplicate(past.account, each)
+            } else {
+              text_report.duplicate(past.account, each)
+            }
+          )
+        }
+      }
+    }
+  })
+}
+
 fn run(options: Options) {
   var file = read_events(options.events)
   patterns = read_patterns(options.patterns, file.columns)
@@ -85,19 +132,7 @@ fn run(options: Options) {
   end = until else return io.print_error("There are no events to replay.")
   histories = history.by_account(take file.events, end)
   findings = proposals.replay(patterns.rules, histories)
-  io.with_stdout(add => {
-    for proposal in findings.proposals { add(text_report.proposal(proposal, file.columns.details)) }
-    if options.pending {
-      for watch in findings.watches { add(text_report.watch(watch, file.columns.details)) }
-    }
-
-    if options.duplicates {
-      for each in histories {
-        for duplicate in each.duplicates { add(text_report.duplicate(each.account, duplicate)) }
-      }
-    }
-  })
-
+  print(findings, histories, file.columns.details, options)
   io.print_error(text_report.summary(histories, end, findings.proposals.size))
   if end > now {
     io.print_error("That time is still to come, so this is only a forecast.")

@@ -219,3 +219,32 @@ test "--duplicates says what each one repeats" with scenarios {
       == run_command("rules in").stdout + "ann: line 5 is a duplicate of line 2\n"
   })
 }
+
+test "--json prints proposals, partial matches and duplicates" with scenarios {
+  with_tool(() => {
+    write_file("rules", closing + ` "Say thanks"`)
+    write_file(
+      "in",
+      """
+        time,account,kind,id,source,by
+        2027-01-01,ann,warning,w1,desk,Jo
+        2027-01-02,ann,warning,w1,desk,Jo
+        2027-01-15,bo,warning,,,
+        """,
+    )
+    expect run_command("rules in --json --pending --duplicates").stdout.lines() == [
+      `{"type":"proposal","time":"2027-01-15T00:00:00Z","account":"ann","action":"closure",`
+        + `"rule":"quiet","note":"Say thanks","steps":[{"step":"warning",`
+        + `"end":"2027-01-01T00:00:00Z","events":[{"line":2,"time":"2027-01-01T00:00:00Z",`
+        + `"kind":"warning","id":"w1","source":"desk","details":{"by":"Jo"}}]},`
+        + `{"step":"no report for 14d","silent_from":"2027-01-01T00:00:00Z",`
+        + `"end":"2027-01-15T00:00:00Z","events":[]}]}`,
+      `{"type":"pending","account":"bo","action":"closure","rule":"quiet","steps":[`
+        + `{"step":"warning","end":"2027-01-15T00:00:00Z","events":[{"line":4,`
+        + `"time":"2027-01-15T00:00:00Z","kind":"warning","id":"","source":"",`
+        + `"details":{"by":""}}]}],"next":{"step":"no report for 14d","events":[],`
+        + `"events_needed":0,"end":"2027-01-29T00:00:00Z"}}`,
+      `{"type":"duplicate","account":"ann","line":3,"duplicate_of":2}`,
+    ]
+  })
+}

@@ -1,0 +1,110 @@
+// Writes what a replay found for other programs, as one JSON object on each line.
+import json { Json }
+import ./events { Event }
+import ./history { Duplicate, History }
+import ./matches { Match }
+import ./moments
+import ./proposals { Proposal, Watch }
+import ./rules { Action, Rule }
+
+type Line = proposal(ProposalLine) | pending(PendingLine) | duplicate(DuplicateLine)
+
+Line is Json { tag = :member("type") }
+
+data ProposalLine {
+  time: Text,
+  account: Text,
+  action: Action,
+  rule: Text,
+  note: Text?,
+  steps: List<MetStep>,
+}
+
+data PendingLine { account: Text, action: Action, rule: Text, steps: List<MetStep>, next: NextStep }
+data DuplicateLine { account: Text, line: Int, duplicate_of: Int }
+data MetStep { step: Text, silent_from: Text?, end: Text, events: List<CitedEvent> }
+data NextStep { step: Text, events: List<CitedEvent>, events_needed: Int, after: Text?, end: Text? }
+
+data CitedEvent {
+  line: Int,
+  time: Text,
+  kind: Text,
+  id: Text,
+  source: Text,
+  details: Map<Text, Text>,
+}
+
+pub fn proposal(proposed: Proposal, detail_columns: [Text]) -> Text {
+  encode(:proposal(ProposalLine {
+    time: moments.format(proposed.time()),
+    account: proposed.history.account,
+    action: proposed.rule.action,
+    rule: proposed.rule.name,
+    note: proposed.rule.note,
+    steps: met_steps(proposed.rule, proposed.history, proposed.evidence, detail_columns),
+  }))
+}
+
+pub fn watch(watched: Watch, detail_columns: [Text]) -> Text {
+  Watch { rule, history, pending } = watched
+  need = watched.need()
+  next = NextStep {
+    step: rule.steps[pending.partial.stages.size].text,
+    events: pending.counted.map(at => cite(history.events[at], detail_columns)),
+    events_needed: need.events,
+    after: need.after.map(time => moments.format(time)),
+    end: need.end.map(time => moments.format(time)),
+  }
+
+  steps = met_steps(rule, history, pending.partial, detail_columns)
+  encode(:pending(PendingLine {
+    account: history.account,
+    action: rule.action,
+    rule: rule.name,
+    steps,
+    next,
+  }))
+}
+
+pub fn duplicate(account: Str, repeat: Duplicate) -> Text {
+  encode(:duplicate(DuplicateLine {
+    account,
+    line: repeat.line,
+    duplicate_of: repeat.earlier_line,
+  }))
+}
+
+fn encode(line: Line) -> Text { json.encode(line) + "\n" }
+
+fn met_steps(
+  rule: Rule,
+  history: History,
+  evidence: Match,
+  detail_columns: [Text],
+) -> List<MetStep> {
+  var steps = List<MetStep>()
+  for index, stage in evidence.stages {
+    is_silence = rule.steps[index].demand is :silence(_)
+    steps.push(MetStep {
+      step: rule.steps[index].text,
+      silent_from: if is_silence { moments.format(evidence.stages[index - 1].end) } else { none },
+      end: moments.format(stage.end),
+      events: stage.positions.map(at => cite(history.events[at], detail_columns)),
+    })
+  }
+
+  steps
+}
+
+fn cite(event: Event, detail_columns: [Text]) -> CitedEvent {
+  var details = Map<Text, Text>()
+  for index, detail in event.details { details[detail_columns[index]] = detail }
+  CitedEvent {
+    line: event.line,
+    time: moments.format(event.time),
+    kind: event.kind,
+    id: event.id,
+    source: event.source,
+    details,
+  }
+}
