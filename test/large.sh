@@ -1,0 +1,52 @@
+#!/bin/sh
+# Replays large files through the built program, $PROGRAM, and counts what it proposes.
+set -eu
+
+expect_count() {
+  count=$(grep -c -- "$2" out || true)
+  [ "$count" = "$1" ] || { echo "expected $1 of '$2', but got $count"; exit 1; }
+}
+
+cat > rules <<'END'
+events report, warning
+rule warn: 3 independent reports in 7d unless warning propose warning
+rule again: 3 independent reports then warning then report after 2d propose escalation
+rule quiet: warning then no report for 14d propose closure
+END
+
+# 100,000 accounts are each reported three times and warned. Half are reported again, and the others
+# only get a copy of an old report.
+awk 'BEGIN {
+  print "time,account,kind,id,source"
+  for (a = 0; a < 100000; a++) {
+    print "2020-01-09," a ",report," (a % 2 ? "r4" : "r1") ",s1"
+    print "2020-01-04," a ",warning,,desk"
+    for (r = 1; r <= 3; r++) print "2020-01-0" r "," a ",report,r" r ",s" r
+  }
+}' > many
+"$PROGRAM" rules many --until 2020-02-01 --duplicates > out
+expect_count 100000 'propose warning'
+expect_count 50000 'propose escalation'
+expect_count 50000 'propose closure'
+expect_count 50000 'is a duplicate'
+
+# One account gets a report every second, so that very many partial matches are open at once.
+awk 'BEGIN {
+  print "time,account,kind,source"
+  for (s = 0; s < 300000; s++) {
+    printf "2020-01-%02dT%02d:%02d:%02dZ,a,report,s%d\n",
+      1 + s / 86400, s / 3600 % 24, s / 60 % 60, s % 60, s % 500
+  }
+}' > flood
+cat > rules <<'END'
+events report, warning
+rule many: 100 independent reports in 1h propose warning
+rule ignored: 20 independent reports then no warning for 7d propose escalation
+rule later: 5 reports then 5 reports after 1d then report after 30d propose escalation
+rule quiet: report then no report for 1d propose closure
+END
+"$PROGRAM" rules flood --until 2020-02-01 --json --pending > out
+expect_count 3000 '"proposal".*"rule":"many"'
+expect_count 1 '"proposal".*"rule":"ignored"'
+expect_count 1 '"pending".*"rule":"later"'
+expect_count 1 '"proposal".*"rule":"quiet"'
