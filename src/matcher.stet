@@ -62,7 +62,7 @@ fn Attempt.see(edit self, position: Size) -> Match? {
 
     longer = @steps[index].see(@scope, index, position) else continue
     if index + 1 == @steps.size { return longer }
-    @steps[index + 1].admit(longer)
+    @steps[index + 1].admit(@scope.rule, index + 1, longer)
   }
 
   none
@@ -97,7 +97,7 @@ fn Attempt.pass_time(edit self, now: Moment, next: Size, since: ProofOnly<Moment
       longer = @steps[index].end_silence(@scope, index, now, next, proof_only(reached)) else break
       if index + 1 == @steps.size { return longer }
       spec reached = end_of(longer)
-      @steps[index + 1].admit(longer)
+      @steps[index + 1].admit(@scope.rule, index + 1, longer)
     }
   }
 

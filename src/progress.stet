@@ -33,11 +33,16 @@ pub fn Progress.new(scope: Scope, index: Size) -> Progress {
 }
 
 // Takes a partial match that has just met the step before this one.
-pub fn Progress.admit(edit self, take partial: Match) {
+pub fn Progress.admit(edit self, rule: Rule, index: Size, take partial: Match) {
+  proved require index < rule.steps.size
   claim identical(self, Progress { ..old self, waiting: @waiting })
   claim identical(@waiting.items(), old @waiting.items() + [old partial])
+    or identical(@waiting.items(), old @waiting.items())
 
-  @waiting.push_back(partial)
+  // In a rule's final silence only the oldest matters: either it fires, or one event breaks them
+  // all.
+  is_final_silence = index + 1 == rule.steps.size and rule.steps[index].demand is :silence(_)
+  if not is_final_silence or @waiting.is_empty() { @waiting.push_back(partial) }
 }
 
 // Returns a match that's one step longer, if the event at `position` completes this step.
