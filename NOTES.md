@@ -27,3 +27,18 @@ SPEC.md leaves these open. Each has the answer that the program gives today.
 5. The events printed with a proposal justify it: they meet every step of its rule, in order and
    on time.
 6. No pattern is missed: a rule fires at the first moment that the events it hasn't used up meet it.
+
+## Other rules
+- Accounts and ids are compared exactly. Kinds, keywords, column names and sources ignore case. A
+  `where` ignores ASCII case in a detail, but telling duplicates apart doesn't. Spaces around a cell
+  never count.
+- Of an event and its duplicates, the earliest is kept. A copy of a duplicate is a duplicate.
+- One bad row, or one of a kind that isn't declared, refuses the whole file, even if it's dated
+  after `--until`. A skipped report would look like silence.
+- A time of day needs `Z` or an offset. A day is 24 hours.
+- `m` isn't a unit, since it could mean minutes or months.
+- If several sets of events would do, a proposal cites the latest, apart from a final silence, which
+  is counted from the earliest point that it can be.
+- An event that matches an `unless` doesn't count toward any step of that rule.
+- Rules don't affect each other, so two of them may propose different actions for one account.
+- Proposals are printed in order of time, then of account, and then of the rules in the file.

@@ -248,3 +248,19 @@ test "--json prints proposals, partial matches and duplicates" with scenarios {
     ]
   })
 }
+
+const example_patterns: [u8] = embed "../example/desk.patterns"
+const example_events: [u8] = embed "../example/events.csv"
+
+test "the example" with scenarios {
+  with_tool(() => {
+    write_file("rules", example_patterns)
+    write_file("in", example_events)
+    expect headlines(run_command("rules in --until 2026-11-22 --pending --duplicates")) == [
+      "2026-11-04T14:20:00Z acct-17: propose warning (rule first-warning)",
+      "2026-11-09T07:15:00Z acct-17: propose escalation (rule still-infected)",
+      "2026-11-19T12:00:00Z acct-42: propose closure (rule gone-quiet)",
+      "2026-11-21T13:00:00Z acct-58: propose escalation (rule phishing)",
+    ]
+  })
+}
