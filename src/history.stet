@@ -73,8 +73,6 @@ fn History.of(account: Str, take events: List<Event>, until: Moment) -> History 
       any i in 0..at { content_key(sorted[i]) == content }
     }
 
-    invariant every i in 0..at { kept.has(sorted[i]) or repeats_another(sorted[i], sorted) }
-
     id = id_key(event)
     content = content_key(event)
     earlier = line_by_id.get(id) else line_by_content.get(content)

@@ -27,14 +27,7 @@ fn Attempt.new(scope: Scope) -> Attempt {
   claim every now: Moment { result.is_sound(scope.start, now) }
 
   var steps = List<Progress>()
-  for index in 0..scope.rule.steps.size {
-    invariant steps.size == index
-    invariant every at, step in steps {
-      step.is_sound(scope, at, scope.start) and step.has_no_waiting()
-    }
-
-    steps.push(Progress(scope, index))
-  }
+  for index in 0..scope.rule.steps.size { steps.push(Progress(scope, index)) }
 
   Attempt { scope, steps }
 }
@@ -55,9 +48,7 @@ fn Attempt.see(edit self, position: Size) -> Match? {
 
   // Going backward keeps one event from meeting two steps of the same match.
   for index in reverse 0..@steps.size {
-    invariant @steps.size == @scope.rule.steps.size
     invariant every at, step in @steps { step.is_current(@scope, at, now) }
-    invariant every at in 0..index { @steps[at].is_sound(@scope, at, position) }
     invariant every at in index..@steps.size { @steps[at].is_sound(@scope, at, position + 1) }
 
     longer = @steps[index].see(@scope, index, position) else continue
@@ -68,7 +59,8 @@ fn Attempt.see(edit self, position: Size) -> Match? {
   none
 }
 
-// Returns the earliest whole match that a silence completes before `now`.
+// Returns the earliest whole match that a silence completes before `now`. For the proof, `since` is
+// the time of the last event that was seen.
 fn Attempt.pass_time(edit self, now: Moment, next: Size, since: ProofOnly<Moment>) -> Match? {
   proved require @is_sound(next, since) and is_quiet_between(@scope.history, next, since, now)
   claim identical(@scope, old @scope)
@@ -76,23 +68,21 @@ fn Attempt.pass_time(edit self, now: Moment, next: Size, since: ProofOnly<Moment
 
   // Going forward lets one silence end and the next one pass, with no event between them.
   for index in 0..@steps.size {
-    invariant @steps.size == @scope.rule.steps.size
     invariant every at, step in @steps { step.is_sound(@scope, at, next) and step.ends_by(now) }
+    invariant every at in index + 1..@steps.size { @steps[at].ends_by(since) }
+
+    // The steps that are done have caught up with `now`, and the others are still at `since`.
     invariant every at in 0..index { @steps[at].is_open_at(@scope, at, now) }
     invariant every at in index..@steps.size { @steps[at].is_open_at(@scope, at, since) }
-    invariant every at in index + 1..@steps.size { @steps[at].ends_by(since) }
 
     spec var reached: Moment = since
     loop {
       invariant @steps.size == @scope.rule.steps.size and since <= reached <= now
       invariant every at, step in @steps { step.is_sound(@scope, at, next) and step.ends_by(now) }
       invariant every at in 0..index { @steps[at].is_open_at(@scope, at, now) }
-      invariant @steps[index].is_open_at(@scope, index, reached)
       invariant every at in index + 1..@steps.size {
         @steps[at].is_open_at(@scope, at, since) and @steps[at].ends_by(reached)
       }
-
-      invariant every at in index + 2..@steps.size { @steps[at].ends_by(since) }
 
       longer = @steps[index].end_silence(@scope, index, now, next, proof_only(reached)) else break
       if index + 1 == @steps.size { return longer }
@@ -140,12 +130,12 @@ pub fn replay(rule: Rule, history: History) -> Replay {
   for position, event in history.events {
     invariant identical(attempt.scope.rule, rule) and identical(attempt.scope.history, history)
     invariant attempt.is_sound(position, since)
-    invariant since == (history.events.get(max(position - 1, 0))?.time else history.until)
+
+    // Every match so far ended before the current attempt began, so the next can't overlap them.
+    invariant are_apart(matches)
     invariant every found in matches {
       justifies(rule, history, found) and next_free(found) <= attempt.scope.start
     }
-
-    invariant are_apart(matches)
 
     // A match uses up every event so far, so the rule starts afresh after each one.
     if attempt.pass_time(event.time, position, proof_only(since)) is some(found) {

@@ -7,7 +7,7 @@ part proofs/progress
 import ./events { Event }
 import ./history { History }
 import ./matches {
-  Match, Pending, Stage, counts, has_none, meets_step, meets_steps, next_free, outlasts, start_time,
+  Match, Pending, Stage, counts, has_none, meets_steps, next_free, outlasts, start_time,
 }
 import ./rules { Period, Rule, Threshold }
 
@@ -81,8 +81,6 @@ fn Progress.end_grace(edit self, scope: Scope, index: Size, threshold: Threshold
 
   now = scope.history.events[position].time
   while @waiting.first() is some(oldest) and threshold.is_past_grace(oldest.end(), now) {
-    invariant @is_sound(scope, index, position) and @is_current(scope, index, now)
-
     @ready = Frozen.of(oldest)
     @waiting.pop_front()
   }
@@ -133,7 +131,6 @@ fn Progress.completed(
   now = scope.history.events[position].time
   if not is_in_time(threshold, scope.history.events, first, now) { return none }
   stage = Stage { positions: @counted.map(each => each.position), end: now, next: position + 1 }
-  proof one_step_longer(first.follows, stage, scope, index)
   first.follows.followed_by(stage)
 }
 
@@ -169,7 +166,6 @@ pub fn Progress.end_silence(
   if now - start <= period { return none }
   oldest = try @waiting.pop_front()
   stage = Stage { positions: [], end: start + period, next }
-  proof one_step_longer(oldest, stage, scope, index)
   oldest.followed_by(stage)
 }
 

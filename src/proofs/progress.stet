@@ -111,16 +111,3 @@ pub spec fn Progress.is_open_at(self, scope: Scope, index: Int, time: Moment) ->
 pub spec fn Progress.is_current(self, scope: Scope, index: Int, now: Moment) -> Bool {
   @ends_by(now) and @is_open_at(scope, index, now)
 }
-
-proof fn one_step_longer(partial: Match, stage: Stage, scope: Scope, index: Int) {
-  require 0 <= index < scope.rule.steps.size and reaches(partial, scope, index, stage.next)
-  require meets_step(
-    scope.rule.steps[index],
-    scope.history,
-    next_free(partial),
-    start_time(partial, index),
-    stage,
-  )
-  claim has_just_met(partial.followed_by(stage), scope, index, stage.next)
-  claim end_of(partial.followed_by(stage)) == stage.end
-}
