@@ -1,0 +1,139 @@
+// Draws random cases for the model, and writes each one out as the program's two files.
+import random
+import ./model { Case, Column, Condition, Filter, Row, Rule, Step }
+
+const kinds: List<Text> = ["report", "report", "report", "warning", "warning", "fixed"]
+
+// There are few values, and some differ only in case, so that rows often coincide.
+table values_of(column: Column) -> List<Text> {
+  :source   => ["w", "x", "X", "y", "z", ""]
+  :category => ["spam", "spam", "SPAM", "scan", ""]
+  :note     => ["", "", "", "spam"]
+}
+
+fn pick(edit rng: random.Rng, words: [Text]) -> Text { words[rng.below(words.size)] }
+
+fn maybe_days(edit rng: random.Rng, least: Int) -> Int? {
+  if rng.below(2) == 0 { least + rng.below(5) } else { none }
+}
+
+fn random_condition(edit rng: random.Rng) -> Condition {
+  column = Column.all[rng.below(Column.all.size)]
+  var values = List<Text>()
+  for _ in 0..1 + rng.below(2) { values.push(pick(edit rng, values_of(column))) }
+  Condition { column, values, is_negated: rng.below(2) == 0 }
+}
+
+fn random_filter(edit rng: random.Rng, first_kinds: [Text]) -> Filter {
+  var filter = Filter { kinds: [pick(edit rng, first_kinds)] }
+  if rng.below(4) == 0 { filter.kinds.push(pick(edit rng, ["warning", "fixed"])) }
+  if rng.below(3) == 0 {
+    for _ in 0..1 + rng.below(2) { filter.conditions.push(random_condition(edit rng)) }
+  }
+
+  filter
+}
+
+fn random_step(edit rng: random.Rng, is_first: Bool) -> Step {
+  var step = Step { filter: random_filter(edit rng, ["report", "report", "warning"]) }
+  if not is_first and rng.below(3) == 0 { return Step { ..step, silence: 1 + rng.below(3) } }
+  step.count = 1 + rng.below(3)
+  step.is_independent = rng.below(2) == 0
+  if step.count > 1 { step.window = maybe_days(edit rng, 1) }
+  if not is_first {
+    step.grace = maybe_days(edit rng, 1)
+    step.deadline = maybe_days(edit rng, 1 + (step.grace else 0))
+  }
+
+  step
+}
+
+fn random_rule(edit rng: random.Rng, name: Str) -> Rule {
+  var rule = Rule { name, steps: [] }
+  for index in 0..1 + rng.below(4) { rule.steps.push(random_step(edit rng, index == 0)) }
+  if rng.below(3) == 0 {
+    for _ in 0..1 + rng.below(3) {
+      rule.unless.push(random_filter(edit rng, ["fixed", "fixed", "warning", "report"]))
+    }
+  }
+
+  rule
+}
+
+pub fn random_case(edit rng: random.Rng) -> Case {
+  var case = Case { rules: [], rows: [], until: 12 + rng.below(14) }
+
+  // The names are out of order, so that sorting by them would show.
+  names = ["m", "z", "a"]
+  for name in names[..1 + rng.below(3)] { case.rules.push(random_rule(edit rng, name)) }
+  for index in 0..rng.below(26) {
+    case.rows.push(Row {
+      line: index + 2,
+      day: rng.below(20),
+      account: pick(edit rng, ["ann", "ann", "ann", "bo"]),
+      kind: pick(edit rng, kinds),
+      id: if rng.below(3) == 0 { "r{rng.below(3)}" } else { "" },
+      source: pick(edit rng, values_of(:source)),
+      category: pick(edit rng, values_of(:category)),
+      note: pick(edit rng, values_of(:note)),
+    })
+
+    // Some rows are sent twice, with the same id or another.
+    if index > 0 and rng.below(10) == 0 {
+      original = copy case.rows[rng.below(index)]
+      id = pick(edit rng, [original.id, "r0"])
+      case.rows[index] = Row { ..original, line: index + 2, id }
+    }
+  }
+
+  case
+}
+
+fn condition_text(condition: Condition) -> Text {
+  values = condition.values.map(value => "\"{value}\"").join(" or ")
+  "{condition.column.name} is {if condition.is_negated { "not " } else { "" }}{values}"
+}
+
+fn filter_text(filter: Filter) -> Text {
+  conditions = filter.conditions.map(condition => condition_text(condition)).join(" and ")
+  filter.kinds.join(" or ") + if conditions.is_empty() { "" } else { " where {conditions}" }
+}
+
+fn step_text(step: Step) -> Text {
+  filter = filter_text(step.filter)
+  if step.silence is some(days) { return "no {filter} for {days}d" }
+  var text = "{step.count} {if step.is_independent { "independent " } else { "" }}{filter}"
+  if step.window is some(days) { text.add(" in {days}d") }
+  if step.grace is some(days) { text.add(" after {days}d") }
+  if step.deadline is some(days) { text.add(" within {days}d") }
+  text
+}
+
+pub fn patterns_file(case: Case) -> Text {
+  var text = "events report, warning, fixed\n"
+  for rule in case.rules {
+    text.add("rule {rule.name}: {rule.steps.map(step => step_text(step)).join(" then ")}")
+    for filter in rule.unless { text.add(" unless {filter_text(filter)}") }
+    text.add(" propose warning\n")
+  }
+
+  text
+}
+
+pub fn moment_of(day: Int) -> Moment { Moment.epoch() + 24h * day }
+
+pub fn day_of(moment: Moment) -> Int {
+  day = (moment - Moment.epoch()) / 24h
+  expect moment == moment_of(day)
+  day
+}
+
+pub fn events_file(case: Case) -> Text {
+  var text = "category,time,account,kind,id,source,note\n"
+  for row in case.rows {
+    text.add("{row.category},{moment_of(row.day)},{row.account},{row.kind},")
+    text.add("{row.id},{row.source},{row.note}\n")
+  }
+
+  text
+}

@@ -1,0 +1,173 @@
+// A slow model of the program, which tries every combination of events. It counts in days, and
+// calls none of the program's code.
+
+pub data Row {
+  line: Int,
+  day: Int,
+  account: Text,
+  kind: Text,
+  id: Text,
+  source: Text,
+  category: Text,
+  note: Text,
+}
+
+pub type Column = source | category | note
+pub data Condition { column: Column, values: List<Text>, is_negated: Bool }
+pub data Filter { kinds: List<Text>, conditions: List<Condition> = [] }
+
+pub data Step {
+  filter: Filter,
+  silence: Int? = none,
+  count: Int = 1,
+  is_independent: Bool = false,
+  window: Int? = none,
+  grace: Int? = none,
+  deadline: Int? = none,
+}
+
+pub data Rule { name: Text, steps: List<Step>, unless: List<Filter> = [] }
+
+// All that a replay is given.
+pub data Case { rules: List<Rule>, rows: List<Row>, until: Int }
+
+// `lines` has the lines that each step cites.
+pub data Proposed { day: Int, account: Text, rule: Text, lines: List<List<Int>> }
+
+const accounts: List<Text> = ["ann", "bo"]
+
+fn Condition.accepts(self, row: Row) -> Bool {
+  cell = match @column {
+    :source => row.source
+    :category => row.category
+    :note => row.note
+  }
+
+  is_listed = @values.any(value => value.lower_ascii() == cell.lower_ascii())
+  if @is_negated { not is_listed } else { is_listed }
+}
+
+fn Filter.picks(self, row: Row) -> Bool {
+  @kinds.has(row.kind) and @conditions.all(condition => condition.accepts(row))
+}
+
+fn Rule.cancels(self, row: Row) -> Bool { @unless.any(filter => filter.picks(row)) }
+
+fn Row.reporter(self) -> Text { @source.lower_ascii() }
+
+fn Row.is_copy_of(self, other: Row) -> Bool {
+  has_same_content = @day == other.day
+    and @reporter() == other.reporter()
+    and @category == other.category
+    and @note == other.note
+  @kind == other.kind and ((@id != "" and @id == other.id) or has_same_content)
+}
+
+fn Case.history(self, account: Str) -> List<Row> {
+  own = @rows
+    .filter(row => row.account == account and row.day <= @until)
+    .sorted_by(row => (row.day, row.line))
+  var kept = List<Row>()
+  for at, row in own {
+    if not own[..at].any(other => row.is_copy_of(other)) { kept.push(row) }
+  }
+
+  kept
+}
+
+// One way to meet some steps: the rows that each cites, its last day, and how many rows come before
+// whatever follows it.
+data Way { cited: List<List<Int>>, day: Int, next: Int }
+
+fn Way.positions(self) -> List<Int> { @cited.flat_map(each => each) }
+
+fn Way.lines(self, rows: [Row]) -> List<List<Int>> {
+  @cited.map(positions => positions.map(at => rows[at].line))
+}
+
+// Returns every way to choose `count` of the items, in their order.
+fn choices(items: [Int], count: Int) -> List<List<Int>> {
+  if count == 0 { return [[]] }
+  var all = List<List<Int>>()
+  for at, first in items {
+    for rest in choices(items[at + 1..], count - 1) { all.push([first] + rest) }
+  }
+
+  all
+}
+
+// Returns every set of `count` rows that could count toward the step, if it ended in time.
+fn countable(way: Way, step: Step, rows: [Row], count: Int) -> List<List<Int>> {
+  var positions = List<Int>()
+  for at in way.next..rows.size {
+    if step.grace is some(days) and rows[at].day <= way.day + days { continue }
+    if step.filter.picks(rows[at]) { positions.push(at) }
+  }
+
+  choices(positions, count).filter(chosen => {
+    sources = Set.of(chosen.map(at => rows[at].reporter()))
+    not step.is_independent or (not sources.has("") and sources.size == count)
+  })
+}
+
+fn extensions(way: Way, step: Step, rows: [Row], until: Int) -> List<Way> {
+  if step.silence is some(days) {
+    end = way.day + days
+    is_broken = rows[way.next..].any(row => row.day <= end and step.filter.picks(row))
+    if is_broken or end > until { return [] }
+    return [Way { cited: way.cited + [[]], day: end, next: rows.count(row => row.day <= end) }]
+  }
+
+  var ways = List<Way>()
+  for chosen in countable(way, step, rows, step.count) {
+    last = chosen[step.count - 1]
+    (first_day, last_day) = (rows[chosen[0]].day, rows[last].day)
+    if step.window is some(days) and last_day > first_day + days { continue }
+    if step.deadline is some(days) and last_day > way.day + days { continue }
+    ways.push(Way { cited: way.cited + [chosen], day: last_day, next: last + 1 })
+  }
+
+  ways
+}
+
+// Returns every way to meet the steps that uses no row before `from`.
+fn ways_to_meet(steps: [Step], rows: [Row], from: Int, until: Int) -> List<Way> {
+  var ways: List<Way> = [Way { cited: [], day: 0, next: from }]
+  for step in steps {
+    ways = ways.flat_map(way => extensions(way, step, rows, until))
+  }
+
+  ways
+}
+
+// Of the ways that end first, returns the one that a proposal cites.
+fn next_match(rule: Rule, rows: [Row], from: Int, until: Int) -> Way? {
+  var ways = ways_to_meet(rule.steps, rows, from, until)
+  ways.retain(way => not rows[way.positions()[0]..way.next].any(row => rule.cancels(row)))
+
+  // A final silence is counted from the earliest event that it can be. Otherwise the latest events
+  // are cited, starting from the end.
+  first = try ways.map(way => (way.day, way.positions().max() else 0)).min()
+  ways.retain(way => (way.day, way.positions().max() else 0) == first)
+  ways.max_by(way => way.positions().reversed())
+}
+
+fn matches(rule: Rule, rows: [Row], until: Int) -> List<Way> {
+  var found = List<Way>()
+  while next_match(rule, rows, found.last()?.next else 0, until) is some(way) { found.push(way) }
+  found
+}
+
+pub fn Case.proposals(self) -> List<Proposed> {
+  var proposed = List<Proposed>()
+  for account in accounts {
+    rows = @history(account)
+    for rule in @rules {
+      for way in matches(rule, rows, @until) {
+        proposed.push(Proposed { day: way.day, account, rule: rule.name, lines: way.lines(rows) })
+      }
+    }
+  }
+
+  proposed.sorted_by(each => each.day)
+}
