@@ -1,6 +1,6 @@
 // Draws random cases for the model, and writes each one out as the program's two files.
 import random
-import ./model { Case, Column, Condition, Filter, Row, Rule, Step }
+import ./model { Case, Column, Condition, Filter, Row, Rule, Step, Waiting }
 
 const kinds: List<Text> = ["report", "report", "report", "warning", "warning", "fixed"]
 
@@ -89,6 +89,47 @@ pub fn random_case(edit rng: random.Rng) -> Case {
   case
 }
 
+// Returns new rows for that day which would count toward the step, after the lines in `counted`.
+// There may be fewer than `count`, if the rule leaves too few sources to choose from.
+pub fn rows_for(case: Case, waiting: Waiting, day: Int, count: Int) -> List<Row> {
+  rule = case.rule_named(waiting.rule)
+  step = rule.steps[waiting.lines.size]
+  var rows = List<Row>()
+  var sources = waiting.counted.map(line => case.rows[line - 2].reporter()) + [""]
+  for _ in 0..count {
+    var row = possible_rows.first_where(
+      each => step.filter.picks(each)
+        and not rule.cancels(each)
+        and not (step.is_independent and sources.has(each.reporter()))
+    ) else break
+    row.line = case.rows.size + rows.size + 2
+    row.day = day
+    row.account = waiting.account
+    row.serial = "{row.line}"
+    sources.push(row.reporter())
+    rows.push(row)
+  }
+
+  rows
+}
+
+const possible_rows: List<Row> = all_rows()
+
+fn all_rows() -> List<Row> {
+  var rows = List<Row>()
+  for kind in Set.of(kinds) {
+    for source in values_of(:source) {
+      for category in Set.of(values_of(:category)) {
+        for note in Set.of(values_of(:note)) {
+          rows.push(Row { line: 0, day: 0, account: "", kind, id: "", source, category, note })
+        }
+      }
+    }
+  }
+
+  rows
+}
+
 fn condition_text(condition: Condition) -> Text {
   values = condition.values.map(value => "\"{value}\"").join(" or ")
   "{condition.column.name} is {if condition.is_negated { "not " } else { "" }}{values}"
@@ -129,10 +170,10 @@ pub fn day_of(moment: Moment) -> Int {
 }
 
 pub fn events_file(case: Case) -> Text {
-  var text = "category,time,account,kind,id,source,note\n"
+  var text = "category,time,account,kind,id,source,note,serial\n"
   for row in case.rows {
     text.add("{row.category},{moment_of(row.day)},{row.account},{row.kind},")
-    text.add("{row.id},{row.source},{row.note}\n")
+    text.add("{row.id},{row.source},{row.note},{row.serial}\n")
   }
 
   text

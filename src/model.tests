@@ -10,6 +10,7 @@ pub data Row {
   source: Text,
   category: Text,
   note: Text,
+  serial: Text = "",  // a detail that no rule looks at
 }
 
 pub type Column = source | category | note
@@ -36,6 +37,10 @@ pub data Proposed { day: Int, account: Text, rule: Text, lines: List<List<Int>> 
 
 const accounts: List<Text> = ["ann", "bo"]
 
+pub fn Case.rule_named(self, name: Str) -> Rule {
+  @rules.first_where(rule => rule.name == name) else panic("the case has that rule")
+}
+
 fn Condition.accepts(self, row: Row) -> Bool {
   cell = match @column {
     :source => row.source
@@ -47,19 +52,20 @@ fn Condition.accepts(self, row: Row) -> Bool {
   if @is_negated { not is_listed } else { is_listed }
 }
 
-fn Filter.picks(self, row: Row) -> Bool {
+pub fn Filter.picks(self, row: Row) -> Bool {
   @kinds.has(row.kind) and @conditions.all(condition => condition.accepts(row))
 }
 
-fn Rule.cancels(self, row: Row) -> Bool { @unless.any(filter => filter.picks(row)) }
+pub fn Rule.cancels(self, row: Row) -> Bool { @unless.any(filter => filter.picks(row)) }
 
-fn Row.reporter(self) -> Text { @source.lower_ascii() }
+pub fn Row.reporter(self) -> Text { @source.lower_ascii() }
 
 fn Row.is_copy_of(self, other: Row) -> Bool {
   has_same_content = @day == other.day
     and @reporter() == other.reporter()
     and @category == other.category
     and @note == other.note
+    and @serial == other.serial
   @kind == other.kind and ((@id != "" and @id == other.id) or has_same_content)
 }
 
@@ -170,4 +176,76 @@ pub fn Case.proposals(self) -> List<Proposed> {
   }
 
   proposed.sorted_by(each => each.day)
+}
+
+// An open partial match, with the lines that count toward its next step, and what that still takes.
+pub data Waiting {
+  account: Text,
+  rule: Text,
+  lines: List<List<Int>>,
+  counted: List<Int> = [],
+  needed: Int = 0,
+  after: Int? = none,
+  end: Int? = none,
+}
+
+// The fewer events a step needs, or the sooner its silence ends, the nearer it is to being met.
+fn Waiting.distance(self) -> Int {
+  if @needed > 0 { @needed } else { @end else panic("a silence has an end") }
+}
+
+// Returns each way in which the step could still be met after `until`, following `way`.
+fn openings(begun: Waiting, way: Way, step: Step, rows: [Row], until: Int) -> List<Waiting> {
+  if step.silence is some(days) {
+    is_over = way.day + days <= until or rows[way.next..].any(row => step.filter.picks(row))
+    return if is_over { [] } else { [Waiting { ..begun, end: way.day + days }] }
+  }
+
+  var open = List<Waiting>()
+  for count in 0..step.count {
+    for chosen in countable(way, step, rows, count) {
+      var ends = List<Int>()
+      if step.deadline is some(days) { ends.push(way.day + days) }
+      if step.window is some(days) and count > 0 { ends.push(rows[chosen[0]].day + days) }
+      if ends.any(end => end <= until) { continue }
+      open.push(Waiting {
+        ..begun,
+        counted: chosen.map(at => rows[at].line),
+        needed: step.count - count,
+        after: if step.grace is some(days) and way.day + days > until {
+          way.day + days
+        } else {
+          none
+        },
+        end: ends.min(),
+      })
+    }
+  }
+
+  open
+}
+
+// Returns the open partial matches that have met the most steps, and are nearest to meeting the
+// next.
+fn furthest(rule: Rule, account: Str, rows: [Row], until: Int) -> List<Waiting> {
+  used_up = matches(rule, rows, until).last()?.next else 0
+  from = max(used_up, (rows.find_last_where(row => rule.cancels(row)) else -1) + 1)
+  for index, step in reverse rule.steps {
+    var open = ways_to_meet(rule.steps[..index], rows, from, until).flat_map(way => {
+      openings(Waiting { account, rule: rule.name, lines: way.lines(rows) }, way, step, rows, until)
+    })
+
+    open.retain(each => index > 0 or each.counted.size > 0)
+    nearest = open.map(each => each.distance()).min() else continue
+    return open.filter(each => each.distance() == nearest)
+  }
+
+  []
+}
+
+// For each account and rule that has an open partial match, returns those that may be shown.
+pub fn Case.waiting(self) -> List<List<Waiting>> {
+  accounts
+    .flat_map(account => @rules.map(rule => furthest(rule, account, @history(account), @until)))
+    .filter(open => not open.is_empty())
 }

@@ -3,10 +3,10 @@ import random
 import ./cases { day_of }
 import ./events
 import ./history
-import ./model { Case, Proposed }
+import ./model { Case, Proposed, Row, Waiting }
 import ./parser
 
-data Outcome { proposals: List<Proposed> }
+data Outcome { proposals: List<Proposed>, waiting: List<Waiting> }
 
 fn lines_of(account: History, positions: [Size]) -> List<Int> {
   positions.map(at => Int(account.events[at].line))
@@ -25,6 +25,18 @@ fn outcome(case: Case) -> Outcome {
       rule: each.rule.name,
       lines: each.evidence.stages.map(stage => lines_of(each.history, stage.positions)),
     }),
+    waiting: findings.watches.map(each => {
+      need = each.need()
+      Waiting {
+        account: each.history.account,
+        rule: each.rule.name,
+        lines: each.pending.partial.stages.map(stage => lines_of(each.history, stage.positions)),
+        counted: lines_of(each.history, each.pending.counted),
+        needed: need.events,
+        after: need.after.map(time => day_of(time)),
+        end: need.end.map(time => day_of(time)),
+      }
+    }),
   }
 }
 
@@ -38,4 +50,60 @@ test "proposals agree with a search of every combination" (seed: u64) {
   }
 
   expect total > 0  // Otherwise the cases have become too hard to test anything.
+}
+
+test "the furthest open partial match is listed, as a search finds it" (seed: u64) {
+  var rng = random.new(seed), total = 0
+  for _ in 0..60 {
+    case = cases.random_case(edit rng)
+    (listed, expected) = (outcome(case).waiting, case.waiting())
+    expect listed.size == expected.size
+    for at, waiting in listed { expect expected[at].has(waiting) }
+    total += listed.size
+  }
+
+  expect total > 0
+}
+
+// Returns whether the step that was waiting is met by that day, if these rows are added.
+fn is_met(case: Case, waiting: Waiting, rows: [Row], until: Int) -> Bool {
+  later = outcome(Case { rules: [case.rule_named(waiting.rule)], rows: case.rows + rows, until })
+  later.proposals.any(each => each.account == waiting.account and each.day > case.until)
+    or later.waiting.any(
+      each => each.account == waiting.account and each.lines.size > waiting.lines.size
+    )
+}
+
+// Returns whether the rule allowed any events that could be tried.
+fn follow_advice(case: Case, waiting: Waiting) -> Bool {
+  first_day = (waiting.after else case.until) + 1
+  last_day = waiting.end else first_day + 1000
+  expect case.until < first_day <= last_day
+  if waiting.needed == 0 {
+    expect is_met(case, waiting, [], last_day) and not is_met(case, waiting, [], last_day - 1)
+    return true
+  }
+
+  for day in [first_day, last_day] {
+    rows = cases.rows_for(case, waiting, day, waiting.needed)
+    if rows.size < waiting.needed { return false }
+    expect is_met(case, waiting, rows, day) and not is_met(case, waiting, rows[1..], day)
+  }
+
+  true
+}
+
+test "doing what a partial match needs meets its step, and doing less doesn't" (seed: u64) {
+  var rng = random.new(seed), total = 0
+  for _ in 0..30 {
+    var case = cases.random_case(edit rng)
+
+    // What comes after the end is for this test to decide.
+    for edit row in case.rows { row.day = min(row.day, case.until) }
+    for waiting in outcome(case).waiting {
+      if follow_advice(case, waiting) { total += 1 }
+    }
+  }
+
+  expect total > 0
 }
