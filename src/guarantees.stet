@@ -1,5 +1,6 @@
 // The harm that a proposal must never do, in terms of its events and their times alone.
-import ./history { History, is_same_complaint }
+import ./events { Event }
+import ./history { History, are_histories_of, is_duplicate, is_same_complaint, timeline }
 import ./matches { Match, justifies }
 import ./rules { Rule }
 
@@ -35,4 +36,65 @@ pub proof fn accounts_never_combine(rule: Rule, history: History, found: Match) 
   claim every stage in found.stages {
     every at in stage.positions { history.events[at].account == history.account }
   }
+}
+
+pub proof fn no_event_is_made_up(histories: [History], events: [Event], until: Moment) {
+  require are_histories_of(histories, events, until)
+  claim every history in histories {
+    every event in history.events { events.has(event) }
+  }
+}
+
+spec fn are_alike(a: Event, b: Event) -> Bool {
+  a.account == b.account and a.kind == b.kind and a.time == b.time
+}
+
+// However many copies arrive at one moment, one is kept, unless a complaint from before that moment
+// was sent again in it.
+pub proof fn copies_never_drop_each_other(
+  histories: [History],
+  events: [Event],
+  until: Moment,
+  event: Event,
+) {
+  require are_histories_of(histories, events, until) and events.has(event) and event.time <= until
+  require every other in events {
+    every earlier in events {
+      not (are_alike(other, event)
+        and earlier.time < event.time
+        and is_same_complaint(earlier, other))
+    }
+  }
+
+  claim any history in histories {
+    any kept in history.events { are_alike(kept, event) }
+  }
+
+  happened = timeline(events, event.account, until)
+  if happened.find_where(each => are_alike(each, event)) is some(first) {
+    prove not is_duplicate(happened, first)
+  }
+}
+
+// A closure is never proposed over a real report: whatever the file has in a silence is a
+// duplicate.
+pub proof fn only_duplicates_fall_in_a_silence(
+  rule: Rule,
+  history: History,
+  found: Match,
+  index: Size,
+  happened: [Event],
+) {
+  require justifies(rule, history, found) and 0 < index < rule.steps.size
+  require history.keeps_originals(happened)
+  claim if rule.steps[index].demand is :silence(period) {
+    every at, event in happened {
+      if 0s < event.time - found.stages[index - 1].end <= period
+          and rule.steps[index].filter.matches(event) {
+        is_duplicate(happened, at)
+      }
+    }
+  }
+
+  silence_is_whole(rule, history, found, index)
 }

@@ -1,3 +1,5 @@
+import random
+import ./cases
 import ./events
 import ./moments
 
@@ -58,4 +60,24 @@ test "an id may be used again by another account or another kind of event" {
     "2027-01-01,b,report,r1,x,",
     "2027-01-02,a,warning,r1,x,",
   ]) == "a[2, 4] b[3]"
+}
+
+test "of two copies with the same time, the first in the file is kept" {
+  row = each("2027-01-01,a,report,,x,n", "2027-01-01,a,report,r1,x,n")
+  expect kept_lines([row, row]) == "a[2]"
+}
+
+test "each duplicate is listed once, with an event that it repeats" (seed: u64) {
+  var rng = random.new(seed), total = 0
+  for _ in 0..30 {
+    case = cases.random_case(edit rng)
+    listed = by_account(events.parse(cases.events_file(case)).events, cases.moment_of(case.until))
+      .flat_map(each => each.duplicates)
+    expected = case.duplicates()
+    expect listed.map(each => Int(each.line)).sorted() == expected.keys().sorted()
+    expect listed.all(each => expected[each.line].has(each.earlier_line))
+    total += listed.size
+  }
+
+  expect total > 0
 }

@@ -69,16 +69,36 @@ fn Row.is_copy_of(self, other: Row) -> Bool {
   @kind == other.kind and ((@id != "" and @id == other.id) or has_same_content)
 }
 
-fn Case.history(self, account: Str) -> List<Row> {
-  own = @rows
+fn Case.timeline(self, account: Str) -> List<Row> {
+  @rows
     .filter(row => row.account == account and row.day <= @until)
     .sorted_by(row => (row.day, row.line))
+}
+
+fn Case.history(self, account: Str) -> List<Row> {
+  own = @timeline(account)
   var kept = List<Row>()
   for at, row in own {
     if not own[..at].any(other => row.is_copy_of(other)) { kept.push(row) }
   }
 
   kept
+}
+
+// For the line of each duplicate, returns the kept lines that it copies, or copies a copy of.
+pub fn Case.duplicates(self) -> Map<Int, Set<Int>> {
+  var originals = Map<Int, Set<Int>>()
+  for account in accounts {
+    own = @timeline(account)
+    for at, row in own {
+      for other in own[..at].filter(each => row.is_copy_of(each)) {
+        lines = copy originals.get(other.line) else Set.of([other.line])
+        originals.get_or_insert(row.line, Set()).add_all(lines)
+      }
+    }
+  }
+
+  originals
 }
 
 // One way to meet some steps: the rows that each cites, its last day, and how many rows come before
