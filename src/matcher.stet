@@ -1,7 +1,7 @@
 // Replays one account's history against one rule.
 import ./history { History }
-import ./matches { Match, Pending, cites, is_not_canceled, justifies, next_free }
-import ./progress { Progress, Scope, end_of, is_quiet_between }
+import ./matches { Match, Pending, cites, end_of, is_not_canceled, justifies, next_free }
+import ./progress { Progress, Scope, is_quiet_between }
 import ./rules { Rule }
 
 // A rule's progress at each of its steps, since it last started afresh.
@@ -53,7 +53,7 @@ fn Attempt.see(edit self, position: Size) -> Match? {
 
     longer = @steps[index].see(@scope, index, position) else continue
     if index + 1 == @steps.size { return longer }
-    @steps[index + 1].admit(@scope.rule, index + 1, longer)
+    @steps[index + 1].admit(@scope, index + 1, longer)
   }
 
   none
@@ -87,7 +87,7 @@ fn Attempt.pass_time(edit self, now: Moment, next: Size, since: ProofOnly<Moment
       longer = @steps[index].end_silence(@scope, index, now, next, proof_only(reached)) else break
       if index + 1 == @steps.size { return longer }
       spec reached = end_of(longer)
-      @steps[index + 1].admit(@scope.rule, index + 1, longer)
+      @steps[index + 1].admit(@scope, index + 1, longer)
     }
   }
 

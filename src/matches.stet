@@ -35,6 +35,10 @@ pub spec fn start_time(found: Match, index: Int) -> Moment? {
 
 pub spec fn next_free(found: Match) -> Int { first_free(found, found.stages.size) }
 
+pub spec fn end_of(partial: Match) -> Moment {
+  start_time(partial, partial.stages.size) else Moment.epoch()
+}
+
 pub spec fn counts(threshold: Threshold, filter: Filter, event: Event) -> Bool {
   filter.matches(event) and not (threshold.is_independent and event.reporter.is_empty())
 }

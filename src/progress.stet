@@ -2,12 +2,13 @@
 //
 // A step never tries combinations of events, because the latest are always the best: they span the
 // least time, and they follow the latest partial match, which has the latest deadline.
-part proofs/progress
+part proofs/progress, proofs/covering
 
 import ./events { Event }
 import ./history { History }
 import ./matches {
-  Match, Pending, Stage, counts, has_none, meets_steps, next_free, outlasts, start_time,
+  Match, Pending, Stage, counts, end_of, first_free, has_none, is_within, meets_step, meets_steps,
+  next_free, outlasts, start_time,
 }
 import ./rules { Period, Rule, Threshold }
 
@@ -27,22 +28,33 @@ pub fn Progress.new(scope: Scope, index: Size) -> Progress {
   proved require index < scope.rule.steps.size and scope.start <= scope.history.events.size
   claim result.is_sound(scope, index, scope.start)
   claim result.has_no_waiting()
+  claim every rival: Match {
+    if index == 0 and rival.start >= scope.start { result.covers(rival, scope, index, scope.start) }
+  }
 
   // The first step has nothing to wait for.
   Progress { ready: if index == 0 { Frozen.of(Match { start: scope.start }) } else { none } }
 }
 
 // Takes a partial match that has just met the step before this one.
-pub fn Progress.admit(edit self, rule: Rule, index: Size, take partial: Match) {
-  proved require index < rule.steps.size
+pub fn Progress.admit(edit self, scope: Scope, index: Size, take partial: Match) {
+  proved require index > 0 and has_just_met(partial, scope, index - 1, next_free(partial))
+  proved require @is_sound(scope, index, next_free(partial)) and @ends_by(end_of(partial))
   claim identical(self, Progress { ..old self, waiting: @waiting })
   claim identical(@waiting.items(), old @waiting.items() + [old partial])
     or identical(@waiting.items(), old @waiting.items())
+  claim every rival: Match {
+    if (old self).covers(rival, scope, index, next_free(old partial))
+        or arrives_with(rival, index, old partial) {
+      @covers(rival, scope, index, next_free(old partial))
+    }
+  }
 
   // In a rule's final silence only the oldest matters: either it fires, or one event breaks them
   // all.
-  is_final_silence = index + 1 == rule.steps.size and rule.steps[index].demand is :silence(_)
-  if not is_final_silence or @waiting.is_empty() { @waiting.push_back(partial) }
+  steps = scope.rule.steps
+  is_last_silence = index + 1 == steps.size and steps[index].demand is :silence(_)
+  if not is_last_silence or @waiting.is_empty() { @waiting.push_back(partial) }
 }
 
 // Returns a match that's one step longer, if the event at `position` completes this step.
@@ -54,6 +66,14 @@ pub fn Progress.see(edit self, scope: Scope, index: Size, position: Size) -> Mat
   claim if result is some(longer) {
     has_just_met(longer, scope, index, position + 1)
       and end_of(longer) == scope.history.events[position].time
+      and scope.rule.steps[index].demand is :events(_)
+  }
+
+  claim every rival: Match {
+    if (old self).covers(rival, scope, index, position) {
+      @covers(rival, scope, index, position + 1)
+        and (result is not none or not ends_at_event(rival, scope, index, position))
+    }
   }
 
   step = scope.rule.steps[index]
@@ -61,8 +81,39 @@ pub fn Progress.see(edit self, scope: Scope, index: Size, position: Size) -> Mat
   match step.demand {
     :events(threshold) => {
       @end_grace(scope, index, threshold, position)
+      prove every rival: Match {
+        if (old self).covers(rival, scope, index, position) {
+          index <= rival.stages.size
+            and @covers_start(rival, index)
+            and covers_events(@counted, rival, scope, index, threshold, position)
+            and (@is_ready_for(rival, index)
+              or not counts_for(rival, scope, index, threshold, position))
+        }
+      }
+
+      prove every rival: Match {
+        if ends_at_event(rival, scope, index, position) {
+          counts_for(rival, scope, index, threshold, position)
+        }
+      }
+
       if not step.filter.matches(event) or not threshold.can_count(event) { return none }
       @count(scope, index, threshold, Counted { position, follows: try @ready })
+      prove every rival: Match {
+        if (old self).covers(rival, scope, index, position) {
+          covers_events(@counted, rival, scope, index, threshold, position + 1)
+        }
+      }
+
+      prove every rival: Match {
+        if (old self).covers(rival, scope, index, position)
+            and ends_at_event(rival, scope, index, position) {
+          is_complete(@counted, scope, index, threshold, position)
+        }
+      } by {
+        rival_is_matched(@counted, rival, scope, index, threshold, position)
+      }
+
       @completed(scope, index, threshold, position)
     }
     :silence(_) => {
@@ -78,9 +129,21 @@ fn Progress.end_grace(edit self, scope: Scope, index: Size, threshold: Threshold
   proved require @is_current(scope, index, scope.history.events[position].time)
   claim @is_sound(scope, index, position)
   claim @is_current(scope, index, scope.history.events[position].time)
+  claim identical(@counted, old @counted)
+  claim every rival: Match {
+    if index <= rival.stages.size and (old self).covers_start(rival, index) {
+      @covers_start(rival, index)
+        and (@is_ready_for(rival, index)
+          or not counts_for(rival, scope, index, threshold, position))
+    }
+  }
 
   now = scope.history.events[position].time
   while @waiting.first() is some(oldest) and threshold.is_past_grace(oldest.end(), now) {
+    invariant every rival: Match {
+      if (old self).covers_start(rival, index) { @covers_start(rival, index) }
+    }
+
     @ready = Frozen.of(oldest)
     @waiting.pop_front()
   }
@@ -98,11 +161,23 @@ fn Progress.count(
   claim are_counted(@counted, scope, index, threshold, old newest.position + 1)
   claim @counted.size > 0 and @counted[@counted.size - 1].position == old newest.position
   claim identical(self, Progress { ..old self, counted: @counted })
+  claim every each in @counted {
+    identical(each, old newest) or any kept in old @counted { identical(each, kept) }
+  }
+
+  claim every at in 0..old newest.position + 1 {
+    if at == old newest.position
+        or makes_up_for(old @counted, scope.history.events, threshold, at) {
+      makes_up_for(@counted, scope.history.events, threshold, at)
+    }
+  }
 
   events = scope.history.events
   if threshold.is_independent {
     reporter = events[newest.position].reporter
-    @counted.retain(each => events[each.position].reporter != reporter)
+    if @counted.find_where(each => events[each.position].reporter == reporter) is some(at) {
+      @counted.remove(at)
+    }
   }
 
   if @counted.size == threshold.count { @counted.remove(0) }
@@ -125,6 +200,8 @@ fn Progress.completed(
     has_just_met(longer, scope, index, position + 1)
       and end_of(longer) == scope.history.events[position].time
   }
+
+  claim if is_complete(@counted, scope, index, threshold, position) { result is not none }
 
   if @counted.size < threshold.count { return none }
   first = @counted[0]
@@ -159,6 +236,29 @@ pub fn Progress.end_silence(
       and @is_open_at(scope, index, end_of(longer))
   } else {
     @is_open_at(scope, index, now)
+  }
+
+  claim if result is none {
+    identical(self, old self)
+  } else {
+    scope.rule.steps[index].demand is :silence(_)
+  }
+
+  claim every rival: Match {
+    if (old self).covers(rival, scope, index, next)
+        and ends_in_silence(rival, scope, index, now, next) {
+      result is some(longer)
+        and end_of(longer) <= rival.stages[index].end
+        and (is_final_silence(scope.rule, index)
+          or @covers(rival, scope, index, next)
+          or arrives_with(rival, index + 1, longer))
+    }
+  }
+
+  claim every rival: Match {
+    if (old self).covers(rival, scope, index, next) and not is_over(rival, scope, index, now) {
+      is_final_silence(scope.rule, index) or @covers(rival, scope, index, next)
+    }
   }
 
   :silence(period) = scope.rule.steps[index].demand else return none

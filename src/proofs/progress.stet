@@ -1,10 +1,6 @@
 // What each step's Progress keeps true. `seen` is how many of the history's events have been seen.
 part of progress
 
-pub spec fn end_of(partial: Match) -> Moment {
-  start_time(partial, partial.stages.size) else Moment.epoch()
-}
-
 // The partial match meets every step before `index`.
 pub spec fn reaches(partial: Match, scope: Scope, index: Int, seen: Int) -> Bool {
   meets_steps(scope.rule, scope.history, partial, index)
@@ -84,6 +80,7 @@ pub spec fn Progress.is_sound(self, scope: Scope, index: Int, seen: Int) -> Bool
       :events(threshold) => are_counted(@counted, scope, index, threshold, seen)
         and (if @ready is some(partial) {
           is_ready(partial, scope, index, threshold, seen)
+            and every later in waiting { end_of(partial) <= end_of(later) }
         } else {
           true
         })
@@ -93,10 +90,13 @@ pub spec fn Progress.is_sound(self, scope: Scope, index: Int, seen: Int) -> Bool
     }
 }
 
-pub spec fn Progress.has_no_waiting(self) -> Bool { @waiting.items().size == 0 }
+pub spec fn Progress.has_no_waiting(self) -> Bool {
+  @waiting.items().size == 0 and not (@ready is some(partial) and partial.stages.size > 0)
+}
 
 pub spec fn Progress.ends_by(self, time: Moment) -> Bool {
-  every partial in @waiting.items() { end_of(partial) <= time }
+  (every partial in @waiting.items() { end_of(partial) <= time })
+    and not (@ready is some(partial) and partial.stages.size > 0 and end_of(partial) > time)
 }
 
 // No silence that ended before this time is still waiting.
