@@ -3,10 +3,14 @@ import ./events { Event }
 
 pub data Duplicate { line: Size, earlier_line: Size }
 
+// The last instant of a replay. A silence can only end then if there's an instant after it, as
+// there is after every time that can be written, since a Moment goes on for 10,000 years longer.
+pub type Cutoff = Moment where it + 1us > it
+
 // All that happened to one account up to and including `until`. A rule only ever sees one of these.
 pub type History {
   pub readonly account: Text,
-  pub readonly until: Moment,
+  pub readonly until: Cutoff,
   pub readonly events: List<Event>,
   pub readonly duplicates: List<Duplicate>,
 }
@@ -98,7 +102,7 @@ fn content_key(event: Event) -> ContentKey {
   }
 }
 
-fn History.of(account: Str, take events: List<Event>, until: Moment) -> History {
+fn History.of(account: Str, take events: List<Event>, until: Cutoff) -> History {
   proved require every event in events { event.account == account and event.time <= until }
   claim result.account == account and result.until == until
   claim result.keeps_originals(by_time(old events))
@@ -154,7 +158,7 @@ fn History.of(account: Str, take events: List<Event>, until: Moment) -> History 
 }
 
 // Events after `until` are left out.
-pub fn by_account(take events: List<Event>, until: Moment) -> List<History> {
+pub fn by_account(take events: List<Event>, until: Cutoff) -> List<History> {
   claim are_histories_of(result, old events, until)
 
   spec all = events

@@ -149,6 +149,16 @@ test "an event from the future doesn't end a silence" with scenarios {
   })
 }
 
+test "a silence can end at the last time that can be written" with scenarios {
+  with_tool(() => {
+    write_file("rules", closing)
+    write_file("in", "time,account,kind\n9999-12-17T23:59:59.999999Z,ann,warning")
+    expect run_command("rules in --until 9999-12-31T23:59:59.999998Z").stdout == ""
+    expect run_command("rules in --until 9999-12-31T23:59:59.999999Z").stdout.contains("closure")
+    expect run_command("rules in --until 10000-01-01").exit_code == 2
+  })
+}
+
 test "a replay into the future is called a forecast" with scenarios {
   with_tool(() => {
     expect run_command("rules in --until 2028-01-01").stderr.contains("forecast")

@@ -1,7 +1,14 @@
 // Replays one account's history against one rule.
+part proofs/matcher
+
 import ./history { History }
-import ./matches { Match, Pending, cites, end_of, is_not_canceled, justifies, next_free }
-import ./progress { Progress, Scope, is_quiet_between }
+import ./matches {
+  Match, Pending, cites, end_of, forestalls, is_no_later, is_not_canceled, justifies, meets_steps,
+  miss_nothing, next_free,
+}
+import ./progress {
+  Progress, Scope, arrives_with, ends_at_event, ends_in_silence, goes_on, is_over, is_quiet_between,
+}
 import ./rules { Rule }
 
 // A rule's progress at each of its steps, since it last started afresh.
@@ -25,9 +32,18 @@ fn Attempt.new(scope: Scope) -> Attempt {
   proved require scope.start <= scope.history.events.size
   claim identical(result.scope, scope)
   claim every now: Moment { result.is_sound(scope.start, now) }
+  claim every now: Moment { result.misses_nothing(scope.start, now) }
 
   var steps = List<Progress>()
   for index in 0..scope.rule.steps.size { steps.push(Progress(scope, index)) }
+  prove every rival: Match {
+    if is_rival(rival, scope) {
+      keeps_up(steps, rival, scope, 0, scope.start)
+        and every stage in rival.stages { stage.next > scope.start }
+    }
+  } by {
+    starts_with_an_event(rival, scope, rival.stages.size)
+  }
 
   Attempt { scope, steps }
 }
@@ -36,12 +52,14 @@ fn Attempt.new(scope: Scope) -> Attempt {
 fn Attempt.see(edit self, position: Size) -> Match? {
   proved require position < @scope.history.events.size
   proved require @is_sound(position, @scope.history.events[position].time)
+  proved require @misses_nothing(position, @scope.history.events[position].time)
   proved require not @scope.rule.is_canceled_by(@scope.history.events[position])
   claim identical(@scope, old @scope)
   claim if result is some(found) {
-    is_whole(found, @scope, position + 1)
+    is_whole(found, @scope, position + 1) and is_first(found, @scope)
   } else {
     @is_sound(position + 1, @scope.history.events[position].time)
+      and @misses_nothing(position + 1, @scope.history.events[position].time)
   }
 
   spec now = @scope.history.events[position].time
@@ -50,9 +68,50 @@ fn Attempt.see(edit self, position: Size) -> Match? {
   for index in reverse 0..@steps.size {
     invariant every at, step in @steps { step.is_current(@scope, at, now) }
     invariant every at in index..@steps.size { @steps[at].is_sound(@scope, at, position + 1) }
+    invariant every at in 0..index { identical(@steps[at], old @steps[at]) }
+
+    // The rivals that this event takes to the step at `index` have yet to be admitted.
+    invariant every rival: Match {
+      every at in index..@steps.size + 1 {
+        if is_rival(rival, @scope)
+            and is_waiting_at(
+              rival,
+              @scope,
+              at,
+              if at == index { position } else { position + 1 },
+              now,
+            ) {
+          keeps_up(@steps, rival, @scope, at, position + 1)
+        }
+      }
+    }
+
+    prove every rival: Match { tracks(old @steps, rival, @scope, index, position, now) }
+    prove every rival: Match {
+      if is_rival(rival, @scope)
+          and has_arrived(rival, @scope, index + 1, position + 1, now)
+          and not has_arrived(rival, @scope, index + 1, position, now) {
+        ends_at_event(rival, @scope, index, position)
+          and rival.stages[index].end == now
+          and keeps_up(@steps, rival, @scope, index, position)
+      }
+    } by {
+      arrives_by_event(rival, @scope, index, position, now)
+    }
 
     longer = @steps[index].see(@scope, index, position) else continue
-    if index + 1 == @steps.size { return longer }
+    if index + 1 == @steps.size {
+      prove every rival: Match {
+        if is_rival(rival, @scope) and rival.stages.size == @steps.size {
+          is_no_later(longer, rival)
+        }
+      } by {
+        is_still_to_come(rival, @scope, position, now)
+      }
+
+      return longer
+    }
+
     @steps[index + 1].admit(@scope, index + 1, longer)
   }
 
@@ -63,8 +122,13 @@ fn Attempt.see(edit self, position: Size) -> Match? {
 // the time of the last event that was seen.
 fn Attempt.pass_time(edit self, now: Moment, next: Size, since: ProofOnly<Moment>) -> Match? {
   proved require @is_sound(next, since) and is_quiet_between(@scope.history, next, since, now)
+  proved require @misses_nothing(next, since)
   claim identical(@scope, old @scope)
-  claim if result is some(found) { is_whole(found, @scope, next) } else { @is_sound(next, now) }
+  claim if result is some(found) {
+    is_whole(found, @scope, next) and is_first(found, @scope)
+  } else {
+    @is_sound(next, now) and @misses_nothing(next, now)
+  }
 
   // Going forward lets one silence end and the next one pass, with no event between them.
   for index in 0..@steps.size {
@@ -75,6 +139,22 @@ fn Attempt.pass_time(edit self, now: Moment, next: Size, since: ProofOnly<Moment
     invariant every at in 0..index { @steps[at].is_open_at(@scope, at, now) }
     invariant every at in index..@steps.size { @steps[at].is_open_at(@scope, at, since) }
 
+    invariant are_tracked(@steps, @scope, index, next, since, now)
+    invariant every rival: Match {
+      if arrives_between(rival, @scope, index, next, since, now) {
+        keeps_up(@steps, rival, @scope, index, next)
+      }
+    }
+
+    prove every rival: Match {
+      if arrives_between(rival, @scope, index + 1, next, since, now) {
+        ends_in_silence(rival, @scope, index, now, next)
+          and keeps_up(@steps, rival, @scope, index, next)
+      }
+    } by {
+      arrives_by_silence(rival, @scope, index, next, since, now)
+    }
+
     spec var reached: Moment = since
     loop {
       invariant @steps.size == @scope.rule.steps.size and since <= reached <= now
@@ -84,8 +164,29 @@ fn Attempt.pass_time(edit self, now: Moment, next: Size, since: ProofOnly<Moment
         @steps[at].is_open_at(@scope, at, since) and @steps[at].ends_by(reached)
       }
 
+      invariant are_tracked(@steps, @scope, index + 1, next, since, now)
+      invariant every rival: Match {
+        if arrives_between(rival, @scope, index + 1, next, since, now) {
+          keeps_up(@steps, rival, @scope, index, next)
+            or keeps_up(@steps, rival, @scope, index + 1, next)
+        }
+      }
+
       longer = @steps[index].end_silence(@scope, index, now, next, proof_only(reached)) else break
-      if index + 1 == @steps.size { return longer }
+      if index + 1 == @steps.size {
+        prove every rival: Match {
+          if is_rival(rival, @scope) and rival.stages.size == @steps.size {
+            is_no_later(longer, rival)
+          }
+        } by {
+          if not has_arrived(rival, @scope, index + 1, next, now) {
+            is_still_to_come(rival, @scope, next, now)
+          }
+        }
+
+        return longer
+      }
+
       spec reached = end_of(longer)
       @steps[index + 1].admit(@scope, index + 1, longer)
     }
@@ -115,6 +216,7 @@ pub data Replay { matches: List<Match>, pending: Pending? }
 pub fn replay(rule: Rule, history: History) -> Replay {
   claim every found in result.matches { justifies(rule, history, found) }
   claim are_apart(result.matches)
+  claim miss_nothing(result.matches, rule, history)
 
   // No event is cited by two matches.
   claim every j in 0..result.matches.size {
@@ -129,7 +231,8 @@ pub fn replay(rule: Rule, history: History) -> Replay {
   spec var since = history.events.first()?.time else history.until
   for position, event in history.events {
     invariant identical(attempt.scope.rule, rule) and identical(attempt.scope.history, history)
-    invariant attempt.is_sound(position, since)
+    invariant attempt.is_sound(position, since) and attempt.misses_nothing(position, since)
+    invariant forestall_before(matches, rule, history, attempt.scope.start)
 
     // Every match so far ended before the current attempt began, so the next can't overlap them.
     invariant are_apart(matches)
@@ -139,13 +242,16 @@ pub fn replay(rule: Rule, history: History) -> Replay {
 
     // A match uses up every event so far, so the rule starts afresh after each one.
     if attempt.pass_time(event.time, position, proof_only(since)) is some(found) {
+      proof match_forestalls(matches, found, attempt.scope)
       matches.push(found)
       attempt = Attempt(Scope { rule, history, start: position })
     }
 
     if rule.is_canceled_by(event) {
+      proof cancel_loses_nothing(matches, attempt, attempt.scope, position)
       attempt = Attempt(Scope { rule, history, start: position + 1 })
     } else if attempt.see(position) is some(found) {
+      proof match_forestalls(matches, found, attempt.scope)
       matches.push(found)
       attempt = Attempt(Scope { rule, history, start: position + 1 })
     }
@@ -156,9 +262,12 @@ pub fn replay(rule: Rule, history: History) -> Replay {
   // The history includes its last instant.
   after_end = history.until + 1us
   if attempt.pass_time(after_end, history.events.size, proof_only(since)) is some(found) {
+    proof match_forestalls(matches, found, attempt.scope)
     matches.push(found)
+    proof all_are_used_up(matches, rule, history)
     return Replay { matches, pending: none }
   }
 
+  proof no_rival_is_left(matches, attempt, attempt.scope)
   Replay { matches, pending: attempt.pending(after_end) }
 }

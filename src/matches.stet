@@ -148,3 +148,21 @@ pub spec fn cites(found: Match, position: Int) -> Bool {
     any at in stage.positions { at == position }
   }
 }
+
+pub spec fn is_no_later(found: Match, rival: Match) -> Bool {
+  end_of(found) <= end_of(rival) and next_free(found) <= next_free(rival)
+}
+
+// The one reason that a way to meet a rule may not fire: a match that fired no later has used up
+// events from where it starts. A match forestalls itself.
+pub spec fn forestalls(found: Match, rival: Match) -> Bool {
+  is_no_later(found, rival) and rival.start < next_free(found)
+}
+
+pub spec fn miss_nothing(matches: [Match], rule: Rule, history: History) -> Bool {
+  every rival: Match {
+    if justifies(rule, history, rival) {
+      any found in matches { forestalls(found, rival) }
+    }
+  }
+}
