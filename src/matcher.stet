@@ -3,8 +3,8 @@ part proofs/matcher
 
 import ./history { History }
 import ./matches {
-  Match, Pending, cites, end_of, forestalls, is_no_later, is_not_canceled, justifies, meets_steps,
-  miss_nothing, next_free,
+  Match, Pending, cites, comes_after, is_as_far, is_open, end_of, forestalls, is_no_later,
+  is_not_canceled, justifies, meets_steps, miss_nothing, next_free,
 }
 import ./progress {
   Progress, Scope, arrives_with, ends_at_event, ends_in_silence, goes_on, is_over, is_quiet_between,
@@ -197,7 +197,27 @@ fn Attempt.pass_time(edit self, now: Moment, next: Size, since: ProofOnly<Moment
 
 // Returns the partial match that has come furthest.
 fn Attempt.pending(self, now: Moment) -> Pending? {
+  proved require now == @scope.history.until + 1us
+  proved require @is_sound(@scope.history.events.size, now)
+    and @misses_nothing(@scope.history.events.size, now)
+  claim if result is some(pending) { is_open_in(pending, @scope) }
+  claim every rival: Pending {
+    if is_open_in(rival, @scope) { is_as_far(result, rival) }
+  }
+
+  prove every rival: Pending {
+    if is_open_in(rival, @scope) {
+      keeps_up(@steps, rival.partial, @scope, rival.partial.stages.size, @scope.history.events.size)
+    }
+  } by {
+    open_match_is_covered(rival, self)
+  }
+
   for index, step in reverse @steps {
+    invariant every rival: Pending {
+      if is_open_in(rival, @scope) { rival.partial.stages.size < index }
+    }
+
     if step.pending(@scope, index, now) is some(pending) { return pending }
   }
 
@@ -213,10 +233,24 @@ pub spec fn are_apart(matches: [Match]) -> Bool {
 
 pub data Replay { matches: List<Match>, pending: Pending? }
 
+// If the events that weren't used up hold any open partial match, one is shown, and none has met
+// more steps.
+pub spec fn Replay.shows_furthest(self, rule: Rule, history: History) -> Bool {
+  (if @pending is some(pending) {
+    is_open(rule, history, pending) and comes_after(pending.partial, @matches)
+  })
+    and every rival: Pending {
+      if is_open(rule, history, rival) and comes_after(rival.partial, @matches) {
+        is_as_far(@pending, rival)
+      }
+    }
+}
+
 pub fn replay(rule: Rule, history: History) -> Replay {
   claim every found in result.matches { justifies(rule, history, found) }
   claim are_apart(result.matches)
   claim miss_nothing(result.matches, rule, history)
+  claim result.shows_furthest(rule, history)
 
   // No event is cited by two matches.
   claim every j in 0..result.matches.size {
@@ -233,6 +267,7 @@ pub fn replay(rule: Rule, history: History) -> Replay {
     invariant identical(attempt.scope.rule, rule) and identical(attempt.scope.history, history)
     invariant attempt.is_sound(position, since) and attempt.misses_nothing(position, since)
     invariant forestall_before(matches, rule, history, attempt.scope.start)
+    invariant had_to_restart(matches, attempt.scope)
 
     // Every match so far ended before the current attempt began, so the next can't overlap them.
     invariant are_apart(matches)
@@ -265,6 +300,7 @@ pub fn replay(rule: Rule, history: History) -> Replay {
     proof match_forestalls(matches, found, attempt.scope)
     matches.push(found)
     proof all_are_used_up(matches, rule, history)
+    proof nothing_is_open(matches, rule, history)
     return Replay { matches, pending: none }
   }
 

@@ -166,3 +166,68 @@ pub spec fn miss_nothing(matches: [Match], rule: Rule, history: History) -> Bool
     }
   }
 }
+
+// These events could be the first of a step's, if it ended at `now`.
+pub spec fn are_a_start(
+  threshold: Threshold,
+  filter: Filter,
+  events: [Event],
+  partial: Match,
+  positions: [Size],
+  now: Moment,
+) -> Bool {
+  start = start_time(partial, partial.stages.size)
+  positions.size < threshold.count
+    and is_within(threshold.deadline, start, now)
+    and every at in positions {
+      0 <= next_free(partial) <= at < events.size
+        and counts(threshold, filter, events[at])
+        and outlasts(threshold.grace, start, events[at].time)
+        and is_within(threshold.window, events[at].time, now)
+    }
+    and every j in 0..positions.size {
+      every i in 0..j {
+        positions[i] < positions[j]
+          and not (threshold.is_independent
+            and events[positions[i]].reporter == events[positions[j]].reporter)
+      }
+    }
+}
+
+// The step hasn't been met by the end of the replay, and nothing so far rules it out.
+pub spec fn can_go_on(step: Step, history: History, pending: Pending) -> Bool {
+  match step.demand {
+    :events(threshold) => are_a_start(
+      threshold,
+      step.filter,
+      history.events,
+      pending.partial,
+      pending.counted,
+      history.until + 1us,
+    )
+    :silence(period) => pending.counted.size == 0
+      and history.until - end_of(pending.partial) < period
+      and has_none(step.filter, history.events, next_free(pending.partial), history.events.size)
+  }
+}
+
+pub spec fn has_begun(pending: Pending) -> Bool {
+  pending.partial.stages.size > 0 or pending.counted.size > 0
+}
+
+pub spec fn is_open(rule: Rule, history: History, pending: Pending) -> Bool {
+  index = pending.partial.stages.size
+  index < rule.steps.size
+    and has_begun(pending)
+    and meets_steps(rule, history, pending.partial, index)
+    and is_not_canceled(rule, history, pending.partial.start, history.events.size)
+    and can_go_on(rule.steps[index], history, pending)
+}
+
+pub spec fn comes_after(partial: Match, matches: [Match]) -> Bool {
+  every found in matches { next_free(found) <= partial.start }
+}
+
+pub spec fn is_as_far(shown: Pending?, rival: Pending) -> Bool {
+  shown is some(pending) and pending.partial.stages.size >= rival.partial.stages.size
+}

@@ -7,8 +7,8 @@ part proofs/progress, proofs/covering
 import ./events { Event }
 import ./history { History }
 import ./matches {
-  Match, Pending, Stage, counts, end_of, first_free, has_none, is_within, meets_step, meets_steps,
-  next_free, outlasts, start_time,
+  Match, Pending, Stage, are_a_start, can_go_on, counts, has_begun, end_of, first_free, has_none,
+  is_within, meets_step, meets_steps, next_free, outlasts, start_time,
 }
 import ./rules { Period, Rule, Threshold }
 
@@ -271,6 +271,23 @@ pub fn Progress.end_silence(
 
 // Returns the partial match that's nearest to meeting this step, of those that still can.
 pub fn Progress.pending(self, scope: Scope, index: Size, now: Moment) -> Pending? {
+  proved require @is_sound(scope, index, scope.history.events.size)
+  proved require now == scope.history.until + 1us and @is_open_at(scope, index, now)
+  claim if result is some(pending) {
+    reaches(pending.partial, scope, index, scope.history.events.size)
+      and has_begun(pending)
+      and can_go_on(scope.rule.steps[index], scope.history, pending)
+  }
+
+  claim every rival: Pending {
+    if rival.partial.stages.size == index
+        and has_begun(rival)
+        and can_go_on(scope.rule.steps[index], scope.history, rival)
+        and @covers(rival.partial, scope, index, scope.history.events.size) {
+      result is not none
+    }
+  }
+
   :events(threshold) = scope.rule.steps[index].demand
     else return Pending { partial: try @waiting.first() }
 

@@ -219,3 +219,57 @@ proof fn all_are_used_up(matches: [Match], rule: Rule, history: History) {
     starts_with_an_event(rival, Scope { rule, history, start: 0 }, rival.stages.size)
   }
 }
+
+// An attempt only starts afresh after a match, or after an event that cancels it.
+spec fn had_to_restart(matches: [Match], scope: Scope) -> Bool {
+  scope.start == 0
+    or (any found in matches { next_free(found) == scope.start })
+    or (scope.start <= scope.history.events.size
+      and scope.rule.is_canceled_by(scope.history.events[scope.start - 1]))
+}
+
+spec fn is_open_in(pending: Pending, scope: Scope) -> Bool {
+  is_open(scope.rule, scope.history, pending) and pending.partial.start >= scope.start
+}
+
+proof fn open_match_is_covered(rival: Pending, attempt: Attempt) {
+  require is_open_in(rival, attempt.scope) and attempt.steps.size == attempt.scope.rule.steps.size
+  require attempt.misses_nothing(
+    attempt.scope.history.events.size,
+    attempt.scope.history.until + 1us,
+  )
+  claim keeps_up(
+    attempt.steps, rival.partial, attempt.scope, rival.partial.stages.size,
+    attempt.scope.history.events.size,
+  )
+
+  scope = attempt.scope
+  index = rival.partial.stages.size
+  prove index == 0 or goes_on(rival.partial, scope, index - 1)
+  prove tracks(
+    attempt.steps,
+    rival.partial,
+    scope,
+    index,
+    scope.history.events.size,
+    scope.history.until + 1us,
+  )
+}
+
+proof fn nothing_is_open(matches: [Match], rule: Rule, history: History) {
+  require matches.size > 0 and next_free(matches[matches.size - 1]) == history.events.size
+  claim every rival: Pending {
+    not (is_open(rule, history, rival) and comes_after(rival.partial, matches))
+  }
+
+  prove every rival: Pending {
+    if is_open(rule, history, rival) { rival.partial.start < history.events.size }
+  } by {
+    if rival.partial.stages.size > 0 {
+      starts_with_an_event(rival.partial, Scope { rule, history, start: 0 }, 1)
+      prove goes_on(rival.partial, Scope { rule, history, start: 0 }, 0)
+    } else {
+      prove rival.partial.start <= rival.counted[0] < history.events.size
+    }
+  }
+}
