@@ -1,8 +1,11 @@
 // The harm that a proposal must never do, in terms of its events and their times alone.
 import ./events { Event }
-import ./history { History, are_histories_of, is_duplicate, is_same_complaint, timeline }
-import ./matches { Match, justifies }
-import ./rules { Rule }
+import ./history { History, are_histories_of, in_order, is_duplicate, is_same_complaint, timeline }
+import ./matches {
+  Match, Stage, counts, is_within, justifies, meets_threshold, next_free, start_time,
+}
+import ./proposals { Need, Watch }
+import ./rules { Rule, Threshold }
 
 // A threshold is met by that many complaints, and none is a copy of another.
 pub proof fn duplicates_never_count_twice(rule: Rule, history: History, found: Match, index: Size) {
@@ -97,4 +100,47 @@ pub proof fn only_duplicates_fall_in_a_silence(
   }
 
   silence_is_whole(rule, history, found, index)
+}
+
+// The step is met by those that were counted and as many new events as a need asks for, at times
+// that it allows. `events` is the history with the new ones added, and `stage` cites them all.
+pub proof fn doing_what_is_needed_meets_the_step(
+  watch: Watch,
+  need: Need,
+  threshold: Threshold,
+  events: [Event],
+  stage: Stage,
+) {
+  spec step = watch.rule.steps[watch.pending.partial.stages.size]
+  spec known = watch.history.events.size
+
+  require step.demand == :events(threshold) and watch.takes(need)
+  require events.size == known + need.events
+    and events[..known] == watch.history.events
+    and in_order(events)
+  require stage.positions == watch.pending.counted + range_list(known, events.size)
+  require stage.next == events.size and stage.end == events[events.size - 1].time
+  require every at in known..events.size {
+    events[at].time > watch.history.until
+      and need.allows(events[at].time)
+      and counts(threshold, step.filter, events[at])
+  }
+
+  // A need leaves these two to the step's own words, which are printed with it.
+  require is_within(threshold.window, events[known].time, stage.end)
+  require every at in known..events.size {
+    every other in stage.positions {
+      other == at
+        or not (threshold.is_independent and events[other].reporter == events[at].reporter)
+    }
+  }
+
+  claim meets_threshold(
+    threshold,
+    step.filter,
+    events,
+    next_free(watch.pending.partial),
+    start_time(watch.pending.partial, watch.pending.partial.stages.size),
+    stage,
+  )
 }

@@ -1,8 +1,8 @@
 // Runs every rule over every account.
 import ./history { History }
 import ./matcher
-import ./matches { Match, Pending, justifies }
-import ./rules { Rule }
+import ./matches { Match, Pending, end_of, is_open, is_within, justifies, outlasts, start_time }
+import ./rules { Rule, Threshold }
 
 // A rule's action, proposed for an account because of this match.
 pub type Proposal {
@@ -15,13 +15,44 @@ pub type Proposal {
 pub fn Proposal.time(self) -> Moment { @evidence.end() }
 
 // A rule that an account had begun to meet when the replay ended.
-pub data Watch { rule: read Rule, history: read History, pending: Pending }
+pub type Watch {
+  pub readonly rule: read Rule,
+  pub readonly history: read History,
+  pub readonly pending: Pending,
+}
+  claim is_open(@rule, @history, @pending)
 
 // What the next step still takes: this many events between these times, or with 0, silence until
 // `end`. `after` is only given while a grace period is running.
 pub data Need { events: Size, after: Moment? = none, end: Moment? = none }
 
+pub spec fn Need.allows(self, time: Moment) -> Bool {
+  not (@after is some(after) and time <= after) and not (@end is some(end) and time > end)
+}
+
+// An event at this time would count toward the next step, with those that have been counted.
+pub spec fn Watch.is_on_time(self, threshold: Threshold, time: Moment) -> Bool {
+  start = start_time(@pending.partial, @pending.partial.stages.size)
+  outlasts(threshold.grace, start, time)
+    and is_within(threshold.deadline, start, time)
+    and every at in @pending.counted { is_within(threshold.window, @history.events[at].time, time) }
+}
+
+// Of the times still to come, a need allows just those that would do.
+pub spec fn Watch.takes(self, need: Need) -> Bool {
+  match @rule.steps[@pending.partial.stages.size].demand {
+    :silence(period) =>
+      need.events == 0 and need.after is none and need.end == end_of(@pending.partial) + period
+    :events(threshold) => need.events + @pending.counted.size == threshold.count
+      and every time: Moment {
+        time <= @history.until or need.allows(time) == @is_on_time(threshold, time)
+      }
+  }
+}
+
 pub fn Watch.need(self) -> Need {
+  claim @takes(result)
+
   Pending { partial, counted } = @pending
   match @rule.steps[partial.stages.size].demand {
     :silence(period) => Need { events: 0, end: partial.end() + period }
