@@ -2,9 +2,9 @@
 import ./events { Event }
 import ./history { History, are_histories_of, in_order, is_duplicate, is_same_complaint, timeline }
 import ./matches {
-  Match, Stage, counts, is_within, justifies, meets_threshold, next_free, start_time,
+  Match, Stage, cites, counts, is_within, justifies, meets_threshold, next_free, start_time,
 }
-import ./proposals { Need, Watch }
+import ./proposals { Findings, Need, Watch }
 import ./rules { Rule, Threshold }
 
 // A threshold is met by that many complaints, and none is a copy of another.
@@ -38,6 +38,31 @@ pub proof fn accounts_never_combine(rule: Rule, history: History, found: Match) 
   require justifies(rule, history, found)
   claim every stage in found.stages {
     every at in stage.positions { history.events[at].account == history.account }
+  }
+}
+
+pub proof fn no_event_triggers_a_rule_twice(findings: Findings, position: Size) {
+  require findings.repeat_nothing()
+  claim every i, a in findings.proposals {
+    every j, b in findings.proposals {
+      i == j
+        or not (a.is_for(b.rule, b.history)
+          and cites(a.evidence, position)
+          and cites(b.evidence, position))
+    }
+  }
+}
+
+// However the events meet a rule, staff hear of it by then.
+pub proof fn no_account_is_overlooked(
+  findings: Findings,
+  rule: Rule,
+  history: History,
+  way: Match,
+) {
+  require findings.miss_nothing(rule, history) and justifies(rule, history, way)
+  claim any proposal in findings.proposals {
+    proposal.is_for(rule, history) and proposal.time() <= way.end()
   }
 }
 

@@ -1,7 +1,10 @@
 // Reads a file of patterns. README.md describes the language.
 import unicode
 import ./events { Columns }
-import ./rules { Action, Condition, Count, Demand, Field, Filter, Period, Rule, Step, Threshold }
+import ./rules {
+  Action, Condition, Count, Demand, Field, Filter, Period, Rule, Step, Threshold,
+  have_different_names,
+}
 import ./tokens { Tokens }
 
 pub data Patterns { kinds: List<Text>, rules: List<Rule> }
@@ -15,10 +18,14 @@ const keywords: List<Text> = [
 type Parser { tokens: Tokens, columns: Columns, kinds: List<Text> = [] }
 
 pub fn parse(text: Str, columns: Columns) -> Patterns {
+  claim if succeeds { have_different_names(result.rules) }
+
   var parser = Parser { tokens: Tokens.of(text), columns }
   parser.declare_kinds()
   var rules = List<Rule>()
   loop {
+    invariant have_different_names(rules)
+
     rules.push(parser.rule(rules))
     if parser.tokens.is_at_end() { break }
   }
@@ -44,6 +51,10 @@ fn Parser.declare_kinds(edit self) {
 }
 
 fn Parser.rule(edit self, earlier: [Rule]) -> Rule {
+  claim if succeeds {
+    every rule in earlier { rule.name != result.name }
+  }
+
   @tokens.need("rule")
   name = @tokens.name("the rule's name")
   if earlier.any(rule => rule.name == name) {

@@ -1,8 +1,13 @@
 // Runs every rule over every account.
-import ./history { History }
+part proofs/proposals
+
+import ./history { History, have_different_accounts }
 import ./matcher
-import ./matches { Match, Pending, end_of, is_open, is_within, justifies, outlasts, start_time }
-import ./rules { Rule, Threshold }
+import ./matches {
+  Match, Pending, end_of, forestalls, is_as_far, next_free, is_open, is_within, justifies, outlasts,
+  start_time,
+}
+import ./rules { Rule, Threshold, have_different_names }
 
 // A rule's action, proposed for an account because of this match.
 pub type Proposal {
@@ -75,19 +80,118 @@ pub fn Watch.need(self) -> Need {
 
 pub data Findings { proposals: List<Proposal>, watches: List<Watch> }
 
+pub spec fn Proposal.is_for(self, rule: Rule, history: History) -> Bool {
+  @rule.name == rule.name and @history.account == history.account
+}
+
+pub spec fn Watch.is_for(self, rule: Rule, history: History) -> Bool {
+  @rule.name == rule.name and @history.account == history.account
+}
+
+pub spec fn are_apart(a: Proposal, b: Proposal) -> Bool {
+  not a.is_for(b.rule, b.history)
+    or next_free(a.evidence) <= b.evidence.start
+    or next_free(b.evidence) <= a.evidence.start
+}
+
+// No proposal has used up this partial match's events.
+spec fn Findings.leave_free(self, partial: Match, rule: Rule, history: History) -> Bool {
+  every proposal in @proposals {
+    not proposal.is_for(rule, history) or next_free(proposal.evidence) <= partial.start
+  }
+}
+
+// For one rule and account, no event serves twice, and there's at most one watch.
+pub spec fn Findings.repeat_nothing(self) -> Bool {
+  (every j in 0..@proposals.size {
+    every i in 0..j { are_apart(@proposals[i], @proposals[j]) }
+  })
+    and (every j in 0..@watches.size {
+      every i in 0..j {
+        not @watches[i].is_for(@watches[j].rule, @watches[j].history)
+      }
+    })
+    and every watch in @watches {
+      @leave_free(watch.pending.partial, watch.rule, watch.history)
+    }
+}
+
+// Each way to meet the rule is proposed or forestalled, and the furthest open one is watched.
+pub spec fn Findings.miss_nothing(self, rule: Rule, history: History) -> Bool {
+  (every rival: Match {
+    if justifies(rule, history, rival) {
+      any proposal in @proposals {
+        proposal.is_for(rule, history) and forestalls(proposal.evidence, rival)
+      }
+    }
+  })
+    and every rival: Pending {
+      if is_open(rule, history, rival) and @leave_free(rival.partial, rule, history) {
+        any watch in @watches {
+          watch.is_for(rule, history) and is_as_far(watch.pending, rival)
+        }
+      }
+    }
+}
+
+pub spec fn Findings.come_from(self, rules: [Rule], histories: [History]) -> Bool {
+  (every proposal in @proposals { rules.has(proposal.rule) and histories.has(proposal.history) })
+    and every watch in @watches { rules.has(watch.rule) and histories.has(watch.history) }
+}
+
+pub spec fn Findings.are_of(self, rules: [Rule], histories: [History]) -> Bool {
+  @come_from(rules, histories) and @repeat_nothing() and every history in histories {
+    every rule in rules { @miss_nothing(rule, history) }
+  }
+}
+
+fn Findings.add(edit self, rule: Rule, history: History) {
+  from rule, history
+  proved require @repeat_nothing() and @have_none_for(rule, history)
+  claim @repeat_nothing() and @miss_nothing(rule, history)
+  claim @extend(old self, rule, history)
+
+  matcher.Replay { matches, pending } = matcher.replay(rule, history)
+  spec known = @proposals.size
+  for at, evidence in matches {
+    invariant @proposals.size == known + at and identical(@proposals[..known], old @proposals)
+    invariant every i in 0..at {
+      identical(@proposals[known + i].evidence, matches[i])
+        and identical(@proposals[known + i].rule, rule)
+        and identical(@proposals[known + i].history, history)
+    }
+
+    @proposals.push(Proposal { rule, history, evidence })
+  }
+
+  if pending is some(begun) { @watches.push(Watch { rule, history, pending: begun }) }
+}
+
 // The proposals come in order of time, then of account, and then of rule as they were given. The
 // watches come in order of account and rule.
 pub fn replay(rules: [Rule], histories: [History]) -> Findings {
-  var proposals = List<Proposal>(), watches = List<Watch>()
-  for history in histories {
-    for rule in rules {
-      matcher.Replay { matches, pending } = matcher.replay(rule, history)
-      for evidence in matches { proposals.push(Proposal { rule, history, evidence }) }
-      if pending is some(begun) { watches.push(Watch { rule, history, pending: begun }) }
+  proved require have_different_names(rules) and have_different_accounts(histories)
+  claim result.are_of(rules, histories)
+  claim every i in 1..result.proposals.size {
+    result.proposals[i - 1].time() <= result.proposals[i].time()
+  }
+
+  var findings = Findings { proposals: [], watches: [] }
+  for at, history in histories {
+    invariant findings.are_done_to(rules, histories, at, 0)
+
+    for index, rule in rules {
+      invariant findings.are_done_to(rules, histories, at, index)
+
+      spec before = findings
+      findings.add(rule, history)
+      proof one_more_is_done(before, findings, rules, histories, at, index)
     }
   }
 
-  proposals.sort_by(each => (each.time(), each.history.account[..]))
-  watches.sort_by(each => each.history.account[..])
-  Findings { proposals, watches }
+  spec unsorted = findings
+  findings.proposals.sort_by(each => (each.time(), each.history.account[..]))
+  findings.watches.sort_by(each => each.history.account[..])
+  proof order_is_ignored(unsorted, findings, rules, histories)
+  findings
 }

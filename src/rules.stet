@@ -75,3 +75,9 @@ pub data Rule {
 pub fn Rule.is_canceled_by(self, event: Event) -> Bool {
   @unless.any(filter => filter.matches(event))
 }
+
+pub spec fn have_different_names(rules: [Rule]) -> Bool {
+  every j in 0..rules.size {
+    every i in 0..j { rules[i].name != rules[j].name }
+  }
+}

@@ -1,0 +1,116 @@
+// Why the findings for each rule and account are left alone by those for the others, and by
+// sorting.
+part of proposals
+
+spec fn Findings.have_none_for(self, rule: Rule, history: History) -> Bool {
+  (every proposal in @proposals { not proposal.is_for(rule, history) })
+    and every watch in @watches { not watch.is_for(rule, history) }
+}
+
+// These are the findings from before, and then some for this rule and history.
+spec fn Findings.extend(self, before: Findings, rule: Rule, history: History) -> Bool {
+  before.proposals.size <= @proposals.size
+    and before.watches.size <= @watches.size
+    and (every at, proposal in @proposals {
+      if at < before.proposals.size {
+        identical(proposal, before.proposals[at])
+      } else {
+        identical(proposal.rule, rule) and identical(proposal.history, history)
+      }
+    })
+    and every at, watch in @watches {
+      if at < before.watches.size {
+        identical(watch, before.watches[at])
+      } else {
+        identical(watch.rule, rule) and identical(watch.history, history)
+      }
+    }
+}
+
+// Every rule has been run over the histories before `at`, and those before `index` over that one.
+spec fn Findings.are_done_to(
+  self,
+  rules: [Rule],
+  histories: [History],
+  at: Int,
+  index: Int,
+) -> Bool {
+  @come_from(rules, histories) and @repeat_nothing() and every h, history in histories {
+    every r, rule in rules {
+      if h < at or (h == at and r < index) {
+        @miss_nothing(rule, history)
+      } else {
+        @have_none_for(rule, history)
+      }
+    }
+  }
+}
+
+proof fn others_are_left_alone(
+  before: Findings,
+  after: Findings,
+  rule: Rule,
+  history: History,
+  other_rule: Rule,
+  other_history: History,
+) {
+  require after.extend(before, rule, history)
+  require rule.name != other_rule.name or history.account != other_history.account
+  claim if before.have_none_for(other_rule, other_history) {
+    after.have_none_for(other_rule, other_history)
+  }
+
+  claim if before.miss_nothing(other_rule, other_history) {
+    after.miss_nothing(other_rule, other_history)
+  }
+
+  prove every at, proposal in before.proposals { identical(after.proposals[at], proposal) }
+  prove every at, watch in before.watches { identical(after.watches[at], watch) }
+}
+
+proof fn one_more_is_done(
+  before: Findings,
+  after: Findings,
+  rules: [Rule],
+  histories: [History],
+  at: Size,
+  index: Size,
+) {
+  require have_different_names(rules) and have_different_accounts(histories)
+  require at < histories.size and index < rules.size
+  require before.are_done_to(rules, histories, at, index)
+    and after.extend(before, rules[index], histories[at])
+  require after.repeat_nothing() and after.miss_nothing(rules[index], histories[at])
+  claim after.are_done_to(rules, histories, at, index + 1)
+
+  prove every h, history in histories {
+    every r, rule in rules {
+      if h != at or r != index {
+        if h < at or (h == at and r < index) {
+          after.miss_nothing(rule, history)
+        } else {
+          after.have_none_for(rule, history)
+        }
+      }
+    }
+  } by {
+    others_are_left_alone(before, after, rules[index], histories[at], rule, history)
+  }
+}
+
+proof fn order_is_ignored(
+  unsorted: Findings,
+  sorted: Findings,
+  rules: [Rule],
+  histories: [History],
+) {
+  require is_permutation(sorted.proposals, unsorted.proposals)
+    and is_permutation(sorted.watches, unsorted.watches)
+  require unsorted.are_of(rules, histories)
+  claim sorted.are_of(rules, histories)
+
+  permutation_has_same_items(sorted.proposals, unsorted.proposals)
+  permutation_has_same_items(sorted.watches, unsorted.watches)
+  permutation_all_pairs(sorted.proposals, unsorted.proposals, (a, b) => are_apart(a, b))
+  permutation_all_pairs(sorted.watches, unsorted.watches, (a, b) => not a.is_for(b.rule, b.history))
+}
