@@ -98,14 +98,27 @@ pub fn parse(text: Str) -> EventFile {
 
 // A misspelled report would look like silence, so each event has to be of a declared kind.
 pub fn EventFile.check_kinds(self, declared: [Text]) {
+  claim succeeds == every event in @events { declared.has(event.kind) }
+
   if @events.first_where(event => not declared.has(event.kind)) is some(event) {
     message = "the patterns' \"events\" line doesn't list the kind \"{event.kind}\""
     fail BadRow { line: event.line, message }
   }
 }
 
+pub spec fn EventFile.ends_at(self, end: Moment?) -> Bool {
+  if end is some(time) {
+    (any event in @events { event.time == time }) and every event in @events { event.time <= time }
+  } else {
+    @events.size == 0
+  }
+}
+
 // An event from the future is refused, since one mistyped year would end every account's silence.
 pub fn EventFile.last_time(self, now: Moment) -> Moment? {
+  claim succeeds == every event in @events { event.time <= now }
+  claim if succeeds { @ends_at(result) }
+
   last = try @events.max_by(event => event.time)
   if last.time > now {
     message =

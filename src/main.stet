@@ -70,6 +70,12 @@ fn read_patterns(file: cli.File, columns: events.Columns) -> parser.Patterns {
 
 // Returns none if nothing was asked for and there are no events.
 fn end_of_replay(asked: End?, file: events.EventFile, now: Moment) -> Moment? {
+  // Time only passes beyond the last event, or the present, if --until says so.
+  claim if succeeds and asked is none { file.ends_at(result) and (result else now) <= now }
+  claim if asked is some(end) {
+    succeeds and result == if end is :at(moment) { moment } else { now }
+  }
+
   match asked {
     some(:now) => now
     some(:at(moment)) => moment
@@ -123,6 +129,21 @@ fn print(
 }
 
 fn run(options: Options) {
+  // What's handed to `print` is the whole replay of what was read.
+  claim before print(findings, histories, _, _) {
+    last read_events(_) returned given
+      and last read_patterns(_, _) returned patterns
+      and last end_of_replay(asked, ended, _) returned some(end)
+      and asked == options.until
+      and ended == given
+      and (every event in given.events { patterns.kinds.has(event.kind) })
+      and history.are_histories_of(histories, given.events, end)
+      and findings.are_of(patterns.rules, histories)
+  }
+
+  claim print.calls.size <= 1
+  claim if succeeds { print returned _ or end_of_replay returned none }
+
   var file = read_events(options.events)
   patterns = read_patterns(options.patterns, file.columns)
   file.check_kinds(patterns.kinds) catch row { fail bad_row(options.events, row) }
