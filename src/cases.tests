@@ -140,7 +140,7 @@ fn filter_text(filter: Filter) -> Text {
   filter.kinds.join(" or ") + if conditions.is_empty() { "" } else { " where {conditions}" }
 }
 
-fn step_text(step: Step) -> Text {
+pub fn step_text(step: Step) -> Text {
   filter = filter_text(step.filter)
   if step.silence is some(days) { return "no {filter} for {days}d" }
   var text = "{step.count} {if step.is_independent { "independent " } else { "" }}{filter}"

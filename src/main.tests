@@ -1,5 +1,8 @@
 // These tests run the real main on a simulated machine.
+import random
 import server/scenarios { CommandResult, run_command, write_file }
+import ./cases
+import ./expected { Printed }
 
 const patterns = """
   events report, warning, fixed
@@ -256,6 +259,38 @@ test "--json prints proposals, partial matches and duplicates" with scenarios {
         + `"events_needed":0,"end":"2027-01-29T00:00:00Z"}}`,
       `{"type":"duplicate","account":"ann","line":3,"duplicate_of":2}`,
     ]
+  })
+}
+
+// Each part of the output has to be one of the choices for that place.
+fn expect_parts(output: Str, parts: [List<Text>]) {
+  var rest = output
+  for choices in parts {
+    part = choices.first_where(each => rest.starts_with(each)) else choices[0]
+    expect rest.first_bytes(part.size) == part
+    rest = rest[part.size..]
+  }
+
+  expect rest == ""
+}
+
+test "all that's printed agrees with the model, in text and in JSON" (seed: u64) with scenarios {
+  with_tool(() => {
+    var rng = random.new(seed)
+    for _ in 0..5 {
+      case = cases.random_case(edit rng)
+      var parts = List<List<Printed>>()
+      for each in case.proposals() { parts.push([expected.proposal(case, each)]) }
+      for open in case.waiting() { parts.push(open.map(each => expected.watch(case, each))) }
+
+      write_file("rules", cases.patterns_file(case))
+      write_file("in", cases.events_file(case))
+      command = "rules in --pending --until {expected.time_of(case.until)}"
+      (text, json) = (run_command(command), run_command("{command} --json"))
+      expect text.exit_code == 0 and json.exit_code == 0
+      expect_parts(text.stdout, parts.map(choices => choices.map(each => each.text)))
+      expect_parts(json.stdout, parts.map(choices => choices.map(each => each.json)))
+    }
   })
 }
 
