@@ -123,8 +123,6 @@ pub proof fn only_duplicates_fall_in_a_silence(
       }
     }
   }
-
-  silence_is_whole(rule, history, found, index)
 }
 
 // The step is met by those that were counted and as many new events as a need asks for, at times

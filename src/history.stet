@@ -119,6 +119,7 @@ fn History.of(account: Str, take events: List<Event>, until: Cutoff) -> History 
     (a, b) => a.time.micros() < b.time.micros(),
   )
   for at, event in take events {
+    // The maps have the keys of just the events so far, so a lookup decides what's a duplicate.
     invariant kept == originals(sorted, at)
     invariant every each in kept {
       any i in 0..at { sorted[i] == each }

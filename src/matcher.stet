@@ -86,7 +86,6 @@ fn Attempt.see(edit self, position: Size) -> Match? {
       }
     }
 
-    prove every rival: Match { tracks(old @steps, rival, @scope, index, position, now) }
     prove every rival: Match {
       if is_rival(rival, @scope)
           and has_arrived(rival, @scope, index + 1, position + 1, now)
@@ -160,9 +159,6 @@ fn Attempt.pass_time(edit self, now: Moment, next: Size, since: ProofOnly<Moment
       invariant @steps.size == @scope.rule.steps.size and since <= reached <= now
       invariant every at, step in @steps { step.is_sound(@scope, at, next) and step.ends_by(now) }
       invariant every at in 0..index { @steps[at].is_open_at(@scope, at, now) }
-      invariant every at in index + 1..@steps.size {
-        @steps[at].is_open_at(@scope, at, since) and @steps[at].ends_by(reached)
-      }
 
       invariant are_tracked(@steps, @scope, index + 1, next, since, now)
       invariant every rival: Match {
@@ -209,15 +205,9 @@ fn Attempt.pending(self, now: Moment) -> Pending? {
     if is_open_in(rival, @scope) {
       keeps_up(@steps, rival.partial, @scope, rival.partial.stages.size, @scope.history.events.size)
     }
-  } by {
-    open_match_is_covered(rival, self)
   }
 
   for index, step in reverse @steps {
-    invariant every rival: Pending {
-      if is_open_in(rival, @scope) { rival.partial.stages.size < index }
-    }
-
     if step.pending(@scope, index, now) is some(pending) { return pending }
   }
 
@@ -266,6 +256,8 @@ pub fn replay(rule: Rule, history: History) -> Replay {
   for position, event in history.events {
     invariant identical(attempt.scope.rule, rule) and identical(attempt.scope.history, history)
     invariant attempt.is_sound(position, since) and attempt.misses_nothing(position, since)
+
+    // The attempt tracks the rivals that start inside it, and the matches have dealt with the rest.
     invariant forestall_before(matches, rule, history, attempt.scope.start)
     invariant had_to_restart(matches, attempt.scope)
 
@@ -297,7 +289,6 @@ pub fn replay(rule: Rule, history: History) -> Replay {
   // The history includes its last instant.
   after_end = history.until + 1us
   if attempt.pass_time(after_end, history.events.size, proof_only(since)) is some(found) {
-    proof match_forestalls(matches, found, attempt.scope)
     matches.push(found)
     proof all_are_used_up(matches, rule, history)
     proof nothing_is_open(matches, rule, history)

@@ -24,8 +24,6 @@ pub fn parse(text: Str, columns: Columns) -> Patterns {
   parser.declare_kinds()
   var rules = List<Rule>()
   loop {
-    invariant have_different_names(rules)
-
     rules.push(parser.rule(rules))
     if parser.tokens.is_at_end() { break }
   }

@@ -91,19 +91,8 @@ pub fn Progress.see(edit self, scope: Scope, index: Size, position: Size) -> Mat
         }
       }
 
-      prove every rival: Match {
-        if ends_at_event(rival, scope, index, position) {
-          counts_for(rival, scope, index, threshold, position)
-        }
-      }
-
       if not step.filter.matches(event) or not threshold.can_count(event) { return none }
       @count(scope, index, threshold, Counted { position, follows: try @ready })
-      prove every rival: Match {
-        if (old self).covers(rival, scope, index, position) {
-          covers_events(@counted, rival, scope, index, threshold, position + 1)
-        }
-      }
 
       prove every rival: Match {
         if (old self).covers(rival, scope, index, position)

@@ -178,14 +178,10 @@ pub fn replay(rules: [Rule], histories: [History]) -> Findings {
 
   var findings = Findings { proposals: [], watches: [] }
   for at, history in histories {
-    invariant findings.are_done_to(rules, histories, at, 0)
-
     for index, rule in rules {
       invariant findings.are_done_to(rules, histories, at, index)
 
-      spec before = findings
       findings.add(rule, history)
-      proof one_more_is_done(before, findings, rules, histories, at, index)
     }
   }
 

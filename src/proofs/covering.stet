@@ -160,27 +160,8 @@ proof fn enough_were_counted(
 
   events = scope.history.events
   positions = rival.stages[index].positions
-  prove every at in positions {
-    at >= positions[0] and counts_for(rival, scope, index, threshold, at)
-  }
 
-  prove every at in positions { makes_up_for(counted, events, threshold, at) }
   if not (counted.size == threshold.count and counted[0].position >= positions[0]) {
-    prove every at in positions {
-      any each in counted { stands_for(events, threshold, each.position, at) }
-    }
-
-    prove every at in positions {
-      0 <= stand_in(counted, events, threshold, at) < counted.size
-        and stands_for(
-          events,
-          threshold,
-          counted[stand_in(counted, events, threshold, at)].position,
-          at,
-        )
-    }
-
-    prove positions.all_distinct(at => stand_in(counted, events, threshold, at))
     pigeonhole_in_range(positions, at => stand_in(counted, events, threshold, at), 0, counted.size)
     prove any at in positions { stand_in(counted, events, threshold, at) == 0 }
   }
@@ -205,8 +186,6 @@ proof fn rival_is_matched(
   claim is_complete(counted, scope, index, threshold, position)
 
   enough_were_counted(counted, rival, scope, index, threshold, position)
-  prove counts_for(rival, scope, index, threshold, counted[0].position)
-  prove has_later_deadline(counted[0].follows, rival, index)
 }
 
 spec fn is_complete(

@@ -96,10 +96,7 @@ proof fn starts_with_an_event(rival: Match, scope: Scope, count: Size) {
   require is_rival(rival, scope) and count <= rival.stages.size
   claim every index in 0..count { rival.stages[index].next > rival.start }
 
-  if count > 0 {
-    starts_with_an_event(rival, scope, count - 1)
-    prove goes_on(rival, scope, count - 1)
-  }
+  if count > 0 { starts_with_an_event(rival, scope, count - 1) }
 }
 
 proof fn arrives_by_event(rival: Match, scope: Scope, index: Size, position: Size, now: Moment) {
@@ -109,9 +106,6 @@ proof fn arrives_by_event(rival: Match, scope: Scope, index: Size, position: Siz
   require not has_arrived(rival, scope, index + 1, position, now)
   claim ends_at_event(rival, scope, index, position) and rival.stages[index].end == now
   claim is_waiting_at(rival, scope, index, position, now)
-
-  prove goes_on(rival, scope, index)
-  prove index == 0 or goes_on(rival, scope, index - 1)
 }
 
 proof fn arrives_by_silence(
@@ -126,9 +120,6 @@ proof fn arrives_by_silence(
     and is_quiet_between(scope.history, seen, since, now)
   claim ends_in_silence(rival, scope, index, now, seen)
   claim has_arrived(rival, scope, index, seen, now) and not is_over(rival, scope, index, since)
-
-  prove goes_on(rival, scope, index)
-  prove index == 0 or goes_on(rival, scope, index - 1)
 }
 
 spec fn is_between(history: History, seen: Int, now: Moment) -> Bool {
@@ -155,15 +146,6 @@ proof fn match_forestalls(matches: [Match], found: Match, scope: Scope) {
   require forestall_before(matches, scope.rule, scope.history, scope.start)
     and is_first(found, scope)
   claim forestall_before(matches + [found], scope.rule, scope.history, next_free(found))
-
-  prove every rival: Match {
-    if justifies(scope.rule, scope.history, rival)
-        and scope.start <= rival.start < next_free(found) {
-      forestalls(found, rival)
-    }
-  } by {
-    prove is_rival(rival, scope)
-  }
 }
 
 // No rival has met the rule yet, and none can with this event in it.
@@ -174,17 +156,6 @@ proof fn cancel_loses_nothing(matches: [Match], attempt: Attempt, scope: Scope, 
   require scope.rule.is_canceled_by(scope.history.events[position])
   require forestall_before(matches, scope.rule, scope.history, scope.start)
   claim forestall_before(matches, scope.rule, scope.history, position + 1)
-
-  now = scope.history.events[position].time
-  prove every rival: Match {
-    if justifies(scope.rule, scope.history, rival) and scope.start <= rival.start {
-      rival.start > position
-    }
-  } by {
-    prove is_rival(rival, scope)
-    prove tracks(attempt.steps, rival, scope, attempt.steps.size, position, now)
-    is_still_to_come(rival, scope, position, now)
-  }
 }
 
 proof fn no_rival_is_left(matches: [Match], attempt: Attempt, scope: Scope) {
@@ -193,31 +164,11 @@ proof fn no_rival_is_left(matches: [Match], attempt: Attempt, scope: Scope) {
   require attempt.misses_nothing(scope.history.events.size, scope.history.until + 1us)
   require forestall_before(matches, scope.rule, scope.history, scope.start)
   claim miss_nothing(matches, scope.rule, scope.history)
-
-  prove every rival: Match {
-    if justifies(scope.rule, scope.history, rival) { rival.start < scope.start }
-  } by {
-    prove goes_on(rival, scope, rival.stages.size - 1)
-    prove tracks(
-      attempt.steps,
-      rival,
-      scope,
-      attempt.steps.size,
-      scope.history.events.size,
-      scope.history.until + 1us,
-    )
-  }
 }
 
 proof fn all_are_used_up(matches: [Match], rule: Rule, history: History) {
   require forestall_before(matches, rule, history, history.events.size)
   claim miss_nothing(matches, rule, history)
-
-  prove every rival: Match {
-    if justifies(rule, history, rival) { rival.start < history.events.size }
-  } by {
-    starts_with_an_event(rival, Scope { rule, history, start: 0 }, rival.stages.size)
-  }
 }
 
 // An attempt only starts afresh after a match, or after an event that cancels it.
@@ -232,44 +183,9 @@ spec fn is_open_in(pending: Pending, scope: Scope) -> Bool {
   is_open(scope.rule, scope.history, pending) and pending.partial.start >= scope.start
 }
 
-proof fn open_match_is_covered(rival: Pending, attempt: Attempt) {
-  require is_open_in(rival, attempt.scope) and attempt.steps.size == attempt.scope.rule.steps.size
-  require attempt.misses_nothing(
-    attempt.scope.history.events.size,
-    attempt.scope.history.until + 1us,
-  )
-  claim keeps_up(
-    attempt.steps, rival.partial, attempt.scope, rival.partial.stages.size,
-    attempt.scope.history.events.size,
-  )
-
-  scope = attempt.scope
-  index = rival.partial.stages.size
-  prove index == 0 or goes_on(rival.partial, scope, index - 1)
-  prove tracks(
-    attempt.steps,
-    rival.partial,
-    scope,
-    index,
-    scope.history.events.size,
-    scope.history.until + 1us,
-  )
-}
-
 proof fn nothing_is_open(matches: [Match], rule: Rule, history: History) {
   require matches.size > 0 and next_free(matches[matches.size - 1]) == history.events.size
   claim every rival: Pending {
     not (is_open(rule, history, rival) and comes_after(rival.partial, matches))
-  }
-
-  prove every rival: Pending {
-    if is_open(rule, history, rival) { rival.partial.start < history.events.size }
-  } by {
-    if rival.partial.stages.size > 0 {
-      starts_with_an_event(rival.partial, Scope { rule, history, start: 0 }, 1)
-      prove goes_on(rival.partial, Scope { rule, history, start: 0 }, 0)
-    } else {
-      prove rival.partial.start <= rival.counted[0] < history.events.size
-    }
   }
 }

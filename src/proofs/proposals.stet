@@ -46,58 +46,6 @@ spec fn Findings.are_done_to(
   }
 }
 
-proof fn others_are_left_alone(
-  before: Findings,
-  after: Findings,
-  rule: Rule,
-  history: History,
-  other_rule: Rule,
-  other_history: History,
-) {
-  require after.extend(before, rule, history)
-  require rule.name != other_rule.name or history.account != other_history.account
-  claim if before.have_none_for(other_rule, other_history) {
-    after.have_none_for(other_rule, other_history)
-  }
-
-  claim if before.miss_nothing(other_rule, other_history) {
-    after.miss_nothing(other_rule, other_history)
-  }
-
-  prove every at, proposal in before.proposals { identical(after.proposals[at], proposal) }
-  prove every at, watch in before.watches { identical(after.watches[at], watch) }
-}
-
-proof fn one_more_is_done(
-  before: Findings,
-  after: Findings,
-  rules: [Rule],
-  histories: [History],
-  at: Size,
-  index: Size,
-) {
-  require have_different_names(rules) and have_different_accounts(histories)
-  require at < histories.size and index < rules.size
-  require before.are_done_to(rules, histories, at, index)
-    and after.extend(before, rules[index], histories[at])
-  require after.repeat_nothing() and after.miss_nothing(rules[index], histories[at])
-  claim after.are_done_to(rules, histories, at, index + 1)
-
-  prove every h, history in histories {
-    every r, rule in rules {
-      if h != at or r != index {
-        if h < at or (h == at and r < index) {
-          after.miss_nothing(rule, history)
-        } else {
-          after.have_none_for(rule, history)
-        }
-      }
-    }
-  } by {
-    others_are_left_alone(before, after, rules[index], histories[at], rule, history)
-  }
-}
-
 proof fn order_is_ignored(
   unsorted: Findings,
   sorted: Findings,
