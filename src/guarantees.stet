@@ -2,7 +2,7 @@
 import ./events { Event }
 import ./history { History, are_histories_of, in_order, is_duplicate, is_same_complaint, timeline }
 import ./matches {
-  Match, Stage, cites, counts, is_within, justifies, meets_threshold, next_free, start_time,
+  Match, Stage, cites, counts, end_of, is_within, justifies, meets_threshold, next_free, start_time,
 }
 import ./proposals { Findings, Need, Watch }
 import ./rules { Rule, Threshold }
@@ -62,7 +62,7 @@ pub proof fn no_account_is_overlooked(
 ) {
   require findings.miss_nothing(rule, history) and justifies(rule, history, way)
   claim any proposal in findings.proposals {
-    proposal.is_for(rule, history) and proposal.time() <= way.end()
+    proposal.is_for(rule, history) and proposal.time() <= end_of(way)
   }
 }
 

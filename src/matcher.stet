@@ -3,8 +3,8 @@ part proofs/matcher
 
 import ./history { History }
 import ./matches {
-  Match, Pending, cites, comes_after, is_as_far, is_open, end_of, forestalls, is_no_later,
-  is_not_canceled, justifies, meets_steps, miss_nothing, next_free,
+  Match, Pending, cites, comes_after, end_of, forestalls, is_as_far, is_no_later, is_not_canceled,
+  is_open, justifies, meets_steps, miss_nothing, next_free,
 }
 import ./progress {
   Progress, Scope, arrives_with, ends_at_event, ends_in_silence, goes_on, is_over, is_quiet_between,

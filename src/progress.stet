@@ -7,7 +7,7 @@ part proofs/progress, proofs/covering
 import ./events { Event }
 import ./history { History }
 import ./matches {
-  Match, Pending, Stage, are_a_start, can_go_on, counts, has_begun, end_of, first_free, has_none,
+  Match, Pending, Stage, are_a_start, can_go_on, counts, end_of, first_free, has_begun, has_none,
   is_within, meets_step, meets_steps, next_free, outlasts, start_time,
 }
 import ./rules { Period, Rule, Threshold }

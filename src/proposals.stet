@@ -4,7 +4,7 @@ part proofs/proposals
 import ./history { History, have_different_accounts }
 import ./matcher
 import ./matches {
-  Match, Pending, end_of, forestalls, is_as_far, next_free, is_open, is_within, justifies, outlasts,
+  Match, Pending, end_of, forestalls, is_as_far, is_open, is_within, justifies, next_free, outlasts,
   start_time,
 }
 import ./rules { Rule, Threshold, have_different_names }
@@ -17,7 +17,11 @@ pub type Proposal {
 }
   claim justifies(@rule, @history, @evidence)
 
-pub fn Proposal.time(self) -> Moment { @evidence.end() }
+pub fn Proposal.time(self) -> Moment {
+  claim result == end_of(@evidence)
+
+  @evidence.end()
+}
 
 // A rule that an account had begun to meet when the replay ended.
 pub type Watch {
