@@ -27,6 +27,9 @@ SPEC.md leaves these open. Each has the answer that the program gives today.
 5. The events printed with a proposal justify it: they meet every step of its rule, in order and
    on time.
 6. No pattern is missed: a rule fires at the first moment that the events it hasn't used up meet it.
+7. Only duplicates and events after the end are left out of a replay, and no event is made up.
+8. `--pending` lists each rule that an account has begun to meet and still can, and doing what it
+   says meets the next step.
 
 ## Other rules
 - Accounts and ids are compared exactly. Kinds, keywords, column names and sources ignore case. A
@@ -39,6 +42,10 @@ SPEC.md leaves these open. Each has the answer that the program gives today.
 - `m` isn't a unit, since it could mean minutes or months.
 - If several sets of events would do, a proposal cites the latest, apart from a final silence, which
   is counted from the earliest point that it can be.
+- Of the open partial matches that have met the most steps, `--pending` shows one that needs the
+  fewest events, or whose silence ends first. Its "by" is that one's limit, and a later partial
+  match may allow longer. The events that it needs still have to keep to the step's `in`,
+  `independent` and `where`. The list is in order of account, and then of rule.
 - An event that matches an `unless` doesn't count toward any step of that rule.
 - Rules don't affect each other, so two of them may propose different actions for one account.
 - Proposals are printed in order of time, then of account, and then of the rules in the file.

@@ -78,22 +78,41 @@ only, and the rule starts afresh. A broken silence doesn't restart by itself: to
 days after the latest report, write `report then no report for 14d`.
 
 ## What's proved, and what's tested
-These are proved of the replay, for any rules and events once they've been read:
-- Duplicate reports never count twice toward a threshold, and only duplicates and events after the
-  end are left out.
-- A silence is only met if its whole period lies before the end of the replay, and no event that it
-  rules out falls in that period.
-- When a rule is run over an account, no event is in two of its matches.
-- Each account has one history, and a proposal's events all come from that history.
-- A proposal's events meet every step of its rule, in order, in number, from different sources if
-  it asks for that, and on time, with no `unless` event among them.
+The proofs begin with the rules and events once they've been read, and stop at the findings that are
+handed over to be printed. In between, these hold for any rules and events:
+- Each account's history is exactly its events up to the end, in order of time and then of the file,
+  less the duplicates. Only an earlier event makes one a duplicate, so copies can't drop each other.
+- Duplicate reports never count twice toward a threshold.
+- A silence is only met if its whole period lies before the end of the replay, and whatever the file
+  has in that period, of the events that it rules out, is a duplicate.
+- No event is in two proposals of one rule, and each starts after all that the one before used up.
+- A proposal's events all come from one account's history. They meet every step of its rule, in
+  order, in number, from different sources if it asks for that, and on time, with no `unless` event
+  among them.
+- Nothing is missed or late. For every rule and account, each way to meet the rule is either
+  proposed, or starts among the events used up by a proposal of that rule that came no later.
+- If an account has open partial matches of a rule, exactly one is pending, and none has met more
+  steps. What it's said to need is right: when its silence ends, or how many events, and which times
+  will do. That many at such times meet the step, if they also keep to its own `in`, `independent`
+  and `where`, and no `unless` event comes.
+- Proposals are in order of time.
+- Without `--until`, the replay ends at the last event, and one that's later than the present is
+  refused. So is any event of an undeclared kind.
 
 These are only tested:
-- That no match is missed, or fires late. Random rules and events are compared with a search of
-  every combination.
-- That the first of a set of duplicates is the one that's kept.
-- Reading the two files, which events a kind and a `where` pick out, choosing the end of the replay,
-  `--pending`, and all printing.
+- Reading the options, the clock and the two files, and which sources count as the same.
+- Which events a kind, a `where` and an `unless` pick out. The proofs take that as the code has it.
+- That a proposal cites the latest events that would do, and the order of those with the same time.
+- Which partial match is pending if several have met as many steps, and the order of the list.
+- What `--duplicates` lists, and all printing.
+
+Beside hand-written cases, the tests run random files of several rules through the whole command,
+and compare its text and JSON with a search of every combination of events (src/model.tests). They
+also add the events that `--pending` asks for, and replay again.
+
+Two things are checked at run time: that a rule's first step needs no earlier one, and that a replay
+doesn't end at the last instant that the program can hold, some 18,000 years from now. Input that
+breaks either is refused before that. It isn't proved that the program never panics.
 
 The events are held in memory. Two million took about 6 seconds and 1 GB. Each event also costs time
 in proportion to a step's count, and so does the memory of each partial match that's waiting, which
