@@ -104,6 +104,53 @@ pub proof fn copies_never_drop_each_other(
   }
 }
 
+// No rule can tell these two apart.
+spec fn say_the_same(a: Event, b: Event) -> Bool {
+  are_alike(a, b) and a.reporter == b.reporter and a.details == b.details
+}
+
+spec fn share_an_id(a: Event, b: Event) -> Bool {
+  a.account == b.account and a.kind == b.kind and a.id == b.id and not a.id.is_empty()
+}
+
+// A complaint whose id is new is replayed, whatever else arrives with it and in whichever order.
+pub proof fn a_new_complaint_is_never_lost(
+  histories: [History],
+  events: [Event],
+  until: Moment,
+  event: Event,
+) {
+  require are_histories_of(histories, events, until) and events.has(event) and event.time <= until
+  require not event.id.is_empty()
+  require every other in events {
+    if share_an_id(other, event) { other.time > event.time or say_the_same(other, event) }
+  }
+
+  claim any history in histories {
+    any kept in history.events { say_the_same(kept, event) }
+  }
+}
+
+// A complaint that's sent again isn't replayed, and nor is any copy of it, unless one has a new id.
+pub proof fn an_old_complaint_never_comes_back(
+  histories: [History],
+  events: [Event],
+  until: Moment,
+  event: Event,
+) {
+  require are_histories_of(histories, events, until) and events.has(event)
+  require not event.id.is_empty()
+  require every other in events {
+    if say_the_same(other, event) and not other.id.is_empty() {
+      any earlier in events { earlier.time < other.time and share_an_id(earlier, other) }
+    }
+  }
+
+  claim every history in histories {
+    every kept in history.events { not say_the_same(kept, event) }
+  }
+}
+
 // A closure is never proposed over a real report: whatever the file has in a silence is a
 // duplicate.
 pub proof fn only_duplicates_fall_in_a_silence(

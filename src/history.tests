@@ -81,3 +81,31 @@ test "each duplicate is listed once, with an event that it repeats" (seed: u64) 
 
   expect total > 0
 }
+
+// Returns what each replayed event says, which is all that a rule can see of it.
+fn replayed(rows: [Text]) -> List<Text> {
+  [only] = histories(rows.map(row => row[..])) else panic("there's one account")
+  only.events.map(event => "{event.time} {event.reporter}").sorted()
+}
+
+test "the order of the rows doesn't decide which complaints are replayed" (seed: u64) {
+  var rng = random.new(seed)
+  for _ in 0..30 {
+    // An id has one source on each day. If it had two, the file's order would choose between them.
+    var rows = List<Text>(), source_by_id = Map<(Int, Int), Int>()
+    for _ in 0..1 + rng.below(10) {
+      (day, number, source) = (1 + rng.below(3), rng.below(4), rng.below(2))
+      rows.push(
+        if number == 0 {
+          "2027-01-0{day},a,report,,s{source},"
+        } else {
+          "2027-01-0{day},a,report,r{number},s{source_by_id.get_or_insert((day, number), source)},"
+        }
+      )
+    }
+
+    expected = replayed(rows)
+    rng.shuffle(edit rows)
+    expect replayed(rows) == expected
+  }
+}
