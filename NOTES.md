@@ -5,7 +5,8 @@ SPEC.md leaves these open. Each has the answer that the program gives today.
 
 - **What is a duplicate?** An event that has the account and kind of an earlier one, and either
   the same id, or the same time, source and details. So `id` has to name one complaint, and not
-  a ticket that gathers several.
+  a ticket that gathers several. A new id is news, though, if all that it resembles is an old
+  complaint that's sent again with it. The alternative is to drop it, and risk a false closure.
 - **Does a duplicate break a silence?** No. A complaint that's sent again isn't news, so it's left
   out of the replay altogether.
 - **What does a match use up?** All of that account's events up to its end, for that rule alone,
@@ -35,7 +36,8 @@ SPEC.md leaves these open. Each has the answer that the program gives today.
 - Accounts and ids are compared exactly. Kinds, keywords, column names and sources ignore case. A
   `where` ignores ASCII case in a detail, but telling duplicates apart doesn't. Spaces around a cell
   never count.
-- Of an event and its duplicates, the earliest is kept. A copy of a duplicate is a duplicate.
+- Of an event and its duplicates, the earliest is kept. A copy of a duplicate is a duplicate,
+  whichever is first in the file, apart from the new id above.
 - One bad row, or one of a kind that isn't declared, refuses the whole file, even if it's dated
   after `--until`. A skipped report would look like silence.
 - A time of day needs `Z` or an offset. A day is 24 hours.

@@ -50,8 +50,9 @@ those with the same time happen in the file's order.
 | `source` (optional) | Who reported it |
 | any others | Details, which are printed and can be tested |
 
-An event is a duplicate if an earlier one of its account and kind has the same id, or the same time,
-source and details.
+An event is a duplicate if an earlier one of its account and kind has the same id. Those with the
+same account, kind, time, source and details are one complaint too. It counts once if it has a new
+id among them, or no id at all, and doesn't count if all of its ids have come before.
 
 ## Patterns
 A file declares its kinds of event, as in `events report, warning, fixed`, and then has its rules.
@@ -81,7 +82,9 @@ days after the latest report, write `report then no report for 14d`.
 The proofs begin with the rules and events once they've been read, and stop at the findings that are
 handed over to be printed. In between, these hold for any rules and events:
 - Each account's history is exactly its events up to the end, in order of time and then of the file,
-  less the duplicates. Only an earlier event makes one a duplicate, so copies can't drop each other.
+  less the duplicates.
+- Copies can't drop each other. A complaint with a new id is replayed, or else a copy with its time,
+  source and details is. One whose ids have all come before isn't, and nor is such a copy of it.
 - Duplicate reports never count twice toward a threshold.
 - A silence is only met if its whole period lies before the end of the replay, and whatever the file
   has in that period, of the events that it rules out, is a duplicate.

@@ -78,10 +78,10 @@ pub fn random_case(edit rng: random.Rng) -> Case {
       note: pick(edit rng, values_of(:note)),
     })
 
-    // Some rows are sent twice, with the same id or another.
+    // Some rows are sent twice, with the same id, another or none.
     if index > 0 and rng.below(10) == 0 {
       original = copy case.rows[rng.below(index)]
-      id = pick(edit rng, [original.id, "r0"])
+      id = pick(edit rng, [original.id, "r0", ""])
       case.rows[index] = Row { ..original, line: index + 2, id }
     }
   }

@@ -1,6 +1,9 @@
 // The harm that a proposal must never do, in terms of its events and their times alone.
 import ./events { Event }
-import ./history { History, are_histories_of, in_order, is_duplicate, is_same_complaint, timeline }
+import ./history {
+  History, are_histories_of, has_new_id, in_order, is_duplicate, is_same_complaint, is_sent_again,
+  new_id_is_kept, originals, timeline,
+}
 import ./matches {
   Match, Stage, cites, counts, end_of, is_within, justifies, meets_threshold, next_free, start_time,
 }
@@ -99,7 +102,10 @@ pub proof fn copies_never_drop_each_other(
   }
 
   happened = timeline(events, event.account, until)
-  if happened.find_where(each => are_alike(each, event)) is some(first) {
+  if happened.find_where(each => are_alike(each, event) and not each.id.is_empty()) is some(first) {
+    prove has_new_id(happened, first)
+    new_id_is_kept(happened, first)
+  } else if happened.find_where(each => are_alike(each, event)) is some(first) {
     prove not is_duplicate(happened, first)
   }
 }
@@ -129,6 +135,13 @@ pub proof fn a_new_complaint_is_never_lost(
   claim any history in histories {
     any kept in history.events { say_the_same(kept, event) }
   }
+
+  happened = timeline(events, event.account, until)
+  if happened.find_where(each => share_an_id(each, event)) is some(first) {
+    prove say_the_same(happened[first], event)
+    prove has_new_id(happened, first)
+    new_id_is_kept(happened, first)
+  }
 }
 
 // A complaint that's sent again isn't replayed, and nor is any copy of it, unless one has a new id.
@@ -149,6 +162,18 @@ pub proof fn an_old_complaint_never_comes_back(
   claim every history in histories {
     every kept in history.events { not say_the_same(kept, event) }
   }
+
+  if event.time > until { return }
+  happened = timeline(events, event.account, until)
+  prove every at, other in happened {
+    if say_the_same(other, event) and not other.id.is_empty() { is_sent_again(happened, at) }
+  }
+
+  prove every at, other in happened {
+    if say_the_same(other, event) { is_duplicate(happened, at) }
+  }
+
+  prove every kept in originals(happened, happened.size) { not say_the_same(kept, event) }
 }
 
 // A closure is never proposed over a real report: whatever the file has in a silence is a

@@ -1,7 +1,7 @@
 // Sorts events into one history for each account, and sets the duplicates aside.
 import ./events { Event }
 
-pub data Duplicate { line: Size, earlier_line: Size }
+pub data Duplicate { line: Size, kept_line: Size }
 
 // The last instant of a replay. A silence can only end then if there's an instant after it, as
 // there is after every time that can be written, since a Moment goes on for 10,000 years longer.
@@ -26,10 +26,20 @@ pub spec fn in_order(events: [Event]) -> Bool {
   }
 }
 
+spec fn have_same_id(a: Event, b: Event) -> Bool {
+  a.account == b.account and a.kind == b.kind and not a.id.is_empty() and a.id == b.id
+}
+
+spec fn have_same_content(a: Event, b: Event) -> Bool {
+  a.account == b.account
+    and a.kind == b.kind
+    and a.time == b.time
+    and a.reporter == b.reporter
+    and a.details == b.details
+}
+
 pub spec fn is_same_complaint(a: Event, b: Event) -> Bool {
-  same_id = not a.id.is_empty() and a.id == b.id
-  same_content = a.time == b.time and a.reporter == b.reporter and a.details == b.details
-  a.account == b.account and a.kind == b.kind and (same_id or same_content)
+  have_same_id(a, b) or have_same_content(a, b)
 }
 
 pub spec fn is_replayed(event: Event, account: Str, until: Moment) -> Bool {
@@ -48,14 +58,64 @@ pub spec fn timeline(events: [Event], account: Str, until: Moment) -> [Event] {
   by_time(events.filter(event => is_replayed(event, account, until)))
 }
 
-// Only an event that comes strictly earlier makes a duplicate, so two copies can't drop each other.
+pub spec fn is_sent_again(happened: [Event], at: Int) -> Bool {
+  at < happened.size and any earlier in 0..at { have_same_id(happened[earlier], happened[at]) }
+}
+
+pub spec fn has_new_id(happened: [Event], at: Int) -> Bool {
+  0 <= at < happened.size and not happened[at].id.is_empty() and not is_sent_again(happened, at)
+}
+
+// An event that's sent again doesn't count here, or it would hide a new one that comes with it.
+spec fn repeats_content(happened: [Event], at: Int) -> Bool {
+  at < happened.size and any earlier in 0..at {
+    have_same_content(happened[earlier], happened[at]) and not is_sent_again(happened, earlier)
+  }
+}
+
+// The events with this one's content have ids, and all of those have come before.
+spec fn is_old_news(happened: [Event], event: Event) -> Bool {
+  (any at in 0..happened.size {
+    have_same_content(happened[at], event) and is_sent_again(happened, at)
+  })
+    and not any at in 0..happened.size {
+      have_same_content(happened[at], event) and has_new_id(happened, at)
+    }
+}
+
 pub spec fn is_duplicate(happened: [Event], at: Int) -> Bool {
-  at < happened.size and any earlier in 0..at { is_same_complaint(happened[earlier], happened[at]) }
+  0 <= at < happened.size
+    and (is_sent_again(happened, at)
+      or repeats_content(happened, at)
+      or is_old_news(happened, happened[at]))
+}
+
+// Of the events with the content of one whose id is new, the first that isn't sent again is kept.
+pub proof fn new_id_is_kept(happened: [Event], at: Int) {
+  require has_new_id(happened, at)
+  claim any i in 0..happened.size {
+    have_same_content(happened[i], happened[at]) and not is_duplicate(happened, i)
+  }
+
+  positions = range_list(0, happened.size)
+  prove positions[at] == at
+  if positions.find_where(
+    i => 0 <= i < happened.size
+      and have_same_content(happened[i], happened[at])
+      and not is_sent_again(happened, i)
+  ) is some(first) {
+    prove every i in 0..first { positions[i] == i }
+    prove not repeats_content(happened, first)
+    prove not is_duplicate(happened, first)
+  }
 }
 
 // Those of the first `count` events that aren't duplicates, in their order.
 pub spec fn originals(happened: [Event], count: Int) -> [Event] {
-  claim every event in result { happened.has(event) }
+  claim every event in result {
+    any at in 0..happened.size { happened[at] == event and not is_duplicate(happened, at) }
+  }
+
   claim if count <= happened.size {
     every at in 0..count { is_duplicate(happened, at) or result.has(happened[at]) }
   }
@@ -102,6 +162,86 @@ fn content_key(event: Event) -> ContentKey {
   }
 }
 
+// For each of one account's events, returns the line of the one that's kept in its place, or none
+// if it isn't a duplicate.
+fn find_duplicates(events: [Event]) -> List<Size?> {
+  proved require every a in events {
+    every b in events { a.account == b.account }
+  }
+
+  claim result.size == events.size
+  claim every at in 0..events.size { (result[at] is not none) == is_duplicate(events, at) }
+
+  var kept_lines = List<Size?>()
+  var line_by_id = Map<IdKey, Size>(), line_by_content = Map<ContentKey, Size>()
+  var sent_again = Map<ContentKey, Size>(), with_new_id = Set<ContentKey>()
+  for at, event in events {
+    invariant kept_lines.size == at
+    invariant every i in 0..at {
+      (kept_lines[i] is not none) == (is_sent_again(events, i) or repeats_content(events, i))
+    }
+
+    // Each table has the keys of just its own sort of event, of those so far.
+    invariant every id: IdKey {
+      line_by_id.has(id) == any i in 0..at { id_key(events[i]) == id and not id.id.is_empty() }
+    }
+
+    invariant every content: ContentKey {
+      line_by_content.has(content) == any i in 0..at {
+        content_key(events[i]) == content and not is_sent_again(events, i)
+      }
+    }
+
+    invariant every content: ContentKey {
+      sent_again.has(content) == any i in 0..at {
+        content_key(events[i]) == content and is_sent_again(events, i)
+      }
+    }
+
+    invariant every content: ContentKey {
+      with_new_id.has(content)
+        == any i in 0..at { content_key(events[i]) == content and has_new_id(events, i) }
+    }
+
+    id = id_key(event)
+    content = content_key(event)
+    prove line_by_id.has(id) == is_sent_again(events, at)
+    if line_by_id.get(id) is some(line) {
+      kept_lines.push(line)
+      sent_again[content] = line
+      continue
+    }
+
+    prove line_by_content.has(content) == repeats_content(events, at)
+    kept_lines.push(line_by_content.get(content))
+    first_line = line_by_content.get(content) else event.line
+    line_by_content[content] = first_line
+
+    // A duplicate's id is remembered too, since a copy of it may share nothing else.
+    if not event.id.is_empty() {
+      line_by_id[id] = first_line
+      with_new_id.add(content)
+    }
+  }
+
+  // A copy with no id may come before the one whose id shows that it's old.
+  for at, event in events {
+    invariant kept_lines.size == events.size
+    invariant every i in 0..at { (kept_lines[i] is not none) == is_duplicate(events, i) }
+    invariant every i in at..events.size {
+      (kept_lines[i] is not none) == (is_sent_again(events, i) or repeats_content(events, i))
+    }
+
+    if not event.id.is_empty() { continue }
+    content = content_key(event)
+    if sent_again.get(content) is some(line) and not with_new_id.has(content) {
+      kept_lines[at] = line
+    }
+  }
+
+  kept_lines
+}
+
 fn History.of(account: Str, take events: List<Event>, until: Cutoff) -> History {
   proved require every event in events { event.account == account and event.time <= until }
   claim result.account == account and result.until == until
@@ -110,7 +250,6 @@ fn History.of(account: Str, take events: List<Event>, until: Cutoff) -> History 
   // The sort is stable, so events with the same time stay in the file's order.
   events.sort_by_int(event => event.time.micros())
   var kept = List<Event>(), duplicates = List<Duplicate>()
-  var line_by_id = Map<IdKey, Size>(), line_by_content = Map<ContentKey, Size>()
   spec sorted = events
   proof stable_sorts_agree(
     sorted,
@@ -118,38 +257,15 @@ fn History.of(account: Str, take events: List<Event>, until: Cutoff) -> History 
     old events,
     (a, b) => a.time.micros() < b.time.micros(),
   )
+  kept_lines = find_duplicates(events)
   for at, event in take events {
-    // The maps have the keys of just the events so far, so a lookup decides what's a duplicate.
     invariant kept == originals(sorted, at)
     invariant every each in kept {
-      any i in 0..at { sorted[i] == each }
+      any i in 0..at { sorted[i] == each and not is_duplicate(sorted, i) }
     }
 
-    invariant every i in 0..at {
-      line_by_content.has(content_key(sorted[i]))
-        and (sorted[i].id.is_empty() or line_by_id.has(id_key(sorted[i])))
-    }
-
-    invariant every id, _ in line_by_id {
-      any i in 0..at { id_key(sorted[i]) == id and not id.id.is_empty() }
-    }
-
-    invariant every content, _ in line_by_content {
-      any i in 0..at { content_key(sorted[i]) == content }
-    }
-
-    id = id_key(event)
-    content = content_key(event)
-    earlier = line_by_id.get(id) else line_by_content.get(content)
-    prove (earlier is not none) == is_duplicate(sorted, at)
-
-    // A duplicate is remembered too, since a copy of it may share only its id.
-    first_line = earlier else event.line
-    if not event.id.is_empty() { line_by_id[id] = first_line }
-    line_by_content[content] = first_line
-
-    if earlier is some(earlier_line) {
-      duplicates.push(Duplicate { line: event.line, earlier_line })
+    if kept_lines[at] is some(kept_line) {
+      duplicates.push(Duplicate { line: event.line, kept_line })
     } else {
       kept.push(event)
     }

@@ -41,7 +41,7 @@ test "the same complaint under a new id is a duplicate, and so is a copy of that
   ]) else panic("there's one account")
   expect only.events.size == 1
   expect only.duplicates
-    == [Duplicate { line: 3, earlier_line: 2 }, Duplicate { line: 4, earlier_line: 2 }]
+    == [Duplicate { line: 3, kept_line: 2 }, Duplicate { line: 4, kept_line: 2 }]
 }
 
 test "events that differ aren't duplicates" {
@@ -75,7 +75,7 @@ test "each duplicate is listed once, with an event that it repeats" (seed: u64) 
       .flat_map(each => each.duplicates)
     expected = case.duplicates()
     expect listed.map(each => Int(each.line)).sorted() == expected.keys().sorted()
-    expect listed.all(each => expected[each.line].has(each.earlier_line))
+    expect listed.all(each => expected[each.line].has(each.kept_line))
     total += listed.size
   }
 

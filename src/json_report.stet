@@ -67,11 +67,7 @@ pub fn watch(watched: Watch, detail_columns: [Text]) -> Text {
 }
 
 pub fn duplicate(account: Str, repeat: Duplicate) -> Text {
-  encode(:duplicate(DuplicateLine {
-    account,
-    line: repeat.line,
-    duplicate_of: repeat.earlier_line,
-  }))
+  encode(:duplicate(DuplicateLine { account, line: repeat.line, duplicate_of: repeat.kept_line }))
 }
 
 fn encode(line: Line) -> Text { json.encode(line) + "\n" }

@@ -60,13 +60,31 @@ pub fn Rule.cancels(self, row: Row) -> Bool { @unless.any(filter => filter.picks
 
 pub fn Row.reporter(self) -> Text { @source.lower_ascii() }
 
-fn Row.is_copy_of(self, other: Row) -> Bool {
-  has_same_content = @day == other.day
+fn Row.reads_like(self, other: Row) -> Bool {
+  @day == other.day
+    and @kind == other.kind
     and @reporter() == other.reporter()
     and @category == other.category
     and @note == other.note
     and @serial == other.serial
-  @kind == other.kind and ((@id != "" and @id == other.id) or has_same_content)
+}
+
+// Returns the first row with this one's id, or the row itself if it has none.
+fn Row.first_sending(self, rows: [Row]) -> Row {
+  rows.first_where(other => @id != "" and other.id == @id and other.kind == @kind) else self
+}
+
+// Returns the lines of the kept rows that this one may be said to copy. A kept row gets its own.
+fn Row.stands_for(self, rows: [Row]) -> List<Int> {
+  first = @first_sending(rows)
+  if first != self { return first.stands_for(rows) }
+  alike = rows.filter(other => @reads_like(other))
+  (fresh, resent) = (
+    alike.filter(other => other.first_sending(rows) == other),
+    alike.filter(other => other.first_sending(rows) != other),
+  )
+  if resent.is_empty() or fresh.any(other => other.id != "") { return [fresh[0].line] }
+  resent.flat_map(other => other.stands_for(rows))
 }
 
 fn Case.timeline(self, account: Str) -> List<Row> {
@@ -77,24 +95,17 @@ fn Case.timeline(self, account: Str) -> List<Row> {
 
 fn Case.history(self, account: Str) -> List<Row> {
   own = @timeline(account)
-  var kept = List<Row>()
-  for at, row in own {
-    if not own[..at].any(other => row.is_copy_of(other)) { kept.push(row) }
-  }
-
-  kept
+  own.filter(row => row.stands_for(own) == [row.line])
 }
 
 // For the line of each duplicate, returns the kept lines that it copies, or copies a copy of.
-pub fn Case.duplicates(self) -> Map<Int, Set<Int>> {
-  var originals = Map<Int, Set<Int>>()
+pub fn Case.duplicates(self) -> Map<Int, List<Int>> {
+  var originals = Map<Int, List<Int>>()
   for account in accounts {
     own = @timeline(account)
-    for at, row in own {
-      for other in own[..at].filter(each => row.is_copy_of(each)) {
-        lines = copy originals.get(other.line) else Set.of([other.line])
-        originals.get_or_insert(row.line, Set()).add_all(lines)
-      }
+    for row in own {
+      lines = row.stands_for(own)
+      if lines != [row.line] { originals[row.line] = lines }
     }
   }
 

@@ -37,7 +37,7 @@ pub fn watch(watched: Watch, detail_columns: [Text]) -> Text {
 }
 
 pub fn duplicate(account: Str, repeat: Duplicate) -> Text {
-  "{quoted(account)}: line {repeat.line} is a duplicate of line {repeat.earlier_line}\n"
+  "{quoted(account)}: line {repeat.line} is a duplicate of line {repeat.kept_line}\n"
 }
 
 pub fn summary(histories: [History], until: Moment, proposal_count: Size) -> Text {
