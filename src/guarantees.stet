@@ -103,7 +103,6 @@ pub proof fn copies_never_drop_each_other(
 
   happened = timeline(events, event.account, until)
   if happened.find_where(each => are_alike(each, event) and not each.id.is_empty()) is some(first) {
-    prove has_new_id(happened, first)
     new_id_is_kept(happened, first)
   } else if happened.find_where(each => are_alike(each, event)) is some(first) {
     prove not is_duplicate(happened, first)
@@ -139,7 +138,6 @@ pub proof fn a_new_complaint_is_never_lost(
   happened = timeline(events, event.account, until)
   if happened.find_where(each => share_an_id(each, event)) is some(first) {
     prove say_the_same(happened[first], event)
-    prove has_new_id(happened, first)
     new_id_is_kept(happened, first)
   }
 }
@@ -172,8 +170,6 @@ pub proof fn an_old_complaint_never_comes_back(
   prove every at, other in happened {
     if say_the_same(other, event) { is_duplicate(happened, at) }
   }
-
-  prove every kept in originals(happened, happened.size) { not say_the_same(kept, event) }
 }
 
 // A closure is never proposed over a real report: whatever the file has in a silence is a

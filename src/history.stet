@@ -98,13 +98,11 @@ pub proof fn new_id_is_kept(happened: [Event], at: Int) {
   }
 
   positions = range_list(0, happened.size)
-  prove positions[at] == at
   if positions.find_where(
     i => 0 <= i < happened.size
       and have_same_content(happened[i], happened[at])
       and not is_sent_again(happened, i)
   ) is some(first) {
-    prove every i in 0..first { positions[i] == i }
     prove not repeats_content(happened, first)
     prove not is_duplicate(happened, first)
   }
@@ -259,6 +257,7 @@ fn History.of(account: Str, take events: List<Event>, until: Cutoff) -> History 
   )
   kept_lines = find_duplicates(events)
   for at, event in take events {
+    // What's kept is all the events so far but the duplicates.
     invariant kept == originals(sorted, at)
     invariant every each in kept {
       any i in 0..at { sorted[i] == each and not is_duplicate(sorted, i) }
