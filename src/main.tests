@@ -191,6 +191,15 @@ test "a replay into the future is called a forecast" with scenarios {
   })
 }
 
+test "a silence that's still running isn't proposed, whatever --until says" with scenarios {
+  with_tool(() => {
+    write_file("rules", closing)
+    write_file("in", "time,account,kind\n2027-02-28,ann,warning")
+    expect not run_command("rules in --until 2027-04-01").stdout.contains("propose closure")
+    expect not run_command("rules in --until 2027-04-01 --json").stdout.contains(`"proposal"`)
+  })
+}
+
 // Returns the days in January on which a rule of this one step fires.
 fn days_matching(step: Str) -> List<Text> {
   write_file("rules", "events report rule r: {step} propose warning")
