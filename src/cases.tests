@@ -1,5 +1,6 @@
 // Draws random cases for the model, and writes each one out as the program's two files.
 import random
+import time
 import ./model { Case, Column, Condition, Filter, Row, Rule, Step, Waiting }
 
 const kinds: List<Text> = ["report", "report", "report", "warning", "warning", "fixed"]
@@ -161,10 +162,15 @@ pub fn patterns_file(case: Case) -> Text {
   text
 }
 
-pub fn moment_of(day: Int) -> Moment { Moment.epoch() + 24h * day }
+// A simulated machine's clock starts on 2027-03-01, which is this day of a case.
+pub const today = 14
+
+pub fn moment_of(day: Int) -> Moment {
+  (time.parse("2027-03-01T00:00:00Z") else panic("that's a time")) + 24h * (day - today)
+}
 
 pub fn day_of(moment: Moment) -> Int {
-  day = (moment - Moment.epoch()) / 24h
+  day = (moment - moment_of(0)) / 24h
   expect moment == moment_of(day)
   day
 }

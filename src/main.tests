@@ -325,6 +325,30 @@ test "all that's printed agrees with the model, in text and in JSON" (seed: u64)
   })
 }
 
+// Returns the first line of each proposal, in text or in JSON.
+fn proposed(command: Str) -> List<Text> {
+  result = run_command(command)
+  expect result.exit_code == 0
+  result.stdout.lines()
+    .filter(line => line.contains(": propose ") or line.starts_with(`{"type":"proposal"`))
+    .map(line => "{line}")
+}
+
+test "a replay into the future proposes just what's due now" (seed: u64) with scenarios {
+  with_tool(() => {
+    var rng = random.new(seed)
+    for _ in 0..5 {
+      case = cases.random_case(edit rng)
+      write_file("rules", cases.patterns_file(case))
+      write_file("in", cases.events_file(case))
+      later = expected.time_of(cases.today + 1 + rng.below(20))
+      for command in ["rules in", "rules in --json"] {
+        expect proposed("{command} --until {later}") == proposed("{command} --until now")
+      }
+    }
+  })
+}
+
 const example_patterns: [u8] = embed "../example/desk.patterns"
 const example_events: [u8] = embed "../example/events.csv"
 
