@@ -14,8 +14,9 @@ SPEC.md leaves these open. Each has the answer that the program gives today.
   customer a second warning or escalation.
 - **When has time passed?** A replay ends at the last event, or at `--until`, and not at the
   present. An old export says nothing about the silence since it was made.
-  Without `--until`, an event dated in the future is refused. A future `--until` is allowed, and
-  its result is called a forecast.
+  Without `--until`, an event dated in the future is refused. A future `--until` is allowed, but
+  a match that ends after the present is printed as a forecast, and never as a proposal. The
+  alternative is to refuse such an `--until`.
 - **Is a proposal an event?** No. A rule that waits for a warning needs the row that says that
   staff sent one.
 

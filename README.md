@@ -29,10 +29,10 @@ it prints
 
 | Option | What it does |
 |-|-|
-| `--until TIME` | Replays up to and including this time, or `now`. Without it, the replay ends at the last event. Only go past that if the file is complete up to then. |
+| `--until TIME` | Replays up to and including this time, or `now`. Without it, the replay ends at the last event. Only go past that if the file is complete up to then. A match that ends in the future is printed with `forecast` in place of `propose`. |
 | `--pending` | Also shows each rule's furthest open partial match for each account, and what it still needs. |
 | `--duplicates` | Also lists the events that were left out as duplicates. |
-| `--json` | Prints one JSON object on each line, whose `type` is `proposal`, `pending` or `duplicate`. |
+| `--json` | Prints one JSON object on each line, whose `type` is `proposal`, `forecast`, `pending` or `duplicate`. |
 
 A summary goes to standard error. The exit code is 0 after a replay, 1 for a mistake in either file,
 and 2 for a wrong option or a file that can't be read.
@@ -107,7 +107,7 @@ These are only tested:
 - Which events a kind, a `where` and an `unless` pick out. The proofs take that as the code has it.
 - That a proposal cites the latest events that would do, and the order of those with the same time.
 - Which partial match is pending if several have met as many steps, and the order of the list.
-- What `--duplicates` lists, and all printing.
+- What `--duplicates` lists, and all printing, which includes calling a future match a forecast.
 
 Beside hand-written cases, the tests run random files of several rules through the whole command,
 and compare its text and JSON with a search of every combination of events (src/model.tests). They

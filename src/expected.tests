@@ -60,9 +60,10 @@ fn finished(text: Str, json: Str) -> Printed { Printed { text, json: json.replac
 pub fn proposal(case: Case, proposed: Proposed) -> Printed {
   Proposed { day, account, rule, lines } = proposed
   steps = met_steps(case, rule, lines)
+  (verb, noun) = if day > cases.today { ("forecast", "forecast") } else { ("propose", "proposal") }
   finished(
-    "{time_of(day)} {account}: propose warning (rule {rule})\n{steps.text}\n",
-    "\{'type':'proposal','time':'{time_of(day)}','account':'{account}','action':'warning',"
+    "{time_of(day)} {account}: {verb} warning (rule {rule})\n{steps.text}\n",
+    "\{'type':'{noun}','time':'{time_of(day)}','account':'{account}','action':'warning',"
       + "'rule':'{rule}','steps':{steps.json}}\n",
   )
 }

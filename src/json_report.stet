@@ -7,7 +7,11 @@ import ./moments
 import ./proposals { Proposal, Watch }
 import ./rules { Action, Rule }
 
-type Line = proposal(ProposalLine) | pending(PendingLine) | duplicate(DuplicateLine)
+type Line =
+  | proposal(ProposalLine)
+  | forecast(ProposalLine)
+  | pending(PendingLine)
+  | duplicate(DuplicateLine)
 
 Line is Json { tag = :member("type") }
 
@@ -34,15 +38,17 @@ data CitedEvent {
   details: Map<Text, Text>,
 }
 
-pub fn proposal(proposed: Proposal, detail_columns: [Text]) -> Text {
-  encode(:proposal(ProposalLine {
+pub fn proposal(proposed: Proposal, detail_columns: [Text], now: Moment) -> Text {
+  line = ProposalLine {
     time: moments.format(proposed.time()),
     account: proposed.history.account,
     action: proposed.rule.action,
     rule: proposed.rule.name,
     note: proposed.rule.note,
     steps: met_steps(proposed.rule, proposed.history, proposed.evidence, detail_columns),
-  }))
+  }
+
+  encode(if proposed.is_forecast(now) { :forecast(line) } else { :proposal(line) })
 }
 
 pub fn watch(watched: Watch, detail_columns: [Text]) -> Text {

@@ -87,15 +87,16 @@ fn print(
   findings: proposals.Findings,
   histories: [history.History],
   columns: [Text],
+  now: Moment,
   options: Options,
 ) {
   io.with_stdout(add => {
     for each in findings.proposals {
       add(
         if options.json {
-          json_report.proposal(each, columns)
+          json_report.proposal(each, columns, now)
         } else {
-          text_report.proposal(each, columns)
+          text_report.proposal(each, columns, now)
         }
       )
     }
@@ -130,10 +131,13 @@ fn print(
 
 fn run(options: Options) {
   // What's handed to `print` is the whole replay of what was read.
-  claim before print(findings, histories, _, _) {
+  claim before print(findings, histories, _, present, _) {
     last read_events(_) returned given
       and last read_patterns(_, _) returned patterns
-      and last end_of_replay(asked, ended, _) returned some(end)
+      and last end_of_replay(asked, ended, assumed) returned some(end)
+      and last Clock.now() returned clock
+      and assumed == clock
+      and present == clock
       and asked == options.until
       and ended == given
       and (every event in given.events { patterns.kinds.has(event.kind) })
@@ -153,10 +157,10 @@ fn run(options: Options) {
   end = until else return io.print_error("There are no events to replay.")
   histories = history.by_account(take file.events, end)
   findings = proposals.replay(patterns.rules, histories)
-  print(findings, histories, file.columns.details, options)
-  io.print_error(text_report.summary(histories, end, findings.proposals.size))
+  print(findings, histories, file.columns.details, now, options)
+  io.print_error(text_report.summary(histories, end, findings.proposals, now))
   if end > now {
-    io.print_error("That time is still to come, so this is only a forecast.")
+    io.print_error("That time is still to come, so whatever is dated after now is only a forecast.")
   }
 }
 

@@ -197,6 +197,9 @@ test "a silence that's still running isn't proposed, whatever --until says" with
     write_file("in", "time,account,kind\n2027-02-28,ann,warning")
     expect not run_command("rules in --until 2027-04-01").stdout.contains("propose closure")
     expect not run_command("rules in --until 2027-04-01 --json").stdout.contains(`"proposal"`)
+    forecast = run_command("rules in --until 2027-04-01")
+    expect headlines(forecast) == ["2027-03-14T00:00:00Z ann: forecast closure (rule quiet)"]
+    expect forecast.stderr.contains("0 proposals and 1 forecast.")
   })
 }
 

@@ -23,6 +23,9 @@ pub fn Proposal.time(self) -> Moment {
   @evidence.end()
 }
 
+// A replay can go past the present, but what it finds there isn't due yet, and may never be.
+pub fn Proposal.is_forecast(self, now: Moment) -> Bool { @time() > now }
+
 // A rule that an account had begun to meet when the replay ended.
 pub type Watch {
   pub readonly rule: read Rule,

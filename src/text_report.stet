@@ -8,10 +8,11 @@ import ./moments
 import ./proposals { Proposal, Watch }
 import ./rules { Rule }
 
-pub fn proposal(proposed: Proposal, detail_columns: [Text]) -> Text {
+pub fn proposal(proposed: Proposal, detail_columns: [Text], now: Moment) -> Text {
   rule = proposed.rule
   var text = "{moments.format(proposed.time())} {quoted(proposed.history.account)}: "
-  text.add("propose {rule.action.name} (rule {rule.name})\n")
+  verb = if proposed.is_forecast(now) { "forecast" } else { "propose" }
+  text.add("{verb} {rule.action.name} (rule {rule.name})\n")
   if rule.note is some(note) { text.add("  note: {printf.replace_control_chars(note)}\n") }
   text + stages(rule, proposed.history, proposed.evidence, detail_columns) + "\n"
 }
@@ -40,11 +41,16 @@ pub fn duplicate(account: Str, repeat: Duplicate) -> Text {
   "{quoted(account)}: line {repeat.line} is a duplicate of line {repeat.kept_line}\n"
 }
 
-pub fn summary(histories: [History], until: Moment, proposal_count: Size) -> Text {
+pub fn summary(histories: [History], until: Moment, found: [Proposal], now: Moment) -> Text {
   events = histories.sum(each => each.events.size).with_noun("event", "events")
   accounts = histories.size.with_noun("account", "accounts")
   duplicates = histories.sum(each => each.duplicates.size).with_noun("duplicate", "duplicates")
-  proposed = proposal_count.with_noun("proposal", "proposals")
+  forecasts = found.count(each => each.is_forecast(now))
+  var proposed = (found.size - forecasts).with_noun("proposal", "proposals")
+  if until > now {
+    proposed.add(" and {forecasts.with_noun("forecast", "forecasts")}")
+  }
+
   "Replayed {events} of {accounts} up to {moments.format(until)}, leaving out {duplicates}: {proposed}."
 }
 
