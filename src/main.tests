@@ -296,6 +296,15 @@ test "--json prints proposals, partial matches and duplicates" with scenarios {
   })
 }
 
+test "--json cites the cells of columns that have no name" with scenarios {
+  with_tool(() => {
+    write_file("rules", "events report rule r: report propose warning")
+    write_file("in", "time,account,kind,,\n2027-01-01,ann,report,botnet,port 25")
+    output = run_command("rules in --json").stdout
+    expect output.contains("botnet") and output.contains("port 25")
+  })
+}
+
 // Each part of the output has to be one of the choices for that place.
 fn expect_parts(output: Str, parts: [List<Text>]) {
   var rest = output
