@@ -305,6 +305,18 @@ test "--json cites the cells of columns that have no name" with scenarios {
   })
 }
 
+test "every cell of a cited event is printed, whatever the headings" with scenarios {
+  with_tool(() => {
+    headings = [each("", " ", "a"), each("", "b", "column 4"), each("", "\u{a0}", "details")]
+    write_file("rules", "events report rule r: report propose warning")
+    write_file("in", "time,account,kind,{headings.join(",")}\n2027-01-01,ann,report,c1,c2,c3")
+    for command in ["rules in", "rules in --json"] {
+      output = run_command(command).stdout
+      expect ["c1", "c2", "c3"].all(cell => output.contains(cell))
+    }
+  })
+}
+
 // Each part of the output has to be one of the choices for that place.
 fn expect_parts(output: Str, parts: [List<Text>]) {
   var rest = output
