@@ -41,6 +41,8 @@ SPEC.md leaves these open. Each has the answer that the program gives today.
   whichever is first in the file, apart from the new id above.
 - One bad row, or one of a kind that isn't declared, refuses the whole file, even if it's dated
   after `--until`. A skipped report would look like silence.
+- A column with no heading is a detail that's printed by its place, as `Column 4`. A `where` can't
+  test it.
 - A time of day needs `Z` or an offset. A day is 24 hours.
 - `m` isn't a unit, since it could mean minutes or months.
 - If several sets of events would do, a proposal cites the latest, apart from a final silence, which

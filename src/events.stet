@@ -73,6 +73,12 @@ fn Layout.event(self, row: [Text], line: Size) -> Event {
   }
 }
 
+// Only blank headings may be repeated, so those get names of their own. The others are in lower
+// case, and can't clash with these.
+fn heading(names: [Text], column: Size) -> Text {
+  if names[column].is_empty() { "Column {column + 1}" } else { names[column] }
+}
+
 fn read_rows(text: Str) -> EventFile {
   var reader = csv.named_reader(text, ',')
   reader.rename_columns(name => unicode.name_key(name))
@@ -83,7 +89,7 @@ fn read_rows(text: Str) -> EventFile {
   EventFile {
     columns: Columns {
       has_source: layout.source is not none,
-      details: layout.details.map(column => reader.names[column]),
+      details: layout.details.map(column => heading(reader.names, column)),
     },
     events,
   }

@@ -16,6 +16,10 @@ test "columns are found by name, and the others are details" {
   ]
 }
 
+test "a column with no heading is named by its place" {
+  expect parse("time,account,,kind, \n").columns.details == ["Column 3", "Column 5"]
+}
+
 test "only the time, the account and the kind are needed" {
   file = parse("time,account,kind\n1970-01-01,a,report\n")
   expect not file.columns.has_source
