@@ -38,6 +38,12 @@ test "a rule is a list of steps and an action" {
     ]
 }
 
+test "a comment ends at a carriage return" {
+  [rule] = parse_rules("rule a: 3 reports # be fair\r unless reply\n propose escalation")
+    else panic("there's one rule")
+  expect rule.unless == [Filter { kinds: ["reply"] }]
+}
+
 test "a declared kind isn't taken for another's plural" {
   patterns = parse("events new, news rule a: news propose closure", Columns { has_source: false })
   expect patterns.rules[0].steps[0].filter.kinds == ["news"]
