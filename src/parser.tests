@@ -1,3 +1,5 @@
+import scan
+
 const header = "events report, reply, warning\n"
 
 fn parse_rules(text: Str) -> List<Rule> {
@@ -42,6 +44,14 @@ test "a comment ends at a carriage return" {
   [rule] = parse_rules("rule a: 3 reports # be fair\r unless reply\n propose escalation")
     else panic("there's one rule")
   expect rule.unless == [Filter { kinds: ["reply"] }]
+}
+
+test "line endings change neither the rules nor the line of a mistake" {
+  lines = ["rule a: # one", "report # two", "unless reply # three", "propose warning # four"]
+  var text = ""
+  for line in lines { text.add(line + each("\n", "\r\n", "\r")) }
+  expect parse_rules(text) == parse_rules(lines.map(line => "{line}\n").join(""))
+  expect parse_rules(text + "rule b oops") fails scan.ParseError { line: 6, column: 8, .. }
 }
 
 test "a declared kind isn't taken for another's plural" {
