@@ -44,6 +44,7 @@ SPEC.md leaves these open. Each has the answer that the program gives today.
 - A column with no heading is a detail that's printed by its place, as `Column 4`. A `where` can't
   test it.
 - A time of day needs `Z` or an offset. A day is 24 hours.
+- A line of the patterns may end with LF, CR LF or CR.
 - `m` isn't a unit, since it could mean minutes or months.
 - If several sets of events would do, a proposal cites the latest, apart from a final silence, which
   is counted from the earliest point that it can be.

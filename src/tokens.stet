@@ -3,17 +3,18 @@ import scan
 
 type Content = word(Text) | number(Int) | quoted(Text) | mark(Text)
 
-// `start` and `end` are byte offsets in the file.
+// `start` and `end` are byte offsets in the tokens' text.
 data Token { content: Content, start: Size, end: Size }
 
 // The tokens of a file, and how many of them have been read.
-pub type Tokens { text: Str, all: List<Token>, next: Size = 0 }
+pub type Tokens { text: Text, all: List<Token>, next: Size = 0 }
 
 const digits = ascii_set("0123456789")
 const word_characters = ascii_set_where(c => c.is_letter() or c.is_digit() or c is '-' | '_')
 
 pub fn Tokens.of(file: Str) -> Tokens {
-  text = file.trim_prefix("\u{feff}")
+  // The scanner only ends a line at LF, so a comment would run on past a CR.
+  text = file.trim_prefix("\u{feff}").replace("\r\n", "\n").replace("\r", "\n")
   var scanner = scan.new(text, scan.Comments { line: "#" }), all = List<Token>()
   while scanner.skip_to_token() is some(first) {
     start = scanner.offset()
