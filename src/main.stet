@@ -72,6 +72,10 @@ fn read_patterns(file: cli.File, columns: events.Columns) -> parser.Patterns {
 fn end_of_replay(asked: End?, file: events.EventFile, now: Moment) -> Moment? {
   // Time only passes beyond the last event, or the present, if --until says so.
   claim if succeeds and asked is none { file.ends_at(result) and (result else now) <= now }
+  claim if asked is none {
+    succeeds == every event in file.events { event.time <= now }
+  }
+
   claim if asked is some(end) {
     succeeds and result == if end is :at(moment) { moment } else { now }
   }

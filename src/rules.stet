@@ -8,6 +8,8 @@ pub type Field = reporter | detail(Size)
 
 pub data Condition { field: Field, values: List<Text>, is_negated: Bool = false }
 
+// The parser only names columns that every event has. But the claims call this for any rule and
+// event, so it has to answer for a missing detail too.
 fn Condition.holds(self, event: Event) -> Bool {
   has_value = match @field {
     :reporter => @values.has(event.reporter)
