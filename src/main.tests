@@ -260,6 +260,13 @@ test "--pending says what each partial match still needs" with scenarios {
   })
 }
 
+test "--pending copes with the largest count" with scenarios {
+  with_tool(() => {
+    write_file("rules", "events report rule r: {Int.max_value()} reports propose warning")
+    expect run_command("rules in --pending").stdout.contains("needs {Int.max_value() - 1} more")
+  })
+}
+
 test "--duplicates says what each one repeats" with scenarios {
   with_tool(() => {
     expect run_command("rules in --duplicates").stdout
