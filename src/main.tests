@@ -267,6 +267,22 @@ test "--pending copes with the largest count" with scenarios {
   })
 }
 
+test "a number of any size in a rule is refused or replayed" (bits: u8) with scenarios {
+  with_tool(() => {
+    large = Int.max_value() >> (bits % 63)
+    step = each(
+      "{large} reports in 1w",
+      "9 reports in {large}min",
+      "report after {large}min",
+      "9 reports within {large}min",
+      "no warning for {large}min",
+    )
+    write_file("rules", "events report, warning rule r: report then {step} propose warning")
+    result = run_command("rules in --pending")
+    expect result.exit_code == 0 or (result.exit_code == 1 and result.stderr.contains("too long"))
+  })
+}
+
 test "--duplicates says what each one repeats" with scenarios {
   with_tool(() => {
     expect run_command("rules in --duplicates").stdout

@@ -1,4 +1,6 @@
 // Replays one account's history against one rule.
+must only panic explicitly
+
 part proofs/matcher
 
 import ./history { History }

@@ -1,4 +1,6 @@
 // Reads a file of patterns. README.md describes the language.
+must only panic explicitly
+
 import unicode
 import ./events { Columns }
 import ./rules {

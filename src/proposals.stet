@@ -1,4 +1,6 @@
 // Runs every rule over every account.
+must only panic explicitly
+
 part proofs/proposals
 
 import ./history { History, have_different_accounts }

@@ -1,4 +1,6 @@
 // What a rule says, once it has been read.
+must only panic explicitly
+
 import ./events { Event }
 
 pub type Action = warning | escalation | closure
