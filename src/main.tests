@@ -271,7 +271,8 @@ test "a number of any size in a rule is refused or replayed" (bits: u8) with sce
   with_tool(() => {
     large = Int.max_value() >> (bits % 63)
     step = each(
-      "{large} reports in 1w",
+      "{large} reports",
+      "{max(large, 2)} reports in 1w",
       "9 reports in {large}min",
       "report after {large}min",
       "9 reports within {large}min",

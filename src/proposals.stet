@@ -38,7 +38,7 @@ pub type Watch {
 
 // What the next step still takes: this many events between these times, or with 0, silence until
 // `end`. `after` is only given while a grace period is running.
-pub data Need { events: Size, after: Moment? = none, end: Moment? = none }
+pub data Need { events: Int, after: Moment? = none, end: Moment? = none }
 
 pub spec fn Need.allows(self, time: Moment) -> Bool {
   not (@after is some(after) and time <= after) and not (@end is some(end) and time > end)
