@@ -7,11 +7,31 @@ SPEC.md leaves these open. Each has the answer that the program gives today.
   the same id, or the same time, source and details. So `id` has to name one complaint, and not
   a ticket that gathers several. A new id is news, though, if all that it resembles is an old
   complaint that's sent again with it. The alternative is to drop it, and risk a false closure.
+  - *Is an id unique across sources?* It's taken to be, so that a forwarded complaint is caught. If
+    two reporters both send an id `1001`, the second is lost, and closure can be proposed over it.
+    The alternative is to compare ids within a source, and count forwards twice.
+  - *Do different ids make different complaints?* Not if all else is the same. With dates and no
+    times, three of one day's reports from one source count as one. The alternative counts a
+    complaint twice if it's logged under two ids.
+  - *Can a duplicate have another kind, or details in another case?* No. So `2 reports or
+    complaints` counts an id twice if it's filed as both, and `spam` isn't a copy of `SPAM`.
 - **Does a duplicate break a silence?** No. A complaint that's sent again isn't news, so it's left
   out of the replay altogether.
 - **What does a match use up?** All of that account's events up to its end, for that rule alone,
   and not only the ones that it cites. Otherwise leftover reports from one outbreak could earn the
-  customer a second warning or escalation.
+  customer a second warning or escalation. So a report that comes during a rule's final silence
+  gets no proposal of its own. The alternative is to use up only the events that are cited.
+- **Does a second warning restart a grace period?** No. `warning then report after 48h` is met by an
+  old warning and a report that comes an hour after a new one.
+- **When in the day is a bare date?** At its start, in UTC. So a report that has only a date comes
+  before that day's timed warning, and doesn't break its silence, and a silence that starts at a
+  bare date can end up to a day early. The alternative is to refuse bare dates.
+- **Should a rule that can never fire be refused?** Only a `within` that's no longer than its `after`
+  is. `report then warning unless warning` is accepted, and `--pending` says that it needs a warning,
+  which would cancel it. So is a `where` that nothing can meet.
+- **Should `--pending` give the last time at which a rule can still be met?** Its "by" is the limit
+  of the partial match that it shows, and a later one may allow longer. It could show that one
+  instead, which might need more events.
 - **When has time passed?** A replay ends at the last event, or at `--until`, and not at the
   present. An old export says nothing about the silence since it was made.
   Without `--until`, an event dated in the future is refused. A future `--until` is allowed, but
@@ -23,7 +43,7 @@ SPEC.md leaves these open. Each has the answer that the program gives today.
 ## Rules that always hold
 1. A duplicate report never counts twice toward a threshold.
 2. A pattern that requires silence fires only after the whole period has passed, with nothing in it
-   that breaks the silence.
+   that breaks the silence. Nothing that's dated after the present is proposed.
 3. Events used up by one match never trigger the same rule again.
 4. Events from different accounts never combine.
 5. The events printed with a proposal justify it: they meet every step of its rule, in order and
@@ -31,7 +51,7 @@ SPEC.md leaves these open. Each has the answer that the program gives today.
 6. No pattern is missed: a rule fires at the first moment that the events it hasn't used up meet it.
 7. Only duplicates and events after the end are left out of a replay, and no event is made up.
 8. `--pending` lists each rule that an account has begun to meet and still can, and doing what it
-   says meets the next step.
+   says meets the next step. This takes for granted that the rule can be met at all.
 
 ## Other rules
 - Accounts and ids are compared exactly. Kinds, keywords, column names and sources ignore case. A
@@ -49,9 +69,8 @@ SPEC.md leaves these open. Each has the answer that the program gives today.
 - If several sets of events would do, a proposal cites the latest, apart from a final silence, which
   is counted from the earliest point that it can be.
 - Of the open partial matches that have met the most steps, `--pending` shows one that needs the
-  fewest events, or whose silence ends first. Its "by" is that one's limit, and a later partial
-  match may allow longer. The events that it needs still have to keep to the step's `in`,
-  `independent` and `where`. The list is in order of account, and then of rule.
+  fewest events, or whose silence ends first. The events that it needs still have to keep to the
+  step's `in`, `independent` and `where`. The list is in order of account, and then of rule.
 - An event that matches an `unless` doesn't count toward any step of that rule.
 - Rules don't affect each other, so two of them may propose different actions for one account.
 - Proposals are printed in order of time, then of account, and then of the rules in the file.

@@ -35,7 +35,8 @@ it prints
 | `--json` | Prints one JSON object on each line, whose `type` is `proposal`, `forecast`, `pending` or `duplicate`. |
 
 A summary goes to standard error. The exit code is 0 after a replay, 1 for a mistake in either file,
-and 2 for a wrong option or a file that can't be read.
+2 for a wrong option, a file that can't be read or output that can't be written, and 141 if the
+output's pipe is closed.
 
 ## Events
 The events are a CSV file with a header, or `-` for standard input. Rows may come in any order, but
@@ -87,7 +88,8 @@ handed over to be printed. In between, these hold for any rules and events:
   source and details is. One whose ids have all come before isn't, and nor is such a copy of it.
 - Duplicate reports never count twice toward a threshold.
 - A silence is only met if its whole period lies before the end of the replay, and whatever the file
-  has in that period, of the events that it rules out, is a duplicate.
+  has in that period, of the events that it rules out, is a duplicate. An event with the same time
+  as the previous step's last is only in the period if it's later in the file.
 - No event is in two proposals of one rule, and each starts after all that the one before used up.
 - A proposal's events all come from one account's history. They meet every step of its rule, in
   order, in number, from different sources if it asks for that, and on time, with no `unless` event
@@ -115,8 +117,11 @@ also add the events that `--pending` asks for, and replay again.
 
 Two things are checked at run time: that a rule's first step needs no earlier one, and that a replay
 doesn't end at the last instant that the program can hold, some 18,000 years from now. Input that
-breaks either is refused before that. It isn't proved that the program never panics.
+breaks either is refused before that. It isn't proved that the program never panics, though no index
+or arithmetic in src/parser.stet, rules.stet, matcher.stet or proposals.stet can make it, apart from
+counters.
 
 The events are held in memory. Two million took about 6 seconds and 1 GB. Each event also costs time
-in proportion to a step's count, and so does the memory of each partial match that's waiting, which
-only shows with counts in the thousands.
+in proportion to a step's count, and so does the memory of each partial match that's waiting. For
+300,000 reports about one account, `100 reports then report after 30d` took 0.3 GB, and a count of
+1,000 took 2.4 GB.
