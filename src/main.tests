@@ -98,6 +98,28 @@ test "an event of an undeclared kind is refused" with scenarios {
   })
 }
 
+const timed_then_bare = """
+  time,account,kind,id,source,category
+  2026-11-02T07:00:00Z,b,report,r0,cert,spam
+  2026-11-03T08:00:00Z,a,report,r1,netcraft,phishing
+  2026-11-03,a,warning,,desk,
+  2026-11-04,b,fixed,,desk,
+  """
+
+test "a bare date among timed rows is refused, even after --until" with scenarios {
+  with_tool(() => {
+    write_file(
+      "rules",
+      "events report, warning, fixed rule ignored: report then no warning for 24h propose escalation",
+    )
+    write_file("in", timed_then_bare)
+    expect run_command("rules in --until {each("2026-11-10", "2026-11-02T12:00:00Z")}") == refused(
+      1,
+      "in:4: this row has a bare date, but line 2 has a time of day, so the order of a day's events can't be known. Give every row a time of day, or none",
+    )
+  })
+}
+
 test "a file with no events proposes nothing" with scenarios {
   with_tool(() => {
     expect run_command("rules -", input: "time,account,kind,source\n")
