@@ -6,6 +6,7 @@ import ./moments
 pub data Event {
   line: Size,  // where its row starts in the file
   time: Moment,
+  has_bare_date: Bool = false,  // its row gives no time of day, so `time` is the day's start
   account: Text,
   kind: Text,
   id: Text = "",
@@ -20,6 +21,13 @@ pub data Columns { has_source: Bool = true, details: List<Text> = [] }
 pub data EventFile { columns: Columns, events: List<Event> }
 
 pub data BadRow { line: Size, message: Text }
+
+// Nothing says where a bare date falls among that day's times, so the two can't be put in order.
+pub spec fn have_one_form(events: [Event]) -> Bool {
+  every a in events {
+    every b in events { a.has_bare_date == b.has_bare_date }
+  }
+}
 
 // Where each column is in a row.
 data Layout { time: Size, account: Size, kind: Size, id: Size?, source: Size?, details: List<Size> }
@@ -64,6 +72,7 @@ fn Layout.event(self, row: [Text], line: Size) -> Event {
   Event {
     line,
     time,
+    has_bare_date: moments.is_bare_date(written_time),
     account,
     kind,
     id: cell(row, @id),
@@ -97,6 +106,8 @@ fn read_rows(text: Str) -> EventFile {
 
 // One bad row refuses the whole file, since a report that was skipped would look like silence.
 pub fn parse(text: Str) -> EventFile {
+  claim if succeeds { have_one_form(result.events) }
+
   read_rows(text) catch csv.ParseError(e) {
     fail BadRow { line: e.line, message: "{e.kind.message()}" }
   }

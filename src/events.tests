@@ -6,6 +6,7 @@ test "columns are found by name, and the others are details" {
     Event {
       line: 2,
       time: Moment.epoch() + 24h,
+      has_bare_date: true,
       account: "A-1",
       kind: "report",
       id: "r1",
@@ -23,7 +24,8 @@ test "a column with no heading is named by its place" {
 test "only the time, the account and the kind are needed" {
   file = parse("time,account,kind\n1970-01-01,a,report\n")
   expect not file.columns.has_source
-  expect file.events == [Event { line: 2, time: Moment.epoch(), account: "a", kind: "report" }]
+  expect file.events
+    == [Event { line: 2, time: Moment.epoch(), has_bare_date: true, account: "a", kind: "report" }]
 }
 
 test "line numbers count blank lines and the line breaks in a cell" {
@@ -49,4 +51,23 @@ test problem {
 test "a short row and a repeated column are refused" {
   expect parse("time,account,kind\n2027-01-01,a") fails BadRow { line: 2, .. }
   expect parse("time,account,kind,Time\n") fails BadRow { line: 1, .. }
+}
+
+type Written = date | midnight | morning | with_offset
+
+table time_cell(written: Written) -> Str {
+  :date        => " 2027-01-02 "
+  :midnight    => "2027-01-02T00:00:00Z"
+  :morning     => "2027-01-01T08:00:00.5Z"
+  :with_offset => "2027-01-02T02:00:00+02:00"
+}
+
+test "a file is refused at the first row whose form isn't the first row's" (rows: List<Written>) {
+  var text = "time,account,kind\n"
+  for at, row in rows { text.add("{time_cell(row)},account {at},report\n") }
+  if rows.find_where(row => (row is :date) != (rows[0] is :date)) is some(at) {
+    expect problem(text).starts_with("{at + 2}: this row has ")
+  } else {
+    expect parse(text).events.map(event => event.has_bare_date) == rows.map(row => row is :date)
+  }
 }

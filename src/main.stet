@@ -144,6 +144,7 @@ fn run(options: Options) {
       and present == clock
       and asked == options.until
       and ended == given
+      and events.have_one_form(given.events)
       and (every event in given.events { patterns.kinds.has(event.kind) })
       and history.are_histories_of(histories, given.events, end)
       and findings.are_of(patterns.rules, histories)

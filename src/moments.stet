@@ -8,6 +8,8 @@ pub fn parse(text: Str) -> Moment? {
   if time.Date.parse(text) is some(date) { date.start_of_day() } else { time.parse(text) }
 }
 
+pub fn is_bare_date(text: Str) -> Bool { time.Date.parse(text) is not none }
+
 // A long period can end later than a timestamp can say.
 pub fn format(moment: Moment) -> Text {
   if moment.ms() > time.max_millis {
