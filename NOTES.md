@@ -23,9 +23,6 @@ SPEC.md leaves these open. Each has the answer that the program gives today.
   gets no proposal of its own. The alternative is to use up only the events that are cited.
 - **Does a second warning restart a grace period?** No. `warning then report after 48h` is met by an
   old warning and a report that comes an hour after a new one.
-- **When in the day is a bare date?** At its start, in UTC. So a report that has only a date comes
-  before that day's timed warning, and doesn't break its silence, and a silence that starts at a
-  bare date can end up to a day early. The alternative is to refuse bare dates.
 - **Should a rule that can never fire be refused?** Only a `within` that's no longer than its `after`
   is. `report then warning unless warning` is accepted, and `--pending` says that it needs a warning,
   which would cancel it. So is a `where` that nothing can meet.
@@ -52,6 +49,7 @@ SPEC.md leaves these open. Each has the answer that the program gives today.
 7. Only duplicates and events after the end are left out of a replay, and no event is made up.
 8. `--pending` lists each rule that an account has begun to meet and still can, and doing what it
    says meets the next step. This takes for granted that the rule can be met at all.
+9. A file that has both bare dates and times of day is refused, and nothing is proposed from it.
 
 ## Other rules
 - Accounts and ids are compared exactly. Kinds, keywords, column names and sources ignore case. A

@@ -51,6 +51,10 @@ those with the same time happen in the file's order.
 | `source` (optional) | Who reported it |
 | any others | Details, which are printed and can be tested |
 
+Either every row has a time of day, or none does, since nothing says where a bare date falls among
+that day's times. A file with both is refused, even if they're for different accounts or come after
+`--until`, which itself takes either form with either file.
+
 An event is a duplicate if an earlier one of its account and kind has the same id. Those with the
 same account, kind, time, source and details are one complaint too. It counts once if it has a new
 id among them, or no id at all, and doesn't count if all of its ids have come before.
@@ -103,9 +107,11 @@ handed over to be printed. In between, these hold for any rules and events:
 - Proposals are in order of time.
 - Without `--until`, the replay ends at the last event, and one that's later than the present is
   refused. So is any event of an undeclared kind.
+- A file that has both bare dates and times of day is never replayed.
 
 These are only tested:
-- Reading the options, the clock and the two files, and which sources count as the same.
+- Reading the options, the clock and the two files, which includes telling a bare date from a time,
+  and which sources count as the same.
 - Which events a kind, a `where` and an `unless` pick out. The proofs take that as the code has it.
 - That a proposal cites the latest events that would do, and the order of those with the same time.
 - Which partial match is pending if several have met as many steps, and the order of the list.

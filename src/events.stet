@@ -88,12 +88,34 @@ fn heading(names: [Text], column: Size) -> Text {
   if names[column].is_empty() { "Column {column + 1}" } else { names[column] }
 }
 
+fn form_of(event: Event) -> Str {
+  if event.has_bare_date { "a bare date" } else { "a time of day" }
+}
+
+fn mixed_forms(first: Event, event: Event) -> BadRow {
+  message =
+    "this row has {form_of(event)}, but line {first.line} has {form_of(first)}, so the order"
+      + " of a day's events can't be known. Give every row a time of day, or none"
+  BadRow { line: event.line, message }
+}
+
 fn read_rows(text: Str) -> EventFile {
+  claim if succeeds { have_one_form(result.events) }
+
   var reader = csv.named_reader(text, ',')
   reader.rename_columns(name => unicode.name_key(name))
   layout = Layout.of(reader.names, reader.line)
   var events = List<Event>()
-  while reader.next() { events.push(layout.event(reader.row, reader.line)) }
+  while reader.next() {
+    invariant have_one_form(events)
+
+    event = layout.event(reader.row, reader.line)
+    if events.first() is some(first) and first.has_bare_date != event.has_bare_date {
+      fail mixed_forms(first, event)
+    }
+
+    events.push(event)
+  }
 
   EventFile {
     columns: Columns {

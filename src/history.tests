@@ -25,7 +25,7 @@ test "each account's events are in order of time, and ties keep the file's order
 }
 
 test "an event at the end of the replay is kept, and a later one isn't" {
-  rows = ["2027-01-02,a,report,,x,", "2027-01-02T00:00:01Z,a,report,,x,"]
+  rows = ["2027-01-02T00:00:00Z,a,report,,x,", "2027-01-02T00:00:01Z,a,report,,x,"]
   expect kept_lines(rows, until: "2027-01-02") == "a[2]"
 }
 
@@ -35,9 +35,9 @@ test "the earliest event with an id is kept, whoever forwards it later" {
 
 test "the same complaint under a new id is a duplicate, and so is a copy of that" {
   [only] = histories([
-    "2027-01-01,a,report,r1,SpamCop,n",
+    "2027-01-01T00:00:00Z,a,report,r1,SpamCop,n",
     "2027-01-01T02:00:00+02:00,a,report,r2,spamcop,n",
-    "2027-01-09,a,report,r2,spamcop,n",
+    "2027-01-09T00:00:00Z,a,report,r2,spamcop,n",
   ]) else panic("there's one account")
   expect only.events.size == 1
   expect only.duplicates
