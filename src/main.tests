@@ -184,6 +184,70 @@ test "a forwarded complaint doesn't count again, even if one copy lacks its id" 
   })
 }
 
+test "with bare dates, a second complaint on the day of a warning breaks the silence" with scenarios {
+  with_tool(() => {
+    write_file("rules", closing)
+    write_file(
+      "in",
+      """
+        time,account,kind,id,source
+        2026-11-03,a,report,r1,spamcop
+        2026-11-03,a,warning,,desk
+        2026-11-03,a,report,r2,spamcop
+        """,
+    )
+    expect headlines(run_command("rules in --until 2026-11-20")) == []
+  })
+}
+
+test "with bare dates, each id counts once, and a row with none gives way to it" with scenarios {
+  with_tool(() => {
+    write_file("rules", closing + " rule many: 3 reports propose warning")
+    write_file(
+      "in",
+      """
+        time,account,kind,id,source,category
+        2026-11-03,a,report,r1,spamcop,spam
+        2026-11-03,a,warning,,desk,
+        2026-11-03,a,report,r2,spamcop,spam
+        2026-11-03,a,report,,spamcop,spam
+        2026-11-04,a,report,r2,helpdesk,spam
+        2026-11-05,a,report,,spamcop,spam
+        2026-11-05,a,report,,spamcop,spam
+        """,
+    )
+    expect run_command("rules in --until 2026-11-20T12:00:00Z --duplicates").stdout == """
+      2026-11-05T00:00:00Z a: propose warning (rule many)
+        3 reports
+          line 2: 2026-11-03T00:00:00Z report id=r1 source=spamcop category=spam
+          line 4: 2026-11-03T00:00:00Z report id=r2 source=spamcop category=spam
+          line 7: 2026-11-05T00:00:00Z report source=spamcop category=spam
+
+      a: line 5 is a duplicate of line 2
+      a: line 6 is a duplicate of line 4
+      a: line 8 is a duplicate of line 7
+
+      """
+  })
+}
+
+test "with times of day, a complaint under two ids counts once, even at midnight" with scenarios {
+  with_tool(() => {
+    write_file("rules", "events report rule many: 2 reports propose warning")
+    write_file(
+      "in",
+      """
+        time,account,kind,id,source,category
+        2026-11-03T00:00:00Z,a,report,r1,spamcop,spam
+        2026-11-03T00:00:00Z,a,report,r2,spamcop,spam
+        2026-11-04T09:00:00Z,a,report,r1,helpdesk,spam
+        """,
+    )
+    expect run_command("rules in --duplicates").stdout
+      == "a: line 3 is a duplicate of line 2\na: line 4 is a duplicate of line 2\n"
+  })
+}
+
 test "an event from the future doesn't end a silence" with scenarios {
   with_tool(() => {
     write_file("rules", closing)
