@@ -62,7 +62,12 @@ fn random_rule(edit rng: random.Rng, name: Str) -> Rule {
 }
 
 pub fn random_case(edit rng: random.Rng) -> Case {
-  var case = Case { rules: [], rows: [], until: 12 + rng.below(14) }
+  var case = Case {
+    rules: [],
+    rows: [],
+    until: 12 + rng.below(14),
+    has_bare_dates: rng.below(2) == 0,
+  }
 
   // The names are out of order, so that sorting by them would show.
   names = ["m", "z", "a"]
@@ -178,7 +183,9 @@ pub fn day_of(moment: Moment) -> Int {
 pub fn events_file(case: Case) -> Text {
   var text = "category,time,account,kind,id,source,note,serial\n"
   for row in case.rows {
-    text.add("{row.category},{moment_of(row.day)},{row.account},{row.kind},")
+    midnight = "{moment_of(row.day)}"
+    text.add("{row.category},{if case.has_bare_dates { midnight[..10] } else { midnight[..] }},")
+    text.add("{row.account},{row.kind},")
     text.add("{row.id},{row.source},{row.note},{row.serial}\n")
   }
 

@@ -142,6 +142,32 @@ pub proof fn a_new_complaint_is_never_lost(
   }
 }
 
+// A day can hold any number of complaints that look alike, so each id is replayed, and on time.
+pub proof fn with_bare_dates_no_id_is_lost(
+  histories: [History],
+  events: [Event],
+  until: Moment,
+  event: Event,
+) {
+  require are_histories_of(histories, events, until) and events.has(event) and event.time <= until
+  require every each in events { each.has_bare_date }
+  require not event.id.is_empty()
+  claim any history in histories {
+    any kept in history.events { share_an_id(kept, event) and kept.time <= event.time }
+  }
+
+  happened = timeline(events, event.account, until)
+  if happened.find_where(each => share_an_id(each, event)) is some(first) {
+    prove not is_duplicate(happened, first)
+  }
+}
+
+pub proof fn no_id_is_replayed_twice(history: History) {
+  claim every i, a in history.events {
+    every j, b in history.events { i == j or not share_an_id(a, b) }
+  }
+}
+
 // A complaint that's sent again isn't replayed, and nor is any copy of it, unless one has a new id.
 pub proof fn an_old_complaint_never_comes_back(
   histories: [History],

@@ -184,7 +184,8 @@ test "a forwarded complaint doesn't count again, even if one copy lacks its id" 
   })
 }
 
-test "with bare dates, a second complaint on the day of a warning breaks the silence" with scenarios {
+test "with bare dates, a second complaint on the day of a warning breaks the silence"
+    with scenarios {
   with_tool(() => {
     write_file("rules", closing)
     write_file(

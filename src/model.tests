@@ -30,7 +30,7 @@ pub data Step {
 pub data Rule { name: Text, steps: List<Step>, unless: List<Filter> = [] }
 
 // All that a replay is given.
-pub data Case { rules: List<Rule>, rows: List<Row>, until: Int }
+pub data Case { rules: List<Rule>, rows: List<Row>, until: Int, has_bare_dates: Bool }
 
 // `lines` has the lines that each step cites.
 pub data Proposed { day: Int, account: Text, rule: Text, lines: List<List<Int>> }
@@ -75,16 +75,21 @@ fn Row.first_sending(self, rows: [Row]) -> Row {
 }
 
 // Returns the lines of the kept rows that this one may be said to copy. A kept row gets its own.
-fn Row.stands_for(self, rows: [Row]) -> List<Int> {
+fn Row.stands_for(self, rows: [Row], has_bare_dates: Bool) -> List<Int> {
   first = @first_sending(rows)
-  if first != self { return first.stands_for(rows) }
+  if first != self { return first.stands_for(rows, has_bare_dates) }
   alike = rows.filter(other => @reads_like(other))
+  if has_bare_dates {
+    if @id != "" { return [@line] }
+    return [(alike.first_where(other => other.id != "") else alike[0]).first_sending(rows).line]
+  }
+
   (fresh, resent) = (
     alike.filter(other => other.first_sending(rows) == other),
     alike.filter(other => other.first_sending(rows) != other),
   )
   if resent.is_empty() or fresh.any(other => other.id != "") { return [fresh[0].line] }
-  resent.flat_map(other => other.stands_for(rows))
+  resent.flat_map(other => other.stands_for(rows, has_bare_dates))
 }
 
 fn Case.timeline(self, account: Str) -> List<Row> {
@@ -95,7 +100,7 @@ fn Case.timeline(self, account: Str) -> List<Row> {
 
 fn Case.history(self, account: Str) -> List<Row> {
   own = @timeline(account)
-  own.filter(row => row.stands_for(own) == [row.line])
+  own.filter(row => row.stands_for(own, @has_bare_dates) == [row.line])
 }
 
 // For the line of each duplicate, returns the kept lines that it copies, or copies a copy of.
@@ -104,7 +109,7 @@ pub fn Case.duplicates(self) -> Map<Int, List<Int>> {
   for account in accounts {
     own = @timeline(account)
     for row in own {
-      lines = row.stands_for(own)
+      lines = row.stands_for(own, @has_bare_dates)
       if lines != [row.line] { originals[row.line] = lines }
     }
   }

@@ -67,7 +67,8 @@ test "the furthest open partial match is listed, as a search finds it" (seed: u6
 
 // Returns whether the step that was waiting is met by that day, if these rows are added.
 fn is_met(case: Case, waiting: Waiting, rows: [Row], until: Int) -> Bool {
-  later = outcome(Case { rules: [case.rule_named(waiting.rule)], rows: case.rows + rows, until })
+  later =
+    outcome(Case { ..case, rules: [case.rule_named(waiting.rule)], rows: case.rows + rows, until })
   later.proposals.any(each => each.account == waiting.account and each.day > case.until)
     or later.waiting.any(
       each => each.account == waiting.account and each.lines.size > waiting.lines.size
