@@ -10,9 +10,8 @@ SPEC.md leaves these open. Each has the answer that the program gives today.
   - *Is an id unique across sources?* It's taken to be, so that a forwarded complaint is caught. If
     two reporters both send an id `1001`, the second is lost, and closure can be proposed over it.
     The alternative is to compare ids within a source, and count forwards twice.
-  - *Do different ids make different complaints?* Not if all else is the same. With dates and no
-    times, three of one day's reports from one source count as one. The alternative counts a
-    complaint twice if it's logged under two ids.
+  - *Do different ids make different complaints?* With bare dates they do. With times of day, not
+    if all else is the same.
   - *Can a duplicate have another kind, or details in another case?* No. So `2 reports or
     complaints` counts an id twice if it's filed as both, and `spam` isn't a copy of `SPAM`.
 - **Does a duplicate break a silence?** No. A complaint that's sent again isn't news, so it's left
@@ -50,13 +49,15 @@ SPEC.md leaves these open. Each has the answer that the program gives today.
 8. `--pending` lists each rule that an account has begun to meet and still can, and doing what it
    says meets the next step. This takes for granted that the rule can be met at all.
 9. A file that has both bare dates and times of day is refused, and nothing is proposed from it.
+10. With bare dates, a new id is never a duplicate, and a repeated id never counts twice.
 
 ## Other rules
 - Accounts and ids are compared exactly. Kinds, keywords, column names and sources ignore case. A
   `where` ignores ASCII case in a detail, but telling duplicates apart doesn't. Spaces around a cell
   never count.
-- Of an event and its duplicates, the earliest is kept. A copy of a duplicate is a duplicate,
-  whichever is first in the file, apart from the new id above.
+- Of an event and its duplicates, the earliest is kept, except that with bare dates, a row with no
+  id gives way to one of that day that has one. A copy of a duplicate is a duplicate, whichever is
+  first in the file, unless it has a new id.
 - One bad row, or one of a kind that isn't declared, refuses the whole file, even if it's dated
   after `--until`. A skipped report would look like silence.
 - A column with no heading is a detail that's printed by its place, as `Column 4`. A `where` can't

@@ -55,9 +55,17 @@ Either every row has a time of day, or none does, since nothing says where a bar
 that day's times. A file with both is refused, even if they're for different accounts or come after
 `--until`, which itself takes either form with either file.
 
-An event is a duplicate if an earlier one of its account and kind has the same id. Those with the
-same account, kind, time, source and details are one complaint too. It counts once if it has a new
-id among them, or no id at all, and doesn't count if all of its ids have come before.
+An event is a duplicate if an earlier one of its account and kind has the same id, whatever its
+source. So if two reporters' numbers can collide, put the reporter's name in the id, as in
+`spamcop-1001`. Rows are also compared by their account, kind, time, source and details:
+- With times of day, those that agree are one complaint. It counts once if it has a new id among
+  them, or no id at all, and doesn't count if all of its ids have come before.
+- With bare dates, a new id always counts. A row with no id is a duplicate if it agrees with any row
+  that has one, or with an earlier row that has none. `--duplicates` names the row that's kept for
+  the first of those with an id, if there is one.
+
+Bare dates have their limits: a complaint that's logged under two ids counts twice, and a silence is
+measured between the starts of days.
 
 ## Patterns
 A file declares its kinds of event, as in `events report, warning, fixed`, and then has its rules.
@@ -90,6 +98,8 @@ handed over to be printed. In between, these hold for any rules and events:
   less the duplicates.
 - Copies can't drop each other. A complaint with a new id is replayed, or else a copy with its time,
   source and details is. One whose ids have all come before isn't, and nor is such a copy of it.
+- An id is never replayed twice for one account and kind. With bare dates, each is replayed once,
+  on its earliest date.
 - Duplicate reports never count twice toward a threshold.
 - A silence is only met if its whole period lies before the end of the replay, and whatever the file
   has in that period, of the events that it rules out, is a duplicate. An event with the same time

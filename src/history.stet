@@ -1,5 +1,5 @@
 // Sorts events into one history for each account, and sets the duplicates aside.
-import ./events { Event }
+import ./events { Event, have_one_form }
 
 pub data Duplicate { line: Size, kept_line: Size }
 
@@ -38,8 +38,10 @@ spec fn have_same_content(a: Event, b: Event) -> Bool {
     and a.details == b.details
 }
 
+// One source can send many complaints in a day, so with bare dates, ids tell them apart.
 pub spec fn is_same_complaint(a: Event, b: Event) -> Bool {
-  have_same_id(a, b) or have_same_content(a, b)
+  ids_decide = a.has_bare_date and b.has_bare_date and not a.id.is_empty() and not b.id.is_empty()
+  have_same_id(a, b) or (have_same_content(a, b) and not ids_decide)
 }
 
 pub spec fn is_replayed(event: Event, account: Str, until: Moment) -> Bool {
@@ -83,20 +85,32 @@ spec fn is_old_news(happened: [Event], event: Event) -> Bool {
     }
 }
 
+// The event has no id, and its content is that of one that has, or of an earlier one.
+spec fn adds_nothing(happened: [Event], at: Int) -> Bool {
+  0 <= at < happened.size and happened[at].id.is_empty() and any i, other in happened {
+    have_same_content(other, happened[at]) and (i < at or not other.id.is_empty())
+  }
+}
+
 pub spec fn is_duplicate(happened: [Event], at: Int) -> Bool {
   0 <= at < happened.size
     and (is_sent_again(happened, at)
-      or repeats_content(happened, at)
-      or is_old_news(happened, happened[at]))
+      or if happened[at].has_bare_date {
+        adds_nothing(happened, at)
+      } else {
+        repeats_content(happened, at) or is_old_news(happened, happened[at])
+      })
 }
 
-// Of the events with the content of one whose id is new, the first that isn't sent again is kept.
+// With bare dates, an event whose id is new is kept itself. Otherwise, of those with its content,
+// the first that isn't sent again is.
 pub proof fn new_id_is_kept(happened: [Event], at: Int) {
-  require has_new_id(happened, at)
+  require have_one_form(happened) and has_new_id(happened, at)
   claim any i in 0..happened.size {
     have_same_content(happened[i], happened[at]) and not is_duplicate(happened, i)
   }
 
+  if happened[at].has_bare_date { return }
   positions = range_list(0, happened.size)
   if positions.find_where(
     i => 0 <= i < happened.size
@@ -130,7 +144,8 @@ pub spec fn History.keeps_originals(self, happened: [Event]) -> Bool {
 // Each account with an event up to `until` has one history, which is all of its timeline but the
 // duplicates.
 pub spec fn are_histories_of(histories: [History], events: [Event], until: Moment) -> Bool {
-  have_different_accounts(histories)
+  have_one_form(events)
+    and have_different_accounts(histories)
     and every history in histories {
       history.until == until and history.keeps_originals(timeline(events, history.account, until))
     }
@@ -160,15 +175,84 @@ fn content_key(event: Event) -> ContentKey {
   }
 }
 
+spec fn have_one_account(events: [Event]) -> Bool {
+  every a in events {
+    every b in events { a.account == b.account }
+  }
+}
+
+spec fn mark_duplicates(kept_lines: [Size?], events: [Event]) -> Bool {
+  kept_lines.size == events.size
+    and every at in 0..events.size { (kept_lines[at] is not none) == is_duplicate(events, at) }
+}
+
 // For each of one account's events, returns the line of the one that's kept in its place, or none
 // if it isn't a duplicate.
 fn find_duplicates(events: [Event]) -> List<Size?> {
-  proved require every a in events {
-    every b in events { a.account == b.account }
+  proved require have_one_account(events) and have_one_form(events)
+  claim mark_duplicates(result, events)
+
+  if events.any(event => event.has_bare_date) {
+    duplicates_with_bare_dates(events)
+  } else {
+    duplicates_with_times(events)
+  }
+}
+
+fn duplicates_with_bare_dates(events: [Event]) -> List<Size?> {
+  proved require have_one_account(events) and every event in events { event.has_bare_date }
+  claim mark_duplicates(result, events)
+
+  var kept_lines = List<Size?>.filled(events.size, none)
+  var line_by_id = Map<IdKey, Size>(), line_by_content = Map<ContentKey, Size>()
+  for at, event in events {
+    invariant kept_lines.size == events.size
+    invariant every i in 0..events.size {
+      (kept_lines[i] is not none) == (i < at and is_sent_again(events, i))
+    }
+
+    invariant every id: IdKey {
+      line_by_id.has(id) == any i in 0..at { id_key(events[i]) == id and not id.id.is_empty() }
+    }
+
+    invariant every content: ContentKey {
+      line_by_content.has(content) == any i in 0..at {
+        content_key(events[i]) == content and not events[i].id.is_empty()
+      }
+    }
+
+    if event.id.is_empty() { continue }
+    id = id_key(event)
+    prove line_by_id.has(id) == is_sent_again(events, at)
+    kept_lines[at] = line_by_id.get(id)
+    first_line = line_by_id.get_or_insert(id, event.line)
+    _ = line_by_content.get_or_insert(content_key(event), first_line)
   }
 
-  claim result.size == events.size
-  claim every at in 0..events.size { (result[at] is not none) == is_duplicate(events, at) }
+  // An event with no id gives way to one that has, even if that's later in the file.
+  for at, event in events {
+    invariant kept_lines.size == events.size
+    invariant every i in 0..at { (kept_lines[i] is not none) == is_duplicate(events, i) }
+    invariant every i in at..events.size { (kept_lines[i] is not none) == is_sent_again(events, i) }
+    invariant every content: ContentKey {
+      line_by_content.has(content) == any i, other in events {
+        content_key(other) == content and (i < at or not other.id.is_empty())
+      }
+    }
+
+    if not event.id.is_empty() { continue }
+    content = content_key(event)
+    prove line_by_content.has(content) == adds_nothing(events, at)
+    kept_lines[at] = line_by_content.get(content)
+    _ = line_by_content.get_or_insert(content, event.line)
+  }
+
+  kept_lines
+}
+
+fn duplicates_with_times(events: [Event]) -> List<Size?> {
+  proved require have_one_account(events) and every event in events { not event.has_bare_date }
+  claim mark_duplicates(result, events)
 
   var kept_lines = List<Size?>()
   var line_by_id = Map<IdKey, Size>(), line_by_content = Map<ContentKey, Size>()
@@ -242,6 +326,7 @@ fn find_duplicates(events: [Event]) -> List<Size?> {
 
 fn History.of(account: Str, take events: List<Event>, until: Cutoff) -> History {
   proved require every event in events { event.account == account and event.time <= until }
+  proved require have_one_form(events)
   claim result.account == account and result.until == until
   claim result.keeps_originals(by_time(old events))
 
@@ -275,6 +360,7 @@ fn History.of(account: Str, take events: List<Event>, until: Cutoff) -> History 
 
 // Events after `until` are left out.
 pub fn by_account(take events: List<Event>, until: Cutoff) -> List<History> {
+  proved require have_one_form(events)
   claim are_histories_of(result, old events, until)
 
   spec all = events

@@ -15,6 +15,9 @@ fn histories(rows: [Str], until: Str = "2030-01-01") -> List<History> {
   by_account(file.events, moments.parse(until) else panic("that's a date"))
 }
 
+// Returns what to put after each date of a file, for a test that holds in both of its forms.
+fn either_form() -> Str { each("", "T00:00:00Z") }
+
 test "each account's events are in order of time, and ties keep the file's order" {
   expect kept_lines([
     "2027-01-03,a,report,,x,",
@@ -30,7 +33,9 @@ test "an event at the end of the replay is kept, and a later one isn't" {
 }
 
 test "the earliest event with an id is kept, whoever forwards it later" {
-  expect kept_lines(["2027-01-05,a,report,r1,y,", "2027-01-01,a,report,r1,x,"]) == "a[3]"
+  hour = either_form()
+  expect kept_lines(["2027-01-05{hour},a,report,r1,y,", "2027-01-01{hour},a,report,r1,x,"])
+    == "a[3]"
 }
 
 test "the same complaint under a new id is a duplicate, and so is a copy of that" {
@@ -45,26 +50,41 @@ test "the same complaint under a new id is a duplicate, and so is a copy of that
 }
 
 test "events that differ aren't duplicates" {
+  hour = either_form()
   other = each(
-    "2027-01-02,a,report,,x,n",
-    "2027-01-01,a,warning,,x,n",
-    "2027-01-01,a,report,,y,n",
-    "2027-01-01,a,report,,x,m",
+    "2027-01-02{hour},a,report,,x,n",
+    "2027-01-01{hour},a,warning,,x,n",
+    "2027-01-01{hour},a,report,,y,n",
+    "2027-01-01{hour},a,report,,x,m",
   )
-  expect kept_lines(["2027-01-01,a,report,,x,n", other]) == "a[2, 3]"
+  expect kept_lines(["2027-01-01{hour},a,report,,x,n", other]) == "a[2, 3]"
 }
 
 test "an id may be used again by another account or another kind of event" {
+  hour = either_form()
   expect kept_lines([
-    "2027-01-01,a,report,r1,x,",
-    "2027-01-01,b,report,r1,x,",
-    "2027-01-02,a,warning,r1,x,",
+    "2027-01-01{hour},a,report,r1,x,",
+    "2027-01-01{hour},b,report,r1,x,",
+    "2027-01-02{hour},a,warning,r1,x,",
   ]) == "a[2, 4] b[3]"
 }
 
 test "of two copies with the same time, the first in the file is kept" {
-  row = each("2027-01-01,a,report,,x,n", "2027-01-01,a,report,r1,x,n")
+  hour = either_form()
+  row = each("2027-01-01{hour},a,report,,x,n", "2027-01-01{hour},a,report,r1,x,n")
   expect kept_lines([row, row]) == "a[2]"
+}
+
+test "with bare dates, a row with no id copies what's kept for the first like it that has one" {
+  [only] = histories([
+    "2027-01-01,a,report,r1,x,",
+    "2027-01-02,a,report,,y,",
+    "2027-01-02,a,report,r1,y,",
+    "2027-01-02,a,report,r2,y,",
+    "2027-01-02,a,report,,y,",
+  ]) else panic("there's one account")
+  expect only.events.map(event => event.line) == [2, 5]
+  expect only.duplicates.map(each => (each.line, each.kept_line)) == [(3, 2), (4, 2), (6, 2)]
 }
 
 test "each duplicate is listed once, with an event that it repeats" (seed: u64) {
@@ -90,6 +110,7 @@ fn replayed(rows: [Text]) -> List<Text> {
 
 test "the order of the rows doesn't decide which complaints are replayed" (seed: u64) {
   var rng = random.new(seed)
+  hour = either_form()
   for _ in 0..30 {
     // An id has one source on each day. If it had two, the file's order would choose between them.
     var rows = List<Text>(), source_by_id = Map<(Int, Int), Int>()
@@ -97,9 +118,9 @@ test "the order of the rows doesn't decide which complaints are replayed" (seed:
       (day, number, source) = (1 + rng.below(3), rng.below(4), rng.below(2))
       rows.push(
         if number == 0 {
-          "2027-01-0{day},a,report,,s{source},"
+          "2027-01-0{day}{hour},a,report,,s{source},"
         } else {
-          "2027-01-0{day},a,report,r{number},s{source_by_id.get_or_insert((day, number), source)},"
+          "2027-01-0{day}{hour},a,report,r{number},s{source_by_id.get_or_insert((day, number), source)},"
         }
       )
     }

@@ -164,13 +164,15 @@ test "time only passes as far as the last event, or as far as --until says" with
 
 const first_report = "time,account,kind,id,source\n2026-12-30,ann,report,r1,spamcop\n"
 
+fn in_either_form(file: Str) -> Text { file.replace(",ann,", each(",ann,", "T00:00:00Z,ann,")) }
+
 fn in_either_order(a: Str, b: Str) -> Text { each("{a}\n{b}\n", "{b}\n{a}\n") }
 
 test "a new complaint breaks a silence, even if an old one is sent again with it" with scenarios {
   with_tool(() => {
     write_file("rules", closing)
     digest = in_either_order("2027-01-10,ann,report,r1,spamcop", "2027-01-10,ann,report,r2,spamcop")
-    write_file("in", first_report + "2027-01-01,ann,warning,,desk\n" + digest)
+    write_file("in", in_either_form(first_report + "2027-01-01,ann,warning,,desk\n" + digest))
     expect headlines(run_command("rules in --until 2027-02-01")) == []
   })
 }
@@ -179,7 +181,7 @@ test "a forwarded complaint doesn't count again, even if one copy lacks its id" 
   with_tool(() => {
     write_file("rules", "events report rule two: 2 independent reports propose warning")
     copies = in_either_order("2027-01-10,ann,report,,desk", "2027-01-10,ann,report,r1,desk")
-    write_file("in", first_report + copies)
+    write_file("in", in_either_form(first_report + copies))
     expect headlines(run_command("rules in")) == []
   })
 }
