@@ -306,6 +306,71 @@ test "conditions pick events by their source and details" with scenarios {
   })
 }
 
+test "a rule that can never fire is refused, with its place and the reason" with scenarios {
+  with_tool(() => {
+    (rule, message) = each(
+      (
+        "report\n  then warning\n  then report after 48h\n  unless warning",
+        `4:8: this step can never be met, since each event that would count toward it matches an "unless", which cancels the rule`,
+      ),
+      (
+        "report\n  then no report where "
+          + `category is "spam" and category is not "SPAM" or "scan" for 14d`,
+        `4:18: this "where" can never be met, since no value of category meets all of its conditions`,
+      ),
+      (
+        `3 independent reports where source is "spamcop" or "SpamCop" or "cert" or ""`,
+        `3:3: this step can never be met, since it needs 3 independent events, and its "where" allows 2 named sources`,
+      ),
+    )
+    write_file("rules", "events report, warning, fixed\nrule r:\n  {rule}\n  propose escalation\n")
+    expect run_command("rules in --pending") == refused(1, "rules:{message}")
+  })
+}
+
+test "an unless that leaves a step some events, or meets a silence, is accepted" with scenarios {
+  with_tool(() => {
+    write_file(
+      "rules",
+      """
+        events report, warning, fixed
+        rule acted: report then warning or fixed unless fixed propose closure
+        rule ignored: report then no warning for 24h unless warning propose escalation
+        rule real: 2 reports unless report where source is "test" propose warning
+        """,
+    )
+    write_file(
+      "in",
+      """
+        time,account,kind,id,source,category
+        2026-11-02T08:00:00Z,a,report,r1,spamcop,spam
+        2026-11-04T08:00:00Z,a,report,r2,cert,scan
+        2026-11-04T09:00:00Z,a,warning,,desk,
+        """,
+    )
+    expect run_command("rules in").stdout == """
+      2026-11-03T08:00:00Z a: propose escalation (rule ignored)
+        report
+          line 2: 2026-11-02T08:00:00Z report id=r1 source=spamcop category=spam
+        then no warning for 24h
+          silent from 2026-11-02T08:00:00Z to 2026-11-03T08:00:00Z
+
+      2026-11-04T08:00:00Z a: propose warning (rule real)
+        2 reports
+          line 2: 2026-11-02T08:00:00Z report id=r1 source=spamcop category=spam
+          line 3: 2026-11-04T08:00:00Z report id=r2 source=cert category=scan
+
+      2026-11-04T09:00:00Z a: propose closure (rule acted)
+        report
+          line 3: 2026-11-04T08:00:00Z report id=r2 source=cert category=scan
+        then warning or fixed
+          line 4: 2026-11-04T09:00:00Z warning source=desk
+
+
+      """
+  })
+}
+
 const waiting_rules = """
   events report, warning
   rule again: warning then 2 reports after 2d within 30d in 7d propose escalation
