@@ -49,7 +49,7 @@ fn random_step(edit rng: random.Rng, is_first: Bool) -> Step {
   step
 }
 
-fn random_rule(edit rng: random.Rng, name: Str) -> Rule {
+pub fn random_rule(edit rng: random.Rng, name: Str) -> Rule {
   var rule = Rule { name, steps: [] }
   for index in 0..1 + rng.below(4) { rule.steps.push(random_step(edit rng, index == 0)) }
   if rng.below(3) == 0 {
@@ -59,6 +59,24 @@ fn random_rule(edit rng: random.Rng, name: Str) -> Rule {
   }
 
   rule
+}
+
+// Returns a rule with more conditions than usual, so that they often clash or imply each other.
+pub fn random_fussy_rule(edit rng: random.Rng) -> Rule {
+  var rule = Rule { name: "r", steps: [random_step(edit rng, true)] }
+  if rng.below(2) == 0 { rule.steps.push(random_step(edit rng, false)) }
+  for _ in 0..rng.below(4) { rule.unless.push(random_filter(edit rng, kinds)) }
+  for edit step in rule.steps { step.filter.conditions.push(random_condition(edit rng)) }
+  for edit filter in rule.unless { filter.conditions.push(random_condition(edit rng)) }
+  rule
+}
+
+// The program refuses an impossible rule, so there would be no replay to compare.
+fn random_legal_rule(edit rng: random.Rng, name: Str) -> Rule {
+  loop {
+    rule = random_rule(edit rng, name)
+    if not rule.is_impossible(possible_rows) { return rule }
+  }
 }
 
 pub fn random_case(edit rng: random.Rng) -> Case {
@@ -71,7 +89,7 @@ pub fn random_case(edit rng: random.Rng) -> Case {
 
   // The names are out of order, so that sorting by them would show.
   names = ["m", "z", "a"]
-  for name in names[..1 + rng.below(3)] { case.rules.push(random_rule(edit rng, name)) }
+  for name in names[..1 + rng.below(3)] { case.rules.push(random_legal_rule(edit rng, name)) }
   for index in 0..rng.below(26) {
     case.rows.push(Row {
       line: index + 2,
@@ -119,14 +137,15 @@ pub fn rows_for(case: Case, waiting: Waiting, day: Int, count: Int) -> List<Row>
   rows
 }
 
-const possible_rows: List<Row> = all_rows()
+// These have each value that a rule can name, and others, with enough sources for any count.
+pub const possible_rows: List<Row> = all_rows()
 
 fn all_rows() -> List<Row> {
   var rows = List<Row>()
   for kind in Set.of(kinds) {
-    for source in values_of(:source) {
-      for category in Set.of(values_of(:category)) {
-        for note in Set.of(values_of(:note)) {
+    for source in values_of(:source) + ["new1", "new2", "new3"] {
+      for category in Set.of(values_of(:category) + ["new"]) {
+        for note in Set.of(values_of(:note) + ["new"]) {
           rows.push(Row { line: 0, day: 0, account: "", kind, id: "", source, category, note })
         }
       }
@@ -156,9 +175,9 @@ pub fn step_text(step: Step) -> Text {
   text
 }
 
-pub fn patterns_file(case: Case) -> Text {
+pub fn patterns_file(rules: [Rule]) -> Text {
   var text = "events report, warning, fixed\n"
-  for rule in case.rules {
+  for rule in rules {
     text.add("rule {rule.name}: {rule.steps.map(step => step_text(step)).join(" then ")}")
     for filter in rule.unless { text.add(" unless {filter_text(filter)}") }
     text.add(" propose warning\n")

@@ -516,7 +516,7 @@ test "all that's printed agrees with the model, in text and in JSON" (seed: u64)
       for each in case.proposals() { parts.push([expected.proposal(case, each)]) }
       for open in case.waiting() { parts.push(open.map(each => expected.watch(case, each))) }
 
-      write_file("rules", cases.patterns_file(case))
+      write_file("rules", cases.patterns_file(case.rules))
       write_file("in", cases.events_file(case))
       command = "rules in --pending --until {expected.time_of(case.until)}"
       (text, json) = (run_command(command), run_command("{command} --json"))
@@ -541,7 +541,7 @@ test "a replay into the future proposes just what's due now" (seed: u64) with sc
     var rng = random.new(seed)
     for _ in 0..5 {
       case = cases.random_case(edit rng)
-      write_file("rules", cases.patterns_file(case))
+      write_file("rules", cases.patterns_file(case.rules))
       write_file("in", cases.events_file(case))
       later = expected.time_of(cases.today + 1 + rng.below(20))
       for command in ["rules in", "rules in --json"] {

@@ -60,6 +60,22 @@ pub fn Rule.cancels(self, row: Row) -> Bool { @unless.any(filter => filter.picks
 
 pub fn Row.reporter(self) -> Text { @source.lower_ascii() }
 
+// Returns whether the rule has to be refused, given one of every sort of row that could come.
+pub fn Rule.is_impossible(self, rows: [Row]) -> Bool {
+  filters = @steps.map(step => step.filter) + @unless
+  filters.any(filter => not rows.any(row => filter.picks(row)))
+    or @steps.any(step => step.silence is none and step.is_impossible(@unless, rows))
+}
+
+fn Step.is_impossible(self, unless: [Filter], rows: [Row]) -> Bool {
+  if not @is_independent and unless.is_empty() { return false }
+  picked = rows.filter(row => @filter.picks(row) and not (@is_independent and row.source == ""))
+  (@is_independent and Set.of(picked.map(row => row.reporter())).size < @count)
+    or @filter.kinds.all(
+      kind => unless.any(filter => picked.all(row => row.kind != kind or filter.picks(row)))
+    )
+}
+
 fn Row.reads_like(self, other: Row) -> Bool {
   @day == other.day
     and @kind == other.kind

@@ -1,4 +1,6 @@
+import random
 import scan
+import ./cases
 
 const header = "events report, reply, warning\n"
 
@@ -107,4 +109,27 @@ test "independence needs a source column" {
   text = header + "rule a: 2 independent reports propose warning"
   expect parse(text, Columns {}) succeeds
   expect parse(text, Columns { has_source: false }) fails _
+}
+
+fn is_refused_as_impossible(text: Str) -> Bool {
+  _ = parse(text, Columns { details: ["category", "note"] }) catch e {
+    expect e.message.contains("never")
+    return true
+  }
+
+  false
+}
+
+test "a rule is refused just if a search of every sort of event shows it impossible" (seed: u64) {
+  var rng = random.new(seed), verdicts = Set<Bool>()
+  for _ in 0..50 {
+    for rule in [cases.random_rule(edit rng, "r"), cases.random_fussy_rule(edit rng)] {
+      text = cases.patterns_file([rule])
+      is_impossible = rule.is_impossible(cases.possible_rows)
+      expect (text, is_refused_as_impossible(text)) == (text, is_impossible)
+      verdicts.add(is_impossible)
+    }
+  }
+
+  expect verdicts.size == 2
 }

@@ -14,7 +14,7 @@ fn lines_of(account: History, positions: [Size]) -> List<Int> {
 
 fn outcome(case: Case) -> Outcome {
   file = events.parse(cases.events_file(case))
-  patterns = parser.parse(cases.patterns_file(case), file.columns)
+  patterns = parser.parse(cases.patterns_file(case.rules), file.columns)
   histories = history.by_account(file.events, cases.moment_of(case.until))
   findings = replay(patterns.rules, histories)
 
