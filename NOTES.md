@@ -22,9 +22,9 @@ SPEC.md leaves these open. Each has the answer that the program gives today.
   gets no proposal of its own. The alternative is to use up only the events that are cited.
 - **Does a second warning restart a grace period?** No. `warning then report after 48h` is met by an
   old warning and a report that comes an hour after a new one.
-- **Should a rule that can never fire be refused?** Only a `within` that's no longer than its `after`
-  is. `report then warning unless warning` is accepted, and `--pending` says that it needs a warning,
-  which would cancel it. So is a `where` that nothing can meet.
+- **Does an `independent` step pick out events that have no source?** No, since they don't count
+  toward it. So `2 independent reports unless report where source is not ""` is refused, as it can
+  never fire. The alternative is to go by the step's `where` alone, and accept it.
 - **Should `--pending` give the last time at which a rule can still be met?** Its "by" is the limit
   of the partial match that it shows, and a later one may allow longer. It could show that one
   instead, which might need more events.
@@ -47,9 +47,11 @@ SPEC.md leaves these open. Each has the answer that the program gives today.
 6. No pattern is missed: a rule fires at the first moment that the events it hasn't used up meet it.
 7. Only duplicates and events after the end are left out of a replay, and no event is made up.
 8. `--pending` lists each rule that an account has begun to meet and still can, and doing what it
-   says meets the next step. This takes for granted that the rule can be met at all.
+   says meets the next step. The only exception is a rule that's impossible in a way that isn't
+   refused, such as by two `unless` lines together.
 9. A file that has both bare dates and times of day is refused, and nothing is proposed from it.
 10. With bare dates, a new id is never a duplicate, and a repeated id never counts twice.
+11. No rule that could fire is refused as impossible, unless it has a `where` that nothing can meet.
 
 ## Other rules
 - Accounts and ids are compared exactly. Kinds, keywords, column names and sources ignore case. A

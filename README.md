@@ -91,6 +91,18 @@ A rule fires as soon as an account meets it. That uses up the account's events s
 only, and the rule starts afresh. A broken silence doesn't restart by itself: to wait for 14 quiet
 days after the latest report, write `report then no report for 14d`.
 
+Patterns that can never be met are refused, in these cases. Values are compared as they are in
+matching.
+- A `where` that no event could meet, even in a silence or an `unless`.
+- An `independent` step whose `where` allows fewer named sources than its count.
+- A step that needs events, if for each of its kinds, some one `unless` picks out every event of
+  that kind that the step does. So `report then warning unless warning` is refused, but `warning or
+  fixed` may go with `unless fixed`, and `no warning for 24h` with `unless warning`.
+- A `within` that's no longer than its `after`.
+
+A rule that's impossible only in another way, such as by two `unless` lines together, is accepted.
+It never fires, though `--pending` may list it.
+
 ## What's proved, and what's tested
 The proofs begin with the rules and events once they've been read, and stop at the findings that are
 handed over to be printed. In between, these hold for any rules and events:
@@ -118,8 +130,11 @@ handed over to be printed. In between, these hold for any rules and events:
 - Without `--until`, the replay ends at the last event, and one that's later than the present is
   refused. So is any event of an undeclared kind.
 - A file that has both bare dates and times of day is never replayed.
+- A `where` is only found impossible if no event could meet it. A step is only found to have too few
+  sources, or to be always canceled, if no events at all could make its rule fire.
 
 These are only tested:
+- That each impossible pattern in the list above is found, and that the parser refuses just those.
 - Reading the options, the clock and the two files, which includes telling a bare date from a time,
   and which sources count as the same.
 - Which events a kind, a `where` and an `unless` pick out. The proofs take that as the code has it.

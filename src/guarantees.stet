@@ -4,6 +4,7 @@ import ./history {
   History, are_histories_of, has_new_id, in_order, is_duplicate, is_same_complaint, is_sent_again,
   new_id_is_kept, originals, timeline,
 }
+import ./impossible
 import ./matches {
   Match, Stage, cites, counts, end_of, is_within, justifies, meets_threshold, next_free, start_time,
 }
@@ -260,4 +261,24 @@ pub proof fn doing_what_is_needed_meets_the_step(
     start_time(watch.pending.partial, watch.pending.partial.stages.size),
     stage,
   )
+}
+
+// A step is only called impossible if no events at all could make its rule fire.
+pub proof fn no_rule_that_could_fire_is_impossible(
+  rule: Rule,
+  history: History,
+  found: Match,
+  index: Size,
+  threshold: Threshold,
+) {
+  require justifies(rule, history, found) and index < rule.steps.size
+  require rule.steps[index].demand == :events(threshold)
+  claim impossible.obstacle(rule, threshold, rule.steps[index].filter) is none
+
+  cited = found.stages[index].positions
+  prove counts(threshold, rule.steps[index].filter, history.events[cited[0]])
+  if impossible.obstacle(rule, threshold, rule.steps[index].filter)
+      is some(:only_sources(sources)) {
+    pigeonhole(cited, at => history.events[at].reporter, sources)
+  }
 }

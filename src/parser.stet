@@ -3,6 +3,7 @@ must only panic explicitly
 
 import unicode
 import ./events { Columns }
+import ./impossible
 import ./rules {
   Action, Condition, Count, Demand, Field, Filter, Period, Rule, Step, Threshold,
   have_different_names,
@@ -71,8 +72,12 @@ fn Parser.rule(edit self, earlier: [Rule]) -> Rule {
     })
   }
 
-  var steps: List<Step> = [first]
-  while @tokens.eat("then") { steps.push(@step()) }
+  var steps: List<Step> = [first], starts: List<Size> = [start]
+  while @tokens.eat("then") {
+    starts.push(@tokens.position())
+    steps.push(@step())
+  }
+
   var unless = List<Filter>()
   while @tokens.eat("unless") { unless.push(@filter()) }
   if not @tokens.eat("propose") {
@@ -85,7 +90,27 @@ fn Parser.rule(edit self, earlier: [Rule]) -> Rule {
     else fail @tokens.expected("warning, escalation or closure")
   @tokens.need(action.name)
 
-  Rule { name, steps, unless, action, note: @tokens.eat_quoted() }
+  rule = Rule { name, steps, unless, action, note: @tokens.eat_quoted() }
+  for index, step in rule.steps {
+    if why_never_met(rule, step) is some(reason) {
+      fail @tokens.error_at(starts[index], "this step can never be met, since {reason}")
+    }
+  }
+
+  rule
+}
+
+fn why_never_met(rule: Rule, step: Step) -> Text? {
+  :events(threshold) = step.demand else return none
+  match try impossible.obstacle(rule, threshold, step.filter) {
+    :only_sources(sources) => {
+      needed = threshold.count.with_noun("independent event", "independent events")
+      allowed = sources.size.with_noun("named source", "named sources")
+      "it needs {needed}, and its \"where\" allows {allowed}"
+    }
+    :always_canceled =>
+      `each event that would count toward it matches an "unless", which cancels the rule`
+  }
 }
 
 fn Parser.step(edit self) -> Step {
@@ -180,9 +205,17 @@ fn Parser.filter(edit self) -> Filter {
   var kinds: List<Text> = [@kind()]
   while @tokens.eat("or") { kinds.push(@kind()) }
   var conditions = List<Condition>()
+  start = @tokens.position()
   if @tokens.eat("where") {
     conditions.push(@condition())
     while @tokens.eat("and") { conditions.push(@condition()) }
+  }
+
+  if impossible.clashing_field(conditions) is some(field) {
+    fail @tokens.error_at(
+      start,
+      "this \"where\" can never be met, since no value of {@name_of(field)} meets all of its conditions",
+    )
   }
 
   Filter { kinds, conditions }
@@ -208,6 +241,13 @@ fn Parser.field(edit self) -> Field {
   index = @columns.details.find_where(column => column == name)
     else fail @tokens.error_at_last("the events have no source or detail column called \"{name}\"")
   :detail(index)
+}
+
+fn Parser.name_of(self, field: Field) -> Str {
+  match field {
+    :reporter => "source"
+    :detail(index) => @columns.details.get(index) else panic("a field is one of the columns")
+  }
 }
 
 fn Parser.kind(edit self) -> Text {

@@ -111,6 +111,38 @@ test "independence needs a source column" {
   expect parse(text, Columns { has_source: false }) fails _
 }
 
+// Returns the column and the subject of the refusal.
+fn impossible_part(pattern: Str) -> Text {
+  problem("rule a: {pattern} propose warning").trim_suffix(" can never be met")
+}
+
+test impossible_part {
+  `report where category is "a" and category is "b"`           => `16: this "where"`
+  `report where category is " a" and category is not "A "`     => `16: this "where"`
+  `report where source is "É" and source is not "é"`           => `16: this "where"`
+  `report where category is "É" and category is not "é"`       => "none"
+  `report where category is "a" and source is not "a"`         => "none"
+  `report unless reply where source is "" and source is "x"`   => `29: this "where"`
+  `independent report where source is ""`                      => "9: this step"
+  `2 independent reports where source is "É" or "é"`           => "9: this step"
+  `2 independent reports where source is "x" or "y"`           => "none"
+  `2 reports where source is "x"`                              => "none"
+  "report or reply unless reply unless report"                 => "9: this step"
+  `report where source is not "x" or "y" unless report where source is not "X"` => "9: this step"
+  `report where source is not "x" unless report where source is not "x" or "y"` => "none"
+  `2 independent reports unless report where source is not ""` => "9: this step"
+  `2 reports unless report where source is not ""`             => "none"
+}
+
+test "a rule that's impossible only in another way is accepted" {
+  expect impossible_part(
+    each(
+      `report unless report where source is "x" unless report where source is not "x"`,
+      `2 independent reports where source is "x" or "y" unless report where source is "x"`,
+    )
+  ) == "none"
+}
+
 fn is_refused_as_impossible(text: Str) -> Bool {
   _ = parse(text, Columns { details: ["category", "note"] }) catch e {
     expect e.message.contains("never")

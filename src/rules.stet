@@ -10,16 +10,27 @@ pub type Field = reporter | detail(Size)
 
 pub data Condition { field: Field, values: List<Text>, is_negated: Bool = false }
 
-// The parser only names columns that every event has. But the claims call this for any rule and
-// event, so it has to answer for a missing detail too.
-fn Condition.holds(self, event: Event) -> Bool {
-  has_value = match @field {
-    :reporter => @values.has(event.reporter)
-    :detail(index) => event.details.get(index) is some(detail)
-      and @values.any(value => value.equals_no_case_ascii(detail))
+// Returns whether an event with this value in the field would meet the condition.
+pub fn Condition.accepts(self, value: Str) -> Bool {
+  is_listed = match @field {
+    :reporter => @values.has(value)
+    :detail(_) => @values.any(each => each.equals_no_case_ascii(value))
   }
 
-  has_value != @is_negated
+  is_listed != @is_negated
+}
+
+// The parser only names columns that every event has. But the claims call this for any rule and
+// event, so it has to answer for a missing detail too.
+pub fn Condition.holds(self, event: Event) -> Bool {
+  match @field {
+    :reporter => @accepts(event.reporter)
+    :detail(index) => if event.details.get(index) is some(detail) {
+      @accepts(detail)
+    } else {
+      @is_negated
+    }
+  }
 }
 
 // Picks out the events that a step is about.
