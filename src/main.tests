@@ -414,6 +414,71 @@ test "--pending says what each partial match still needs" with scenarios {
   })
 }
 
+test "--pending gives the latest deadline that's past its grace, or the first grace to end"
+    with scenarios {
+  with_tool(() => {
+    write_file(
+      "rules",
+      """
+        events report, warning, fixed
+        rule soon: warning then report within 7d propose escalation
+        rule graced: warning then report after 48h within 7d propose escalation
+        """,
+    )
+    write_file(
+      "in",
+      """
+        time,account,kind,id,source,category
+        2026-11-01T08:00:00Z,a,warning,,desk,
+        2026-11-05T08:00:00Z,a,warning,,desk,
+        2026-11-01T08:00:00Z,b,warning,,desk,
+        2026-11-02T08:00:00Z,b,warning,,desk,
+        2026-11-04T20:00:00Z,c,warning,,desk,
+        2026-11-05T20:00:00Z,c,warning,,desk,
+        """,
+    )
+    expect run_command("rules in --pending --until 2026-11-06").stdout == """
+      a: pending escalation (rule soon)
+        warning
+          line 3: 2026-11-05T08:00:00Z warning source=desk
+        then report within 7d
+          needs 1 more by 2026-11-12T08:00:00Z
+
+      a: pending escalation (rule graced)
+        warning
+          line 2: 2026-11-01T08:00:00Z warning source=desk
+        then report after 48h within 7d
+          needs 1 more by 2026-11-08T08:00:00Z
+
+      b: pending escalation (rule soon)
+        warning
+          line 5: 2026-11-02T08:00:00Z warning source=desk
+        then report within 7d
+          needs 1 more by 2026-11-09T08:00:00Z
+
+      b: pending escalation (rule graced)
+        warning
+          line 5: 2026-11-02T08:00:00Z warning source=desk
+        then report after 48h within 7d
+          needs 1 more by 2026-11-09T08:00:00Z
+
+      c: pending escalation (rule soon)
+        warning
+          line 7: 2026-11-05T20:00:00Z warning source=desk
+        then report within 7d
+          needs 1 more by 2026-11-12T20:00:00Z
+
+      c: pending escalation (rule graced)
+        warning
+          line 6: 2026-11-04T20:00:00Z warning source=desk
+        then report after 48h within 7d
+          needs 1 more after 2026-11-06T20:00:00Z by 2026-11-11T20:00:00Z
+
+
+      """
+  })
+}
+
 test "--pending copes with the largest count" with scenarios {
   with_tool(() => {
     write_file("rules", "events report rule r: {Int.max_value()} reports propose warning")
