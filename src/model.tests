@@ -246,6 +246,13 @@ fn Waiting.distance(self) -> Int {
   if @needed > 0 { @needed } else { @end else panic("a silence has an end") }
 }
 
+// Of those that are equally near, the one with the lowest rank is shown. That's the one with the
+// latest end that isn't in its grace period, or else the one whose grace ends first.
+fn Waiting.rank(self) -> (Bool, Int) {
+  end = @end else return (false, 0)
+  if @after is some(after) { (true, after) } else { (false, -end) }
+}
+
 // Returns each way in which the step could still be met after `until`, following `way`.
 fn openings(begun: Waiting, way: Way, step: Step, rows: [Row], until: Int) -> List<Waiting> {
   if step.silence is some(days) {
@@ -277,8 +284,8 @@ fn openings(begun: Waiting, way: Way, step: Step, rows: [Row], until: Int) -> Li
   open
 }
 
-// Returns the open partial matches that have met the most steps, and are nearest to meeting the
-// next.
+// Returns the open partial matches that have met the most steps, are nearest to meeting the next,
+// and rank best.
 fn furthest(rule: Rule, account: Str, rows: [Row], until: Int) -> List<Waiting> {
   used_up = matches(rule, rows, until).last()?.next else 0
   from = max(used_up, (rows.find_last_where(row => rule.cancels(row)) else -1) + 1)
@@ -289,7 +296,9 @@ fn furthest(rule: Rule, account: Str, rows: [Row], until: Int) -> List<Waiting> 
 
     open.retain(each => index > 0 or each.counted.size > 0)
     nearest = open.map(each => each.distance()).min() else continue
-    return open.filter(each => each.distance() == nearest)
+    open.retain(each => each.distance() == nearest)
+    best = open.map(each => each.rank()).min()
+    return open.filter(each => each.rank() == best)
   }
 
   []

@@ -108,3 +108,31 @@ test "doing what a partial match needs meets its step, and doing less doesn't" (
 
   expect total > 0
 }
+
+test "once no grace is running, a rule fires up to the time that --pending gives, and no later" (
+  seed: u64,
+) {
+  var rng = random.new(seed)
+  for _ in 0..20 {
+    (count, grace) = (1 + rng.below(3), rng.below(3))
+    step = model.Step {
+      filter: model.Filter { kinds: ["report"] },
+      count,
+      window: if count > 1 and rng.below(2) == 0 { 1 + rng.below(9) } else { none },
+      grace: if grace > 0 { grace } else { none },
+      deadline: grace + 1 + rng.below(9),
+    }
+
+    warning = model.Step { filter: model.Filter { kinds: ["warning"] } }
+    var case = cases.random_case(edit rng)
+    case.rules = [model.Rule { name: "r", steps: [warning, step] }]
+    case.until = (case.rows.map(row => row.day).max() else 0) + grace
+    for waiting in outcome(case).waiting {
+      end = waiting.end else panic("the step has a deadline")
+      for day in [end, end + 1] {
+        rows = cases.rows_for(case, waiting, day, waiting.needed)
+        expect is_met(case, waiting, rows, day) == (day == end)
+      }
+    }
+  }
+}
