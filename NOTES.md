@@ -25,9 +25,6 @@ SPEC.md leaves these open. Each has the answer that the program gives today.
 - **Does an `independent` step pick out events that have no source?** No, since they don't count
   toward it. So `2 independent reports unless report where source is not ""` is refused, as it can
   never fire. The alternative is to go by the step's `where` alone, and accept it.
-- **Should `--pending` give the last time at which a rule can still be met?** Its "by" is the limit
-  of the partial match that it shows, and a later one may allow longer. It could show that one
-  instead, which might need more events.
 - **When has time passed?** A replay ends at the last event, or at `--until`, and not at the
   present. An old export says nothing about the silence since it was made.
   Without `--until`, an event dated in the future is refused. A future `--until` is allowed, but
@@ -70,8 +67,11 @@ SPEC.md leaves these open. Each has the answer that the program gives today.
 - If several sets of events would do, a proposal cites the latest, apart from a final silence, which
   is counted from the earliest point that it can be.
 - Of the open partial matches that have met the most steps, `--pending` shows one that needs the
-  fewest events, or whose silence ends first. The events that it needs still have to keep to the
-  step's `in`, `independent` and `where`. The list is in order of account, and then of rule.
+  fewest events, or whose silence ends first. Of those with a "by", it shows the one with the latest
+  that isn't still in a grace period, or if all are, the one whose grace ends first. So one that
+  needs more events, or is still in its grace period, may allow longer.
+- The events that `--pending` asks for still have to keep to the step's `in`, `independent` and
+  `where`. Its list is in order of account, and then of rule.
 - An event that matches an `unless` doesn't count toward any step of that rule.
 - Rules don't affect each other, so two of them may propose different actions for one account.
 - Proposals are printed in order of time, then of account, and then of the rules in the file.

@@ -30,7 +30,7 @@ it prints
 | Option | What it does |
 |-|-|
 | `--until TIME` | Replays up to and including this time, or `now`. Without it, the replay ends at the last event. Only go past that if the file is complete up to then. A match that ends in the future is printed with `forecast` in place of `propose`. |
-| `--pending` | Also shows each rule's furthest open partial match for each account, and what it still needs. |
+| `--pending` | Also shows each rule's furthest open partial match for each account, and what it still needs. Of those that need the fewest events, it's the one with the latest deadline that isn't still in a grace period, or else the one whose grace ends first. |
 | `--duplicates` | Also lists the events that were left out as duplicates. |
 | `--json` | Prints one JSON object on each line, whose `type` is `proposal`, `forecast`, `pending` or `duplicate`. |
 
@@ -139,7 +139,8 @@ These are only tested:
   and which sources count as the same.
 - Which events a kind, a `where` and an `unless` pick out. The proofs take that as the code has it.
 - That a proposal cites the latest events that would do, and the order of those with the same time.
-- Which partial match is pending if several have met as many steps, and the order of the list.
+- Which partial match is pending if several have met as many steps, and so that its deadline is the
+  latest, and the order of the list.
 - What `--duplicates` lists, and all printing, which includes calling a future match a forecast.
 
 Beside hand-written cases, the tests run random files of several rules through the whole command,

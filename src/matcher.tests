@@ -138,16 +138,21 @@ fn waits(pattern: Str, story: Str, until_day: Int) -> Text {
 }
 
 test waits {
-  "3 reports in 7d", "0 report, 4 report", 6                            => "[] + [1, 2]"
-  "3 reports in 7d", "0 report, 4 report", 7                            => "[] + [2]"
-  "3 reports in 7d", "0 report, 4 report", 11                           => "nothing"
-  "2 reports", "0 report, 4 report", 4                                  => "nothing"
-  quiet, "0 warning, 2 warning", 13                                     => "[[1]] + []"
-  quiet, "0 warning, 2 warning", 14                                     => "nothing"
-  quiet, "0 warning, 2 report", 3                                       => "nothing"
-  "warning then 2 reports after 2d", "0 warning, 1 report, 3 report", 9 => "[[1]] + [3]"
-  "warning then report after 2d", "0 warning, 1 report, 5 warning", 6   => "[[1]] + []"
-  "warning then report after 2d within 4d", "0 warning, 3 warning", 4   => "[[2]] + []"
-  "2 reports then warning within 2d", "0 report, 1 report", 2           => "[[1, 2]] + []"
-  "2 reports then warning within 2d", "0 report, 1 report", 3           => "[] + [2]"
+  "3 reports in 7d", "0 report, 4 report", 6                              => "[] + [1, 2]"
+  "3 reports in 7d", "0 report, 4 report", 7                              => "[] + [2]"
+  "3 reports in 7d", "0 report, 4 report", 11                             => "nothing"
+  "2 reports", "0 report, 4 report", 4                                    => "nothing"
+  quiet, "0 warning, 2 warning", 13                                       => "[[1]] + []"
+  quiet, "0 warning, 2 warning", 14                                       => "nothing"
+  quiet, "0 warning, 2 report", 3                                         => "nothing"
+  "warning then 2 reports after 2d", "0 warning, 1 report, 3 report", 9   => "[[1]] + [3]"
+  "warning then report after 2d", "0 warning, 1 report, 5 warning", 6     => "[[1]] + []"
+  "warning then report after 2d within 4d", "0 warning, 3 warning", 4     => "[[2]] + []"
+  "warning then report after 2d within 9d", "0 warning, 3 warning", 4     => "[[1]] + []"
+  "warning then report after 2d within 9d", "0 warning, 3 warning", 5     => "[[2]] + []"
+  "warning then report within 9d", "0 warning, 0 warning", 5              => "[[1]] + []"
+  "warning then report", "0 warning, 3 warning", 5                        => "[[1]] + []"
+  "warning then 2 reports within 9d", "0 warning, 1 report, 3 warning", 5 => "[[1]] + [2]"
+  "2 reports then warning within 2d", "0 report, 1 report", 2             => "[[1, 2]] + []"
+  "2 reports then warning within 2d", "0 report, 1 report", 3             => "[] + [2]"
 }

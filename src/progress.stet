@@ -288,13 +288,20 @@ pub fn Progress.pending(self, scope: Scope, index: Size, now: Moment) -> Pending
   }
 
   if index == 0 { return none }
-  if @ready is some(partial) and threshold.meets_deadline(partial.end(), now) {
-    return Pending { partial }
-  }
-
+  var shown: read Match? = none
+  if @ready is some(partial) and threshold.meets_deadline(partial.end(), now) { shown = partial }
   for partial in @waiting {
-    if threshold.meets_deadline(partial.end(), now) { return Pending { partial } }
+    if not threshold.meets_deadline(partial.end(), now) { continue }
+    if shown is some(earlier) and not gives_more_time(threshold, partial, earlier, now) { continue }
+    shown = partial
   }
 
-  none
+  Pending { partial: try shown }
+}
+
+// A later deadline is no use yet to a partial match whose grace is still running.
+fn gives_more_time(threshold: Threshold, partial: Match, other: Match, now: Moment) -> Bool {
+  threshold.deadline is not none
+    and partial.end() > other.end()
+    and threshold.is_past_grace(partial.end(), now)
 }
