@@ -1,37 +1,11 @@
 # Notes
 
 ## Open questions
-SPEC.md leaves these open. Each has the answer that the program gives today.
+This one has the answer that the program gives today.
 
-- **What is a duplicate?** An event that has the account and kind of an earlier one, and either
-  the same id, or the same time, source and details. So `id` has to name one complaint, and not
-  a ticket that gathers several. A new id is news, though, if all that it resembles is an old
-  complaint that's sent again with it. The alternative is to drop it, and risk a false closure.
-  - *Is an id unique across sources?* It's taken to be, so that a forwarded complaint is caught. If
-    two reporters both send an id `1001`, the second is lost, and closure can be proposed over it.
-    The alternative is to compare ids within a source, and count forwards twice.
-  - *Do different ids make different complaints?* With bare dates they do. With times of day, not
-    if all else is the same.
-  - *Can a duplicate have another kind, or details in another case?* No. So `2 reports or
-    complaints` counts an id twice if it's filed as both, and `spam` isn't a copy of `SPAM`.
-- **Does a duplicate break a silence?** No. A complaint that's sent again isn't news, so it's left
-  out of the replay altogether.
-- **What does a match use up?** All of that account's events up to its end, for that rule alone,
-  and not only the ones that it cites. Otherwise leftover reports from one outbreak could earn the
-  customer a second warning or escalation. So a report that comes during a rule's final silence
-  gets no proposal of its own. The alternative is to use up only the events that are cited.
-- **Does a second warning restart a grace period?** No. `warning then report after 48h` is met by an
-  old warning and a report that comes an hour after a new one.
 - **Does an `independent` step pick out events that have no source?** No, since they don't count
   toward it. So `2 independent reports unless report where source is not ""` is refused, as it can
   never fire. The alternative is to go by the step's `where` alone, and accept it.
-- **When has time passed?** A replay ends at the last event, or at `--until`, and not at the
-  present. An old export says nothing about the silence since it was made.
-  Without `--until`, an event dated in the future is refused. A future `--until` is allowed, but
-  a match that ends after the present is printed as a forecast, and never as a proposal. The
-  alternative is to refuse such an `--until`.
-- **Is a proposal an event?** No. A rule that waits for a warning needs the row that says that
-  staff sent one.
 
 ## Rules that always hold
 1. A duplicate report never counts twice toward a threshold.
@@ -51,9 +25,24 @@ SPEC.md leaves these open. Each has the answer that the program gives today.
 11. No rule that could fire is refused as impossible, unless it has a `where` that nothing can meet.
 
 ## Other rules
+- An id names one complaint, and not a ticket that gathers several. It's unique across sources, so
+  that a forwarded complaint is caught.
+- A new id counts, even if it looks like an old complaint that's sent again beside it.
+- A duplicate has the same kind, so `2 reports or complaints` counts an id twice if it's filed as
+  both.
+- A duplicate is left out of the replay altogether, so it doesn't break a silence.
+- A match uses up all of its account's events up to its end, for that rule alone, and not only those
+  that it cites. So a report that comes during a rule's final silence gets no proposal of its own.
+- A second warning doesn't restart a grace period. `warning then report after 48h` is met by an old
+  warning and a report that comes an hour after a new one.
+- A replay ends at the last event, or at `--until`, and not at the present. Without `--until`, an
+  event dated in the future is refused. A future `--until` is allowed, but a match that ends after
+  the present is a forecast, and never a proposal.
+- A proposal isn't an event. A rule that waits for a warning needs the row that says that staff sent
+  one.
 - Accounts and ids are compared exactly. Kinds, keywords, column names and sources ignore case. A
-  `where` ignores ASCII case in a detail, but telling duplicates apart doesn't. Spaces around a cell
-  never count.
+  `where` ignores ASCII case in a detail, but telling duplicates apart doesn't, so `spam` isn't a
+  copy of `SPAM`. Spaces around a cell never count.
 - Of an event and its duplicates, the earliest is kept, except that with bare dates, a row with no
   id gives way to one of that day that has one. A copy of a duplicate is a duplicate, whichever is
   first in the file, unless it has a new id.
