@@ -24,11 +24,14 @@ awk 'BEGIN {
     for (r = 1; r <= 3; r++) print "2020-01-0" r "," a ",report,r" r ",s" r
   }
 }' > many
-"$PROGRAM" rules many --until 2020-02-01 --duplicates > out
-expect_count 100000 'propose warning'
-expect_count 50000 'propose escalation'
-expect_count 50000 'propose closure'
-expect_count 50000 'is a duplicate'
+sed '2,$s/,/T00:00:00Z,/' many > timed
+for file in many timed; do
+  "$PROGRAM" rules $file --until 2020-02-01 --duplicates > out
+  expect_count 100000 'propose warning'
+  expect_count 50000 'propose escalation'
+  expect_count 50000 'propose closure'
+  expect_count 50000 'is a duplicate'
+done
 
 # One account gets a report every second, so that very many partial matches are open at once.
 awk 'BEGIN {
