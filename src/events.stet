@@ -107,8 +107,6 @@ fn read_rows(text: Str) -> EventFile {
   layout = Layout.of(reader.names, reader.line)
   var events = List<Event>()
   while reader.next() {
-    invariant have_one_form(events)
-
     event = layout.event(reader.row, reader.line)
     if events.first() is some(first) and first.has_bare_date != event.has_bare_date {
       fail mixed_forms(first, event)

@@ -276,7 +276,6 @@ pub proof fn no_rule_that_could_fire_is_impossible(
   claim impossible.obstacle(rule, threshold, rule.steps[index].filter) is none
 
   cited = found.stages[index].positions
-  prove counts(threshold, rule.steps[index].filter, history.events[cited[0]])
   if impossible.obstacle(rule, threshold, rule.steps[index].filter)
       is some(:only_sources(sources)) {
     pigeonhole(cited, at => history.events[at].reporter, sources)

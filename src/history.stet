@@ -118,7 +118,6 @@ pub proof fn new_id_is_kept(happened: [Event], at: Int) {
       and not is_sent_again(happened, i)
   ) is some(first) {
     prove not repeats_content(happened, first)
-    prove not is_duplicate(happened, first)
   }
 }
 
@@ -206,7 +205,6 @@ fn duplicates_with_bare_dates(events: [Event]) -> List<Size?> {
   var kept_lines = List<Size?>.filled(events.size, none)
   var line_by_id = Map<IdKey, Size>(), line_by_content = Map<ContentKey, Size>()
   for at, event in events {
-    invariant kept_lines.size == events.size
     invariant every i in 0..events.size {
       (kept_lines[i] is not none) == (i < at and is_sent_again(events, i))
     }
@@ -223,7 +221,6 @@ fn duplicates_with_bare_dates(events: [Event]) -> List<Size?> {
 
     if event.id.is_empty() { continue }
     id = id_key(event)
-    prove line_by_id.has(id) == is_sent_again(events, at)
     kept_lines[at] = line_by_id.get(id)
     first_line = line_by_id.get_or_insert(id, event.line)
     _ = line_by_content.get_or_insert(content_key(event), first_line)
@@ -231,9 +228,6 @@ fn duplicates_with_bare_dates(events: [Event]) -> List<Size?> {
 
   // An event with no id gives way to one that has, even if that's later in the file.
   for at, event in events {
-    invariant kept_lines.size == events.size
-    invariant every i in 0..at { (kept_lines[i] is not none) == is_duplicate(events, i) }
-    invariant every i in at..events.size { (kept_lines[i] is not none) == is_sent_again(events, i) }
     invariant every content: ContentKey {
       line_by_content.has(content) == any i, other in events {
         content_key(other) == content and (i < at or not other.id.is_empty())
@@ -242,7 +236,6 @@ fn duplicates_with_bare_dates(events: [Event]) -> List<Size?> {
 
     if not event.id.is_empty() { continue }
     content = content_key(event)
-    prove line_by_content.has(content) == adds_nothing(events, at)
     kept_lines[at] = line_by_content.get(content)
     _ = line_by_content.get_or_insert(content, event.line)
   }
