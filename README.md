@@ -110,8 +110,8 @@ handed over to be printed. In between, these hold for any rules and events:
   less the duplicates.
 - Copies can't drop each other. A complaint with a new id is replayed, or else a copy with its time,
   source and details is. One whose ids have all come before isn't, and nor is such a copy of it.
-- An id is never replayed twice for one account and kind. With bare dates, each is replayed once,
-  on its earliest date.
+- An id is never replayed twice for one account and kind. With bare dates, each that has come by the
+  end is replayed, on its earliest date.
 - Duplicate reports never count twice toward a threshold.
 - A silence is only met if its whole period lies before the end of the replay, and whatever the file
   has in that period, of the events that it rules out, is a duplicate. An event with the same time
@@ -139,13 +139,14 @@ These are only tested:
   and which sources count as the same.
 - Which events a kind, a `where` and an `unless` pick out. The proofs take that as the code has it.
 - That a proposal cites the latest events that would do, and the order of those with the same time.
-- Which partial match is pending if several have met as many steps, and so that its deadline is the
-  latest, and the order of the list.
+- Which partial match is pending if several have met as many steps, which includes choosing the
+  latest deadline, and the order of the list.
 - What `--duplicates` lists, and all printing, which includes calling a future match a forecast.
 
 Beside hand-written cases, the tests run random files of several rules through the whole command,
 and compare its text and JSON with a search of every combination of events (src/model.tests). They
-also add the events that `--pending` asks for, and replay again.
+also add the events that `--pending` asks for, and replay again, and they try random rules on every
+sort of event, to see which have to be refused.
 
 Two things are checked at run time: that a rule's first step needs no earlier one, and that a replay
 doesn't end at the last instant that the program can hold, some 18,000 years from now. Input that
