@@ -1,11 +1,7 @@
 # Notes
 
 ## Open questions
-This one has the answer that the program gives today.
-
-- **Does an `independent` step pick out events that have no source?** No, since they don't count
-  toward it. So `2 independent reports unless report where source is not ""` is refused, as it can
-  never fire. The alternative is to go by the step's `where` alone, and accept it.
+There are none.
 
 ## Rules that always hold
 1. A duplicate report never counts twice toward a threshold.
@@ -23,6 +19,10 @@ This one has the answer that the program gives today.
 9. A file that has both bare dates and times of day is refused, and nothing is proposed from it.
 10. With bare dates, a new id is never a duplicate, and a repeated id never counts twice.
 11. No rule that could fire is refused as impossible, unless it has a `where` that nothing can meet.
+12. Every open proposal is counted in exactly one task, and no settled one is in any.
+13. A proposal is settled only by an event of its own account that its rule allows, and always when
+    there is one.
+14. `done by`, `dropped by` and `due in` never change what's proposed or pending.
 
 ## Other rules
 - An id names one complaint, and not a ticket that gathers several. It's unique across sources, so
@@ -61,6 +61,19 @@ This one has the answer that the program gives today.
   needs more events, or is still in its grace period, may allow longer.
 - The events that `--pending` asks for still have to keep to the step's `in`, `independent` and
   `where`. Its list is in order of account, and then of rule.
+- An `independent` step doesn't pick out events that have no source, since they don't count toward
+  it. So `2 independent reports unless report where source is not ""` is refused, as it can never
+  fire.
 - An event that matches an `unless` doesn't count toward any step of that rule.
 - Rules don't affect each other, so two of them may propose different actions for one account.
 - Proposals are printed in order of time, then of account, and then of the rules in the file.
+- The first event that can settle a proposal decides for good. A proposal that was dropped stays
+  dropped if staff then act on it, and one that's covered by `for` cites the earliest such event.
+- `for` lets any event up to the proposal cover it, even one that the proposal cites or an `unless`
+  picks out. Without `for`, an event during a rule's final silence doesn't settle its proposal.
+- With a future `--until`, an event that's dated after the present settles proposals like any other.
+- `due in` counts from the proposal's time, which for a final silence is the silence's end.
+- If two open proposals of a rule have the same time, a task shows the one that's later in the
+  replay.
+- Tasks are only counted in the summary with `--todo`.
+- With `--todo`, a mistake in either file may be reported before an `--until` that's in the future.
