@@ -5,7 +5,7 @@ import unicode
 import ./events { Columns }
 import ./impossible
 import ./rules {
-  Action, Condition, Count, Demand, Field, Filter, Period, Rule, Step, Threshold,
+  Action, Condition, Count, Demand, DoneBy, Field, Filter, FollowUp, Period, Rule, Step, Threshold,
   have_different_names,
 }
 import ./tokens { Tokens }
@@ -90,7 +90,8 @@ fn Parser.rule(edit self, earlier: [Rule]) -> Rule {
     else fail @tokens.expected("warning, escalation or closure")
   @tokens.need(action.name)
 
-  rule = Rule { name, steps, unless, action, note: @tokens.eat_quoted() }
+  note = @tokens.eat_quoted()
+  rule = Rule { name, steps, unless, action, note, follow_up: @follow_up() }
   for index, step in rule.steps {
     if why_never_met(rule, step) is some(reason) {
       fail @tokens.error_at(starts[index], "this step can never be met, since {reason}")
@@ -98,6 +99,34 @@ fn Parser.rule(edit self, earlier: [Rule]) -> Rule {
   }
 
   rule
+}
+
+// No kind can come where one of these lines starts, so their words needn't be keywords.
+fn Parser.follow_up(edit self) -> FollowUp {
+  var follow_up = FollowUp {}
+  loop {
+    if @tokens.eat("done") {
+      @tokens.need("by")
+      filter = @filter()
+      cover: Period? = if @tokens.eat("for") { @period() } else { none }
+      follow_up.done_by.push(DoneBy { filter, cover })
+    } else if @tokens.eat("dropped") {
+      @tokens.need("by")
+      follow_up.dropped_by.push(@filter())
+      if @tokens.eat("for") {
+        fail @tokens.error_at_last(`only "done by" can have a "for"`)
+      }
+    } else if @tokens.eat("due") {
+      if follow_up.due_in is not none {
+        fail @tokens.error_at_last(`this rule already has a "due in"`)
+      }
+
+      @tokens.need("in")
+      follow_up.due_in = @period()
+    } else {
+      return follow_up
+    }
+  }
 }
 
 fn why_never_met(rule: Rule, step: Step) -> Text? {

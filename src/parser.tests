@@ -100,6 +100,54 @@ test problem {
   "rule a: report then reply after 1d within 24h" => "45: this step can never happen"
 }
 
+test "the lines after the action and its note come in any order, and two of them may repeat" {
+  rules = parse_rules("""
+    rule a: report propose warning "Call them"
+      dropped by replies or warning
+      Done By warning for 1 week
+      due in 90min
+      done by reply where category is "ack"
+      dropped by report
+    rule b: report propose closure
+    """)
+  acknowledged = Condition { field: :detail(0), values: ["ack"] }
+  expect rules[0].note == "Call them" and rules[1].follow_up == FollowUp {}
+  expect rules[0].follow_up == FollowUp {
+    done_by: [
+      DoneBy { filter: Filter { kinds: ["warning"] }, cover: 168h },
+      DoneBy { filter: Filter { kinds: ["reply"], conditions: [acknowledged] } },
+    ],
+    dropped_by: [Filter { kinds: ["reply", "warning"] }, Filter { kinds: ["report"] }],
+    due_in: 90m,
+  }
+}
+
+test "the words of those lines can still name kinds" {
+  kind = each("done", "dropped", "due", "by")
+  text = "events {kind} rule a: {kind} propose warning done by {kind} dropped by {kind} due in 1h"
+  filter = Filter { kinds: [kind] }
+  expect parse(text, Columns {}).rules[0].follow_up
+    == FollowUp { done_by: [DoneBy { filter }], dropped_by: [filter], due_in: 1h }
+}
+
+fn follow_up_problem(lines: Str) -> Text { problem("rule a: report propose warning\n{lines}") }
+
+test follow_up_problem {
+  "done warning"                       => `6: expected "by"`
+  "dropped reply"                      => `9: expected "by"`
+  "done by lunch"                      => "9: expected a kind of event (report"
+  "done by warning for 0d"             => "21: a period can't be zero"
+  "done by warning for 9999999999999w" => "21: this period is too long"
+  "dropped by reply for 1d"            => `18: only "done by" can have a "for"`
+  "due 1d"                             => `5: expected "in"`
+  "due in 0h"                          => "8: a period can't be zero"
+  "due in 3m"                          => "9: expected minutes"
+  "due in 1d done by reply due in 1d"  => `25: this rule already has a "due in"`
+  `done by reply "Call them"`          => `15: expected "rule"`
+  `done by reply where source is "x" and source is "y"` => `15: this "where" can never be met`
+  `dropped by reply where source is "x" and source is "y"` => `18: this "where" can never be met`
+}
+
 test "the kinds come first, and none is a keyword" {
   expect parse("rule a: report propose warning", Columns {}) fails _
   expect parse("events then rule a: then propose warning", Columns {}) fails _

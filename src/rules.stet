@@ -79,12 +79,24 @@ pub fn Step.can_be_first(self) -> Bool {
   @demand is :events(threshold) and threshold.grace is none and threshold.deadline is none
 }
 
+// An event that matches the filter shows that staff acted. With `cover`, it also stands for the
+// proposals that are made up to that long after it.
+pub data DoneBy { filter: Filter, cover: Period? = none }
+
+// What becomes of a rule's proposals once they're made. It has no part in matching.
+pub data FollowUp {
+  done_by: List<DoneBy> = [],
+  dropped_by: List<Filter> = [],  // an event that matches one of these makes the action needless
+  due_in: Period? = none,         // the time allowed from a proposal
+}
+
 pub data Rule {
   name: Text,
   steps: List<Step>,
   unless: List<Filter> = [],  // an event that matches one of these drops every partial match
   action: Action,
   note: Text? = none,
+  follow_up: FollowUp = FollowUp {},
 } where steps.size > 0 and steps[0].can_be_first()
 
 pub fn Rule.is_canceled_by(self, event: Event) -> Bool {
