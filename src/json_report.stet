@@ -22,6 +22,8 @@ data ProposalLine {
   rule: Text,
   note: Text?,
   steps: List<MetStep>,
+  done: CitedEvent? = none,
+  dropped: CitedEvent? = none,
 }
 
 data PendingLine { account: Text, action: Action, rule: Text, steps: List<MetStep>, next: NextStep }
@@ -39,13 +41,21 @@ data CitedEvent {
 }
 
 pub fn proposal(proposed: Proposal, detail_columns: [Text], now: Moment) -> Text {
-  line = ProposalLine {
+  var line = ProposalLine {
     time: moments.format(proposed.time()),
     account: proposed.history.account,
     action: proposed.rule.action,
     rule: proposed.rule.name,
     note: proposed.rule.note,
     steps: met_steps(proposed.rule, proposed.history, proposed.evidence, detail_columns),
+  }
+
+  if proposed.settlement is some(settlement) {
+    event = cite(proposed.history.events[settlement.position], detail_columns)
+    match settlement.outcome {
+      :done => line.done = event
+      :dropped => line.dropped = event
+    }
   }
 
   encode(if proposed.is_forecast(now) { :forecast(line) } else { :proposal(line) })

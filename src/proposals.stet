@@ -10,12 +10,14 @@ import ./matches {
   start_time,
 }
 import ./rules { Rule, Threshold, have_different_names }
+import ./settling { Settlement }
 
 // A rule's action, proposed for an account because of this match.
 pub type Proposal {
   pub readonly rule: read Rule,
   pub readonly history: read History,
   pub readonly evidence: Match,
+  pub readonly settlement: Settlement?,  // none while it's open
 }
   claim justifies(@rule, @history, @evidence)
 
@@ -161,6 +163,7 @@ fn Findings.add(edit self, rule: Rule, history: History) {
   claim @extend(old self, rule, history)
 
   matcher.Replay { matches, pending } = matcher.replay(rule, history)
+  settlements = settling.settle(rule, history, matches)
   spec known = @proposals.size
   for at, evidence in matches {
     invariant @proposals.size == known + at and identical(@proposals[..known], old @proposals)
@@ -170,7 +173,7 @@ fn Findings.add(edit self, rule: Rule, history: History) {
         and identical(@proposals[known + i].history, history)
     }
 
-    @proposals.push(Proposal { rule, history, evidence })
+    @proposals.push(Proposal { rule, history, evidence, settlement: settlements[at] })
   }
 
   if pending is some(begun) { @watches.push(Watch { rule, history, pending: begun }) }

@@ -14,7 +14,13 @@ pub fn proposal(proposed: Proposal, detail_columns: [Text], now: Moment) -> Text
   verb = if proposed.is_forecast(now) { "forecast" } else { "propose" }
   text.add("{verb} {rule.action.name} (rule {rule.name})\n")
   if rule.note is some(note) { text.add("  note: {printf.replace_control_chars(note)}\n") }
-  text + stages(rule, proposed.history, proposed.evidence, detail_columns) + "\n"
+  text.add(stages(rule, proposed.history, proposed.evidence, detail_columns))
+  if proposed.settlement is some(settlement) {
+    event = proposed.history.events[settlement.position]
+    text.add("  {settlement.outcome.name}: {event_line(event, detail_columns)}\n")
+  }
+
+  text + "\n"
 }
 
 pub fn watch(watched: Watch, detail_columns: [Text]) -> Text {
