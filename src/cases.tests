@@ -1,7 +1,7 @@
 // Draws random cases for the model, and writes each one out as the program's two files.
 import random
 import time
-import ./model { Case, Column, Condition, Filter, Row, Rule, Step, Waiting }
+import ./model { Case, Column, Condition, DoneBy, Filter, Row, Rule, Step, Waiting }
 
 const kinds: List<Text> = ["report", "report", "report", "warning", "warning", "fixed"]
 
@@ -113,6 +113,29 @@ pub fn random_case(edit rng: random.Rng) -> Case {
   case
 }
 
+// The program refuses a `where` that nothing can meet.
+fn random_legal_filter(edit rng: random.Rng) -> Filter {
+  loop {
+    filter = random_filter(edit rng, ["report", "warning", "fixed"])
+    if possible_rows.any(row => filter.picks(row)) { return filter }
+  }
+}
+
+// Returns the case with some `done by`, `dropped by` and `due in` lines added to its rules.
+pub fn with_follow_ups(edit rng: random.Rng, take case: Case) -> Case {
+  for edit rule in case.rules {
+    for _ in 0..rng.below(3) {
+      filter = random_legal_filter(edit rng)
+      rule.done_by.push(DoneBy { filter, cover: maybe_days(edit rng, 1) })
+    }
+
+    for _ in 0..rng.below(3) { rule.dropped_by.push(random_legal_filter(edit rng)) }
+    rule.due_in = maybe_days(edit rng, 1)
+  }
+
+  case
+}
+
 // Returns new rows for that day which would count toward the step, after the lines in `counted`.
 // There may be fewer than `count`, if the rule leaves too few sources to choose from.
 pub fn rows_for(case: Case, waiting: Waiting, day: Int, count: Int) -> List<Row> {
@@ -181,6 +204,12 @@ pub fn patterns_file(rules: [Rule]) -> Text {
     text.add("rule {rule.name}: {rule.steps.map(step => step_text(step)).join(" then ")}")
     for filter in rule.unless { text.add(" unless {filter_text(filter)}") }
     text.add(" propose warning\n")
+    for filter in rule.dropped_by { text.add("  dropped by {filter_text(filter)}\n") }
+    if rule.due_in is some(days) { text.add("  due in {days}d\n") }
+    for each in rule.done_by {
+      cover = if each.cover is some(days) { " for {days}d" } else { "" }
+      text.add("  done by {filter_text(each.filter)}{cover}\n")
+    }
   }
 
   text

@@ -1,6 +1,6 @@
 // Writes the model's answers as the program should print them, in text and in JSON.
 import ./cases { step_text }
-import ./model { Case, Proposed, Row, Waiting }
+import ./model { Case, Proposed, Row, Settled, Waiting }
 
 pub data Printed { text: Text, json: Text }
 
@@ -57,14 +57,21 @@ fn met_steps(case: Case, rule: Str, lines: [List<Int>]) -> Printed {
 // The JSON above is written with single quotes, to be easier to read.
 fn finished(text: Str, json: Str) -> Printed { Printed { text, json: json.replace("'", "\"") } }
 
+fn settlement(case: Case, settled: Settled?) -> Printed {
+  Settled { outcome, line } = settled else return Printed { text: "", json: "" }
+  cited = event(case.rows[line - 2])
+  Printed { text: "  {outcome}: {cited.text.trim_start()}", json: ",'{outcome}':{cited.json}" }
+}
+
 pub fn proposal(case: Case, proposed: Proposed) -> Printed {
-  Proposed { day, account, rule, lines } = proposed
+  Proposed { day, account, rule, lines, settled } = proposed
   steps = met_steps(case, rule, lines)
+  ending = settlement(case, settled)
   (verb, noun) = if day > cases.today { ("forecast", "forecast") } else { ("propose", "proposal") }
   finished(
-    "{time_of(day)} {account}: {verb} warning (rule {rule})\n{steps.text}\n",
+    "{time_of(day)} {account}: {verb} warning (rule {rule})\n{steps.text}{ending.text}\n",
     "\{'type':'{noun}','time':'{time_of(day)}','account':'{account}','action':'warning',"
-      + "'rule':'{rule}','steps':{steps.json}}\n",
+      + "'rule':'{rule}','steps':{steps.json}{ending.json}}\n",
   )
 }
 

@@ -3,6 +3,7 @@ import random
 import server/scenarios { CommandResult, run_command, write_file }
 import ./cases
 import ./expected { Printed }
+import ./model
 
 const patterns = """
   events report, warning, fixed
@@ -743,22 +744,30 @@ fn expect_parts(output: Str, parts: [List<Text>]) {
   expect rest == ""
 }
 
+// Expects these parts, and then the case's pending matches, in text and in JSON.
+fn expect_printed(case: model.Case, options: Str, first: [Printed]) {
+  var parts = List<List<Printed>>()
+  for each in first { parts.push([each]) }
+  for open in case.waiting() { parts.push(open.map(each => expected.watch(case, each))) }
+
+  write_file("rules", cases.patterns_file(case.rules))
+  write_file("in", cases.events_file(case))
+  command = "rules in {options} --until {expected.time_of(case.until)}"
+  (text, json) = (run_command(command), run_command("{command} --json"))
+  expect text.exit_code == 0 and json.exit_code == 0
+  expect_parts(text.stdout, parts.map(choices => choices.map(each => each.text)))
+  expect_parts(json.stdout, parts.map(choices => choices.map(each => each.json)))
+}
+
 test "all that's printed agrees with the model, in text and in JSON" (seed: u64) with scenarios {
   with_tool(() => {
     var rng = random.new(seed)
     for _ in 0..5 {
-      case = cases.random_case(edit rng)
-      var parts = List<List<Printed>>()
-      for each in case.proposals() { parts.push([expected.proposal(case, each)]) }
-      for open in case.waiting() { parts.push(open.map(each => expected.watch(case, each))) }
-
-      write_file("rules", cases.patterns_file(case.rules))
-      write_file("in", cases.events_file(case))
-      command = "rules in --pending --until {expected.time_of(case.until)}"
-      (text, json) = (run_command(command), run_command("{command} --json"))
-      expect text.exit_code == 0 and json.exit_code == 0
-      expect_parts(text.stdout, parts.map(choices => choices.map(each => each.text)))
-      expect_parts(json.stdout, parts.map(choices => choices.map(each => each.json)))
+      plain = cases.random_case(edit rng)
+      for case in [plain, cases.with_follow_ups(edit rng, plain)] {
+        proposals = case.proposals().map(each => expected.proposal(case, each))
+        expect_printed(case, "--pending", proposals)
+      }
     }
   })
 }

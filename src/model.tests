@@ -27,13 +27,24 @@ pub data Step {
   deadline: Int? = none,
 }
 
-pub data Rule { name: Text, steps: List<Step>, unless: List<Filter> = [] }
+pub data DoneBy { filter: Filter, cover: Int? }
+
+pub data Rule {
+  name: Text,
+  steps: List<Step>,
+  unless: List<Filter> = [],
+  done_by: List<DoneBy> = [],
+  dropped_by: List<Filter> = [],
+  due_in: Int? = none,
+}
 
 // All that a replay is given.
 pub data Case { rules: List<Rule>, rows: List<Row>, until: Int, has_bare_dates: Bool }
 
+pub data Settled { outcome: Text, line: Int }
+
 // `lines` has the lines that each step cites.
-pub data Proposed { day: Int, account: Text, rule: Text, lines: List<List<Int>> }
+pub data Proposed { day: Int, account: Text, rule: Text, lines: List<List<Int>>, settled: Settled? }
 
 const accounts: List<Text> = ["ann", "bo"]
 
@@ -216,13 +227,42 @@ fn matches(rule: Rule, rows: [Row], until: Int) -> List<Way> {
   found
 }
 
+fn settled(rule: Rule, way: Way, rows: [Row]) -> Settled? {
+  ends_in_silence = rule.steps[rule.steps.size - 1].silence is not none
+  for at, row in rows {
+    is_after = if ends_in_silence {
+      row.day >= way.day
+    } else {
+      way.positions().all(cited => cited < at)
+    }
+
+    fitting = rule.done_by.filter(each => each.filter.picks(row))
+    covers = fitting.any(each => each.cover is some(days) and row.day <= way.day <= row.day + days)
+    if covers or (is_after and fitting.size > 0) {
+      return Settled { outcome: "done", line: row.line }
+    }
+
+    if is_after and rule.dropped_by.any(filter => filter.picks(row)) {
+      return Settled { outcome: "dropped", line: row.line }
+    }
+  }
+
+  none
+}
+
 pub fn Case.proposals(self) -> List<Proposed> {
   var proposed = List<Proposed>()
   for account in accounts {
     rows = @history(account)
     for rule in @rules {
       for way in matches(rule, rows, @until) {
-        proposed.push(Proposed { day: way.day, account, rule: rule.name, lines: way.lines(rows) })
+        proposed.push(Proposed {
+          day: way.day,
+          account,
+          rule: rule.name,
+          lines: way.lines(rows),
+          settled: settled(rule, way, rows),
+        })
       }
     }
   }

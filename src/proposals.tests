@@ -3,7 +3,7 @@ import random
 import ./cases { day_of }
 import ./events
 import ./history
-import ./model { Case, Proposed, Row, Waiting }
+import ./model { Case, Proposed, Row, Settled, Waiting }
 import ./parser
 
 data Outcome { proposals: List<Proposed>, waiting: List<Waiting> }
@@ -24,6 +24,10 @@ fn outcome(case: Case) -> Outcome {
       account: each.history.account,
       rule: each.rule.name,
       lines: each.evidence.stages.map(stage => lines_of(each.history, stage.positions)),
+      settled: each.settlement.map(settlement => Settled {
+        outcome: settlement.outcome.name,
+        line: each.history.events[settlement.position].line,
+      }),
     }),
     waiting: findings.watches.map(each => {
       need = each.need()
@@ -50,6 +54,23 @@ test "proposals agree with a search of every combination" (seed: u64) {
   }
 
   expect total > 0  // Otherwise the cases have become too hard to test anything.
+}
+
+test "proposals are settled as a search of every event settles them" (seed: u64) {
+  var rng = random.new(seed), total = 0
+  for _ in 0..60 {
+    plain = cases.random_case(edit rng)
+    case = cases.with_follow_ups(edit rng, plain)
+    (before, after) = (outcome(plain), outcome(case))
+    expect after.proposals == case.proposals()
+    total += after.proposals.count(each => each.settled is not none)
+
+    // The added lines change nothing else.
+    expect after.proposals.map(each => Proposed { ..each, settled: none }) == before.proposals
+    expect after.waiting == before.waiting
+  }
+
+  expect total > 0
 }
 
 test "the furthest open partial match is listed, as a search finds it" (seed: u64) {
