@@ -6,10 +6,12 @@ import ./matches { Match }
 import ./moments
 import ./proposals { Proposal, Watch }
 import ./rules { Action, Rule }
+import ./todo { Task }
 
 type Line =
   | proposal(ProposalLine)
   | forecast(ProposalLine)
+  | task(TaskLine)
   | pending(PendingLine)
   | duplicate(DuplicateLine)
 
@@ -26,6 +28,7 @@ data ProposalLine {
   dropped: CitedEvent? = none,
 }
 
+data TaskLine { account: Text, action: Action, open: Int, since: Text, due: Text?, overdue: Bool }
 data PendingLine { account: Text, action: Action, rule: Text, steps: List<MetStep>, next: NextStep }
 data DuplicateLine { account: Text, line: Int, duplicate_of: Int }
 data MetStep { step: Text, silent_from: Text?, end: Text, events: List<CitedEvent> }
@@ -59,6 +62,17 @@ pub fn proposal(proposed: Proposal, detail_columns: [Text], now: Moment) -> Text
   }
 
   encode(if proposed.is_forecast(now) { :forecast(line) } else { :proposal(line) })
+}
+
+pub fn task(to_do: Task, end: Moment) -> Text {
+  encode(:task(TaskLine {
+    account: to_do.account,
+    action: to_do.action,
+    open: to_do.open.size,
+    since: moments.format(to_do.since),
+    due: to_do.due.map(time => moments.format(time)),
+    overdue: to_do.is_overdue(end),
+  }))
 }
 
 pub fn watch(watched: Watch, detail_columns: [Text]) -> Text {

@@ -7,7 +7,9 @@ import ./json_report
 import ./moments
 import ./parser
 import ./proposals
+import ./rules { Rule }
 import ./text_report
+import ./todo
 
 // Replays an abuse desk's events against its patterns, and proposes warnings, escalations and
 // closures.
@@ -15,6 +17,7 @@ data Options {
   patterns: cli.File,      // the rules
   events: cli.FileOrDash,  // CSV with the columns time, account and kind, or - for standard input
   until: End?,             // replay to this date or time, or "now", instead of to the last event
+  todo: Bool,              // list what's still to be done, in place of every proposal
   pending: Bool,           // also list the partial matches that are still open at the end
   duplicates: Bool,        // also list the events that were left out as duplicates
   json: Bool,              // print one JSON object on each line
@@ -87,22 +90,40 @@ fn end_of_replay(asked: End?, file: events.EventFile, now: Moment) -> Moment? {
   }
 }
 
+fn proposal_text(
+  proposal: proposals.Proposal,
+  columns: [Text],
+  now: Moment,
+  options: Options,
+) -> Text {
+  if options.json {
+    json_report.proposal(proposal, columns, now)
+  } else {
+    text_report.proposal(proposal, columns, now)
+  }
+}
+
+// If there's a list of tasks, it takes the place of the proposals.
 fn print(
   findings: proposals.Findings,
+  tasks: List<todo.Task>?,
+  rules: [Rule],
   histories: [history.History],
   columns: [Text],
+  end: Moment,
   now: Moment,
   options: Options,
 ) {
   io.with_stdout(add => {
-    for each in findings.proposals {
-      add(
-        if options.json {
-          json_report.proposal(each, columns, now)
-        } else {
-          text_report.proposal(each, columns, now)
+    if tasks is some(listed) {
+      for task in listed {
+        add(if options.json { json_report.task(task, end) } else { text_report.task(task, end) })
+        for at in task.latest(findings.proposals, rules) {
+          add(proposal_text(findings.proposals[at], columns, now, options))
         }
-      )
+      }
+    } else {
+      for each in findings.proposals { add(proposal_text(each, columns, now, options)) }
     }
 
     if options.pending {
@@ -135,7 +156,7 @@ fn print(
 
 fn run(options: Options) {
   // What's handed to `print` is the whole replay of what was read.
-  claim before print(findings, histories, _, present, _) {
+  claim before print(findings, _, _, histories, _, _, present, _) {
     last read_events(_) returned given
       and last read_patterns(_, _) returned patterns
       and last end_of_replay(asked, ended, assumed) returned some(end)
@@ -162,8 +183,9 @@ fn run(options: Options) {
   end = until else return io.print_error("There are no events to replay.")
   histories = history.by_account(take file.events, end)
   findings = proposals.replay(patterns.rules, histories)
-  print(findings, histories, file.columns.details, now, options)
-  io.print_error(text_report.summary(histories, end, findings.proposals, now))
+  tasks = if options.todo { todo.gather(findings.proposals) } else { none }
+  print(findings, tasks, patterns.rules, histories, file.columns.details, end, now, options)
+  io.print_error(text_report.summary(histories, end, findings.proposals, tasks, now))
   if end > now {
     io.print_error("That time is still to come, so whatever is dated after now is only a forecast.")
   }

@@ -27,6 +27,8 @@ pub fn Proposal.time(self) -> Moment {
   @evidence.end()
 }
 
+pub fn Proposal.due(self) -> Moment? { @time() + try @rule.follow_up.due_in }
+
 // A replay can go past the present, but what it finds there isn't due yet, and may never be.
 pub fn Proposal.is_forecast(self, now: Moment) -> Bool { @time() > now }
 

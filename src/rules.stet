@@ -3,6 +3,7 @@ must only panic explicitly
 
 import ./events { Event }
 
+// Tasks that are otherwise alike are listed in this order.
 pub type Action = warning | escalation | closure
 
 // What a condition looks at. A detail is known by its place among the file's detail columns.

@@ -7,6 +7,7 @@ import ./matches { Match }
 import ./moments
 import ./proposals { Proposal, Watch }
 import ./rules { Rule }
+import ./todo { Task }
 
 pub fn proposal(proposed: Proposal, detail_columns: [Text], now: Moment) -> Text {
   rule = proposed.rule
@@ -21,6 +22,14 @@ pub fn proposal(proposed: Proposal, detail_columns: [Text], now: Moment) -> Text
   }
 
   text + "\n"
+}
+
+pub fn task(to_do: Task, end: Moment) -> Text {
+  var text = "{quoted(to_do.account)}: to do {to_do.action.name} "
+  text.add("({to_do.open.size} open since {moments.format(to_do.since)}")
+  if to_do.due is some(due) { text.add(", due {moments.format(due)}") }
+  if to_do.is_overdue(end) { text.add(", overdue") }
+  text + ")\n"
 }
 
 pub fn watch(watched: Watch, detail_columns: [Text]) -> Text {
@@ -47,7 +56,13 @@ pub fn duplicate(account: Str, repeat: Duplicate) -> Text {
   "{quoted(account)}: line {repeat.line} is a duplicate of line {repeat.kept_line}\n"
 }
 
-pub fn summary(histories: [History], until: Moment, found: [Proposal], now: Moment) -> Text {
+pub fn summary(
+  histories: [History],
+  until: Moment,
+  found: [Proposal],
+  tasks: List<Task>?,
+  now: Moment,
+) -> Text {
   events = histories.sum(each => each.events.size).with_noun("event", "events")
   accounts = histories.size.with_noun("account", "accounts")
   duplicates = histories.sum(each => each.duplicates.size).with_noun("duplicate", "duplicates")
@@ -55,6 +70,11 @@ pub fn summary(histories: [History], until: Moment, found: [Proposal], now: Mome
   var proposed = (found.size - forecasts).with_noun("proposal", "proposals")
   if until > now {
     proposed.add(" and {forecasts.with_noun("forecast", "forecasts")}")
+  }
+
+  if tasks is some(listed) {
+    overdue = listed.count(each => each.is_overdue(until))
+    proposed.add(", {listed.size.with_noun("task", "tasks")}, {overdue} overdue")
   }
 
   "Replayed {events} of {accounts} up to {moments.format(until)}, leaving out {duplicates}: {proposed}."
