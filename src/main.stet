@@ -49,6 +49,9 @@ End is FromText {
 // A mistake in one of the files, with its place.
 data BadInput { message: Text }
 
+// A to-do list can't be made for a time that's still to come, as it would have forecasts in it.
+data FutureTodo {}
+
 fn bad_row(file: cli.FileOrDash, row: events.BadRow) -> BadInput {
   BadInput { message: "{name_of(file)}:{row.line}: {row.message}" }
 }
@@ -63,10 +66,10 @@ fn read_events(file: cli.FileOrDash) -> events.EventFile {
   events.parse(text) catch row { fail bad_row(file, row) }
 }
 
-fn read_patterns(file: cli.File, columns: events.Columns) -> parser.Patterns {
+fn read_patterns(file: cli.File, columns: events.Columns, needs_done_by: Bool) -> parser.Patterns {
   text = io.read(file.path()).into_text()
     else fail BadInput { message: "{file.text()}: the file isn't UTF-8" }
-  parser.parse(text, columns) catch e {
+  parser.parse(text, columns, needs_done_by) catch e {
     fail BadInput { message: "{file.text()}:{e.line}:{e.column}: {e.message}" }
   }
 }
@@ -158,7 +161,7 @@ fn run(options: Options) {
   // What's handed to `print` is the whole replay of what was read.
   claim before print(findings, _, _, histories, _, _, present, _) {
     last read_events(_) returned given
-      and last read_patterns(_, _) returned patterns
+      and last read_patterns(_, _, _) returned patterns
       and last end_of_replay(asked, ended, assumed) returned some(end)
       and last Clock.now() returned clock
       and assumed == clock
@@ -175,12 +178,13 @@ fn run(options: Options) {
   claim if succeeds { print returned _ or end_of_replay returned none }
 
   var file = read_events(options.events)
-  patterns = read_patterns(options.patterns, file.columns)
+  patterns = read_patterns(options.patterns, file.columns, needs_done_by: options.todo)
   file.check_kinds(patterns.kinds) catch row { fail bad_row(options.events, row) }
 
   now = Clock.now()
   until = end_of_replay(options.until, file, now) catch row { fail bad_row(options.events, row) }
   end = until else return io.print_error("There are no events to replay.")
+  if options.todo and end > now { fail FutureTodo {} }
   histories = history.by_account(take file.events, end)
   findings = proposals.replay(patterns.rules, histories)
   tasks = if options.todo { todo.gather(findings.proposals) } else { none }
@@ -196,6 +200,8 @@ fn main() -> u8 {
   run(options) catch e {
     return match e {
       BadInput(bad) => io.report(1, "complaints: {system.unquoted_line(bad.message)}")
+      FutureTodo(_) =>
+        io.report(2, "complaints: with --todo, --until can't be later than the present")
       io.Error(reason) => io.report(2, "complaints: {reason}")
     }
   }

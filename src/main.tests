@@ -928,6 +928,57 @@ test "kinds called done and due work with --todo" with scenarios {
   })
 }
 
+test "--todo refuses a rule that has no done by, even if there are no events" with scenarios {
+  with_tool(() => {
+    write_file(
+      "rules",
+      """
+        events report, warning, fixed, escalated, closed
+        rule seen: report propose warning
+          done by warning
+        rule unfinished: 2 reports propose escalation
+          dropped by fixed
+        """,
+    )
+    write_file(
+      "in",
+      """
+        time,account,kind,id,source
+        2026-11-02T08:00:00Z,a,report,r1,cert
+        """,
+    )
+    expect run_command("rules in").exit_code == 0
+    expect run_command("rules {each("in", "-")} --todo", input: "time,account,kind\n") == refused(
+      1,
+      `rules:4:6: rule unfinished has no "done by", so --todo can't tell when staff have acted on it`,
+    )
+  })
+}
+
+test "--todo refuses an --until that's later than the present" with scenarios {
+  with_tool(() => {
+    write_file(
+      "rules",
+      """
+        events report, warning, fixed, escalated, closed
+        rule seen: report propose warning
+          done by warning
+        """,
+    )
+    write_file(
+      "in",
+      """
+        time,account,kind,id,source
+        2026-11-02T08:00:00Z,a,report,r1,cert
+        """,
+    )
+    expect run_command("rules in --todo --until {each("2999-01-01", "2027-03-02")}")
+      == refused(2, "with --todo, --until can't be later than the present")
+    expect run_command("rules in --todo --until {each("now", "2027-03-01")}").stdout
+      .starts_with("a: to do warning (1 open since 2026-11-02T08:00:00Z)\n")
+  })
+}
+
 // Each part of the output has to be one of the choices for that place.
 fn expect_parts(output: Str, parts: [List<Text>]) {
   var rest = output

@@ -18,12 +18,13 @@ const keywords: List<Text> = [
   "unless", "where", "and", "is", "not",
 ]
 
-type Parser { tokens: Tokens, columns: Columns, kinds: List<Text> = [] }
+type Parser { tokens: Tokens, columns: Columns, needs_done_by: Bool, kinds: List<Text> = [] }
 
-pub fn parse(text: Str, columns: Columns) -> Patterns {
+// With `needs_done_by`, a rule that has no `done by` is a mistake.
+pub fn parse(text: Str, columns: Columns, needs_done_by: Bool = false) -> Patterns {
   claim if succeeds { have_different_names(result.rules) }
 
-  var parser = Parser { tokens: Tokens.of(text), columns }
+  var parser = Parser { tokens: Tokens.of(text), columns, needs_done_by }
   parser.declare_kinds()
   var rules = List<Rule>()
   loop {
@@ -57,6 +58,7 @@ fn Parser.rule(edit self, earlier: [Rule]) -> Rule {
   }
 
   @tokens.need("rule")
+  name_at = @tokens.position()
   name = @tokens.name("the rule's name")
   if earlier.any(rule => rule.name == name) {
     fail @tokens.error_at_last("there's already a rule called {name}")
@@ -96,6 +98,13 @@ fn Parser.rule(edit self, earlier: [Rule]) -> Rule {
     if why_never_met(rule, step) is some(reason) {
       fail @tokens.error_at(starts[index], "this step can never be met, since {reason}")
     }
+  }
+
+  if @needs_done_by and rule.follow_up.done_by.is_empty() {
+    fail @tokens.error_at(
+      name_at,
+      "rule {rule.name} has no \"done by\", so --todo can't tell when staff have acted on it",
+    )
   }
 
   rule
