@@ -136,6 +136,22 @@ pub fn with_follow_ups(edit rng: random.Rng, take case: Case) -> Case {
   case
 }
 
+// Returns a case that --todo accepts. Its rules are short, so that they often fire.
+pub fn random_todo_case(edit rng: random.Rng) -> Case {
+  plain = random_case(edit rng)
+  var case = with_follow_ups(edit rng, plain)
+  case.until = min(case.until, today)
+  for edit rule in case.rules {
+    rule.steps.truncate(1 + rng.below(2))
+    rule.action = pick(edit rng, model.actions)
+    if rule.done_by.is_empty() {
+      rule.done_by.push(DoneBy { filter: random_legal_filter(edit rng), cover: none })
+    }
+  }
+
+  case
+}
+
 // Returns new rows for that day which would count toward the step, after the lines in `counted`.
 // There may be fewer than `count`, if the rule leaves too few sources to choose from.
 pub fn rows_for(case: Case, waiting: Waiting, day: Int, count: Int) -> List<Row> {
@@ -203,7 +219,7 @@ pub fn patterns_file(rules: [Rule]) -> Text {
   for rule in rules {
     text.add("rule {rule.name}: {rule.steps.map(step => step_text(step)).join(" then ")}")
     for filter in rule.unless { text.add(" unless {filter_text(filter)}") }
-    text.add(" propose warning\n")
+    text.add(" propose {rule.action}\n")
     for filter in rule.dropped_by { text.add("  dropped by {filter_text(filter)}\n") }
     if rule.due_in is some(days) { text.add("  due in {days}d\n") }
     for each in rule.done_by {

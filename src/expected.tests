@@ -1,6 +1,6 @@
 // Writes the model's answers as the program should print them, in text and in JSON.
 import ./cases { step_text }
-import ./model { Case, Proposed, Row, Settled, Waiting }
+import ./model { Case, Proposed, Row, Settled, Task, Waiting }
 
 pub data Printed { text: Text, json: Text }
 
@@ -65,25 +65,44 @@ fn settlement(case: Case, settled: Settled?) -> Printed {
 
 pub fn proposal(case: Case, proposed: Proposed) -> Printed {
   Proposed { day, account, rule, lines, settled } = proposed
+  action = case.rule_named(rule).action
   steps = met_steps(case, rule, lines)
   ending = settlement(case, settled)
   (verb, noun) = if day > cases.today { ("forecast", "forecast") } else { ("propose", "proposal") }
   finished(
-    "{time_of(day)} {account}: {verb} warning (rule {rule})\n{steps.text}{ending.text}\n",
-    "\{'type':'{noun}','time':'{time_of(day)}','account':'{account}','action':'warning',"
+    "{time_of(day)} {account}: {verb} {action} (rule {rule})\n{steps.text}{ending.text}\n",
+    "\{'type':'{noun}','time':'{time_of(day)}','account':'{account}','action':'{action}',"
       + "'rule':'{rule}','steps':{steps.json}{ending.json}}\n",
   )
 }
 
+// Returns the task's line, and then its proposals.
+pub fn task(case: Case, to_do: Task) -> List<Printed> {
+  Task { account, action, open, since, due, shown } = to_do
+  var text = "{account}: to do {action} ({open} open since {time_of(since)}"
+  var json = "\{'type':'task','account':'{account}','action':'{action}','open':{open},"
+  json.add("'since':'{time_of(since)}'")
+  if due is some(day) {
+    text.add(", due {time_of(day)}")
+    json.add(",'due':'{time_of(day)}'")
+  }
+
+  is_overdue = (due else case.until) < case.until
+  text.add(if is_overdue { ", overdue)\n" } else { ")\n" })
+  json.add(",'overdue':{is_overdue}}\n")
+  [finished(text, json)] + shown.map(each => proposal(case, each))
+}
+
 pub fn watch(case: Case, waiting: Waiting) -> Printed {
   Waiting { account, rule, lines, counted, needed, after, end } = waiting
+  action = case.rule_named(rule).action
   steps = met_steps(case, rule, lines)
   cited = events(case, counted)
   next = step_text(case.rule_named(rule).steps[lines.size])
   var text =
-    "{account}: pending warning (rule {rule})\n{steps.text}{title(lines.size, next)}{cited.text}"
+    "{account}: pending {action} (rule {rule})\n{steps.text}{title(lines.size, next)}{cited.text}"
   text.add(if needed > 0 { "    needs {needed} more" } else { "    needs silence" })
-  var json = "\{'type':'pending','account':'{account}','action':'warning','rule':'{rule}',"
+  var json = "\{'type':'pending','account':'{account}','action':'{action}','rule':'{rule}',"
   json.add("'steps':{steps.json},'next':\{'step':'{next.replace("\"", "\\\"")}',")
   json.add("'events':{cited.json},'events_needed':{needed}")
   if after is some(day) {

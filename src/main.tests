@@ -979,6 +979,44 @@ test "--todo refuses an --until that's later than the present" with scenarios {
   })
 }
 
+// Returns the first line of each task.
+fn tasks_of(rules: Str, rows: Str) -> List<Text> {
+  write_file("rules", "events report, warning {rules}")
+  write_file("in", "time,account,kind\n{rows}")
+  result = run_command("rules in --todo --until 2027-01-03")
+  expect result.exit_code == 0
+  result.stdout.lines().filter(line => line.contains(": to do ")).map(line => "{line}")
+}
+
+test "tasks with the same times are in order of account, and then of action" with scenarios {
+  with_tool(() => {
+    var rules = ""
+    for action in ["closure", "escalation", "warning"] {
+      rules.add("rule {action}: report propose {action} done by warning\n")
+    }
+
+    tasks = tasks_of(rules, "2027-01-01,bo,report\n2027-01-01,al b,report")
+    expect tasks.map(line => "{line.cut('(').0.trim()}") == [
+      `"al b": to do warning`,
+      `"al b": to do escalation`,
+      `"al b": to do closure`,
+      "bo: to do warning",
+      "bo: to do escalation",
+      "bo: to do closure",
+    ]
+  })
+}
+
+test "the longest periods cover every later proposal, and are never overdue" with scenarios {
+  with_tool(() => {
+    longest = "{(Int.max_value() * 1us) / 1m}min"
+    expect tasks_of(
+      "rule r: report propose warning done by warning for {longest} due in {longest}",
+      "0001-01-01,a,warning\n2027-01-01,a,report\n2027-01-01,b,report",
+    ) == ["b: to do warning (1 open since 2027-01-01T00:00:00Z, due beyond the year 9999)"]
+  })
+}
+
 // Each part of the output has to be one of the choices for that place.
 fn expect_parts(output: Str, parts: [List<Text>]) {
   var rest = output
@@ -1015,6 +1053,17 @@ test "all that's printed agrees with the model, in text and in JSON" (seed: u64)
         proposals = case.proposals().map(each => expected.proposal(case, each))
         expect_printed(case, "--pending", proposals)
       }
+    }
+  })
+}
+
+test "the tasks agree with the model, in text and in JSON" (seed: u64) with scenarios {
+  with_tool(() => {
+    var rng = random.new(seed)
+    for _ in 0..10 {
+      case = cases.random_todo_case(edit rng)
+      tasks = case.tasks().flat_map(each => expected.task(case, each))
+      expect_printed(case, "--todo --pending", tasks)
     }
   })
 }

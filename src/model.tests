@@ -33,6 +33,7 @@ pub data Rule {
   name: Text,
   steps: List<Step>,
   unless: List<Filter> = [],
+  action: Text = "warning",
   done_by: List<DoneBy> = [],
   dropped_by: List<Filter> = [],
   due_in: Int? = none,
@@ -47,6 +48,7 @@ pub data Settled { outcome: Text, line: Int }
 pub data Proposed { day: Int, account: Text, rule: Text, lines: List<List<Int>>, settled: Settled? }
 
 const accounts: List<Text> = ["ann", "bo"]
+pub const actions: List<Text> = ["warning", "escalation", "closure"]
 
 pub fn Case.rule_named(self, name: Str) -> Rule {
   @rules.first_where(rule => rule.name == name) else panic("the case has that rule")
@@ -268,6 +270,40 @@ pub fn Case.proposals(self) -> List<Proposed> {
   }
 
   proposed.sorted_by(each => each.day)
+}
+
+pub data Task {
+  account: Text,
+  action: Text,
+  open: Int,
+  since: Int,
+  due: Int?,
+  shown: List<Proposed>,
+}
+
+pub fn Case.tasks(self) -> List<Task> {
+  open = @proposals().filter(each => each.settled is none)
+  var tasks = List<Task>()
+  for account in accounts {
+    for action in actions {
+      own = open.filter(each => each.account == account and @rule_named(each.rule).action == action)
+      tasks.push(Task {
+        account,
+        action,
+        open: own.size,
+        since: own.map(each => each.day).min() else continue,
+        due: own
+          .filter_map(each => @rule_named(each.rule).due_in.map(days => each.day + days))
+          .min(),
+        shown: @rules.flat_map(
+          rule => copy own.filter(each => each.rule == rule.name).last_items(1)
+        ),
+      })
+    }
+  }
+
+  // The sort is stable, so ties stay in order of account and action.
+  tasks.sorted_by(task => (task.due else Int.max_value(), task.since))
 }
 
 // An open partial match, with the lines that count toward its next step, and what that still takes.
