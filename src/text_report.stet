@@ -74,7 +74,7 @@ pub fn summary(
 
   if tasks is some(listed) {
     overdue = listed.count(each => each.is_overdue(until))
-    proposed.add(", {listed.size.with_noun("task", "tasks")}, {overdue} overdue")
+    proposed.add(", {listed.size.with_noun("task", "tasks")}, {overdue.with_commas()} overdue")
   }
 
   "Replayed {events} of {accounts} up to {moments.format(until)}, leaving out {duplicates}: {proposed}."

@@ -33,6 +33,15 @@ for file in many timed; do
   expect_count 50000 'is a duplicate'
 done
 
+# The first warnings were all sent, and nobody has escalated or closed anything.
+sed -e '/^rule warn/s/$/ done by warning/' -e '/^rule again/s/$/ done by report due in 1d/' \
+  -e '/^rule quiet/s/$/ done by warning/' rules > followed
+"$PROGRAM" followed timed --until 2020-02-01 --todo > out 2>&1
+expect_count 1 '100,000 tasks, 50,000 overdue'
+expect_count 0 'to do warning'
+expect_count 50000 'to do escalation (1 open .*overdue)'
+expect_count 50000 'to do closure (1 open'
+
 # One account gets a report every second, so that very many partial matches are open at once.
 awk 'BEGIN {
   print "time,account,kind,source"
@@ -53,3 +62,22 @@ expect_count 3000 '"proposal".*"rule":"many"'
 expect_count 1 '"proposal".*"rule":"ignored"'
 expect_count 1 '"pending".*"rule":"later"'
 expect_count 1 '"proposal".*"rule":"quiet"'
+
+# Each of those reports is a proposal of each rule. Searching afresh for each one's event would take
+# hours, whether that event is at the start, at the end or nowhere.
+echo '2019-12-31T00:00:00Z,a,warning,desk' >> flood
+echo '2020-01-31T00:00:00Z,a,fixed,customer' >> flood
+cat > rules <<'END'
+events report, warning, fixed, closed
+rule covered: report propose warning done by warning for 2d due in 1h
+rule overtaken: report propose escalation done by closed dropped by fixed
+rule forgotten: report propose closure done by closed for 52w
+END
+"$PROGRAM" rules flood > out
+expect_count 86401 '^  done: '
+expect_count 300000 '^  dropped: '
+"$PROGRAM" rules flood --todo > out
+expect_count 2 'to do'
+expect_count 1 'to do warning (213599 open since 2020-01-02T00:00:01Z, due 2020-01-02T01:00:01Z'
+expect_count 1 'to do closure (300000 open'
+expect_count 2 'propose'
