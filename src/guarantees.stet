@@ -6,9 +6,10 @@ import ./history {
 }
 import ./impossible
 import ./matches {
-  Match, Stage, cites, counts, end_of, is_within, justifies, meets_threshold, next_free, start_time,
+  Match, Pending, Stage, cites, counts, end_of, is_open, is_within, justifies, meets_threshold,
+  next_free, start_time,
 }
-import ./proposals { Findings, Need, Watch }
+import ./proposals { Findings, Need, Proposal, Watch }
 import ./rules { Rule, Threshold }
 
 // A threshold is met by that many complaints, and none is a copy of another.
@@ -280,4 +281,32 @@ pub proof fn no_rule_that_could_fire_is_impossible(
       is some(:only_sources(sources)) {
     pigeonhole(cited, at => history.events[at].reporter, sources)
   }
+}
+
+// Work isn't struck off by another account's event, or by one from before the proposal, unless the
+// rule says that it lasts that long.
+pub proof fn nothing_stale_or_foreign_settles(proposal: Proposal, event: Event) {
+  require proposal.settlement is some(settlement)
+    and proposal.history.events.get(settlement.position) == event
+  claim event.account == proposal.history.account and event.time <= proposal.history.until
+  claim event.time >= proposal.time() or any line in proposal.rule.follow_up.done_by {
+    line.cover is some(cover) and proposal.time() - event.time <= cover
+  }
+}
+
+// Staff aren't asked for what they've since done, or for what has since become needless.
+pub proof fn nothing_overtaken_stays_open(proposal: Proposal) {
+  require proposal.settlement is none
+  claim every event in proposal.history.events {
+    if event.time > proposal.time() {
+      (every line in proposal.rule.follow_up.done_by { not line.filter.matches(event) })
+        and every filter in proposal.rule.follow_up.dropped_by { not filter.matches(event) }
+    }
+  }
+}
+
+pub proof fn follow_up_changes_no_match(a: Rule, b: Rule, history: History) {
+  require a.steps == b.steps and a.unless == b.unless
+  claim every found: Match { justifies(a, history, found) == justifies(b, history, found) }
+  claim every pending: Pending { is_open(a, history, pending) == is_open(b, history, pending) }
 }

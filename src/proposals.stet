@@ -10,7 +10,7 @@ import ./matches {
   start_time,
 }
 import ./rules { Rule, Threshold, have_different_names }
-import ./settling { Settlement }
+import ./settling { Settlement, is_settled_by }
 
 // A rule's action, proposed for an account because of this match.
 pub type Proposal {
@@ -20,6 +20,7 @@ pub type Proposal {
   pub readonly settlement: Settlement?,  // none while it's open
 }
   claim justifies(@rule, @history, @evidence)
+  claim is_settled_by(@rule, @history, @evidence, @settlement)
 
 pub fn Proposal.time(self) -> Moment {
   claim result == end_of(@evidence)
