@@ -11,6 +11,7 @@ import ./matches {
 }
 import ./proposals { Findings, Need, Proposal, Watch }
 import ./rules { Rule, Threshold }
+import ./todo { Task, are_tasks_of }
 
 // A threshold is met by that many complaints, and none is a copy of another.
 pub proof fn duplicates_never_count_twice(rule: Rule, history: History, found: Match, index: Size) {
@@ -309,4 +310,25 @@ pub proof fn follow_up_changes_no_match(a: Rule, b: Rule, history: History) {
   require a.steps == b.steps and a.unless == b.unless
   claim every found: Match { justifies(a, history, found) == justifies(b, history, found) }
   claim every pending: Pending { is_open(a, history, pending) == is_open(b, history, pending) }
+}
+
+// No work is lost, none is listed twice, and none is listed once it's settled.
+pub proof fn each_open_proposal_is_in_one_task(tasks: [Task], proposals: [Proposal], at: Size) {
+  require are_tasks_of(tasks, proposals) and at < proposals.size
+  claim (any task in tasks { task.open.has(at) }) == (proposals[at].settlement is none)
+  claim every i, a in tasks {
+    every j, b in tasks {
+      every m, first in a.open {
+        every n, second in b.open { first != second or (i == j and m == n) }
+      }
+    }
+  }
+}
+
+// A task is overdue just when the time allowed for one of its proposals has run out.
+pub proof fn no_late_work_looks_on_time(task: Task, proposals: [Proposal], end: Moment) {
+  require task.sums_up(proposals, proposals.size)
+  claim task.is_overdue(end) == any at in task.open {
+    proposals[at].rule.follow_up.due_in is some(period) and proposals[at].time() + period < end
+  }
 }

@@ -159,7 +159,7 @@ fn print(
 
 fn run(options: Options) {
   // What's handed to `print` is the whole replay of what was read.
-  claim before print(findings, _, _, histories, _, _, present, _) {
+  claim before print(findings, tasks, rules, histories, _, until, present, _) {
     last read_events(_) returned given
       and last read_patterns(_, _, _) returned patterns
       and last end_of_replay(asked, ended, assumed) returned some(end)
@@ -172,6 +172,12 @@ fn run(options: Options) {
       and (every event in given.events { patterns.kinds.has(event.kind) })
       and history.are_histories_of(histories, given.events, end)
       and findings.are_of(patterns.rules, histories)
+      and rules == patterns.rules
+      and until == end
+      and (tasks is not none) == options.todo
+      and if tasks is some(listed) {
+        todo.are_tasks_of(listed, findings.proposals) and end <= present
+      }
   }
 
   claim print.calls.size <= 1

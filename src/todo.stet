@@ -6,6 +6,48 @@ import ./rules { Action, Rule }
 // All of one account's open proposals of one action.
 pub data Task { account: Text, action: Action, open: List<Size>, since: Moment, due: Moment? }
 
+pub spec fn Task.is_for(self, proposal: Proposal) -> Bool {
+  proposal.settlement is none
+    and proposal.history.account == @account
+    and proposal.rule.action == @action
+}
+
+pub spec fn is_due_at(proposal: Proposal, time: Moment) -> Bool {
+  proposal.rule.follow_up.due_in is some(period) and time == proposal.time() + period
+}
+
+// Of the first `count` proposals, the task has each of its own once, and their earliest times.
+pub spec fn Task.sums_up(self, proposals: [Proposal], count: Int) -> Bool {
+  count <= proposals.size
+    and (every at in @open { at < count and @is_for(proposals[at]) })
+    and (every at in 0..count { not @is_for(proposals[at]) or @open.has(at) })
+    and (every j in 0..@open.size {
+      every i in 0..j { @open[i] < @open[j] }
+    })
+    and (any at in @open { proposals[at].time() == @since })
+    and (every at in @open { @since <= proposals[at].time() })
+    and (if @due is some(due) {
+      any at in @open { is_due_at(proposals[at], due) }
+    })
+    and every at in @open {
+      if proposals[at].rule.follow_up.due_in is some(period) {
+        @due is some(due) and due <= proposals[at].time() + period
+      }
+    }
+}
+
+spec fn are_apart(a: Task, b: Task) -> Bool { a.account != b.account or a.action != b.action }
+
+pub spec fn are_tasks_of(tasks: [Task], proposals: [Proposal]) -> Bool {
+  (every task in tasks { task.sums_up(proposals, proposals.size) })
+    and (every j in 0..tasks.size {
+      every i in 0..j { are_apart(tasks[i], tasks[j]) }
+    })
+    and every proposal in proposals {
+      proposal.settlement is not none or any task in tasks { task.is_for(proposal) }
+    }
+}
+
 pub fn Task.is_overdue(self, end: Moment) -> Bool { @due is some(due) and end > due }
 
 // Returns the latest open proposal of each rule that has one, in the rules' order.
@@ -15,8 +57,26 @@ pub fn Task.latest(self, proposals: [Proposal], rules: [Rule]) -> List<Size> {
 
 // Returns the tasks with the most urgent first.
 pub fn gather(proposals: [Proposal]) -> List<Task> {
+  proved require every j in 0..proposals.size {
+    every i in 0..j { proposals[i].time() <= proposals[j].time() }
+  }
+
+  claim are_tasks_of(result, proposals)
+  claim every i in 1..result.size {
+    if result[i].due is some(later) { result[i - 1].due is some(due) and due <= later }
+  }
+
   var by_key = Map<(Text, Action), Task>()
   for at, proposal in proposals {
+    invariant every key, task in by_key {
+      key == (task.account, task.action) and task.sums_up(proposals, at)
+    }
+
+    invariant every i in 0..at {
+      proposals[i].settlement is not none
+        or by_key.has((proposals[i].history.account, proposals[i].rule.action))
+    }
+
     if proposal.settlement is not none { continue }
     (account, action) = (proposal.history.account, proposal.rule.action)
     edit task = by_key.get_or_insert_by((account, action), () => Task {
@@ -32,6 +92,8 @@ pub fn gather(proposals: [Proposal]) -> List<Task> {
   }
 
   var tasks = by_key.values()
+  spec unsorted = tasks
+  prove are_tasks_of(unsorted, proposals)
   tasks.sort_by(
     task => (
       task.due is none,
@@ -41,5 +103,7 @@ pub fn gather(proposals: [Proposal]) -> List<Task> {
       Int(task.action),
     )
   )
+  proof permutation_has_same_items(tasks, unsorted)
+  proof permutation_all_pairs(tasks, unsorted, (a, b) => are_apart(a, b))
   tasks
 }
