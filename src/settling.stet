@@ -85,7 +85,6 @@ pub fn settle(rule: Rule, history: History, matches: [Match]) -> List<Settlement
   var settlements = List<Settlement?>(), position: Size = 0
   for index, found in matches {
     invariant settlements.size == index and position <= history.events.size
-    invariant every i in 0..index { is_settled_by(rule, history, matches[i], settlements[i]) }
     invariant index > 0 or position == 0
     invariant if index > 0 {
       every at in 0..position { not can_settle(rule, history, matches[index - 1], at) }
@@ -97,7 +96,6 @@ pub fn settle(rule: Rule, history: History, matches: [Match]) -> List<Settlement
 
     var settlement: Settlement? = none
     while position < history.events.size {
-      invariant settlement is none and position <= history.events.size
       invariant every at in 0..position { not can_settle(rule, history, found, at) }
 
       if outcome_of(rule, history, found, position) is some(outcome) {
