@@ -1,7 +1,8 @@
 # complaints
 
 Replays an abuse desk's dated events against patterns that its staff write, and proposes warnings,
-escalations and closures, each with the events that justify it. It only reads and prints.
+escalations and closures, each with the events that justify it. It can also list what's still to be
+done. It only reads and prints.
 
     stet build -o complaints
     ./complaints example/desk.patterns example/events.csv
@@ -14,6 +15,9 @@ With this rule, among others,
       then report after 48h within 30d
       unless fixed
       propose escalation
+      done by escalated for 7d
+      dropped by fixed or closed
+      due in 2d
 
 it prints
 
@@ -30,13 +34,45 @@ it prints
 | Option | What it does |
 |-|-|
 | `--until TIME` | Replays up to and including this time, or `now`. Without it, the replay ends at the last event. Only go past that if the file is complete up to then. A match that ends in the future is printed with `forecast` in place of `propose`. |
+| `--todo` | Prints tasks in place of the proposals. Each rule needs a `done by`, and `--until` can't be in the future. |
 | `--pending` | Also shows each rule's furthest open partial match for each account, and what it still needs. Of those that need the fewest events, it's the one with the latest deadline that isn't still in a grace period, or else the one whose grace ends first. |
 | `--duplicates` | Also lists the events that were left out as duplicates. |
-| `--json` | Prints one JSON object on each line, whose `type` is `proposal`, `forecast`, `pending` or `duplicate`. |
+| `--json` | Prints one JSON object on each line, whose `type` is `proposal`, `forecast`, `task`, `pending` or `duplicate`. |
 
 A summary goes to standard error. The exit code is 0 after a replay, 1 for a mistake in either file,
 2 for a wrong option, a file that can't be read or output that can't be written, and 141 if the
 output's pipe is closed.
+
+## A morning's routine
+1. Bring the events up to date, and ask for the day's work. Without `--until now`, the replay ends
+   at the last event, so it misses the silences that have ended since, and what has become overdue.
+
+       ./complaints example/desk.patterns example/events.csv --todo --until now
+
+   At 08:00 on 22 November 2026, that printed these tasks, each with its proposals under it:
+
+       acct-17: to do escalation (1 open since 2026-11-09T07:15:00Z, due 2026-11-11T07:15:00Z, overdue)
+       acct-58: to do escalation (1 open since 2026-11-21T13:00:00Z, due 2026-11-21T17:00:00Z, overdue)
+       acct-42: to do closure (1 open since 2026-11-19T12:00:00Z, due 2026-11-26T12:00:00Z)
+
+   The warning that was proposed for acct-17 isn't there, since line 7 shows that it was sent.
+2. Work from the top, and add a row to the events for each thing that you do:
+
+       2026-11-22T08:30:00Z,acct-17,escalated,,desk,
+
+3. Run it again, and that task is gone. Without `--todo`, its proposal now ends with
+
+       done: line 12: 2026-11-22T08:30:00Z escalated source=desk
+
+A task gathers all of one account's open proposals of one action, from any rules. "since" is the
+time of the earliest. "due" is the earliest time at which any is due, and is left out if none has a
+`due in`. A task is overdue if the replay ends later than that. Under its line comes the latest open
+proposal of each of its rules, in the rules' order.
+
+Tasks are in order of due time, with those that have none last, then of "since", then of account,
+and then warning, escalation, closure. `--pending` and `--duplicates` follow them, and the summary
+counts the tasks and those overdue. In JSON, a task has `account`, `action`, `open`, `since`, any
+`due`, and `overdue`, and its proposals follow on their own lines.
 
 ## Events
 The events are a CSV file with a header, or `-` for standard input. Rows may come in any order, but
@@ -91,9 +127,30 @@ A rule fires as soon as an account meets it. That uses up the account's events s
 only, and the rule starts afresh. A broken silence doesn't restart by itself: to wait for 14 quiet
 days after the latest report, write `report then no report for 14d`.
 
+After its action and note, a rule may have these lines, in any order. They never change what's
+proposed or pending, and their words can still name kinds.
+
+| Write | For |
+|-|-|
+| `done by warning` | Such an event after a proposal shows that staff acted |
+| `done by warning for 7d` | It also covers the proposals that are made up to exactly 7 days after it |
+| `dropped by fixed or closed` | Such an event after a proposal makes the action needless |
+| `due in 24h` | The time allowed from a proposal. A rule has at most one |
+
+`done by` and `dropped by` may repeat, and pick out events as `unless` does, with any `where`. A
+proposal is settled by its account's first replayed event that comes after it and fits one of them,
+or that covers it. If that event could do both, the proposal is done. Until then it's open. One
+event may settle many proposals, and still counts toward patterns. A settled proposal or forecast
+ends with a line `done:` or `dropped:` that cites the event, or in JSON with a member of that name.
+
+"After" means later in the replay than the proposal's last event, so the file's order breaks ties.
+If the rule ends in a silence, it means dated at or after the silence's end. To let what staff do
+during that silence count, give `done by` a `for` that's as long, as the example's last two rules
+do.
+
 Patterns that can never be met are refused, in these cases. Values are compared as they are in
 matching.
-- A `where` that no event could meet, even in a silence or an `unless`.
+- A `where` that no event could meet, even in a silence, an `unless`, a `done by` or a `dropped by`.
 - An `independent` step whose `where` allows fewer named sources than its count.
 - A step that needs events, if for each of its kinds, some one `unless` picks out every event of
   that kind that the step does. So `report then warning unless warning` is refused, but `warning or
@@ -127,21 +184,31 @@ handed over to be printed. In between, these hold for any rules and events:
   will do. That many at such times meet the step, if they also keep to its own `in`, `independent`
   and `where`, and no `unless` event comes.
 - Proposals are in order of time.
+- A proposal is settled by the first event of its account's history that its rule allows, and always
+  if there is one. It's done if that event could do both.
+- `done by`, `dropped by` and `due in` have no part in what meets a rule, or in which partial
+  matches are open.
+- With `--todo`, every open proposal is counted once, in the one task for its account and action,
+  and no settled one is in any. A task's "since" and "due" are the earliest of its proposals', and
+  it's overdue just if one of them is. Tasks are in order of due time, with those that have none
+  last, and none has a forecast.
 - Without `--until`, the replay ends at the last event, and one that's later than the present is
   refused. So is any event of an undeclared kind.
 - A file that has both bare dates and times of day is never replayed.
 - A `where` is only found impossible if no event could meet it. A step is only found to have too few
   sources, or to be always canceled, if no events at all could make its rule fire.
 
-These are only tested:
-- That each impossible pattern in the list above is found, and that the parser refuses just those.
-- Reading the options, the clock and the two files, which includes telling a bare date from a time,
-  and which sources count as the same.
-- Which events a kind, a `where` and an `unless` pick out. The proofs take that as the code has it.
-- That a proposal cites the latest events that would do, and the order of those with the same time.
-- Which partial match is pending if several have met as many steps, which includes choosing the
-  latest deadline, and the order of the list.
-- What `--duplicates` lists, and all printing, which includes calling a future match a forecast.
+These are only tested: - That each impossible pattern in the list above is found, and that the
+parser refuses just those. - Reading the options, the clock and the two files, which includes
+telling a bare date from a time, and which sources count as the same. - Which events a kind, a
+`where` and an `unless` pick out, which goes for `done by` and `dropped by` too. The proofs take
+that as the code has it. - That adding those lines or `due in` changes nothing else that's printed,
+such as the events cited. - Which proposals are shown under a task, the order of tasks with the same
+due time or none, and that `--todo` refuses a rule with no `done by`. - That a proposal cites the
+latest events that would do, and the order of those with the same time. - Which partial match is
+pending if several have met as many steps, which includes choosing the latest deadline, and the
+order of the list. - What `--duplicates` lists, and all printing, which includes calling a future
+match a forecast.
 
 Beside hand-written cases, the tests run random files of several rules through the whole command,
 and compare its text and JSON with a search of every combination of events (src/model.tests). They
@@ -151,10 +218,11 @@ sort of event, to see which have to be refused.
 Two things are checked at run time: that a rule's first step needs no earlier one, and that a replay
 doesn't end at the last instant that the program can hold, some 18,000 years from now. Input that
 breaks either is refused before that. It isn't proved that the program never panics, though no index
-or arithmetic in src/parser.stet, rules.stet, matcher.stet or proposals.stet can make it, apart from
-counters.
+or arithmetic in src/parser.stet, rules.stet, matcher.stet, proposals.stet or settling.stet can make
+it, apart from counters.
 
-The events are held in memory. Two million took about 6 seconds and 1 GB. Each event also costs time
-in proportion to a step's count, and so does the memory of each partial match that's waiting. For
+The events are held in memory. Two million took about 6 seconds and 1 GB. Settling and `--todo`
+added nothing to that, even with most proposals in one account. Each event also costs time in
+proportion to a step's count, and so does the memory of each partial match that's waiting. For
 300,000 reports about one account, `100 reports then report after 30d` took 0.3 GB, and a count of
 1,000 took 2.4 GB.

@@ -979,13 +979,15 @@ test "--todo refuses an --until that's later than the present" with scenarios {
   })
 }
 
-// Returns the first line of each task.
+fn task_lines(result: CommandResult) -> List<Text> {
+  expect result.exit_code == 0
+  result.stdout.lines().filter(line => line.contains(": to do ")).map(line => "{line}")
+}
+
 fn tasks_of(rules: Str, rows: Str) -> List<Text> {
   write_file("rules", "events report, warning {rules}")
   write_file("in", "time,account,kind\n{rows}")
-  result = run_command("rules in --todo --until 2027-01-03")
-  expect result.exit_code == 0
-  result.stdout.lines().filter(line => line.contains(": to do ")).map(line => "{line}")
+  task_lines(run_command("rules in --todo --until 2027-01-03"))
 }
 
 test "tasks with the same times are in order of account, and then of action" with scenarios {
@@ -1105,5 +1107,24 @@ test "the example" with scenarios {
       "2026-11-19T12:00:00Z acct-42: propose closure (rule gone-quiet)",
       "2026-11-21T13:00:00Z acct-58: propose escalation (rule phishing)",
     ]
+  })
+}
+
+test "the morning's routine in README.md" with scenarios {
+  with_tool(() => {
+    write_file("rules", example_patterns)
+    write_file("in", example_events)
+    tasks: List<Text> = [
+      "acct-17: to do escalation (1 open since 2026-11-09T07:15:00Z, due 2026-11-11T07:15:00Z, overdue)",
+      "acct-58: to do escalation (1 open since 2026-11-21T13:00:00Z, due 2026-11-21T17:00:00Z, overdue)",
+      "acct-42: to do closure (1 open since 2026-11-19T12:00:00Z, due 2026-11-26T12:00:00Z)",
+    ]
+    expect task_lines(run_command("rules in --todo --until 2026-11-22T08:00:00Z")) == tasks
+
+    write_file("in", concat([example_events, "2026-11-22T08:30:00Z,acct-17,escalated,,desk,\n"]))
+    command = "rules in --until 2026-11-22T09:00:00Z"
+    expect task_lines(run_command("{command} --todo")) == tasks[1..]
+    expect run_command(command).stdout
+      .contains("\n  done: line 12: 2026-11-22T08:30:00Z escalated source=desk\n")
   })
 }
