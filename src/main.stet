@@ -176,7 +176,9 @@ fn run(options: Options) {
       and until == end
       and (tasks is not none) == options.todo
       and if tasks is some(listed) {
-        todo.are_tasks_of(listed, findings.proposals) and end <= present
+        todo.are_tasks_of(listed, findings.proposals)
+          and todo.are_in_due_order(listed)
+          and end <= present
       }
   }
 

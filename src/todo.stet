@@ -6,13 +6,13 @@ import ./rules { Action, Rule }
 // All of one account's open proposals of one action.
 pub data Task { account: Text, action: Action, open: List<Size>, since: Moment, due: Moment? }
 
-pub spec fn Task.is_for(self, proposal: Proposal) -> Bool {
+spec fn Task.is_for(self, proposal: Proposal) -> Bool {
   proposal.settlement is none
     and proposal.history.account == @account
     and proposal.rule.action == @action
 }
 
-pub spec fn is_due_at(proposal: Proposal, time: Moment) -> Bool {
+spec fn is_due_at(proposal: Proposal, time: Moment) -> Bool {
   proposal.rule.follow_up.due_in is some(period) and time == proposal.time() + period
 }
 
@@ -48,6 +48,12 @@ pub spec fn are_tasks_of(tasks: [Task], proposals: [Proposal]) -> Bool {
     }
 }
 
+pub spec fn are_in_due_order(tasks: [Task]) -> Bool {
+  every i in 1..tasks.size {
+    if tasks[i].due is some(later) { tasks[i - 1].due is some(due) and due <= later }
+  }
+}
+
 pub fn Task.is_overdue(self, end: Moment) -> Bool { @due is some(due) and end > due }
 
 // Returns the latest open proposal of each rule that has one, in the rules' order.
@@ -61,10 +67,7 @@ pub fn gather(proposals: [Proposal]) -> List<Task> {
     every i in 0..j { proposals[i].time() <= proposals[j].time() }
   }
 
-  claim are_tasks_of(result, proposals)
-  claim every i in 1..result.size {
-    if result[i].due is some(later) { result[i - 1].due is some(due) and due <= later }
-  }
+  claim are_tasks_of(result, proposals) and are_in_due_order(result)
 
   var by_key = Map<(Text, Action), Task>()
   for at, proposal in proposals {
