@@ -1,28 +1,40 @@
 # Notes
 
 ## Open questions
-There are none.
+- Should `--skip-bad` propose on a silence that a skipped row may have broken? Its ticket has the run
+  go on with the other rows, but doesn't name rule 2, and a report with a garbled time would then get
+  its account closed. So rule 2 is kept: such a proposal is withheld, and standard error says so. The
+  cost is that one row with no account can hold back every account's silences around its time, or all
+  of them if it has no time either, until it's repaired or removed. That includes escalations.
 
 ## Rules that always hold
 1. A duplicate report never counts twice toward a threshold.
 2. A pattern that requires silence fires only after the whole period has passed, with nothing in it
-   that breaks the silence. Nothing that's dated after the present is proposed.
+   that breaks the silence, and no skipped row that may. Nothing that's dated after the present is
+   proposed.
 3. Events used up by one match never trigger the same rule again.
 4. Events from different accounts never combine.
 5. The events printed with a proposal justify it: they meet every step of its rule, in order and
    on time.
 6. No pattern is missed: a rule fires at the first moment that the events it hasn't used up meet it.
-7. Only duplicates and events after the end are left out of a replay, and no event is made up.
+   If rule 2 withholds that proposal, it's named on standard error.
+7. Only duplicates, events after the end and the bad rows that `--skip-bad` skips are left out of a
+   replay, and no event is made up.
 8. `--pending` lists each rule that an account has begun to meet and still can, and doing what it
    says meets the next step. The only exception is a rule that's impossible in a way that isn't
-   refused, such as by two `unless` lines together.
+   refused, such as by two `unless` lines together. If rule 2 withholds the partial match, it's
+   named on standard error in place of being listed.
 9. A file that has both bare dates and times of day is refused, and nothing is proposed from it.
+   Skipped rows don't count for that.
 10. With bare dates, a new id is never a duplicate, and a repeated id never counts twice.
 11. No rule that could fire is refused as impossible, unless it has a `where` that nothing can meet.
 12. Every open proposal is counted in exactly one task, and no settled one is in any.
 13. A proposal is settled only by an event of its own account that its rule allows, and always when
     there is one.
 14. `done by`, `dropped by` and `due in` never change what's proposed or pending.
+15. Every skipped row is named exactly once, and no good row is skipped.
+16. A skipped row never counts toward a threshold.
+17. `--skip-bad` doesn't change the standard output for a file that has no bad row.
 
 ## Other rules
 - An id names one complaint, and not a ticket that gathers several. It's unique across sources, so
@@ -46,8 +58,14 @@ There are none.
 - Of an event and its duplicates, the earliest is kept, except that with bare dates, a row with no
   id gives way to one of that day that has one. A copy of a duplicate is a duplicate, whichever is
   first in the file, unless it has a new id.
-- One bad row, or one of a kind that isn't declared, refuses the whole file, even if it's dated
-  after `--until`. A skipped report would look like silence.
+- Without `--skip-bad`, one bad row, or one of a kind that isn't declared, refuses the whole file,
+  even if it's dated after `--until`.
+- Skipped rows are named once both files have been read. So they come before a refusal for mixed
+  dates and times or for the future, but a broken CSV file or a mistake in the patterns is reported
+  alone.
+- "There are no events to replay." has no count of skipped rows.
+- A withheld proposal still uses up its events, and is withheld even if it's settled. The summary
+  doesn't count it. Its line doesn't say which row is the cause, since a row is only named once.
 - A column with no heading is a detail that's printed by its place, as `Column 4`. A `where` can't
   test it.
 - A time of day needs `Z` or an offset. A day is 24 hours.
