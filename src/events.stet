@@ -18,9 +18,23 @@ pub data Event {
 // The columns that a pattern can refer to.
 pub data Columns { has_source: Bool = true, details: List<Text> = [] }
 
-pub data EventFile { columns: Columns, events: List<Event> }
+pub data EventFile { columns: Columns, events: List<Event>, skipped: List<SkippedRow> }
 
 pub data BadRow { line: Size, message: Text }
+
+// A bad row that was set aside, with as much of an event as it gives.
+pub data SkippedRow {
+  line: Size,
+  reason: Text,
+  is_blank: Bool = false,  // every one of its cells is
+  time: Moment?,
+  has_bare_date: Bool,
+  account: Text,
+  kind: Text,
+  id: Text,
+  reporter: Text,
+  details: List<Text>,
+}
 
 // Nothing says where a bare date falls among that day's times, so the two can't be put in order.
 pub spec fn have_one_form(events: [Event]) -> Bool {
@@ -82,6 +96,22 @@ fn Layout.event(self, row: [Text], line: Size) -> Event {
   }
 }
 
+fn Layout.skipped_row(self, row: [Text], bad: BadRow) -> SkippedRow {
+  written_time = cell(row, @time)
+  SkippedRow {
+    line: bad.line,
+    reason: bad.message,
+    is_blank: row.all(each => unicode.trim(each).is_empty()),
+    time: moments.parse(written_time),
+    has_bare_date: moments.is_bare_date(written_time),
+    account: cell(row, @account),
+    kind: cell(row, @kind).lower_ascii(),
+    id: cell(row, @id),
+    reporter: unicode.name_key(cell(row, @source)),
+    details: @details.map(column => cell(row, column)),
+  }
+}
+
 // Only blank headings may be repeated, so those get names of their own. The others are in lower
 // case, and can't clash with these.
 fn heading(names: [Text], column: Size) -> Text {
@@ -99,16 +129,23 @@ fn mixed_forms(first: Event, event: Event) -> BadRow {
   BadRow { line: event.line, message }
 }
 
-fn read_rows(text: Str) -> EventFile {
-  claim if succeeds { have_one_form(result.events) }
+fn read_rows(text: Str, skip_bad: Bool) -> EventFile {
+  claim if succeeds and not skip_bad { have_one_form(result.events) and result.skipped.is_empty() }
 
   var reader = csv.named_reader(text, ',')
   reader.rename_columns(name => unicode.name_key(name))
   layout = Layout.of(reader.names, reader.line)
-  var events = List<Event>()
+  var events = List<Event>(), skipped = List<SkippedRow>()
   while reader.next() {
-    event = layout.event(reader.row, reader.line)
-    if events.first() is some(first) and first.has_bare_date != event.has_bare_date {
+    event = layout.event(reader.row, reader.line) catch bad {
+      if not skip_bad { fail bad }
+      skipped.push(layout.skipped_row(reader.row, bad))
+      continue
+    }
+
+    if not skip_bad
+        and events.first() is some(first)
+        and first.has_bare_date != event.has_bare_date {
       fail mixed_forms(first, event)
     }
 
@@ -121,16 +158,25 @@ fn read_rows(text: Str) -> EventFile {
       details: layout.details.map(column => heading(reader.names, column)),
     },
     events,
+    skipped,
   }
 }
 
-// One bad row refuses the whole file, since a report that was skipped would look like silence.
-pub fn parse(text: Str) -> EventFile {
-  claim if succeeds { have_one_form(result.events) }
+// One bad row refuses the whole file, unless `skip_bad` sets it aside. In that case the forms of
+// the times can't be compared until the kinds are known, so call `skip_undeclared` and
+// `check_forms`.
+pub fn parse(text: Str, skip_bad: Bool = false) -> EventFile {
+  claim if succeeds and not skip_bad { have_one_form(result.events) and result.skipped.is_empty() }
 
-  read_rows(text) catch csv.ParseError(e) {
+  read_rows(text, skip_bad) catch csv.ParseError(e) {
     fail BadRow { line: e.line, message: "{e.kind.message()}" }
   }
+}
+
+fn undeclared(event: Event) -> SkippedRow {
+  Event { line, time, has_bare_date, account, kind, id, reporter, details, .. } = event
+  reason = "the patterns' \"events\" line doesn't list the kind \"{kind}\""
+  SkippedRow { line, reason, time, has_bare_date, account, kind, id, reporter, details }
 }
 
 // A misspelled report would look like silence, so each event has to be of a declared kind.
@@ -138,8 +184,26 @@ pub fn EventFile.check_kinds(self, declared: [Text]) {
   claim succeeds == every event in @events { declared.has(event.kind) }
 
   if @events.first_where(event => not declared.has(event.kind)) is some(event) {
-    message = "the patterns' \"events\" line doesn't list the kind \"{event.kind}\""
-    fail BadRow { line: event.line, message }
+    fail BadRow { line: event.line, message: undeclared(event).reason }
+  }
+}
+
+// Sets aside the events that `check_kinds` would refuse. The skipped rows stay in the file's order.
+pub fn EventFile.skip_undeclared(edit self, declared: [Text]) {
+  for event in @events {
+    if not declared.has(event.kind) { @skipped.push(undeclared(event)) }
+  }
+
+  @events.retain(event => declared.has(event.kind))
+  @skipped.sort_by_int(row => row.line)
+}
+
+pub fn EventFile.check_forms(self) {
+  claim succeeds == have_one_form(@events)
+
+  first = @events.first() else return
+  if @events.first_where(event => event.has_bare_date != first.has_bare_date) is some(event) {
+    fail mixed_forms(first, event)
   }
 }
 

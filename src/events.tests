@@ -71,3 +71,40 @@ test "a file is refused at the first row whose form isn't the first row's" (rows
     expect parse(text).events.map(event => event.has_bare_date) == rows.map(row => row is :date)
   }
 }
+
+data Cells { has_time: Bool, has_account: Bool, is_declared: Bool? }
+
+fn Cells.row(self) -> Text {
+  kind = match @is_declared {
+    none => " "
+    some(true) => "Report"
+    some(false) => "note"
+  }
+
+  "{if @has_time { "2027-01-01" } else { "soon" }},{if @has_account { "a" } else { "" }},{kind}\n"
+}
+
+table first_mistake(has_time: Bool, has_account: Bool, is_declared: Bool?) -> Text? {
+  false | _     | _           => "expected {moments.expected_form}, not \"soon\""
+  _     | false | _           => "the account is blank"
+  _     | _     | none        => "the kind is blank"
+  _     | _     | some(false) => `the patterns' "events" line doesn't list the kind "note"`
+  _     | _     | _           => none
+}
+
+test "each row is an event, or is skipped once for its first mistake" (rows: List<Cells>) {
+  var text = "time,account,kind\n", good = List<Int>(), bad = List<Text>()
+  for at, cells in rows {
+    text.add(cells.row())
+    if first_mistake(cells.has_time, cells.has_account, cells.is_declared) is some(reason) {
+      bad.push("{at + 2}: {reason}")
+    } else {
+      good.push(at + 2)
+    }
+  }
+
+  var file = parse(text, skip_bad: true)
+  file.skip_undeclared(["report"])
+  expect file.events.map(event => Int(event.line)) == good
+  expect file.skipped.map(row => "{row.line}: {row.reason}") == bad
+}
