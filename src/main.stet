@@ -20,6 +20,7 @@ data Options {
   todo: Bool,              // list what's still to be done, in place of every proposal
   pending: Bool,           // also list the partial matches that are still open at the end
   duplicates: Bool,        // also list the events that were left out as duplicates
+  skip_bad: Bool,          // skip and name each row that has a bad time, account or kind
   json: Bool,              // print one JSON object on each line
 }
 
@@ -60,10 +61,19 @@ fn name_of(file: cli.FileOrDash) -> Str {
   if file.file() is none { "standard input" } else { file.text() }
 }
 
-fn read_events(file: cli.FileOrDash) -> events.EventFile {
+fn read_events(file: cli.FileOrDash, skip_bad: Bool) -> events.EventFile {
   text = io.reader_or_stdin(file.path()).read_all().into_text()
     else fail BadInput { message: "{name_of(file)}: the file isn't UTF-8" }
-  events.parse(text) catch row { fail bad_row(file, row) }
+  events.parse(text, skip_bad) catch row { fail bad_row(file, row) }
+}
+
+// A message may quote a cell, which mustn't be able to forge a line.
+fn warn(message: Str) {
+  io.print_error(system.unquoted_line("complaints: {message}"))
+}
+
+fn name_skipped(file: cli.FileOrDash, rows: [events.SkippedRow]) {
+  for row in rows { warn("skipped {name_of(file)}:{row.line}: {row.reason}") }
 }
 
 fn read_patterns(file: cli.File, columns: events.Columns, needs_done_by: Bool) -> parser.Patterns {
@@ -160,7 +170,7 @@ fn print(
 fn run(options: Options) {
   // What's handed to `print` is the whole replay of what was read.
   claim before print(findings, tasks, rules, histories, _, until, present, _) {
-    last read_events(_) returned given
+    last read_events(_, _) returned given
       and last read_patterns(_, _, _) returned patterns
       and last end_of_replay(asked, ended, assumed) returned some(end)
       and last Clock.now() returned clock
@@ -185,9 +195,15 @@ fn run(options: Options) {
   claim print.calls.size <= 1
   claim if succeeds { print returned _ or end_of_replay returned none }
 
-  var file = read_events(options.events)
+  var file = read_events(options.events, options.skip_bad)
   patterns = read_patterns(options.patterns, file.columns, needs_done_by: options.todo)
-  file.check_kinds(patterns.kinds) catch row { fail bad_row(options.events, row) }
+  if options.skip_bad {
+    file.skip_undeclared(patterns.kinds)
+    name_skipped(options.events, file.skipped)
+    file.check_forms() catch row { fail bad_row(options.events, row) }
+  } else {
+    file.check_kinds(patterns.kinds) catch row { fail bad_row(options.events, row) }
+  }
 
   now = Clock.now()
   until = end_of_replay(options.until, file, now) catch row { fail bad_row(options.events, row) }
@@ -197,7 +213,8 @@ fn run(options: Options) {
   findings = proposals.replay(patterns.rules, histories)
   tasks = if options.todo { todo.gather(findings.proposals) } else { none }
   print(findings, tasks, patterns.rules, histories, file.columns.details, end, now, options)
-  io.print_error(text_report.summary(histories, end, findings.proposals, tasks, now))
+  skipped = if options.skip_bad { file.skipped.size } else { none }
+  io.print_error(text_report.summary(histories, skipped, end, findings.proposals, tasks, now))
   if end > now {
     io.print_error("That time is still to come, so whatever is dated after now is only a forecast.")
   }

@@ -58,6 +58,7 @@ pub fn duplicate(account: Str, repeat: Duplicate) -> Text {
 
 pub fn summary(
   histories: [History],
+  skipped: Int?,
   until: Moment,
   found: [Proposal],
   tasks: List<Task>?,
@@ -65,7 +66,11 @@ pub fn summary(
 ) -> Text {
   events = histories.sum(each => each.events.size).with_noun("event", "events")
   accounts = histories.size.with_noun("account", "accounts")
-  duplicates = histories.sum(each => each.duplicates.size).with_noun("duplicate", "duplicates")
+  var left_out = histories.sum(each => each.duplicates.size).with_noun("duplicate", "duplicates")
+  if skipped is some(rows) {
+    left_out.add(" and {rows.with_noun("skipped row", "skipped rows")}")
+  }
+
   forecasts = found.count(each => each.is_forecast(now))
   var proposed = (found.size - forecasts).with_noun("proposal", "proposals")
   if until > now {
@@ -77,7 +82,7 @@ pub fn summary(
     proposed.add(", {listed.size.with_noun("task", "tasks")}, {overdue.with_commas()} overdue")
   }
 
-  "Replayed {events} of {accounts} up to {moments.format(until)}, leaving out {duplicates}: {proposed}."
+  "Replayed {events} of {accounts} up to {moments.format(until)}, leaving out {left_out}: {proposed}."
 }
 
 fn stages(rule: Rule, history: History, evidence: Match, detail_columns: [Text]) -> Text {
