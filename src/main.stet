@@ -1,6 +1,7 @@
 import cli
 import io
 import system
+import ./doubts
 import ./events
 import ./history
 import ./json_report
@@ -10,6 +11,7 @@ import ./proposals
 import ./rules { Rule }
 import ./text_report
 import ./todo
+import ./withholding { DoubtIndex }
 
 // Replays an abuse desk's events against its patterns, and proposes warnings, escalations and
 // closures.
@@ -74,6 +76,19 @@ fn warn(message: Str) {
 
 fn name_skipped(file: cli.FileOrDash, rows: [events.SkippedRow]) {
   for row in rows { warn("skipped {name_of(file)}:{row.line}: {row.reason}") }
+}
+
+fn name_withheld(findings: proposals.Findings, doubted: DoubtIndex, with_pending: Bool) {
+  for each in findings.proposals {
+    step = doubted.step_in_doubt(each.rule, each.history, each.evidence) else continue
+    warn(text_report.withheld(each.rule, each.history.account, each.evidence, step))
+  }
+
+  if not with_pending { return }
+  for each in findings.watches {
+    step = doubted.step_in_doubt(each.rule, each.history, each.pending.partial) else continue
+    warn(text_report.withheld(each.rule, each.history.account, each.pending.partial, step))
+  }
 }
 
 fn read_patterns(file: cli.File, columns: events.Columns, needs_done_by: Bool) -> parser.Patterns {
@@ -209,8 +224,11 @@ fn run(options: Options) {
   until = end_of_replay(options.until, file, now) catch row { fail bad_row(options.events, row) }
   end = until else return io.print_error("There are no events to replay.")
   if options.todo and end > now { fail FutureTodo {} }
+  doubted = DoubtIndex.of(doubts.find(file, patterns))
   histories = history.by_account(take file.events, end)
-  findings = proposals.replay(patterns.rules, histories)
+  var findings = proposals.replay(patterns.rules, histories)
+  name_withheld(findings, doubted, options.pending)
+  doubted.withhold(edit findings)
   tasks = if options.todo { todo.gather(findings.proposals) } else { none }
   print(findings, tasks, patterns.rules, histories, file.columns.details, end, now, options)
   skipped = if options.skip_bad { file.skipped.size } else { none }

@@ -1220,6 +1220,92 @@ test "a skipped row gets one line, whatever its cells hold" with scenarios {
   })
 }
 
+test "a closure is withheld and named if a skipped report may break its silence" with scenarios {
+  with_tool(() => {
+    rows = """
+      2026-03-01T09:00:00Z,a,warning,,desk
+      yesterday,a,report,r1,x
+      2026-03-01T09:00:00Z,b,warning,,desk
+      """
+    named = skipped_at(3, bad_time("yesterday"))
+    why = "for a (rule quiet): a bad row may break the silence from 2026-03-01T09:00:00Z\n"
+    result = run_on("{closing} done by warning", "--skip-bad --todo --until 2026-03-20", rows)
+    expect task_lines(result) == ["b: to do closure (1 open since 2026-03-15T09:00:00Z)"]
+    expect result.stderr
+      == "{named}complaints: withheld closure {why}"
+        + "Replayed 2 events of 2 accounts up to 2026-03-20T00:00:00Z, leaving out 0 duplicates and 1 skipped row: 1 proposal, 1 task, 0 overdue.\n"
+
+    pending = run_on(closing, "--skip-bad --pending --until 2026-03-10", rows)
+    expect pending.stdout.starts_with("b: pending closure")
+    expect pending.stderr.starts_with("{named}complaints: withheld pending closure {why}Replayed")
+    expect run_on(closing, "--skip-bad --until 2026-03-10", rows).stderr
+      .starts_with("{named}Replayed")
+  })
+}
+
+// Without its bad rows, the file has to make exactly one proposal.
+fn is_withheld(steps: Str, rows: Str) -> Bool {
+  rules = "events report, warning, fixed rule r: {steps} propose closure"
+  result = run_on(rules, "--skip-bad --until 2026-04-01", rows)
+  withheld = result.stderr.count("complaints: withheld")
+  expect headlines(result).size + withheld == 1
+  withheld == 1
+}
+
+const quiet = "warning then no report for 14d"
+
+test "a skipped row only withholds a silence that its readable cells let it break" with scenarios {
+  with_tool(() => {
+    (row, may_break) = each(
+      ("soon,a,report,r1,x", true),
+      ("soon,a,reprot,r1,x", true),
+      ("soon,a,fixed,r1,x", false),
+      ("2026-03-05T09:00:00Z,,report,r1,x", true),
+      ("2026-03-05T09:00:00Z,,fixed,r1,x", false),
+      ("2026-03-05T09:00:00Z,a,,r1,x", true),
+      ("2026-03-05T09:00:00Z,b,,r1,x", false),
+      ("2026-03-05T09:00:00Z,a,,r1,Test", false),
+      ("2026-03-01T08:59:59Z,a,reprot,r1,x", false),
+      ("2026-03-15T09:00:00Z,a,reprot,r1,x", true),
+      ("2026-03-15T09:00:00.000001Z,a,reprot,r1,x", false),
+      ("2026-02-28,a,reprot,r1,x", false),
+      ("2026-03-01,a,reprot,r1,x", true),
+      ("2026-03-16,a,reprot,r1,x", false),
+      ("9999-12-31,a,reprot,r1,x", false),
+      (",,,r1,", true),
+      (", ,,,", false),
+      ("time,account,kind,id,source", false),
+    )
+    steps = `warning then no report where source is not "test" for 14d`
+    expect is_withheld(steps, "2026-03-01T09:00:00Z,a,warning,,desk\n{row}") == may_break
+  })
+}
+
+test "the file's order says whether a skipped row at a silence's start is in it" with scenarios {
+  with_tool(() => {
+    (warning, row) = ("2026-03-01,a,warning,,desk", "2026-03-01,a,reprot,r1,x")
+    expect is_withheld(quiet, "{warning}\n{row}")
+    expect not is_withheld(quiet, "{row}\n{warning}")
+
+    steps = "warning then no fixed for 1d then no report for 1d"
+    expect not is_withheld(steps, "{warning}\n2026-03-02,,report,r1,x")
+    expect is_withheld(steps, "{warning}\n2026-03-02,,fixed,r1,x")
+  })
+}
+
+test "a skipped row breaks no silence that follows a good row with its id" with scenarios {
+  with_tool(() => {
+    steps = "report then no report for 14d"
+    expect not is_withheld(steps, "soon,a,report,r1,x\n2026-03-01,a,report,r1,x")
+    expect is_withheld(steps, "soon,a,report,r2,x\n2026-03-01,a,report,r1,x")
+    expect is_withheld(steps, "soon,a,report,,x\n2026-03-01,a,report,,x")
+    expect is_withheld(
+      quiet,
+      "2026-03-01,a,warning,,desk\nsoon,a,report,r1,x\n2026-03-20,a,report,r1,y",
+    )
+  })
+}
+
 // Each part of the output has to be one of the choices for that place.
 fn expect_parts(output: Str, parts: [List<Text>]) {
   var rest = output

@@ -23,16 +23,18 @@ pub fn Condition.accepts(self, value: Str) -> Bool {
 
 // The parser only names columns that every event has. But the claims call this for any rule and
 // event, so it has to answer for a missing detail too.
-pub fn Condition.holds(self, event: Event) -> Bool {
+pub fn Condition.holds_for(self, reporter: Str, details: [Text]) -> Bool {
   match @field {
-    :reporter => @accepts(event.reporter)
-    :detail(index) => if event.details.get(index) is some(detail) {
+    :reporter => @accepts(reporter)
+    :detail(index) => if details.get(index) is some(detail) {
       @accepts(detail)
     } else {
       @is_negated
     }
   }
 }
+
+pub fn Condition.holds(self, event: Event) -> Bool { @holds_for(event.reporter, event.details) }
 
 // Picks out the events that a step is about.
 pub data Filter { kinds: List<Text>, conditions: List<Condition> = [] }

@@ -56,6 +56,13 @@ pub fn duplicate(account: Str, repeat: Duplicate) -> Text {
   "{quoted(account)}: line {repeat.line} is a duplicate of line {repeat.kept_line}\n"
 }
 
+// `step` is the silence that may have been broken.
+pub fn withheld(rule: Rule, account: Str, found: Match, step: Size) -> Text {
+  pending = if found.stages.size < rule.steps.size { "pending " } else { "" }
+  "withheld {pending}{rule.action.name} for {quoted(account)} (rule {rule.name}): "
+    + "a bad row may break the silence from {moments.format(found.stages[step - 1].end)}"
+}
+
 pub fn summary(
   histories: [History],
   skipped: Int?,
