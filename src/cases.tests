@@ -152,6 +152,15 @@ pub fn random_todo_case(edit rng: random.Rng) -> Case {
   case
 }
 
+// Returns the case with mistakes in some of its rows.
+pub fn with_bad_rows(edit rng: random.Rng, take case: Case) -> Case {
+  for edit row in case.rows {
+    if rng.below(5) == 0 { row.garbled = model.Cell.all.filter(_ => rng.below(2) == 0) }
+  }
+
+  case
+}
+
 // Returns new rows for that day which would count toward the step, after the lines in `counted`.
 // There may be fewer than `count`, if the rule leaves too few sources to choose from.
 pub fn rows_for(case: Case, waiting: Waiting, day: Int, count: Int) -> List<Row> {
@@ -248,8 +257,10 @@ pub fn events_file(case: Case) -> Text {
   var text = "category,time,account,kind,id,source,note,serial\n"
   for row in case.rows {
     midnight = "{moment_of(row.day)}"
-    text.add("{row.category},{if case.has_bare_dates { midnight[..10] } else { midnight[..] }},")
-    text.add("{row.account},{row.kind},")
+    written_time = if case.has_bare_dates { midnight[..10] } else { midnight[..] }
+    text.add("{row.category},{if row.garbled.has(:time) { "soon" } else { written_time }},")
+    text.add(if row.garbled.has(:account) { "," } else { "{row.account}," })
+    text.add(if row.garbled.has(:kind) { "typo," } else { "{row.kind}," })
     text.add("{row.id},{row.source},{row.note},{row.serial}\n")
   }
 

@@ -52,6 +52,13 @@ fn span_of(row: SkippedRow, has_bare_dates: Bool) -> Span {
   Span { earliest: (first.micros(), row.line), latest: (last.micros(), row.line) }
 }
 
+// Returns the last place that the row on this line could have, and still come before `other`.
+fn last_place_before(other: Place, line: Size, has_bare_dates: Bool) -> Place {
+  (micros, other_line) = other
+  tick = if has_bare_dates { 24h } else { 1us }
+  (if line < other_line { micros } else { micros - tick.micros() }, line)
+}
+
 // Returns the kinds that the row could have, and be picked out by the filter.
 fn possible_kinds(row: SkippedRow, filter: Filter, declared: [Text]) -> List<Text> {
   if row.is_blank or not filter.conditions.all(each => each.holds_for(row.reporter, row.details)) {
@@ -73,10 +80,11 @@ pub fn find(file: EventFile, patterns: Patterns) -> List<Doubt> {
         for kind in possible_kinds(row, step.filter, patterns.kinds) {
           var span = span_of(row, has_bare_dates)
 
-          // After a good row with its id, it would be a duplicate, which breaks no silence.
+          // After a good row with its account and id, it would be a duplicate, and break nothing.
           if sent.get(Complaint { account: row.account, kind, id: row.id }) is some(first) {
-            if first < span.earliest { continue }
-            if first < span.latest { span.latest = first }
+            limit = last_place_before(first, row.line, has_bare_dates)
+            if limit < span.earliest { continue }
+            if limit < span.latest { span.latest = limit }
           }
 
           target = Target { rule: rule.name, step: index, account: row.account }

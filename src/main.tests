@@ -1235,7 +1235,8 @@ test "a closure is withheld and named if a skipped report may break its silence"
       == "{named}complaints: withheld closure {why}"
         + "Replayed 2 events of 2 accounts up to 2026-03-20T00:00:00Z, leaving out 0 duplicates and 1 skipped row: 1 proposal, 1 task, 0 overdue.\n"
 
-    pending = run_on(closing, "--skip-bad --pending --until 2026-03-10", rows)
+    until = each("2026-03-01T09:00:00Z", "2026-03-10")
+    pending = run_on(closing, "--skip-bad --pending --until {until}", rows)
     expect pending.stdout.starts_with("b: pending closure")
     expect pending.stderr.starts_with("{named}complaints: withheld pending closure {why}Replayed")
     expect run_on(closing, "--skip-bad --until 2026-03-10", rows).stderr
@@ -1293,16 +1294,28 @@ test "the file's order says whether a skipped row at a silence's start is in it"
   })
 }
 
-test "a skipped row breaks no silence that follows a good row with its id" with scenarios {
+test "a skipped row breaks no silence that follows a good row with its account and id"
+    with scenarios {
   with_tool(() => {
     steps = "report then no report for 14d"
     expect not is_withheld(steps, "soon,a,report,r1,x\n2026-03-01,a,report,r1,x")
     expect is_withheld(steps, "soon,a,report,r2,x\n2026-03-01,a,report,r1,x")
+    expect is_withheld(steps, "soon,,report,r1,x\n2026-03-01,a,report,r1,x")
     expect is_withheld(steps, "soon,a,report,,x\n2026-03-01,a,report,,x")
     expect is_withheld(
       quiet,
       "2026-03-01,a,warning,,desk\nsoon,a,report,r1,x\n2026-03-20,a,report,r1,y",
     )
+  })
+}
+
+test "with bare dates, there may be no room for a skipped row before its id comes" with scenarios {
+  with_tool(() => {
+    steps = `warning then no report where source is "x" for 14d`
+    (row, warning) = ("soon,a,report,r1,x", "2026-03-01,a,warning,,desk")
+    other = "2026-03-02,a,report,r1,y"
+    expect is_withheld(steps, "{row}\n{other}\n{warning}")
+    expect not is_withheld(steps, "{other}\n{row}\n{warning}")
   })
 }
 
@@ -1322,7 +1335,12 @@ fn expect_parts(output: Str, parts: [List<Text>]) {
 fn expect_printed(case: model.Case, options: Str, first: [Printed]) {
   var parts = List<List<Printed>>()
   for each in first { parts.push([each]) }
-  for open in case.waiting() { parts.push(open.map(each => expected.watch(case, each))) }
+  for open in case.waiting() {
+    shown = open.filter(each => not case.withholds(each.account, each.rule, each.lines))
+    var choices = shown.map(each => expected.watch(case, each))
+    if shown.size < open.size { choices.push(Printed { text: "", json: "" }) }
+    parts.push(choices)
+  }
 
   write_file("rules", cases.patterns_file(case.rules))
   write_file("in", cases.events_file(case))
@@ -1353,6 +1371,35 @@ test "the tasks agree with the model, in text and in JSON" (seed: u64) with scen
       case = cases.random_todo_case(edit rng)
       tasks = case.tasks().flat_map(each => expected.task(case, each))
       expect_printed(case, "--todo --pending", tasks)
+    }
+  })
+}
+
+fn first_mistake(row: model.Row) -> Text {
+  if row.garbled.has(:time) { return bad_time("soon") }
+  if row.garbled.has(:account) { "the account is blank" } else { bad_kind("typo") }
+}
+
+test "with bad rows, what's printed and named agrees with the model" (seed: u64) with scenarios {
+  with_tool(() => {
+    var rng = random.new(seed)
+    for _ in 0..5 {
+      (plain, to_do) = (cases.random_case(edit rng), cases.random_todo_case(edit rng))
+      listed = cases.with_bad_rows(edit rng, to_do)
+      tasks = listed.tasks().flat_map(each => expected.task(listed, each))
+      expect_printed(listed, "--skip-bad --todo --pending", tasks)
+
+      for case in [listed, cases.with_bad_rows(edit rng, plain)] {
+        proposals = case.proposals().map(each => expected.proposal(case, each))
+        expect_printed(case, "--skip-bad --pending", proposals)
+
+        named = case.rows
+          .filter(row => row.is_bad())
+          .map(row => "complaints: skipped in:{row.line}: {first_mistake(row)}\n")
+        stderr = run_command("rules in --skip-bad --until {expected.time_of(case.until)}").stderr
+        expect stderr.starts_with(named.join("")) and stderr.count(" in:") == named.size
+        expect stderr.count("complaints: withheld") == case.matched().size - proposals.size
+      }
     }
   })
 }

@@ -11,7 +11,13 @@ pub data Row {
   category: Text,
   note: Text,
   serial: Text = "",  // a detail that no rule looks at
+  garbled: List<Cell> = [],
 }
+
+// The cells that make a row bad if they're written wrongly.
+pub type Cell = time | account | kind
+
+pub fn Row.is_bad(self) -> Bool { not @garbled.is_empty() }
 
 pub type Column = source | category | note
 pub data Condition { column: Column, values: List<Text>, is_negated: Bool }
@@ -123,7 +129,7 @@ fn Row.stands_for(self, rows: [Row], has_bare_dates: Bool) -> List<Int> {
 
 fn Case.timeline(self, account: Str) -> List<Row> {
   @rows
-    .filter(row => row.account == account and row.day <= @until)
+    .filter(row => not row.is_bad() and row.account == account and row.day <= @until)
     .sorted_by(row => (row.day, row.line))
 }
 
@@ -252,7 +258,68 @@ fn settled(rule: Rule, way: Way, rows: [Row]) -> Settled? {
   none
 }
 
+// A repaired time may lie between two midnights, so a place counts in half days, and then by line.
+fn Row.place(self) -> (Int, Int) { (2 * @day, @line) }
+
+// Returns the half days that a bad row could be repaired to. If it has no time, it could also lie
+// in the part of a silence that's still to come.
+fn Case.half_days(self, row: Row) -> List<Int> {
+  if not row.garbled.has(:time) {
+    return if row.day <= @until { [2 * row.day] } else { [] }
+  }
+
+  var all = List<Int>()
+  for half in 0..=2 * (@until + 1) {
+    if half % 2 == 0 or not @has_bare_dates { all.push(half) }
+  }
+
+  all
+}
+
+// Returns each place at which a bad row could be repaired to an event of this account that the
+// filter picks out, and whose id hasn't come before. An id only tells that if the account is given.
+fn Case.repairs(self, account: Str, filter: Filter) -> List<(Int, Int)> {
+  good = @rows.filter(row => not row.is_bad() and row.account == account and row.id != "")
+  var places = List<(Int, Int)>()
+  for row in @rows {
+    if not row.is_bad() or (row.account != account and not row.garbled.has(:account)) { continue }
+    for kind in ["report", "warning", "fixed"] {
+      if kind != row.kind and not row.garbled.has(:kind) { continue }
+      if not filter.picks(Row { ..row, kind }) { continue }
+      copies = good.filter(
+        other => not row.garbled.has(:account) and other.id == row.id and other.kind == kind
+      )
+      for half in @half_days(row) {
+        if copies.all(other => other.place() > (half, row.line)) { places.push((half, row.line)) }
+      }
+    }
+  }
+
+  places
+}
+
+// Returns whether some repair would fall in a silence that these steps have met, or come to next.
+pub fn Case.withholds(self, account: Str, rule: Str, lines: [List<Int>]) -> Bool {
+  var start = (0, 0)
+  for index, step in @rule_named(rule).steps.first_items(lines.size + 1) {
+    if step.silence is some(days) {
+      end = (start.0 + 2 * days, Int.max_value())
+      if @repairs(account, step.filter).any(place => start < place <= end) { return true }
+      start = end
+    } else if index < lines.size {
+      for line in lines[index] { start = @rows[line - 2].place() }
+    }
+  }
+
+  false
+}
+
 pub fn Case.proposals(self) -> List<Proposed> {
+  @matched().filter(each => not @withholds(each.account, each.rule, each.lines))
+}
+
+// These include the proposals that are withheld.
+pub fn Case.matched(self) -> List<Proposed> {
   var proposed = List<Proposed>()
   for account in accounts {
     rows = @history(account)
