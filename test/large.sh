@@ -81,3 +81,21 @@ expect_count 2 'to do'
 expect_count 1 'to do warning (213599 open since 2020-01-02T00:00:01Z, due 2020-01-02T01:00:01Z'
 expect_count 1 'to do closure (300000 open'
 expect_count 2 'propose'
+
+# Each of 100,000 accounts is warned, and every other one has a report with a garbled time. Another
+# 100,000 reports have no account, and come before the silences or after them. Trying each of those
+# in each silence would take minutes.
+awk 'BEGIN {
+  print "time,account,kind,id"
+  for (a = 0; a < 100000; a++) {
+    print "2020-01-04T00:00:00Z," a ",warning,"
+    if (a % 2) print "soon," a ",report,r1"
+    printf "2020-01-%02dT00:00:00.%06dZ,,report,r1\n", a % 2 ? 1 : 30, a
+  }
+}' > garbled
+echo 'events report, warning rule quiet: warning then no report for 14d propose closure' > rules
+"$PROGRAM" rules garbled --skip-bad --until 2020-02-01 > out 2>&1
+expect_count 150000 '^complaints: skipped garbled:'
+expect_count 50000 '^complaints: withheld closure'
+expect_count 50000 '[02468]: propose closure'
+expect_count 1 '150,000 skipped rows: 50,000 proposals'
