@@ -21,23 +21,75 @@ pub fn silence_at(rule: Rule, history: History, found: Match, index: Size) -> Si
   Silence { start, end: last_place_at(min(previous.end + period, history.until)) }
 }
 
+spec fn overlap(span: Span, silence: Silence) -> Bool {
+  span.earliest <= silence.end and span.latest > silence.start
+}
+
+pub spec fn is_in_doubt(all: [Doubt], rule: Rule, history: History, found: Match) -> Bool {
+  any doubt in all {
+    doubt.target.rule == rule.name
+      and (doubt.target.account == history.account or doubt.target.account == "")
+      and silence_at(rule, history, found, doubt.target.step) is some(silence)
+      and overlap(doubt.span, silence)
+  }
+}
+
+// Just what's in doubt has been withheld.
+pub spec fn is_rest_of(rest: Findings, whole: Findings, all: [Doubt]) -> Bool {
+  rest.proposals == whole.proposals.filter(
+    each => not is_in_doubt(all, each.rule, each.history, each.evidence)
+  )
+    and rest.watches == whole.watches.filter(
+      each => not is_in_doubt(all, each.rule, each.history, each.pending.partial)
+    )
+}
+
+spec fn are_rising(spans: [Span]) -> Bool {
+  every j in 0..spans.size {
+    every i in 0..j {
+      spans[i].earliest <= spans[j].earliest and spans[i].latest < spans[j].latest
+    }
+  }
+}
+
+spec fn sum_up(spans: Map<Target, List<Span>>, all: [Doubt]) -> Bool {
+  (every target, kept in spans {
+    are_rising(kept) and every span in kept {
+      any doubt in all { doubt.target == target and doubt.span == span }
+    }
+  })
+    and every doubt in all {
+      spans.get(doubt.target) is some(kept) and any span in kept {
+        span.earliest <= doubt.span.earliest and doubt.span.latest <= span.latest
+      }
+    }
+}
+
 // Each target's spans are in order of both their ends, since one that's inside another is left out.
 // So a silence takes one binary search, however many rows were skipped.
-pub type DoubtIndex { spans: Map<Target, List<Span>> }
+pub type DoubtIndex { spans: Map<Target, List<Span>>, pub readonly all: ProofOnly<List<Doubt>> }
+  claim sum_up(@spans, @all)
 
 pub fn DoubtIndex.of(take all: List<Doubt>) -> DoubtIndex {
+  claim result.all == old all
+
+  spec unsorted = all
   all.sort_by(doubt => doubt.span.earliest)
   var spans = Map<Target, List<Span>>()
-  for doubt in all {
+  for at, doubt in all {
+    invariant sum_up(spans, all[..at])
+
     edit kept = spans.get_or_insert(doubt.target, [])
     if kept.last() is some(last) and doubt.span.latest <= last.latest { continue }
     kept.push(doubt.span)
   }
 
-  DoubtIndex { spans }
+  DoubtIndex { spans, all: proof_only(unsorted) }
 }
 
 fn DoubtIndex.has_any_in(self, silence: Silence, target: Target) -> Bool {
+  claim result == any doubt in @all { doubt.target == target and overlap(doubt.span, silence) }
+
   spans = @spans.get(target) else return false
   begun = spans.partition_point(span => span.earliest <= silence.end)
   begun > 0 and spans[begun - 1].latest > silence.start
@@ -45,6 +97,8 @@ fn DoubtIndex.has_any_in(self, silence: Silence, target: Target) -> Bool {
 
 // Returns the first step of a whole or partial match whose silence may have been broken.
 pub fn DoubtIndex.step_in_doubt(self, rule: Rule, history: History, found: Match) -> Size? {
+  claim (result is not none) == is_in_doubt(@all, rule, history, found)
+
   if @spans.is_empty() { return none }
   for step in 1..rule.steps.size {
     silence = silence_at(rule, history, found, step) else continue
@@ -58,6 +112,8 @@ pub fn DoubtIndex.step_in_doubt(self, rule: Rule, history: History, found: Match
 }
 
 pub fn DoubtIndex.withhold(self, edit findings: Findings) {
+  claim is_rest_of(findings, old findings, @all)
+
   findings.proposals.retain(each => @step_in_doubt(each.rule, each.history, each.evidence) is none)
   findings.watches.retain(
     each => @step_in_doubt(each.rule, each.history, each.pending.partial) is none
