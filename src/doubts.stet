@@ -69,6 +69,8 @@ fn possible_kinds(row: SkippedRow, filter: Filter, declared: [Text]) -> List<Tex
 }
 
 pub fn find(file: EventFile, patterns: Patterns) -> List<Doubt> {
+  claim if file.skipped.is_empty() { result.is_empty() }
+
   if file.skipped.is_empty() { return [] }
   has_bare_dates = file.events.any(event => event.has_bare_date)
   sent = first_sendings(file)

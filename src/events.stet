@@ -188,8 +188,22 @@ pub fn EventFile.check_kinds(self, declared: [Text]) {
   }
 }
 
+// Just the events of undeclared kinds have joined the skipped rows, and each of them once.
+pub spec fn EventFile.is_sifted_from(self, given: EventFile, declared: [Text]) -> Bool {
+  @events == given.events.filter(event => declared.has(event.kind))
+    and is_permutation(
+      @skipped,
+      given.skipped + given.events
+        .filter(event => not declared.has(event.kind))
+        .map(event => undeclared(event)),
+    )
+    and every i in 1..@skipped.size { @skipped[i - 1].line <= @skipped[i].line }
+}
+
 // Sets aside the events that `check_kinds` would refuse. The skipped rows stay in the file's order.
 pub fn EventFile.skip_undeclared(edit self, declared: [Text]) {
+  claim @is_sifted_from(old self, declared)
+
   for event in @events {
     if not declared.has(event.kind) { @skipped.push(undeclared(event)) }
   }

@@ -75,6 +75,8 @@ fn warn(message: Str) {
 }
 
 fn name_skipped(file: cli.FileOrDash, rows: [events.SkippedRow]) {
+  claim warn.calls.size == rows.size
+
   for row in rows { warn("skipped {name_of(file)}:{row.line}: {row.reason}") }
 }
 
@@ -183,7 +185,7 @@ fn print(
 }
 
 fn run(options: Options) {
-  // What's handed to `print` is the whole replay of what was read.
+  // What's handed to `print` is the whole replay of the good rows, less what's in doubt.
   claim before print(findings, tasks, rules, histories, _, until, present, _) {
     last read_events(_, _) returned given
       and last read_patterns(_, _, _) returned patterns
@@ -192,11 +194,20 @@ fn run(options: Options) {
       and assumed == clock
       and present == clock
       and asked == options.until
-      and ended == given
-      and events.have_one_form(given.events)
-      and (every event in given.events { patterns.kinds.has(event.kind) })
-      and history.are_histories_of(histories, given.events, end)
-      and findings.are_of(patterns.rules, histories)
+      and (if options.skip_bad {
+        ended.is_sifted_from(given, patterns.kinds)
+      } else {
+        ended == given and given.skipped.is_empty()
+      })
+      and events.have_one_form(ended.events)
+      and (every event in ended.events { patterns.kinds.has(event.kind) })
+      and history.are_histories_of(histories, ended.events, end)
+      and (if ended.skipped.is_empty() { findings.are_of(patterns.rules, histories) })
+      and last doubts.find(ended, patterns) returned doubted
+      and last proposals.replay(_, _) returned whole
+      and whole.are_of(patterns.rules, histories)
+      and withholding.is_rest_of(findings, whole, doubted)
+      and findings.are_in_time_order()
       and rules == patterns.rules
       and until == end
       and (tasks is not none) == options.todo
@@ -207,6 +218,12 @@ fn run(options: Options) {
       }
   }
 
+  // The skipped rows are named once, even if none is left to replay.
+  claim before end_of_replay(_, ended, _) {
+    ended.skipped.is_empty() or name_skipped(_, ended.skipped) returned _
+  }
+
+  claim name_skipped.calls.size <= 1
   claim print.calls.size <= 1
   claim if succeeds { print returned _ or end_of_replay returned none }
 

@@ -159,6 +159,12 @@ pub spec fn Findings.are_of(self, rules: [Rule], histories: [History]) -> Bool {
   }
 }
 
+pub spec fn Findings.are_in_time_order(self) -> Bool {
+  every j in 0..@proposals.size {
+    every i in 0..j { @proposals[i].time() <= @proposals[j].time() }
+  }
+}
+
 fn Findings.add(edit self, rule: Rule, history: History) {
   from rule, history
   proved require @repeat_nothing() and @have_none_for(rule, history)

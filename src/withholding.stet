@@ -113,6 +113,8 @@ pub fn DoubtIndex.step_in_doubt(self, rule: Rule, history: History, found: Match
 
 pub fn DoubtIndex.withhold(self, edit findings: Findings) {
   claim is_rest_of(findings, old findings, @all)
+  claim if @all.is_empty() { identical(findings, old findings) }
+  claim if (old findings).are_in_time_order() { findings.are_in_time_order() }
 
   findings.proposals.retain(each => @step_in_doubt(each.rule, each.history, each.evidence) is none)
   findings.watches.retain(
