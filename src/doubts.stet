@@ -3,7 +3,7 @@
 import time
 import ./events { Event, EventFile, SkippedRow }
 import ./parser { Patterns }
-import ./rules { Filter }
+import ./rules { Filter, Rule }
 
 // Where something comes in a replay: its time in microseconds, and then its line.
 pub type Place = (Int, Int)
@@ -25,6 +25,10 @@ data Complaint { account: Text, kind: Text, id: Text }
 
 // Returns where each complaint first comes, of those that share an id with a skipped row.
 fn first_sendings(file: EventFile) -> Map<Complaint, Place> {
+  claim every complaint, _ in result {
+    complaint.id != "" and any event in file.events { event.id == complaint.id }
+  }
+
   var ids = Set<Text>(), places = Map<Complaint, Place>()
   for row in file.skipped { ids.add(row.id) }
   for event in file.events {
@@ -68,30 +72,115 @@ fn possible_kinds(row: SkippedRow, filter: Filter, declared: [Text]) -> List<Tex
   filter.kinds.filter(kind => kind == row.kind or not declared.has(row.kind))
 }
 
+// The row could be repaired to this event, in the same form as the good rows, and none of those
+// has its id.
+pub spec fn is_new_repair(
+  event: Event,
+  row: SkippedRow,
+  file: EventFile,
+  declared: [Text],
+) -> Bool {
+  not row.is_blank
+    and (if row.time is some(moment) {
+      event.time == moment and row.has_bare_date == any good in file.events { good.has_bare_date }
+    })
+    and (row.account == "" or event.account == row.account)
+    and (not declared.has(row.kind) or event.kind == row.kind)
+    and event.line == row.line
+    and event.reporter == row.reporter
+    and event.details == row.details
+    and every good in file.events { good.id == "" or good.id != row.id }
+}
+
+pub spec fn Span.has(self, place: Place) -> Bool { @earliest <= place <= @latest }
+
+// Returns the places at which the row could be an event of this kind, and not a duplicate, as it
+// would be after a good row with its account and id.
+fn span_as(row: SkippedRow, kind: Str, sent: Map<Complaint, Place>, has_bare_dates: Bool) -> Span? {
+  span = span_of(row, has_bare_dates)
+  first = sent.get(Complaint { account: row.account, kind, id: row.id }) else return span
+  limit = last_place_before(first, row.line, has_bare_dates)
+  if limit < span.earliest { return none }
+  if limit < span.latest { Span { ..span, latest: limit } } else { span }
+}
+
+spec fn cover(
+  doubts: [Doubt],
+  rule: Rule,
+  step: Int,
+  row: SkippedRow,
+  file: EventFile,
+  declared: [Text],
+) -> Bool {
+  0 <= step < rule.steps.size and every event: Event {
+    if is_new_repair(event, row, file, declared)
+        and rule.steps[step].demand is :silence(_)
+        and rule.steps[step].filter.matches(event) {
+      any doubt in doubts {
+        doubt.target.rule == rule.name
+          and doubt.target.step == step
+          and doubt.target.account == row.account
+          and doubt.span.has(place_of(event))
+      }
+    }
+  }
+}
+
+// However a skipped row is repaired, a doubt has its place, for each silence that it could break.
+pub spec fn miss_no_repair(doubts: [Doubt], file: EventFile, patterns: Patterns) -> Bool {
+  cover_rows(doubts, file.skipped, file, patterns)
+}
+
+spec fn cover_rows(
+  doubts: [Doubt],
+  rows: [SkippedRow],
+  file: EventFile,
+  patterns: Patterns,
+) -> Bool {
+  every row in rows {
+    cover_rules(doubts, patterns.rules, row, file, patterns.kinds)
+  }
+}
+
+spec fn cover_rules(
+  doubts: [Doubt],
+  rules: [Rule],
+  row: SkippedRow,
+  file: EventFile,
+  declared: [Text],
+) -> Bool {
+  every rule in rules {
+    every step in 0..rule.steps.size { cover(doubts, rule, step, row, file, declared) }
+  }
+}
+
 pub fn find(file: EventFile, patterns: Patterns) -> List<Doubt> {
   claim if file.skipped.is_empty() { result.is_empty() }
+  claim miss_no_repair(result, file, patterns)
 
   if file.skipped.is_empty() { return [] }
   has_bare_dates = file.events.any(event => event.has_bare_date)
   sent = first_sendings(file)
   var doubts = List<Doubt>()
-  for rule in patterns.rules {
-    for index, step in rule.steps {
-      if step.demand is not :silence(_) { continue }
-      for row in file.skipped {
-        for kind in possible_kinds(row, step.filter, patterns.kinds) {
-          var span = span_of(row, has_bare_dates)
+  for at, row in file.skipped {
+    invariant cover_rows(doubts, file.skipped[..at], file, patterns)
 
-          // After a good row with its account and id, it would be a duplicate, and break nothing.
-          if sent.get(Complaint { account: row.account, kind, id: row.id }) is some(first) {
-            limit = last_place_before(first, row.line, has_bare_dates)
-            if limit < span.earliest { continue }
-            if limit < span.latest { span.latest = limit }
-          }
+    for done, rule in patterns.rules {
+      invariant cover_rows(doubts, file.skipped[..at], file, patterns)
+      invariant cover_rules(doubts, patterns.rules[..done], row, file, patterns.kinds)
 
-          target = Target { rule: rule.name, step: index, account: row.account }
-          doubts.push(Doubt { target, span })
-        }
+      for index, step in rule.steps {
+        invariant cover_rows(doubts, file.skipped[..at], file, patterns)
+        invariant cover_rules(doubts, patterns.rules[..done], row, file, patterns.kinds)
+        invariant every i in 0..index { cover(doubts, rule, i, row, file, patterns.kinds) }
+
+        if step.demand is not :silence(_) { continue }
+        target = Target { rule: rule.name, step: index, account: row.account }
+        added = possible_kinds(row, step.filter, patterns.kinds)
+          .filter_map(kind => span_as(row, kind, sent, has_bare_dates))
+          .map(span => Doubt { target, span })
+        prove cover(added, rule, index, row, file, patterns.kinds)
+        doubts.append(added)
       }
     }
   }

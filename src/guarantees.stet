@@ -1,5 +1,6 @@
 // The harm that a proposal must never do, in terms of its events and their times alone.
-import ./events { Event }
+import ./doubts { Doubt, is_new_repair, miss_no_repair }
+import ./events { Event, EventFile, SkippedRow }
 import ./history {
   History, are_histories_of, has_new_id, in_order, is_duplicate, is_same_complaint, is_sent_again,
   new_id_is_kept, originals, timeline,
@@ -9,9 +10,11 @@ import ./matches {
   Match, Pending, Stage, cites, counts, end_of, is_open, is_within, justifies, meets_threshold,
   next_free, start_time,
 }
+import ./parser { Patterns }
 import ./proposals { Findings, Need, Proposal, Watch }
 import ./rules { Rule, Threshold }
 import ./todo { Task, are_tasks_of }
+import ./withholding { is_in_doubt }
 
 // A threshold is met by that many complaints, and none is a copy of another.
 pub proof fn duplicates_never_count_twice(rule: Rule, history: History, found: Match, index: Size) {
@@ -219,6 +222,26 @@ pub proof fn only_duplicates_fall_in_a_silence(
         is_duplicate(happened, at)
       }
     }
+  }
+}
+
+// Nor is one proposed over a new report whose row was skipped, however that row is repaired.
+pub proof fn no_skipped_report_falls_in_a_silence(
+  proposal: Proposal,
+  index: Size,
+  all: [Doubt],
+  file: EventFile,
+  patterns: Patterns,
+  row: SkippedRow,
+  event: Event,
+) {
+  require miss_no_repair(all, file, patterns) and patterns.rules.has(proposal.rule)
+  require not is_in_doubt(all, proposal.rule, proposal.history, proposal.evidence)
+  require file.skipped.has(row) and is_new_repair(event, row, file, patterns.kinds)
+  require event.account == proposal.history.account and 0 < index < proposal.rule.steps.size
+  claim if proposal.rule.steps[index].demand is :silence(period) {
+    not (0s < event.time - proposal.evidence.stages[index - 1].end <= period
+      and proposal.rule.steps[index].filter.matches(event))
   }
 }
 

@@ -204,6 +204,7 @@ fn run(options: Options) {
       and history.are_histories_of(histories, ended.events, end)
       and (if ended.skipped.is_empty() { findings.are_of(patterns.rules, histories) })
       and last doubts.find(ended, patterns) returned doubted
+      and doubts.miss_no_repair(doubted, ended, patterns)
       and last proposals.replay(_, _) returned whole
       and whole.are_of(patterns.rules, histories)
       and withholding.is_rest_of(findings, whole, doubted)
