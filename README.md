@@ -37,6 +37,7 @@ it prints
 | `--todo` | Prints tasks in place of the proposals. Each rule needs a `done by`, and `--until` can't be in the future. |
 | `--pending` | Also shows each rule's furthest open partial match for each account, and what it still needs. Of those that need the fewest events, it's the one with the latest deadline that isn't still in a grace period, or else the one whose grace ends first. |
 | `--duplicates` | Also lists the events that were left out as duplicates. |
+| `--skip-bad` | Skips and names each row that has a bad time, account or kind, in place of refusing the file. See [Bad rows](#bad-rows). |
 | `--json` | Prints one JSON object on each line, whose `type` is `proposal`, `forecast`, `task`, `pending` or `duplicate`. |
 
 A summary goes to standard error. The exit code is 0 after a replay, 1 for a mistake in either file,
@@ -47,7 +48,7 @@ output's pipe is closed.
 1. Bring the events up to date, and ask for the day's work. Without `--until now`, the replay ends
    at the last event, so it misses the silences that have ended since, and what has become overdue.
 
-       ./complaints example/desk.patterns example/events.csv --todo --until now
+       ./complaints example/desk.patterns example/events.csv --todo --until now --skip-bad
 
    At 08:00 on 22 November 2026, that printed these tasks, each with its proposals under it:
 
@@ -56,11 +57,13 @@ output's pipe is closed.
        acct-42: to do closure (1 open since 2026-11-19T12:00:00Z, due 2026-11-26T12:00:00Z)
 
    The warning that was proposed for acct-17 isn't there, since line 7 shows that it was sent.
-2. Work from the top, and add a row to the events for each thing that you do:
+2. Repair any rows that standard error says were skipped, and run it again. Until then, the list
+   may lack a task that rests on one of them, or have one that it would have canceled or settled.
+3. Work from the top, and add a row to the events for each thing that you do:
 
        2026-11-22T08:30:00Z,acct-17,escalated,,desk,
 
-3. Run it again, and that task is gone. Without `--todo`, its proposal now ends with
+4. Run it again, and that task is gone. Without `--todo`, its proposal now ends with
 
        done: line 12: 2026-11-22T08:30:00Z escalated source=desk
 
@@ -102,6 +105,27 @@ source. So if two reporters' numbers can collide, put the reporter's name in the
 
 Bare dates have their limits: a complaint that's logged under two ids counts twice, and a silence is
 measured between the starts of days.
+
+### Bad rows
+A row is bad if its time is blank or can't be read, its account is blank, or its kind is blank or
+isn't declared. One bad row refuses the file, unless `--skip-bad` is given. Then each is named on
+standard error, in the file's order, for the first of those mistakes, and the summary counts them:
+
+    complaints: skipped events.csv:7: the account is blank
+
+A skipped row has no part in thresholds, duplicates, `unless`, settling, the end of the replay, or
+the checks for mixed dates and times and for the future. It doesn't change the exit code. Any other
+mistake is still refused, such as a broken quote or a row with the wrong number of cells.
+
+But a skipped report mustn't pass for silence. So a proposal, forecast or pending match is withheld
+if a skipped row may break a silence that it relies on. That's said after the skipped rows:
+
+    complaints: withheld closure for acct-42 (rule gone-quiet): a bad row may break the silence from 2026-11-05T12:00:00Z
+
+The row's good cells are believed, and its bad ones could be anything. So one with no account could
+be anyone's, and one of an undeclared kind could be a misspelled report. A wholly blank row breaks
+no silence, and no row breaks one that follows a good row with its account, kind and id. To release
+what's withheld, repair the row, remove it, or declare its kind.
 
 ## Patterns
 A file declares its kinds of event, as in `events report, warning, fixed`, and then has its rules.
@@ -162,7 +186,8 @@ It never fires, though `--pending` may list it.
 
 ## What's proved, and what's tested
 The proofs begin with the rules and events once they've been read, and stop at the findings that are
-handed over to be printed. In between, these hold for any rules and events:
+handed over to be printed. In between, these hold for any rules and events. A skipped row
+isn't an event, and "proposed" and "pending" include what's then withheld.
 - Each account's history is exactly its events up to the end, in order of time and then of the file,
   less the duplicates.
 - Copies can't drop each other. A complaint with a new id is replayed, or else a copy with its time,
@@ -193,27 +218,40 @@ handed over to be printed. In between, these hold for any rules and events:
   it's overdue just if one of them is. Tasks are in order of due time, with those that have none
   last, and none has a forecast.
 - Without `--until`, the replay ends at the last event, and one that's later than the present is
-  refused. So is any event of an undeclared kind.
-- A file that has both bare dates and times of day is never replayed.
+  refused. So is any event of an undeclared kind, without `--skip-bad`, and then no row is skipped.
+- With `--skip-bad`, of the rows that were read as events, just those of undeclared kinds are
+  skipped, each once, and the replay has only the others. All skipped rows are handed over to be
+  named once, in the file's order.
+- No proposal that's printed or counted in a task has a silence that a skipped row could be repaired
+  to break, at a time after its start. That's proved for a row that isn't wholly blank, whose id no
+  good row has, and whose time is unreadable or in the good rows' form.
+- Nothing is withheld if no row is skipped. Otherwise, just those are that have a silence where a
+  skipped row was found to be possible. That no more is found than should be is only tested.
+- Events that have both bare dates and times of day are never replayed.
 - A `where` is only found impossible if no event could meet it. A step is only found to have too few
   sources, or to be always canceled, if no events at all could make its rule fire.
 
-These are only tested: - That each impossible pattern in the list above is found, and that the
-parser refuses just those. - Reading the options, the clock and the two files, which includes
-telling a bare date from a time, and which sources count as the same. - Which events a kind, a
-`where` and an `unless` pick out, which goes for `done by` and `dropped by` too. The proofs take
-that as the code has it. - That adding those lines or `due in` changes nothing else that's printed,
-such as the events cited. - Which proposals are shown under a task, the order of tasks with the same
-due time or none, and that `--todo` refuses a rule with no `done by`. - That a proposal cites the
-latest events that would do, and the order of those with the same time. - Which partial match is
-pending if several have met as many steps, which includes choosing the latest deadline, and the
-order of the list. - What `--duplicates` lists, and all printing, which includes calling a future
-match a forecast.
+These are only tested:
+- That each impossible pattern in the list above is found, and that the parser refuses just those.
+- Reading the options, the clock and the two files, which includes telling a bare date from a time,
+  and which sources count as the same.
+- Which rows have a bad time, a blank account or a blank kind, and that each of those is skipped
+  once. Which silences a skipped row may break, beyond the case above, and that all that's withheld
+  is named. That `--skip-bad` prints the same as before for a file with no bad row.
+- Which events a kind, a `where` and an `unless` pick out, which goes for `done by` and `dropped by`
+  too. The proofs take that as the code has it.
+- That adding those lines or `due in` changes nothing else that's printed, such as the events cited.
+- Which proposals are shown under a task, the order of tasks with the same due time or none, and
+  that `--todo` refuses a rule with no `done by`.
+- That a proposal cites the latest events that would do, and the order of those with the same time.
+- Which partial match is pending if several have met as many steps, which includes choosing the
+  latest deadline, and the order of the list.
+- What `--duplicates` lists, and all printing, which includes calling a future match a forecast.
 
 Beside hand-written cases, the tests run random files of several rules through the whole command,
 and compare its text and JSON with a search of every combination of events (src/model.tests). They
 also add the events that `--pending` asks for, and replay again, and they try random rules on every
-sort of event, to see which have to be refused.
+sort of event, to see which have to be refused. With bad rows, the search tries every repair.
 
 Two things are checked at run time: that a rule's first step needs no earlier one, and that a replay
 doesn't end at the last instant that the program can hold, some 18,000 years from now. Input that
@@ -225,4 +263,5 @@ The events are held in memory. Two million took about 6 seconds and 1 GB. Settli
 added nothing to that, even with most proposals in one account. Each event also costs time in
 proportion to a step's count, and so does the memory of each partial match that's waiting. For
 300,000 reports about one account, `100 reports then report after 30d` took 0.3 GB, and a count of
-1,000 took 2.4 GB.
+1,000 took 2.4 GB. With `--skip-bad`, two million rows took no longer, and up to 1.4 GB, whether a
+tenth of them were bad or nine tenths.

@@ -1453,10 +1453,11 @@ test "the morning's routine in README.md" with scenarios {
       "acct-58: to do escalation (1 open since 2026-11-21T13:00:00Z, due 2026-11-21T17:00:00Z, overdue)",
       "acct-42: to do closure (1 open since 2026-11-19T12:00:00Z, due 2026-11-26T12:00:00Z)",
     ]
-    expect task_lines(run_command("rules in --todo --until 2026-11-22T08:00:00Z")) == tasks
+    start = each("rules in", "rules in --skip-bad")
+    expect task_lines(run_command("{start} --todo --until 2026-11-22T08:00:00Z")) == tasks
 
     write_file("in", concat([example_events, "2026-11-22T08:30:00Z,acct-17,escalated,,desk,\n"]))
-    command = "rules in --until 2026-11-22T09:00:00Z"
+    command = "{start} --until 2026-11-22T09:00:00Z"
     expect task_lines(run_command("{command} --todo")) == tasks[1..]
     expect run_command(command).stdout
       .contains("\n  done: line 12: 2026-11-22T08:30:00Z escalated source=desk\n")
