@@ -185,59 +185,69 @@ A rule that's impossible only in another way, such as by two `unless` lines toge
 It never fires, though `--pending` may list it.
 
 ## What's proved, and what's tested
-The proofs begin with the rules and events once they've been read, and stop at the findings that are
-handed over to be printed. In between, these hold for any rules and events. A skipped row
-isn't an event, and "proposed" and "pending" include what's then withheld.
+The proofs begin once the rules and events have been read, and stop before anything is printed. In
+between, these hold for any rules and events. A skipped row isn't an event, and what's called
+proposed or pending here may still be withheld because of one.
+
+Events and duplicates:
 - Each account's history is exactly its events up to the end, in order of time and then of the file,
   less the duplicates.
+- Duplicate reports never count twice toward a threshold. [Events](#events) says what a duplicate
+  is. A complaint that's sent again at another time, without its id, isn't one.
 - Copies can't drop each other. A complaint with a new id is replayed, or else a copy with its time,
   source and details is. One whose ids have all come before isn't, and nor is such a copy of it.
-- An id is never replayed twice for one account and kind. With bare dates, each that has come by the
-  end is replayed, on its earliest date.
-- Duplicate reports never count twice toward a threshold.
-- A silence is only met if its whole period lies before the end of the replay, and whatever the file
-  has in that period, of the events that it rules out, is a duplicate. An event with the same time
-  as the previous step's last is only in the period if it's later in the file.
-- No event is in two proposals of one rule, and each starts after all that the one before used up.
+- An id is never replayed twice for one account and kind. With bare dates, each id that has come by
+  the end is replayed, on its earliest date.
+- Without `--until`, the replay ends at the last event, and an event in the future is refused. With
+  it, even as `--until now`, events after the end are left out with no warning.
+- Without `--skip-bad`, an event of an undeclared kind is refused, and no row is skipped.
+- Bare dates and times of day are never replayed together.
+
+Proposals:
 - A proposal's events all come from one account's history. They meet every step of its rule, in
   order, in number, from different sources if it asks for that, and on time, with no `unless` event
   among them.
-- Nothing is missed or late. For every rule and account, each way to meet the rule is either
-  proposed, or starts among the events used up by a proposal of that rule that came no later.
+- A silence is only met once its whole period has passed, with no event in it that it rules out,
+  apart from duplicates. An event at the same time as the one that starts the silence is only in it
+  if it's later in the file.
+- No event is in two proposals of one rule, and each starts after all that the one before used up.
+- Nothing is missed or late. Whenever an account's events meet a rule, that's proposed, unless a
+  proposal of that rule has used up some of them by then.
+- Proposals are in order of time.
 - If an account has open partial matches of a rule, exactly one is pending, and none has met more
   steps. What it's said to need is right: when its silence ends, or how many events, and which times
   will do. That many at such times meet the step, if they also keep to its own `in`, `independent`
   and `where`, and no `unless` event comes.
-- Proposals are in order of time.
-- A proposal is settled by the first event of its account's history that its rule allows, and always
-  if there is one. It's done if that event could do both.
-- `done by`, `dropped by` and `due in` have no part in what meets a rule, or in which partial
-  matches are open.
-- With `--todo`, every open proposal is counted once, in the one task for its account and action,
-  and no settled one is in any. A task's "since" and "due" are the earliest of its proposals', and
-  it's overdue just if one of them is. Tasks are in order of due time, with those that have none
-  last, and none has a forecast.
-- Without `--until`, the replay ends at the last event, and one that's later than the present is
-  refused. So is any event of an undeclared kind, without `--skip-bad`, and then no row is skipped.
-- With `--skip-bad`, of the rows that were read as events, just those of undeclared kinds are
-  skipped, each once, and the replay has only the others. All skipped rows are handed over to be
-  named once, in the file's order.
-- No proposal that's printed or counted in a task has a silence that a skipped row could be repaired
-  to break, at a time after its start. That's proved for a row that isn't wholly blank, whose id no
-  good row has, and whose time is unreadable or in the good rows' form.
-- Nothing is withheld if no row is skipped. Otherwise, just those are that have a silence where a
-  skipped row was found to be possible. That no more is found than should be is only tested.
-- Events that have both bare dates and times of day are never replayed.
 - A `where` is only found impossible if no event could meet it. A step is only found to have too few
   sources, or to be always canceled, if no events at all could make its rule fire.
 
+Settling and tasks:
+- A proposal is settled by the first event of its account's history that its rule allows, and always
+  if there is one. If that event could make it either done or dropped, it's done.
+- `done by`, `dropped by` and `due in` have no part in what meets a rule, or in which partial
+  matches are open.
+- With `--todo`, every open proposal that isn't withheld is counted once, in the one task for its
+  account and action. No task has a settled proposal or a forecast.
+- A task's "since" and "due" are the earliest of its proposals', and it's overdue just if one of
+  them is. Tasks are in order of due time, with those that have none last.
+
+With `--skip-bad`:
+- A row that was read as an event is skipped just if its kind isn't declared, and is then left out
+  of the replay. Each skipped row is on the list to be named once, in the file's order.
+- A proposal is withheld, and is in no task, if correcting a skipped row's bad cells could make that
+  row break its silence. The row's other cells are believed, even if they're wrong. This is only
+  tested for a row that shares an id with a good row, has the very time at which the silence starts,
+  or has a bare date among times of day or the reverse. Wholly blank rows are left out.
+- Nothing is withheld if no row is skipped.
+
 These are only tested:
 - That each impossible pattern in the list above is found, and that the parser refuses just those.
-- Reading the options, the clock and the two files, which includes telling a bare date from a time,
-  and which sources count as the same.
+- Reading the options, the clock and the two files, which includes accepting good files, telling a
+  bare date from a time, and which sources count as the same.
 - Which rows have a bad time, a blank account or a blank kind, and that each of those is skipped
-  once. Which silences a skipped row may break, beyond the case above, and that all that's withheld
-  is named. That `--skip-bad` prints the same as before for a file with no bad row.
+  once. That `--skip-bad` doesn't change the standard output for a file with no bad row.
+- That no more is withheld than should be, which pending matches are withheld, and that all that's
+  withheld is named.
 - Which events a kind, a `where` and an `unless` pick out, which goes for `done by` and `dropped by`
   too. The proofs take that as the code has it.
 - That adding those lines or `due in` changes nothing else that's printed, such as the events cited.
@@ -263,5 +273,6 @@ The events are held in memory. Two million took about 6 seconds and 1 GB. Settli
 added nothing to that, even with most proposals in one account. Each event also costs time in
 proportion to a step's count, and so does the memory of each partial match that's waiting. For
 300,000 reports about one account, `100 reports then report after 30d` took 0.3 GB, and a count of
-1,000 took 2.4 GB. With `--skip-bad`, two million rows took no longer, and up to 1.4 GB, whether a
-tenth of them were bad or nine tenths.
+1,000 took 2.4 GB. With `--skip-bad`, each bad row costs time and memory for every silence that it
+might break. Two million rows, half of them of an undeclared kind, took 6 seconds and 1.3 GB with
+the example's rules, but 28 seconds and 9.4 GB with 30 rules that each had a silence.
