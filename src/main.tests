@@ -1463,3 +1463,41 @@ test "the morning's routine in README.md" with scenarios {
       .contains("\n  done: line 12: 2026-11-22T08:30:00Z escalated source=desk\n")
   })
 }
+
+// Returns the morning's list, by the example's rules.
+fn example_tasks(rows: [Text]) -> List<Text> {
+  write_file("rules", example_patterns)
+  write_file("in", "time,account,kind,id,source,category\n{rows.join("\n")}")
+  task_lines(run_command("rules in --todo --until now --skip-bad"))
+}
+
+const phishing = "2026-11-01T08:00:00Z,a,report,r1,netcraft,phishing"
+
+test "the example escalates phishing that's reported anew after an escalation" with scenarios {
+  with_tool(() => {
+    expect example_tasks([
+      phishing,
+      "2026-11-01T09:00:00Z,a,escalated,,desk,",
+      "2026-11-02T07:00:00Z,a,report,r2,cert,phishing",
+    ])
+      == [
+        "a: to do escalation (1 open since 2026-11-03T07:00:00Z, due 2026-11-03T11:00:00Z, overdue)",
+      ]
+  })
+}
+
+test "the example has no task for a phishing report that's been closed" with scenarios {
+  with_tool(() => {
+    expect example_tasks([phishing, "2026-11-01T09:00:00Z,a,closed,,desk,"]) == []
+  })
+}
+
+test "the example's closure waits for 14 days after the latest warning or escalation"
+    with scenarios {
+  with_tool(() => {
+    (warning, kind) = ("2026-11-01,a,warning,,desk,", each("warning", "escalated"))
+    expect example_tasks([warning, "2026-11-14,a,{kind},,desk,"])
+      == ["a: to do closure (1 open since 2026-11-28T00:00:00Z, due 2026-12-05T00:00:00Z, overdue)"]
+    expect example_tasks([warning, "2027-02-27,a,{kind},,desk,"]) == []
+  })
+}
