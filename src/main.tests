@@ -1465,9 +1465,9 @@ test "the morning's routine in README.md" with scenarios {
 }
 
 // Returns the morning's list, by the example's rules.
-fn example_tasks(rows: [Text]) -> List<Text> {
+fn example_tasks(rows: [Text], more_columns: Str = "") -> List<Text> {
   write_file("rules", example_patterns)
-  write_file("in", "time,account,kind,id,source,category\n{rows.join("\n")}")
+  write_file("in", "time,account,kind,id,source,category{more_columns}\n{rows.join("\n")}")
   task_lines(run_command("rules in --todo --until now --skip-bad"))
 }
 
@@ -1499,5 +1499,63 @@ test "the example's closure waits for 14 days after the latest warning or escala
     expect example_tasks([warning, "2026-11-14,a,{kind},,desk,"])
       == ["a: to do closure (1 open since 2026-11-28T00:00:00Z, due 2026-12-05T00:00:00Z, overdue)"]
     expect example_tasks([warning, "2027-02-27,a,{kind},,desk,"]) == []
+  })
+}
+
+data Logged { hour: Int, kind: Text }
+
+fn time_at(hour: Int) -> Text { moments.format(cases.moment_of(-200) + 1h * hour) }
+
+// Returns when an escalation is first owed: a day after a phishing report that staff didn't answer
+// in that day, unless the case has since been escalated, fixed or closed.
+fn escalation_owed(log: [Logged]) -> Int? {
+  for at, report in log {
+    is_seen_to = log[at + 1..].any(
+      later => later.kind != "report"
+        and (later.kind != "warning" or later.hour <= report.hour + 24)
+    )
+    if report.kind == "report" and not is_seen_to { return report.hour + 24 }
+  }
+
+  none
+}
+
+// Returns when a closure is first owed: 14 days after a warning, a fix or an escalation that's
+// followed by nothing but fixes.
+fn closure_owed(log: [Logged]) -> Int? {
+  for at, action in log {
+    if action.kind == "report" or action.kind == "closed" { continue }
+    if log[at + 1..].all(later => later.kind == "fixed") { return action.hour + 14 * 24 }
+  }
+
+  none
+}
+
+// The reports have one source, so the rules that count three don't fire. No row is a duplicate.
+test "the example lists just the work that's owed, whatever staff do and whenever" (seed: u64)
+    with scenarios {
+  with_tool(() => {
+    var rng = random.new(seed)
+    kinds = ["report", "report", "warning", "fixed", "escalated", "closed"]
+    gaps = [0, 0, 1, 23, 24, 25, 13 * 24, 14 * 24, 15 * 24]
+    for _ in 0..10 {
+      var log = List<Logged>(), rows = List<Text>(), hour = 0
+      for serial in 0..1 + rng.below(6) {
+        hour += gaps[rng.below(gaps.size)]
+        kind = kinds[rng.below(kinds.size)]
+        log.push(Logged { hour, kind })
+        rows.push("{time_at(hour)},a,{kind},,cert,phishing,{serial}")
+      }
+
+      var owed = List<Text>()
+      if escalation_owed(log) is some(since) { owed.push("escalation {time_at(since)}") }
+      if closure_owed(log) is some(since) { owed.push("closure {time_at(since)}") }
+      listed = example_tasks(rows, more_columns: ",serial").map(line => {
+        words = line.words().list()
+        "{words[3]} {words[7].trim_suffix(",")}"
+      })
+
+      expect listed.sorted() == owed.sorted()
+    }
   })
 }
