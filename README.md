@@ -168,9 +168,13 @@ event may settle many proposals, and still counts toward patterns. A settled pro
 ends with a line `done:` or `dropped:` that cites the event, or in JSON with a member of that name.
 
 "After" means later in the replay than the proposal's last event, so the file's order breaks ties.
-If the rule ends in a silence, it means dated at or after the silence's end. To let what staff do
-during that silence count, give `done by` a `for` that's as long, as the example's last two rules
-do.
+If the rule ends in a silence, it means dated at or after the silence's end. Write such a rule as
+the example's last two are written:
+- Name in the silence every kind that's in its `done by` or `dropped by`, as in `no warning or fixed
+  or escalated or closed for 24h`. Otherwise the rule fires even though staff acted in time.
+- Don't give its `done by` a `for` instead. The rule would still fire, already done, and use up any
+  report that came after staff acted, which would then never get a task.
+- To have an event start the wait again, name its kind in the step before the silence too.
 
 Patterns that can never be met are refused, in these cases. Values are compared as they are in
 matching.

@@ -18,18 +18,20 @@ rule still-infected:
   dropped by fixed or closed
   due in 2d
 
+# Whatever staff do breaks the silence, so that the next report gets 24 hours of its own.
 rule phishing:
   report where category is "phishing" and source is not ""
-  then no warning or fixed for 24h
+  then no warning or fixed or escalated or closed for 24h
   propose escalation "Nobody has acted on this yet"
-  done by escalated for 24h
+  done by escalated
   dropped by fixed or closed
   due in 4h
 
+# A warning or an escalation is in both steps, so it starts the 14 days again.
 rule gone-quiet:
-  warning or fixed
-  then no report for 14d
+  warning or fixed or escalated
+  then no report or warning or escalated or closed for 14d
   propose closure
-  done by closed for 14d
-  dropped by report
+  done by closed
+  dropped by report or warning or escalated
   due in 7d
