@@ -1319,6 +1319,47 @@ test "with bare dates, there may be no room for a skipped row before its id come
   })
 }
 
+fn too_far(time: Str) -> Text {
+  "{time} is in the future, more than 24 hours after the present and any --until"
+}
+
+test "a mistyped year refuses the file, or is skipped and may break any silence" with scenarios {
+  with_tool(() => {
+    rules = "{closing} done by warning"
+    rows = "2026-11-01,a,warning,,desk\n2026-11-02,b,warning,,desk\n2062-11-05,a,report,r1,x"
+    reason = too_far("2062-11-05T00:00:00Z")
+    expect run_on(rules, "--todo --until now", rows) == refused(1, "events.csv:4: {reason}")
+
+    result = run_on(rules, "--todo --until now --skip-bad", rows)
+    expect task_lines(result) == ["b: to do closure (1 open since 2026-11-16T00:00:00Z)"]
+    expect result.stderr.starts_with(skipped_at(4, reason) + "complaints: withheld closure for a ")
+  })
+}
+
+test "a row may be dated up to 24 hours after a future --until" with scenarios {
+  with_tool(() => {
+    rows = """
+      2026-11-01T09:00:00Z,a,warning,,desk
+      2026-11-02T09:00:00Z,b,warning,,desk
+      2062-11-05T09:00:00Z,a,report,r1,x
+      2062-11-05T09:00:01Z,b,report,r2,x
+      """
+    result = run_on(closing, "--until 2062-11-04T09:00:00Z --skip-bad", rows)
+    expect headlines(result) == ["2026-11-15T09:00:00Z a: propose closure (rule quiet)"]
+    expect result.stderr.starts_with(skipped_at(5, too_far("2062-11-05T09:00:01Z")))
+  })
+}
+
+// The simulated clock starts at 09:00.
+test "a row may be dated up to 24 hours after the present" with scenarios {
+  with_tool(() => {
+    options = "--until {each("now", "2026-11-20")}"
+    expect run_on(closing, options, "2027-03-02T09:00:00Z,a,report,r1,x").exit_code == 0
+    expect run_on(closing, options, "2027-03-02T09:01:00Z,a,report,r1,x")
+      == refused(1, "events.csv:2: {too_far("2027-03-02T09:01:00Z")}")
+  })
+}
+
 // Each part of the output has to be one of the choices for that place.
 fn expect_parts(output: Str, parts: [List<Text>]) {
   var rest = output
