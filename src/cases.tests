@@ -1,7 +1,7 @@
 // Draws random cases for the model, and writes each one out as the program's two files.
 import random
 import time
-import ./model { Case, Column, Condition, DoneBy, Filter, Row, Rule, Step, Waiting }
+import ./model { Case, Column, Condition, DoneBy, Filter, Row, Rule, Step, Waiting, today }
 
 const kinds: List<Text> = ["report", "report", "report", "warning", "warning", "fixed"]
 
@@ -79,6 +79,13 @@ fn random_legal_rule(edit rng: random.Rng, name: Str) -> Rule {
   }
 }
 
+// Returns the case with no row so far past its end that the program would refuse it.
+pub fn without_mistyped_dates(take case: Case) -> Case {
+  last_day = case.last_good_day()
+  for edit row in case.rows { row.day = min(row.day, last_day) }
+  case
+}
+
 pub fn random_case(edit rng: random.Rng) -> Case {
   var case = Case {
     rules: [],
@@ -110,7 +117,7 @@ pub fn random_case(edit rng: random.Rng) -> Case {
     }
   }
 
-  case
+  without_mistyped_dates(case)
 }
 
 // The program refuses a `where` that nothing can meet.
@@ -149,13 +156,15 @@ pub fn random_todo_case(edit rng: random.Rng) -> Case {
     }
   }
 
-  case
+  without_mistyped_dates(case)
 }
 
 // Returns the case with mistakes in some of its rows.
 pub fn with_bad_rows(edit rng: random.Rng, take case: Case) -> Case {
+  last_day = case.last_good_day()
   for edit row in case.rows {
     if rng.below(5) == 0 { row.garbled = model.Cell.all.filter(_ => rng.below(2) == 0) }
+    if rng.below(15) == 0 { row.day = last_day + [0, 1, 10_000][rng.below(3)] }
   }
 
   case
@@ -239,9 +248,6 @@ pub fn patterns_file(rules: [Rule]) -> Text {
 
   text
 }
-
-// A simulated machine's clock starts on 2027-03-01, which is this day of a case.
-pub const today = 14
 
 pub fn moment_of(day: Int) -> Moment {
   (time.parse("2027-03-01T00:00:00Z") else panic("that's a time")) + 24h * (day - today)

@@ -68,7 +68,7 @@ pub fn proposal(case: Case, proposed: Proposed) -> Printed {
   action = case.rule_named(rule).action
   steps = met_steps(case, rule, lines)
   ending = settlement(case, settled)
-  (verb, noun) = if day > cases.today { ("forecast", "forecast") } else { ("propose", "proposal") }
+  (verb, noun) = if day > model.today { ("forecast", "forecast") } else { ("propose", "proposal") }
   finished(
     "{time_of(day)} {account}: {verb} {action} (rule {rule})\n{steps.text}{ending.text}\n",
     "\{'type':'{noun}','time':'{time_of(day)}','account':'{account}','action':'{action}',"

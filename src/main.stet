@@ -201,6 +201,7 @@ fn run(options: Options) {
       })
       and events.have_one_form(ended.events)
       and (every event in ended.events { patterns.kinds.has(event.kind) })
+      and (every event in ended.events { event.time <= max(clock, end) + 24h })
       and history.are_histories_of(histories, ended.events, end)
       and (if ended.skipped.is_empty() { findings.are_of(patterns.rules, histories) })
       and last doubts.find(ended, patterns) returned doubted

@@ -1416,8 +1416,9 @@ test "the tasks agree with the model, in text and in JSON" (seed: u64) with scen
   })
 }
 
-fn first_mistake(row: model.Row) -> Text {
+fn first_mistake(case: model.Case, row: model.Row) -> Text {
   if row.garbled.has(:time) { return bad_time("soon") }
+  if row.day > case.last_good_day() { return too_far(expected.time_of(row.day)) }
   if row.garbled.has(:account) { "the account is blank" } else { bad_kind("typo") }
 }
 
@@ -1435,8 +1436,8 @@ test "with bad rows, what's printed and named agrees with the model" (seed: u64)
         expect_printed(case, "--skip-bad --pending", proposals)
 
         named = case.rows
-          .filter(row => row.is_bad())
-          .map(row => "complaints: skipped in:{row.line}: {first_mistake(row)}\n")
+          .filter(row => case.is_bad(row))
+          .map(row => "complaints: skipped in:{row.line}: {first_mistake(case, row)}\n")
         stderr = run_command("rules in --skip-bad --until {expected.time_of(case.until)}").stderr
         expect stderr.starts_with(named.join("")) and stderr.count(" in:") == named.size
         expect stderr.count("complaints: withheld") == case.matched().size - proposals.size
@@ -1460,10 +1461,17 @@ test "a replay into the future proposes just what's due now" (seed: u64) with sc
     for _ in 0..5 {
       case = cases.random_case(edit rng)
       write_file("rules", cases.patterns_file(case.rules))
-      write_file("in", cases.events_file(case))
-      later = expected.time_of(cases.today + 1 + rng.below(20))
-      for command in ["rules in", "rules in --json"] {
-        expect proposed("{command} --until {later}") == proposed("{command} --until now")
+      later = model.today + 1 + rng.below(20)
+      for (name, until) in [("in", model.today), ("ahead", later)] {
+        write_file(name, cases.events_file(cases.without_mistyped_dates(model.Case {
+          ..case,
+          until,
+        })))
+      }
+
+      for command in ["rules", "--json rules"] {
+        expect proposed("{command} ahead --until {expected.time_of(later)}")
+          == proposed("{command} in --until now")
       }
     }
   })

@@ -17,8 +17,6 @@ pub data Row {
 // The cells that make a row bad if they're written wrongly.
 pub type Cell = time | account | kind
 
-pub fn Row.is_bad(self) -> Bool { not @garbled.is_empty() }
-
 pub type Column = source | category | note
 pub data Condition { column: Column, values: List<Text>, is_negated: Bool }
 pub data Filter { kinds: List<Text>, conditions: List<Condition> = [] }
@@ -47,6 +45,18 @@ pub data Rule {
 
 // All that a replay is given.
 pub data Case { rules: List<Rule>, rows: List<Row>, until: Int, has_bare_dates: Bool }
+
+// A simulated machine's clock starts at 09:00 on 2027-03-01, which is this day of a case.
+pub const today = 14
+
+// A row that's dated later than this has a mistyped date.
+pub fn Case.last_good_day(self) -> Int { max(today, @until) + 1 }
+
+fn Case.has_bad_time(self, row: Row) -> Bool {
+  row.garbled.has(:time) or row.day > @last_good_day()
+}
+
+pub fn Case.is_bad(self, row: Row) -> Bool { @has_bad_time(row) or not row.garbled.is_empty() }
 
 pub data Settled { outcome: Text, line: Int }
 
@@ -129,7 +139,7 @@ fn Row.stands_for(self, rows: [Row], has_bare_dates: Bool) -> List<Int> {
 
 fn Case.timeline(self, account: Str) -> List<Row> {
   @rows
-    .filter(row => not row.is_bad() and row.account == account and row.day <= @until)
+    .filter(row => not @is_bad(row) and row.account == account and row.day <= @until)
     .sorted_by(row => (row.day, row.line))
 }
 
@@ -264,7 +274,7 @@ fn Row.place(self) -> (Int, Int) { (2 * @day, @line) }
 // Returns the half days that a bad row could be repaired to. If it has no time, it could also lie
 // in the part of a silence that's still to come.
 fn Case.half_days(self, row: Row) -> List<Int> {
-  if not row.garbled.has(:time) {
+  if not @has_bad_time(row) {
     return if row.day <= @until { [2 * row.day] } else { [] }
   }
 
@@ -279,10 +289,10 @@ fn Case.half_days(self, row: Row) -> List<Int> {
 // Returns each place at which a bad row could be repaired to an event of this account that the
 // filter picks out, and whose id hasn't come before. An id only tells that if the account is given.
 fn Case.repairs(self, account: Str, filter: Filter) -> List<(Int, Int)> {
-  good = @rows.filter(row => not row.is_bad() and row.account == account and row.id != "")
+  good = @rows.filter(row => not @is_bad(row) and row.account == account and row.id != "")
   var places = List<(Int, Int)>()
   for row in @rows {
-    if not row.is_bad() or (row.account != account and not row.garbled.has(:account)) { continue }
+    if not @is_bad(row) or (row.account != account and not row.garbled.has(:account)) { continue }
     for kind in ["report", "warning", "fixed"] {
       if kind != row.kind and not row.garbled.has(:kind) { continue }
       if not filter.picks(Row { ..row, kind }) { continue }
