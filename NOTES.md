@@ -35,6 +35,8 @@
 15. Every skipped row is named exactly once, and no good row is skipped.
 16. A skipped row never counts toward a threshold.
 17. `--skip-bad` doesn't change the standard output for a file that has no bad row.
+18. A row that's dated more than 24 hours after both the present and any `--until` has a bad time, so
+    it's never left out without being named.
 
 ## Other rules
 - An id names one complaint, and not a ticket that gathers several. It's unique across sources, so
@@ -50,6 +52,9 @@
 - A replay ends at the last event, or at `--until`, and not at the present. Without `--until`, an
   event dated in the future is refused. A future `--until` is allowed, but a match that ends after
   the present is a forecast, and never a proposal.
+- Without `--until`, a row that's at most 24 hours ahead refuses the file even with `--skip-bad`,
+  since it isn't a bad row. How far ahead a bare date is counts from the start of its day, and so
+  does a bare `--until`.
 - A proposal isn't an event. A rule that waits for a warning needs the row that says that staff sent
   one.
 - Accounts and ids are compared exactly. Kinds, keywords, column names and sources ignore case. A

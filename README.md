@@ -107,9 +107,13 @@ Bare dates have their limits: a complaint that's logged under two ids counts twi
 measured between the starts of days.
 
 ### Bad rows
-A row is bad if its time is blank or can't be read, its account is blank, or its kind is blank or
-isn't declared. One bad row refuses the file, unless `--skip-bad` is given. Then each is named on
-standard error, in the file's order, for the first of those mistakes, and the summary counts them:
+A row is bad if:
+- its time is blank, can't be read, or is more than 24 hours after both the present and any `--until`,
+- its account is blank, or
+- its kind is blank or isn't declared.
+
+One bad row refuses the file, unless `--skip-bad` is given. Then each is named on standard error, in
+the file's order, for the first of those mistakes, and the summary counts them:
 
     complaints: skipped events.csv:7: the account is blank
 
@@ -117,15 +121,20 @@ A skipped row has no part in thresholds, duplicates, `unless`, settling, the end
 the checks for mixed dates and times and for the future. It doesn't change the exit code. Any other
 mistake is still refused, such as a broken quote or a row with the wrong number of cells.
 
-But a skipped report mustn't pass for silence. So a proposal, forecast or pending match is withheld
+Other mistyped dates can't be caught. A report that's dated 2025 for 2026, or has its day and month
+swapped and isn't that far ahead, is believed, and may pass for silence.
+
+A skipped report mustn't pass for silence. So a proposal, forecast or pending match is withheld
 if a skipped row may break a silence that it relies on. That's said after the skipped rows:
 
     complaints: withheld closure for acct-42 (rule gone-quiet): a bad row may break the silence from 2026-11-05T12:00:00Z
 
-The row's good cells are believed, and its bad ones could be anything. So one with no account could
-be anyone's, and one of an undeclared kind could be a misspelled report. A wholly blank row breaks
-no silence, and no row breaks one that follows a good row with its account, kind and id. To release
-what's withheld, repair the row, remove it, or declare its kind.
+The row's good cells are believed, and its bad ones could be anything. So one that's dated too far
+ahead could have had any time, one with no account could be anyone's, and one of an undeclared kind
+could be a misspelled report. To release what's withheld, repair the row, remove it, or declare its
+kind. These withhold nothing:
+- A wholly blank row.
+- A row at a time when it would be a duplicate, after a good row with its account, kind and id.
 
 ## Patterns
 A file declares its kinds of event, as in `events report, warning, fixed`, and then has its rules.
@@ -203,7 +212,8 @@ Events and duplicates:
 - An id is never replayed twice for one account and kind. With bare dates, each id that has come by
   the end is replayed, on its earliest date.
 - Without `--until`, the replay ends at the last event, and an event in the future is refused. With
-  it, even as `--until now`, events after the end are left out with no warning.
+  it, even as `--until now`, events after the end are left out with no warning. But none of those is
+  more than 24 hours after both the present and the end, since such a row is never read as an event.
 - Without `--skip-bad`, an event of an undeclared kind is refused, and no row is skipped.
 - Bare dates and times of day are never replayed together.
 

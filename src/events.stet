@@ -27,7 +27,7 @@ pub data SkippedRow {
   line: Size,
   reason: Text,
   is_blank: Bool = false,  // every one of its cells is
-  time: Moment?,
+  time: Moment?,           // none if it's bad
   has_bare_date: Bool,
   account: Text,
   kind: Text,
@@ -73,10 +73,17 @@ fn cell(row: [Text], column: Size?) -> Text {
   if column is some(index) { unicode.trim(row[index]) } else { "" }
 }
 
-fn Layout.event(self, row: [Text], line: Size) -> Event {
+fn is_too_late(time: Moment, latest: Moment?) -> Bool { latest is some(limit) and time > limit }
+
+fn Layout.event(self, row: [Text], line: Size, latest: Moment?) -> Event {
   written_time = cell(row, @time)
   time = moments.parse(written_time)
     else fail BadRow { line, message: "expected {moments.expected_form}, not \"{written_time}\"" }
+  if is_too_late(time, latest) {
+    how_far = "more than 24 hours after the present and any --until"
+    fail BadRow { line, message: "{moments.format(time)} is in the future, {how_far}" }
+  }
+
   account = cell(row, @account)
   if account.is_empty() { fail BadRow { line, message: "the account is blank" } }
   kind = cell(row, @kind).lower_ascii()
@@ -96,13 +103,17 @@ fn Layout.event(self, row: [Text], line: Size) -> Event {
   }
 }
 
-fn Layout.skipped_row(self, row: [Text], bad: BadRow) -> SkippedRow {
+fn Layout.skipped_row(self, row: [Text], bad: BadRow, latest: Moment?) -> SkippedRow {
   written_time = cell(row, @time)
   SkippedRow {
     line: bad.line,
     reason: bad.message,
     is_blank: row.all(each => unicode.trim(each).is_empty()),
-    time: moments.parse(written_time),
+    time: if moments.parse(written_time) is some(time) and not is_too_late(time, latest) {
+      time
+    } else {
+      none
+    },
     has_bare_date: moments.is_bare_date(written_time),
     account: cell(row, @account),
     kind: cell(row, @kind).lower_ascii(),
@@ -129,17 +140,20 @@ fn mixed_forms(first: Event, event: Event) -> BadRow {
   BadRow { line: event.line, message }
 }
 
-fn read_rows(text: Str, skip_bad: Bool) -> EventFile {
+fn read_rows(text: Str, skip_bad: Bool, latest: Moment?) -> EventFile {
   claim if succeeds and not skip_bad { have_one_form(result.events) and result.skipped.is_empty() }
+  claim if succeeds and latest is some(limit) {
+    every event in result.events { event.time <= limit }
+  }
 
   var reader = csv.named_reader(text, ',')
   reader.rename_columns(name => unicode.name_key(name))
   layout = Layout.of(reader.names, reader.line)
   var events = List<Event>(), skipped = List<SkippedRow>()
   while reader.next() {
-    event = layout.event(reader.row, reader.line) catch bad {
+    event = layout.event(reader.row, reader.line, latest) catch bad {
       if not skip_bad { fail bad }
-      skipped.push(layout.skipped_row(reader.row, bad))
+      skipped.push(layout.skipped_row(reader.row, bad, latest))
       continue
     }
 
@@ -164,11 +178,14 @@ fn read_rows(text: Str, skip_bad: Bool) -> EventFile {
 
 // One bad row refuses the whole file, unless `skip_bad` sets it aside. In that case the forms of
 // the times can't be compared until the kinds are known, so call `skip_undeclared` and
-// `check_forms`.
-pub fn parse(text: Str, skip_bad: Bool = false) -> EventFile {
+// `check_forms`. A time after `latest` is bad.
+pub fn parse(text: Str, skip_bad: Bool = false, latest: Moment? = none) -> EventFile {
   claim if succeeds and not skip_bad { have_one_form(result.events) and result.skipped.is_empty() }
+  claim if succeeds and latest is some(limit) {
+    every event in result.events { event.time <= limit }
+  }
 
-  read_rows(text, skip_bad) catch csv.ParseError(e) {
+  read_rows(text, skip_bad, latest) catch csv.ParseError(e) {
     fail BadRow { line: e.line, message: "{e.kind.message()}" }
   }
 }

@@ -63,10 +63,21 @@ fn name_of(file: cli.FileOrDash) -> Str {
   if file.file() is none { "standard input" } else { file.text() }
 }
 
-fn read_events(file: cli.FileOrDash, skip_bad: Bool) -> events.EventFile {
-  text = io.reader_or_stdin(file.path()).read_all().into_text()
+// A row that's dated later than this is taken to be mistyped. It mustn't just be left out, like one
+// after the end, or a report with the wrong year would pass for silence.
+fn latest_good_time(asked: End?, now: Moment) -> Moment {
+  if asked is some(:at(moment)) { max(moment, now) + 24h } else { now + 24h }
+}
+
+fn read_text(file: cli.FileOrDash) -> Text {
+  io.reader_or_stdin(file.path()).read_all().into_text()
     else fail BadInput { message: "{name_of(file)}: the file isn't UTF-8" }
-  events.parse(text, skip_bad) catch row { fail bad_row(file, row) }
+}
+
+// The text is taken, so that it's freed before the replay.
+fn read_events(take text: Text, options: Options, now: Moment) -> events.EventFile {
+  latest = latest_good_time(options.until, now)
+  events.parse(text, options.skip_bad, latest) catch row { fail bad_row(options.events, row) }
 }
 
 // A message may quote a cell, which mustn't be able to forge a line.
@@ -187,7 +198,7 @@ fn print(
 fn run(options: Options) {
   // What's handed to `print` is the whole replay of the good rows, less what's in doubt.
   claim before print(findings, tasks, rules, histories, _, until, present, _) {
-    last read_events(_, _) returned given
+    last read_events(_, _, _) returned given
       and last read_patterns(_, _, _) returned patterns
       and last end_of_replay(asked, ended, assumed) returned some(end)
       and last Clock.now() returned clock
@@ -229,7 +240,9 @@ fn run(options: Options) {
   claim print.calls.size <= 1
   claim if succeeds { print returned _ or end_of_replay returned none }
 
-  var file = read_events(options.events, options.skip_bad)
+  text = read_text(options.events)
+  now = Clock.now()  // This comes second, since a slow feed may send rows from after the run began.
+  var file = read_events(text, options, now)
   patterns = read_patterns(options.patterns, file.columns, needs_done_by: options.todo)
   if options.skip_bad {
     file.skip_undeclared(patterns.kinds)
@@ -239,7 +252,6 @@ fn run(options: Options) {
     file.check_kinds(patterns.kinds) catch row { fail bad_row(options.events, row) }
   }
 
-  now = Clock.now()
   until = end_of_replay(options.until, file, now) catch row { fail bad_row(options.events, row) }
   end = until else return io.print_error("There are no events to replay.")
   if options.todo and end > now { fail FutureTodo {} }

@@ -255,12 +255,16 @@ test "with times of day, a complaint under two ids counts once, even at midnight
 test "an event from the future doesn't end a silence" with scenarios {
   with_tool(() => {
     write_file("rules", closing)
-    write_file("in", warned + "2072-01-02,bo,report")
+    write_file("in", warned + "2027-03-02,bo,report")
     expect run_command("rules in") == refused(
       1,
-      "in:3: 2072-01-02T00:00:00Z is in the future. Correct it, or choose an end with --until",
+      "in:3: 2027-03-02T00:00:00Z is in the future. Correct it, or choose an end with --until",
     )
     expect headlines(run_command("rules in --until 2027-01-10")) == []
+
+    write_file("in", warned + "2072-01-02,bo,report")
+    expect run_command(each("rules in", "rules in --until 2027-01-10"))
+      == refused(1, "in:3: {too_far("2072-01-02T00:00:00Z")}")
   })
 }
 
@@ -1126,8 +1130,11 @@ test "a skipped row may have a bare date or be in the future, and doesn't set th
       2026-03-01T09:00:00Z,a,report,r1,x
       2026-03-02T09:00:00Z,a,report,r2,y
       2099-01-01T00:00:00Z,b,note,,desk
+      2027-03-02T00:00:00Z,b,note,,desk
       """
-    named = skipped_at(2, bad_kind("note")) + skipped_at(5, bad_kind("note"))
+    named = skipped_at(2, bad_kind("note"))
+      + skipped_at(5, too_far("2099-01-01T00:00:00Z"))
+      + skipped_at(6, bad_kind("note"))
     expect run_on("{twice} done by warning due in 24h", "--skip-bad --todo", rows)
       == CommandResult {
         stdout: """
@@ -1140,7 +1147,7 @@ test "a skipped row may have a bare date or be in the future, and doesn't set th
 
           """,
         stderr: named
-          + "Replayed 2 events of 1 account up to 2026-03-02T09:00:00Z, leaving out 0 duplicates and 2 skipped rows: 1 proposal, 1 task, 0 overdue.\n",
+          + "Replayed 2 events of 1 account up to 2026-03-02T09:00:00Z, leaving out 0 duplicates and 3 skipped rows: 1 proposal, 1 task, 0 overdue.\n",
       }
 
     expect run_on(twice, "--skip-bad --until 2026-02-01", rows).stderr.starts_with(named)
@@ -1173,7 +1180,7 @@ test "--skip-bad refuses every other mistake in the same words" with scenarios {
       "soon,b,report,r2,x,y",
       "2026-03-01T10:00:00Z,b,\"report,r2,x",
       "2026-03-01,b,report,r2,x",
-      "2099-03-01T10:00:00Z,b,report,r2,x",
+      "2027-03-01T10:00:00Z,b,report,r2,x",
     )
     rows = "2026-03-01T09:00:00Z,a,report,r1,x\n{row}\n2026-03-02T09:00:00Z,a,report,r3,y"
     result = run_on(twice, "--skip-bad", rows)
@@ -1272,7 +1279,8 @@ test "a skipped row only withholds a silence that its readable cells let it brea
       ("2026-02-28,a,reprot,r1,x", false),
       ("2026-03-01,a,reprot,r1,x", true),
       ("2026-03-16,a,reprot,r1,x", false),
-      ("9999-12-31,a,reprot,r1,x", false),
+      ("2027-03-02,a,reprot,r1,x", false),
+      ("9999-12-31,a,reprot,r1,x", true),
       (",,,r1,", true),
       (", ,,,", false),
       ("time,account,kind,id,source", false),
