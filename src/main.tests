@@ -1368,6 +1368,37 @@ test "a row may be dated up to 24 hours after the present" with scenarios {
   })
 }
 
+const ignored = """
+  events report, warning, escalated
+  rule ignored: report then no warning for 24h propose escalation done by escalated
+  """
+
+const three_reports = """
+  2026-11-01T09:00:00Z,a,report,r1,x
+  2026-11-03T09:00:00Z,b,report,r2,x
+  2026-11-05T09:00:00Z,c,report,r3,x
+  """
+
+test "a footer is named, and withholds nothing" with scenarios {
+  with_tool(() => {
+    options = "--todo --until 2026-11-10 --skip-bad"
+    expect run_on(ignored, options, "{three_reports}\nTotal: 3,,,,") == CommandResult {
+      stdout: run_on(ignored, options, three_reports).stdout,
+      stderr: skipped_at(5, bad_time("Total: 3"))
+        + "Replayed 3 events of 3 accounts up to 2026-11-10T00:00:00Z, leaving out 0 duplicates and 1 skipped row: 3 proposals, 3 tasks, 0 overdue.\n",
+    }
+  })
+}
+
+test "the summary ends with how many were withheld" with scenarios {
+  with_tool(() => {
+    rows = "{three_reports}\nsoon,b,warning,,desk\n2026-11-05T10:00:00Z,,,,\nTotal: 5,,,,"
+    result = run_on(ignored, "--todo --until 2026-11-10 --skip-bad", rows)
+    expect task_lines(result) == ["a: to do escalation (1 open since 2026-11-02T09:00:00Z)"]
+    expect result.stderr.ends_with(": 1 proposal, 1 task, 0 overdue, 2 withheld.\n")
+  })
+}
+
 // Each part of the output has to be one of the choices for that place.
 fn expect_parts(output: Str, parts: [List<Text>]) {
   var rest = output
