@@ -159,12 +159,30 @@ pub fn random_todo_case(edit rng: random.Rng) -> Case {
   without_mistyped_dates(case)
 }
 
+// Returns the row with most of its cells blank.
+fn thinned(edit rng: random.Rng, row: Row) -> Row {
+  blank = model.Cell.all.filter(_ => rng.below(4) > 0)
+  Row {
+    ..row,
+    garbled: model.Cell.all.filter(cell => blank.has(cell) or rng.below(2) == 0),
+    blank,
+    id: pick(edit rng, [row.id, "", ""]),
+    source: pick(edit rng, [row.source, "", ""]),
+    category: pick(edit rng, [row.category, "", ""]),
+    note: "",
+  }
+}
+
 // Returns the case with mistakes in some of its rows.
 pub fn with_bad_rows(edit rng: random.Rng, take case: Case) -> Case {
   last_day = case.last_good_day()
   for edit row in case.rows {
     if rng.below(5) == 0 { row.garbled = model.Cell.all.filter(_ => rng.below(2) == 0) }
     if rng.below(15) == 0 { row.day = last_day + [0, 1, 10_000][rng.below(3)] }
+    if rng.below(15) == 0 { row = thinned(edit rng, row) }
+
+    // Any other account would be a good one.
+    if row.garbled.has(:account) { row.blank.push_unique(:account) }
   }
 
   case
@@ -259,14 +277,17 @@ pub fn day_of(moment: Moment) -> Int {
   day
 }
 
+fn written(row: Row, cell: model.Cell, good: Str, bad: Str) -> Str {
+  if row.blank.has(cell) { "" } else if row.garbled.has(cell) { bad } else { good }
+}
+
 pub fn events_file(case: Case) -> Text {
   var text = "category,time,account,kind,id,source,note,serial\n"
   for row in case.rows {
     midnight = "{moment_of(row.day)}"
     written_time = if case.has_bare_dates { midnight[..10] } else { midnight[..] }
-    text.add("{row.category},{if row.garbled.has(:time) { "soon" } else { written_time }},")
-    text.add(if row.garbled.has(:account) { "," } else { "{row.account}," })
-    text.add(if row.garbled.has(:kind) { "typo," } else { "{row.kind}," })
+    text.add("{row.category},{written(row, :time, written_time, "soon")},")
+    text.add("{written(row, :account, row.account, "")},{written(row, :kind, row.kind, "typo")},")
     text.add("{row.id},{row.source},{row.note},{row.serial}\n")
   }
 

@@ -1390,6 +1390,23 @@ test "a footer is named, and withholds nothing" with scenarios {
   })
 }
 
+test "a bad row withholds just if it has a good time, account or kind, or two cells filled"
+    with scenarios {
+  with_tool(() => {
+    cells = [
+      each("", " ", "Total", "2062-03-05", "2026-03-05"),
+      each("", "a"),
+      each("", "Total", "Report"),
+      each("", "r1"),
+      each("", "x"),
+    ]
+    good = cells.count(cell => ["2026-03-05", "a", "Report"].has(cell))
+    if good == 3 { return }
+    expect is_withheld(quiet, "2026-03-01,a,warning,,desk\n{cells.join(",")}")
+      == (good > 0 or cells.count(cell => not cell.is_blank()) > 1)
+  })
+}
+
 test "the summary ends with how many were withheld" with scenarios {
   with_tool(() => {
     rows = "{three_reports}\nsoon,b,warning,,desk\n2026-11-05T10:00:00Z,,,,\nTotal: 5,,,,"
@@ -1411,6 +1428,13 @@ fn expect_parts(output: Str, parts: [List<Text>]) {
   expect rest == ""
 }
 
+// Expects the summary to end with how many findings were named as withheld, if any were.
+fn expect_withheld_counted(stderr: Str) {
+  named = stderr.count("complaints: withheld")
+  expect stderr.count(" withheld.\n") == min(named, 1)
+  if named > 0 { expect stderr.contains(", {named} withheld.\n") }
+}
+
 // Expects these parts, and then the case's pending matches, in text and in JSON.
 fn expect_printed(case: model.Case, options: Str, first: [Printed]) {
   var parts = List<List<Printed>>()
@@ -1427,6 +1451,7 @@ fn expect_printed(case: model.Case, options: Str, first: [Printed]) {
   command = "rules in {options} --until {expected.time_of(case.until)}"
   (text, json) = (run_command(command), run_command("{command} --json"))
   expect text.exit_code == 0 and json.exit_code == 0
+  expect_withheld_counted(text.stderr)
   expect_parts(text.stdout, parts.map(choices => choices.map(each => each.text)))
   expect_parts(json.stdout, parts.map(choices => choices.map(each => each.json)))
 }
@@ -1456,9 +1481,13 @@ test "the tasks agree with the model, in text and in JSON" (seed: u64) with scen
 }
 
 fn first_mistake(case: model.Case, row: model.Row) -> Text {
-  if row.garbled.has(:time) { return bad_time("soon") }
+  if row.garbled.has(:time) {
+    return bad_time(if row.blank.has(:time) { "" } else { "soon" })
+  }
+
   if row.day > case.last_good_day() { return too_far(expected.time_of(row.day)) }
-  if row.garbled.has(:account) { "the account is blank" } else { bad_kind("typo") }
+  if row.garbled.has(:account) { return "the account is blank" }
+  if row.blank.has(:kind) { "the kind is blank" } else { bad_kind("typo") }
 }
 
 test "with bad rows, what's printed and named agrees with the model" (seed: u64) with scenarios {
@@ -1480,6 +1509,7 @@ test "with bad rows, what's printed and named agrees with the model" (seed: u64)
         stderr = run_command("rules in --skip-bad --until {expected.time_of(case.until)}").stderr
         expect stderr.starts_with(named.join("")) and stderr.count(" in:") == named.size
         expect stderr.count("complaints: withheld") == case.matched().size - proposals.size
+        expect_withheld_counted(stderr)
       }
     }
   })

@@ -12,6 +12,7 @@ pub data Row {
   note: Text,
   serial: Text = "",  // a detail that no rule looks at
   garbled: List<Cell> = [],
+  blank: List<Cell> = [],  // those of the garbled cells that have nothing in them
 }
 
 // The cells that make a row bad if they're written wrongly.
@@ -286,13 +287,23 @@ fn Case.half_days(self, row: Row) -> List<Int> {
   all
 }
 
+// A blank row or a footer has at most one cell filled, and no good time, account or kind.
+fn Case.is_filler(self, row: Row) -> Bool {
+  others = [row.id, row.source, row.category, row.note, row.serial].count(cell => cell != "")
+  Cell.all.size - row.blank.size + others <= 1
+    and @has_bad_time(row)
+    and row.garbled.has(:account)
+    and row.garbled.has(:kind)
+}
+
 // Returns each place at which a bad row could be repaired to an event of this account that the
 // filter picks out, and whose id hasn't come before. An id only tells that if the account is given.
 fn Case.repairs(self, account: Str, filter: Filter) -> List<(Int, Int)> {
   good = @rows.filter(row => not @is_bad(row) and row.account == account and row.id != "")
   var places = List<(Int, Int)>()
   for row in @rows {
-    if not @is_bad(row) or (row.account != account and not row.garbled.has(:account)) { continue }
+    if not @is_bad(row) or @is_filler(row) { continue }
+    if row.account != account and not row.garbled.has(:account) { continue }
     for kind in ["report", "warning", "fixed"] {
       if kind != row.kind and not row.garbled.has(:kind) { continue }
       if not filter.picks(Row { ..row, kind }) { continue }
