@@ -1,29 +1,25 @@
 # Notes
 
 ## Open questions
-- Should `--skip-bad` propose on a silence that a skipped row may have broken? Its ticket has the run
-  go on with the other rows, but doesn't name rule 2, and a report with a garbled time would then get
-  its account closed. So rule 2 is kept: such a proposal is withheld, and standard error says so. The
-  cost is that one row with no account can hold back every account's silences around its time, or all
-  of them if it has no time either, until it's repaired or removed. That includes escalations.
+There are none.
 
 ## Rules that always hold
 1. A duplicate report never counts twice toward a threshold.
 2. A pattern that requires silence fires only after the whole period has passed, with nothing in it
-   that breaks the silence, and no skipped row that may. Nothing that's dated after the present is
-   proposed.
+   that breaks the silence, and no skipped row that may, apart from a blank row or a footer. Nothing
+   that's dated after the present is proposed.
 3. Events used up by one match never trigger the same rule again.
 4. Events from different accounts never combine.
 5. The events printed with a proposal justify it: they meet every step of its rule, in order and
    on time.
 6. No pattern is missed: a rule fires at the first moment that the events it hasn't used up meet it.
-   If rule 2 withholds that proposal, it's named on standard error.
+   If rule 2 withholds that proposal, it's named on standard error, and counted in the summary.
 7. Only duplicates, events after the end and the bad rows that `--skip-bad` skips are left out of a
    replay, and no event is made up.
 8. `--pending` lists each rule that an account has begun to meet and still can, and doing what it
    says meets the next step. The only exception is a rule that's impossible in a way that isn't
    refused, such as by two `unless` lines together. If rule 2 withholds the partial match, it's
-   named on standard error in place of being listed.
+   named on standard error and counted, in place of being listed.
 9. A file that has both bare dates and times of day is refused, and nothing is proposed from it.
    Skipped rows don't count for that.
 10. With bare dates, a new id is never a duplicate, and a repeated id never counts twice.
@@ -70,7 +66,11 @@
   alone.
 - "There are no events to replay." has no count of skipped rows.
 - A withheld proposal still uses up its events, and is withheld even if it's settled. The summary
-  doesn't count it. Its line doesn't say which row is the cause, since a row is only named once.
+  counts it as withheld, and not as a proposal. Its line doesn't say which row is the cause, since a
+  row is only named once.
+- A pending match is only named and counted as withheld with `--pending`.
+- One row with no account can hold back every account's silences around its time, or all of them if
+  it has no good time either, unless it's blank or a footer. That includes escalations.
 - A column with no heading is a detail that's printed by its place, as `Column 4`. A `where` can't
   test it.
 - A time of day needs `Z` or an offset. A day is 24 hours.

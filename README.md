@@ -125,7 +125,8 @@ Other mistyped dates can't be caught. A report that's dated 2025 for 2026, or ha
 swapped and isn't that far ahead, is believed, and may pass for silence.
 
 A skipped report mustn't pass for silence. So a proposal, forecast or pending match is withheld
-if a skipped row may break a silence that it relies on. That's said after the skipped rows:
+if a skipped row may break a silence that it relies on. That's said after the skipped rows, and the
+summary ends with how many there are, as in `, 2 withheld.`
 
     complaints: withheld closure for acct-42 (rule gone-quiet): a bad row may break the silence from 2026-11-05T12:00:00Z
 
@@ -133,7 +134,9 @@ The row's good cells are believed, and its bad ones could be anything. So one th
 ahead could have had any time, one with no account could be anyone's, and one of an undeclared kind
 could be a misspelled report. To release what's withheld, repair the row, remove it, or declare its
 kind. These withhold nothing:
-- A wholly blank row.
+- A row that's wholly blank, or has only one cell filled, which isn't a good time, account or kind.
+  So a footer such as `Total: 1,,,,,` is harmless, but so is a real report of which only the id or a
+  garbled time is left. A footer with two cells filled withholds like any other bad row.
 - A row at a time when it would be a duplicate, after a good row with its account, kind and id.
 
 ## Patterns
@@ -251,7 +254,8 @@ With `--skip-bad`:
 - A proposal is withheld, and is in no task, if correcting a skipped row's bad cells could make that
   row break its silence. The row's other cells are believed, even if they're wrong. This is only
   tested for a row that shares an id with a good row, has the very time at which the silence starts,
-  or has a bare date among times of day or the reverse. Wholly blank rows are left out.
+  or has a bare date among times of day or the reverse. Blank rows and footers, as
+  described above, are left out, and telling which those are is only tested.
 - Nothing is withheld if no row is skipped.
 
 These are only tested:

@@ -26,14 +26,19 @@ pub data BadRow { line: Size, message: Text }
 pub data SkippedRow {
   line: Size,
   reason: Text,
-  is_blank: Bool = false,  // every one of its cells is
-  time: Moment?,           // none if it's bad
+  is_sparse: Bool = false,  // at most one of its cells is filled
+  time: Moment?,            // none if it's bad
   has_bare_date: Bool,
   account: Text,
   kind: Text,
   id: Text,
   reporter: Text,
   details: List<Text>,
+}
+
+// A blank row or a footer has nothing to suggest that it was meant as an event.
+pub fn SkippedRow.is_filler(self, declared: [Text]) -> Bool {
+  @is_sparse and @time is none and @account.is_empty() and not declared.has(@kind)
 }
 
 // Nothing says where a bare date falls among that day's times, so the two can't be put in order.
@@ -108,7 +113,7 @@ fn Layout.skipped_row(self, row: [Text], bad: BadRow, latest: Moment?) -> Skippe
   SkippedRow {
     line: bad.line,
     reason: bad.message,
-    is_blank: row.all(each => unicode.trim(each).is_empty()),
+    is_sparse: row.count(each => not unicode.trim(each).is_empty()) <= 1,
     time: if moments.parse(written_time) is some(time) and not is_too_late(time, latest) {
       time
     } else {

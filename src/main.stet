@@ -91,17 +91,25 @@ fn name_skipped(file: cli.FileOrDash, rows: [events.SkippedRow]) {
   for row in rows { warn("skipped {name_of(file)}:{row.line}: {row.reason}") }
 }
 
-fn name_withheld(findings: proposals.Findings, doubted: DoubtIndex, with_pending: Bool) {
+// Returns how many it named.
+fn name_withheld(findings: proposals.Findings, doubted: DoubtIndex, with_pending: Bool) -> Int {
+  claim result == warn.calls.size
+
+  var named = 0
   for each in findings.proposals {
     step = doubted.step_in_doubt(each.rule, each.history, each.evidence) else continue
     warn(text_report.withheld(each.rule, each.history.account, each.evidence, step))
+    named += 1
   }
 
-  if not with_pending { return }
+  if not with_pending { return named }
   for each in findings.watches {
     step = doubted.step_in_doubt(each.rule, each.history, each.pending.partial) else continue
     warn(text_report.withheld(each.rule, each.history.account, each.pending.partial, step))
+    named += 1
   }
+
+  named
 }
 
 fn read_patterns(file: cli.File, columns: events.Columns, needs_done_by: Bool) -> parser.Patterns {
@@ -258,12 +266,14 @@ fn run(options: Options) {
   doubted = DoubtIndex.of(doubts.find(file, patterns))
   histories = history.by_account(take file.events, end)
   var findings = proposals.replay(patterns.rules, histories)
-  name_withheld(findings, doubted, options.pending)
+  withheld = name_withheld(findings, doubted, options.pending)
   doubted.withhold(edit findings)
   tasks = if options.todo { todo.gather(findings.proposals) } else { none }
   print(findings, tasks, patterns.rules, histories, file.columns.details, end, now, options)
   skipped = if options.skip_bad { file.skipped.size } else { none }
-  io.print_error(text_report.summary(histories, skipped, end, findings.proposals, tasks, now))
+  io.print_error(
+    text_report.summary(histories, skipped, end, findings.proposals, tasks, withheld, now)
+  )
   if end > now {
     io.print_error("That time is still to come, so whatever is dated after now is only a forecast.")
   }

@@ -1240,7 +1240,7 @@ test "a closure is withheld and named if a skipped report may break its silence"
     expect task_lines(result) == ["b: to do closure (1 open since 2026-03-15T09:00:00Z)"]
     expect result.stderr
       == "{named}complaints: withheld closure {why}"
-        + "Replayed 2 events of 2 accounts up to 2026-03-20T00:00:00Z, leaving out 0 duplicates and 1 skipped row: 1 proposal, 1 task, 0 overdue.\n"
+        + "Replayed 2 events of 2 accounts up to 2026-03-20T00:00:00Z, leaving out 0 duplicates and 1 skipped row: 1 proposal, 1 task, 0 overdue, 1 withheld.\n"
 
     until = each("2026-03-01T09:00:00Z", "2026-03-10")
     pending = run_on(closing, "--skip-bad --pending --until {until}", rows)
@@ -1281,7 +1281,8 @@ test "a skipped row only withholds a silence that its readable cells let it brea
       ("2026-03-16,a,reprot,r1,x", false),
       ("2027-03-02,a,reprot,r1,x", false),
       ("9999-12-31,a,reprot,r1,x", true),
-      (",,,r1,", true),
+      (",,,r1,x", true),
+      (",,,r1,", false),
       (", ,,,", false),
       ("time,account,kind,id,source", false),
     )

@@ -69,6 +69,7 @@ pub fn summary(
   until: Moment,
   found: [Proposal],
   tasks: List<Task>?,
+  withheld_count: Int,
   now: Moment,
 ) -> Text {
   events = histories.sum(each => each.events.size).with_noun("event", "events")
@@ -89,6 +90,7 @@ pub fn summary(
     proposed.add(", {listed.size.with_noun("task", "tasks")}, {overdue.with_commas()} overdue")
   }
 
+  if withheld_count > 0 { proposed.add(", {withheld_count.with_commas()} withheld") }
   "Replayed {events} of {accounts} up to {moments.format(until)}, leaving out {left_out}: {proposed}."
 }
 

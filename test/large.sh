@@ -98,4 +98,4 @@ echo 'events report, warning rule quiet: warning then no report for 14d propose 
 expect_count 150000 '^complaints: skipped garbled:'
 expect_count 50000 '^complaints: withheld closure'
 expect_count 50000 '[02468]: propose closure'
-expect_count 1 '150,000 skipped rows: 50,000 proposals'
+expect_count 1 '150,000 skipped rows: 50,000 proposals, 50,000 withheld\.$'
