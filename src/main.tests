@@ -1417,6 +1417,54 @@ test "the summary ends with how many were withheld" with scenarios {
   })
 }
 
+const quiet_and_any = """
+  events report, warning, closed
+  rule quiet: warning then no report for 14d propose closure done by closed
+  rule any: report propose warning done by warning
+  """
+
+test "with bare dates, a silence is a forecast on the day of an --until with a time"
+    with scenarios {
+  with_tool(() => {
+    rows = "2026-10-31,a,warning,,desk\n2026-11-01,b,warning,,desk\n2026-11-15,c,report,r1,x"
+    over = run_on(quiet_and_any, "--until 2026-11-15", rows)
+    expect headlines(over) == [
+      "2026-11-14T00:00:00Z a: propose closure (rule quiet)",
+      "2026-11-15T00:00:00Z b: propose closure (rule quiet)",
+      "2026-11-15T00:00:00Z c: propose warning (rule any)",
+    ]
+    expect run_on(quiet_and_any, "", rows) == over
+
+    until = each("2026-11-15T08:00:00Z", "2026-11-15T00:00:00Z", "2026-11-16T01:00:00+02:00")
+    result = run_on(quiet_and_any, "--until {until}", rows)
+    expect result.stdout == over.stdout.replace("b: propose", "b: forecast")
+    expect result.stderr.ends_with(": 2 proposals and 1 forecast.\n")
+
+    listed = run_on(quiet_and_any, "--until {until} --todo", rows)
+    expect task_lines(listed) == [
+      "a: to do closure (1 open since 2026-11-14T00:00:00Z)",
+      "c: to do warning (1 open since 2026-11-15T00:00:00Z)",
+    ]
+    expect listed.stderr.ends_with(": 2 proposals and 1 forecast, 2 tasks, 0 overdue.\n")
+  })
+}
+
+test "with bare dates, a silence that ends today is a forecast until tomorrow" with scenarios {
+  with_tool(() => {
+    rows = "2027-02-15,a,warning,,desk\n2027-03-01,b,closed,,desk"
+    options = each("", "--until now", "--until 2027-03-01")
+    expect headlines(run_on(quiet_and_any, options, rows))
+      == ["2027-03-01T00:00:00Z a: forecast closure (rule quiet)"]
+    expect run_on(quiet_and_any, "--todo {options}", rows).stdout == ""
+
+    proposed_closure: List<Text> = ["2027-03-01T00:00:00Z a: propose closure (rule quiet)"]
+    timed = rows.replace(",a,", "T00:00:00Z,a,").replace(",b,", "T00:00:00Z,b,")
+    expect headlines(run_on(quiet_and_any, options, timed)) == proposed_closure
+    scenarios.move_clock(15h)
+    expect headlines(run_on(quiet_and_any, options, rows)) == proposed_closure
+  })
+}
+
 // Each part of the output has to be one of the choices for that place.
 fn expect_parts(output: Str, parts: [List<Text>]) {
   var rest = output
