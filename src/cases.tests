@@ -91,6 +91,7 @@ pub fn random_case(edit rng: random.Rng) -> Case {
     rules: [],
     rows: [],
     until: 12 + rng.below(14),
+    has_bare_until: rng.below(2) == 0,
     has_bare_dates: rng.below(2) == 0,
   }
 

@@ -6,6 +6,11 @@ pub data Printed { text: Text, json: Text }
 
 pub fn time_of(day: Int) -> Text { "{cases.moment_of(day)}".replace(".000Z", "Z") }
 
+pub fn until_option(case: Case) -> Text {
+  until = time_of(case.until)
+  "--until {if case.has_bare_until { until[..10] } else { until[..] }}"
+}
+
 fn event(row: Row) -> Printed {
   var text = "    line {row.line}: {time_of(row.day)} {row.kind}"
   cells = [("id", row.id), ("source", row.source), ("category", row.category), ("note", row.note)]
@@ -68,7 +73,12 @@ pub fn proposal(case: Case, proposed: Proposed) -> Printed {
   action = case.rule_named(rule).action
   steps = met_steps(case, rule, lines)
   ending = settlement(case, settled)
-  (verb, noun) = if day > model.today { ("forecast", "forecast") } else { ("propose", "proposal") }
+  (verb, noun) = if case.is_forecast(proposed) {
+    ("forecast", "forecast")
+  } else {
+    ("propose", "proposal")
+  }
+
   finished(
     "{time_of(day)} {account}: {verb} {action} (rule {rule})\n{steps.text}{ending.text}\n",
     "\{'type':'{noun}','time':'{time_of(day)}','account':'{account}','action':'{action}',"

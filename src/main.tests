@@ -1497,10 +1497,13 @@ fn expect_printed(case: model.Case, options: Str, first: [Printed]) {
 
   write_file("rules", cases.patterns_file(case.rules))
   write_file("in", cases.events_file(case))
-  command = "rules in {options} --until {expected.time_of(case.until)}"
+  command = "rules in {options} {expected.until_option(case)}"
   (text, json) = (run_command(command), run_command("{command} --json"))
   expect text.exit_code == 0 and json.exit_code == 0
   expect_withheld_counted(text.stderr)
+  forecasts = case.proposals().count(each => case.is_forecast(each))
+  expect text.stderr.contains(" and {forecasts} forecast")
+    == (forecasts > 0 or case.until > model.today)
   expect_parts(text.stdout, parts.map(choices => choices.map(each => each.text)))
   expect_parts(json.stdout, parts.map(choices => choices.map(each => each.json)))
 }
@@ -1591,6 +1594,41 @@ test "a replay into the future proposes just what's due now" (seed: u64) with sc
         expect proposed("{command} ahead --until {expected.time_of(later)}")
           == proposed("{command} in --until now")
       }
+    }
+  })
+}
+
+test "with bare dates, no row that comes later in the day takes a proposal back" (seed: u64)
+    with scenarios {
+  with_tool(() => {
+    var rng = random.new(seed)
+    for _ in 0..10 {
+      // The silences may end at any hour, and needn't come last.
+      (first, second) = (1 + rng.below(48), 1 + rng.below(48))
+      rest = ["", "then no fixed for {second}h", "then fixed", "unless fixed"][rng.below(4)]
+      steps = "warning then no report for {first}h {rest}"
+      write_file("rules", "events report, warning, fixed rule r: {steps} propose closure")
+
+      day = model.today - rng.below(2)
+      date = expected.time_of(day)[..10]
+      var rows = "time,account,kind\n"
+      for account in 0..12 {
+        rows.add("{expected.time_of(day - account % 4)[..10]},{account},warning\n")
+        if account >= 4 {
+          rows.add("{expected.time_of(day - account / 8)[..10]},{account},fixed\n")
+        }
+      }
+
+      until = if day == model.today { "now" } else { "{date}T{rng.below(24).zero_pad(2)}:00:00Z" }
+      write_file("in", rows)
+      before = proposed("rules in --until {until}")
+      for account in 0..12 {
+        rows.add("{date},{account},report\n{date},{account},fixed\n")
+      }
+
+      write_file("in", rows)
+      after = proposed("rules in --until {until}")
+      expect before.all(line => after.has(line))
     }
   })
 }

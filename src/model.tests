@@ -45,7 +45,13 @@ pub data Rule {
 }
 
 // All that a replay is given.
-pub data Case { rules: List<Rule>, rows: List<Row>, until: Int, has_bare_dates: Bool }
+pub data Case {
+  rules: List<Rule>,
+  rows: List<Row>,
+  until: Int,
+  has_bare_until: Bool,
+  has_bare_dates: Bool,
+}
 
 // A simulated machine's clock starts at 09:00 on 2027-03-01, which is this day of a case.
 pub const today = 14
@@ -360,6 +366,12 @@ pub fn Case.matched(self) -> List<Proposed> {
   proposed.sorted_by(each => each.day)
 }
 
+pub fn Case.is_forecast(self, proposed: Proposed) -> Bool {
+  ends_in_silence = @rule_named(proposed.rule).steps.last()?.silence is not none
+  is_day_running = proposed.day == today or (proposed.day == @until and not @has_bare_until)
+  proposed.day > today or (@has_bare_dates and ends_in_silence and is_day_running)
+}
+
 pub data Task {
   account: Text,
   action: Text,
@@ -370,7 +382,7 @@ pub data Task {
 }
 
 pub fn Case.tasks(self) -> List<Task> {
-  open = @proposals().filter(each => each.settled is none)
+  open = @proposals().filter(each => each.settled is none and not @is_forecast(each))
   var tasks = List<Task>()
   for account in accounts {
     for action in actions {
