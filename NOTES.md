@@ -7,7 +7,8 @@ There are none.
 1. A duplicate report never counts twice toward a threshold.
 2. A pattern that requires silence fires only after the whole period has passed, with nothing in it
    that breaks the silence, and no skipped row that may, apart from a blank row or a footer. Nothing
-   that's dated after the present is proposed.
+   that's dated after the present is proposed. With bare dates, nor is a silence that a later row of
+   its last day could still break: today, or the day of an `--until` that has a time of day.
 3. Events used up by one match never trigger the same rule again.
 4. Events from different accounts never combine.
 5. The events printed with a proposal justify it: they meet every step of its rule, in order and
@@ -24,7 +25,7 @@ There are none.
    Skipped rows don't count for that.
 10. With bare dates, a new id is never a duplicate, and a repeated id never counts twice.
 11. No rule that could fire is refused as impossible, unless it has a `where` that nothing can meet.
-12. Every open proposal is counted in exactly one task, and no settled one is in any.
+12. Every open proposal is counted in exactly one task, and no settled one or forecast is in any.
 13. A proposal is settled only by an event of its own account that its rule allows, and always when
     there is one.
 14. `done by`, `dropped by` and `due in` never change what's proposed or pending.
@@ -51,6 +52,10 @@ There are none.
 - Without `--until`, a row that's at most 24 hours ahead refuses the file even with `--skip-bad`,
   since it isn't a bad row. How far ahead a bare date is counts from the start of its day, and so
   does a bare `--until`.
+- An `--until` at midnight, such as `2026-11-15T00:00:00Z`, has a time of day, so with bare dates
+  that day isn't over. A match that's a forecast for that reason still uses up its events, so
+  `--pending` doesn't list it. The summary only mentions forecasts if there's one, or the end is in
+  the future.
 - A proposal isn't an event. A rule that waits for a warning needs the row that says that staff sent
   one.
 - Accounts and ids are compared exactly. Kinds, keywords, column names and sources ignore case. A

@@ -33,7 +33,7 @@ it prints
 
 | Option | What it does |
 |-|-|
-| `--until TIME` | Replays up to and including this time, or `now`. Without it, the replay ends at the last event. Only go past that if the file is complete up to then. A match that ends in the future is printed with `forecast` in place of `propose`. |
+| `--until TIME` | Replays up to and including this time, or `now`. Without it, the replay ends at the last event. Only go past that if the file is complete up to then. A match that ends in the future is printed with `forecast` in place of `propose`, and so may one with [bare dates](#events). |
 | `--todo` | Prints tasks in place of the proposals. Each rule needs a `done by`, and `--until` can't be in the future. |
 | `--pending` | Also shows each rule's furthest open partial match for each account, and what it still needs. Of those that need the fewest events, it's the one with the latest deadline that isn't still in a grace period, or else the one whose grace ends first. |
 | `--duplicates` | Also lists the events that were left out as duplicates. |
@@ -104,7 +104,10 @@ source. So if two reporters' numbers can collide, put the reporter's name in the
   the first of those with an id, if there is one.
 
 Bare dates have their limits: a complaint that's logged under two ids counts twice, and a silence is
-measured between the starts of days.
+measured between the starts of days. A later row could still break a silence on its last day. So a
+match that ends in a silence is only a forecast, and in no task, if that silence ends today, or on
+the day of an `--until` that has a time of day. Days are in UTC, and the summary counts these
+forecasts. A past day that's given as a bare `--until`, or is the last event's, is taken as over.
 
 ### Bad rows
 A row is bad if:
@@ -243,8 +246,8 @@ Settling and tasks:
   if there is one. If that event could make it either done or dropped, it's done.
 - `done by`, `dropped by` and `due in` have no part in what meets a rule, or in which partial
   matches are open.
-- With `--todo`, every open proposal that isn't withheld is counted once, in the one task for its
-  account and action. No task has a settled proposal or a forecast.
+- With `--todo`, every open proposal that isn't withheld or a forecast is counted once, in the one
+  task for its account and action. No task has a settled proposal or a forecast.
 - A task's "since" and "due" are the earliest of its proposals', and it's overdue just if one of
   them is. Tasks are in order of due time, with those that have none last.
 

@@ -160,7 +160,7 @@ pub fn find(file: EventFile, patterns: Patterns) -> List<Doubt> {
   claim miss_no_repair(result, file, patterns)
 
   if file.skipped.is_empty() { return [] }
-  has_bare_dates = file.events.any(event => event.has_bare_date)
+  has_bare_dates = file.has_bare_dates()
   sent = first_sendings(file)
   var doubts = List<Doubt>()
   for at, row in file.skipped {

@@ -234,6 +234,8 @@ pub fn EventFile.skip_undeclared(edit self, declared: [Text]) {
   @skipped.sort_by_int(row => row.line)
 }
 
+pub fn EventFile.has_bare_dates(self) -> Bool { @events.any(event => event.has_bare_date) }
+
 pub fn EventFile.check_forms(self) {
   claim succeeds == have_one_form(@events)
 

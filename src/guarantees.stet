@@ -11,7 +11,7 @@ import ./matches {
   next_free, start_time,
 }
 import ./parser { Patterns }
-import ./proposals { Findings, Need, Proposal, Watch }
+import ./proposals { Findings, Need, Present, Proposal, Watch }
 import ./rules { Rule, Threshold }
 import ./todo { Task, are_tasks_of }
 import ./withholding { is_in_doubt }
@@ -335,10 +335,16 @@ pub proof fn follow_up_changes_no_match(a: Rule, b: Rule, history: History) {
   claim every pending: Pending { is_open(a, history, pending) == is_open(b, history, pending) }
 }
 
-// No work is lost, none is listed twice, and none is listed once it's settled.
-pub proof fn each_open_proposal_is_in_one_task(tasks: [Task], proposals: [Proposal], at: Size) {
-  require are_tasks_of(tasks, proposals) and at < proposals.size
-  claim (any task in tasks { task.open.has(at) }) == (proposals[at].settlement is none)
+// No work is lost, none is listed twice, and none is listed once it's settled or before it's sure.
+pub proof fn each_open_proposal_is_in_one_task(
+  tasks: [Task],
+  proposals: [Proposal],
+  present: Present,
+  at: Size,
+) {
+  require are_tasks_of(tasks, proposals, present) and at < proposals.size
+  claim (any task in tasks { task.open.has(at) })
+    == (proposals[at].settlement is none and not proposals[at].is_forecast(present))
   claim every i, a in tasks {
     every j, b in tasks {
       every m, first in a.open {
@@ -349,8 +355,13 @@ pub proof fn each_open_proposal_is_in_one_task(tasks: [Task], proposals: [Propos
 }
 
 // A task is overdue just when the time allowed for one of its proposals has run out.
-pub proof fn no_late_work_looks_on_time(task: Task, proposals: [Proposal], end: Moment) {
-  require task.sums_up(proposals, proposals.size)
+pub proof fn no_late_work_looks_on_time(
+  task: Task,
+  proposals: [Proposal],
+  present: Present,
+  end: Moment,
+) {
+  require task.sums_up(proposals, present, proposals.size)
   claim task.is_overdue(end) == any at in task.open {
     proposals[at].rule.follow_up.due_in is some(period) and proposals[at].time() + period < end
   }

@@ -4,7 +4,7 @@ import ./events { Event }
 import ./history { Duplicate, History }
 import ./matches { Match }
 import ./moments
-import ./proposals { Proposal, Watch }
+import ./proposals { Present, Proposal, Watch }
 import ./rules { Action, Rule }
 import ./todo { Task }
 
@@ -43,7 +43,7 @@ data CitedEvent {
   details: Map<Text, Text>,
 }
 
-pub fn proposal(proposed: Proposal, detail_columns: [Text], now: Moment) -> Text {
+pub fn proposal(proposed: Proposal, detail_columns: [Text], present: Present) -> Text {
   var line = ProposalLine {
     time: moments.format(proposed.time()),
     account: proposed.history.account,
@@ -61,7 +61,7 @@ pub fn proposal(proposed: Proposal, detail_columns: [Text], now: Moment) -> Text
     }
   }
 
-  encode(if proposed.is_forecast(now) { :forecast(line) } else { :proposal(line) })
+  encode(if proposed.is_forecast(present) { :forecast(line) } else { :proposal(line) })
 }
 
 pub fn task(to_do: Task, end: Moment) -> Text {

@@ -1,13 +1,14 @@
 import cli
 import io
 import system
+import time
 import ./doubts
 import ./events
 import ./history
 import ./json_report
 import ./moments
 import ./parser
-import ./proposals
+import ./proposals { Present }
 import ./rules { Rule }
 import ./text_report
 import ./todo
@@ -30,12 +31,21 @@ Options is cli.Cli {
   patterns as "PATTERNS", events as "EVENTS", until as "--until TIME"
 }
 
-type End = now | at(Moment)
+type End = now | on(time.Date) | at(Moment)
+
+fn End.moment(self, now: Moment) -> Moment {
+  match self {
+    :now => now
+    :on(date) => date.start_of_day()
+    :at(moment) => moment
+  }
+}
 
 End is Shown {
   fn text(self) -> Text {
     match self {
       :now => "now"
+      :on(date) => "{date}"
       :at(moment) => moments.format(moment)
     }
   }
@@ -45,7 +55,8 @@ End is FromText {
   misfit = "must be now, a date such as 2027-01-31, or a time such as 2027-01-31T09:30:00Z"
 
   fn read(text: Str) -> End? {
-    if text == "now" { :now } else { :at(try moments.parse(text)) }
+    if text == "now" { return :now }
+    if time.Date.parse(text) is some(date) { :on(date) } else { :at(try moments.parse(text)) }
   }
 }
 
@@ -66,7 +77,7 @@ fn name_of(file: cli.FileOrDash) -> Str {
 // A row that's dated later than this is taken to be mistyped. It mustn't just be left out, like one
 // after the end, or a report with the wrong year would pass for silence.
 fn latest_good_time(asked: End?, now: Moment) -> Moment {
-  if asked is some(:at(moment)) { max(moment, now) + 24h } else { now + 24h }
+  max((asked else :now).moment(now), now) + 24h
 }
 
 fn read_text(file: cli.FileOrDash) -> Text {
@@ -129,26 +140,38 @@ fn end_of_replay(asked: End?, file: events.EventFile, now: Moment) -> Moment? {
   }
 
   claim if asked is some(end) {
-    succeeds and result == if end is :at(moment) { moment } else { now }
+    succeeds
+      and result == match end {
+        :now => now
+        :on(date) => date.start_of_day()
+        :at(moment) => moment
+      }
   }
 
-  match asked {
-    some(:now) => now
-    some(:at(moment)) => moment
-    none => file.last_time(now)
+  if asked is some(end) { end.moment(now) } else { file.last_time(now) }
+}
+
+// A past day is taken as over, unless the replay was asked to stop partway through it.
+fn present_for(file: events.EventFile, asked: End?, now: Moment) -> Present {
+  var present = Present { now, open_days: [] }
+  if file.has_bare_dates() {
+    present.open_days.push(time.date(now))
+    if asked is some(:at(moment)) { present.open_days.push(time.date(moment)) }
   }
+
+  present
 }
 
 fn proposal_text(
   proposal: proposals.Proposal,
   columns: [Text],
-  now: Moment,
+  present: Present,
   options: Options,
 ) -> Text {
   if options.json {
-    json_report.proposal(proposal, columns, now)
+    json_report.proposal(proposal, columns, present)
   } else {
-    text_report.proposal(proposal, columns, now)
+    text_report.proposal(proposal, columns, present)
   }
 }
 
@@ -160,7 +183,7 @@ fn print(
   histories: [history.History],
   columns: [Text],
   end: Moment,
-  now: Moment,
+  present: Present,
   options: Options,
 ) {
   io.with_stdout(add => {
@@ -168,11 +191,11 @@ fn print(
       for task in listed {
         add(if options.json { json_report.task(task, end) } else { text_report.task(task, end) })
         for at in task.latest(findings.proposals, rules) {
-          add(proposal_text(findings.proposals[at], columns, now, options))
+          add(proposal_text(findings.proposals[at], columns, present, options))
         }
       }
     } else {
-      for each in findings.proposals { add(proposal_text(each, columns, now, options)) }
+      for each in findings.proposals { add(proposal_text(each, columns, present, options)) }
     }
 
     if options.pending {
@@ -211,7 +234,7 @@ fn run(options: Options) {
       and last end_of_replay(asked, ended, assumed) returned some(end)
       and last Clock.now() returned clock
       and assumed == clock
-      and present == clock
+      and present.now == clock
       and asked == options.until
       and (if options.skip_bad {
         ended.is_sifted_from(given, patterns.kinds)
@@ -233,9 +256,9 @@ fn run(options: Options) {
       and until == end
       and (tasks is not none) == options.todo
       and if tasks is some(listed) {
-        todo.are_tasks_of(listed, findings.proposals)
+        todo.are_tasks_of(listed, findings.proposals, present)
           and todo.are_in_due_order(listed)
-          and end <= present
+          and end <= clock
       }
   }
 
@@ -263,16 +286,17 @@ fn run(options: Options) {
   until = end_of_replay(options.until, file, now) catch row { fail bad_row(options.events, row) }
   end = until else return io.print_error("There are no events to replay.")
   if options.todo and end > now { fail FutureTodo {} }
+  present = present_for(file, options.until, now)
   doubted = DoubtIndex.of(doubts.find(file, patterns))
   histories = history.by_account(take file.events, end)
   var findings = proposals.replay(patterns.rules, histories)
   withheld = name_withheld(findings, doubted, options.pending)
   doubted.withhold(edit findings)
-  tasks = if options.todo { todo.gather(findings.proposals) } else { none }
-  print(findings, tasks, patterns.rules, histories, file.columns.details, end, now, options)
+  tasks = if options.todo { todo.gather(findings.proposals, present) } else { none }
+  print(findings, tasks, patterns.rules, histories, file.columns.details, end, present, options)
   skipped = if options.skip_bad { file.skipped.size } else { none }
   io.print_error(
-    text_report.summary(histories, skipped, end, findings.proposals, tasks, withheld, now)
+    text_report.summary(histories, skipped, end, findings.proposals, tasks, withheld, present)
   )
   if end > now {
     io.print_error("That time is still to come, so whatever is dated after now is only a forecast.")

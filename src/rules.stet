@@ -102,6 +102,8 @@ pub data Rule {
   follow_up: FollowUp = FollowUp {},
 } where steps.size > 0 and steps[0].can_be_first()
 
+pub fn Rule.ends_in_silence(self) -> Bool { @steps[@steps.size - 1].demand is :silence(_) }
+
 pub fn Rule.is_canceled_by(self, event: Event) -> Bool {
   @unless.any(filter => filter.matches(event))
 }

@@ -5,14 +5,14 @@ import ./events { Event }
 import ./history { Duplicate, History }
 import ./matches { Match }
 import ./moments
-import ./proposals { Proposal, Watch }
+import ./proposals { Present, Proposal, Watch }
 import ./rules { Rule }
 import ./todo { Task }
 
-pub fn proposal(proposed: Proposal, detail_columns: [Text], now: Moment) -> Text {
+pub fn proposal(proposed: Proposal, detail_columns: [Text], present: Present) -> Text {
   rule = proposed.rule
   var text = "{moments.format(proposed.time())} {quoted(proposed.history.account)}: "
-  verb = if proposed.is_forecast(now) { "forecast" } else { "propose" }
+  verb = if proposed.is_forecast(present) { "forecast" } else { "propose" }
   text.add("{verb} {rule.action.name} (rule {rule.name})\n")
   if rule.note is some(note) { text.add("  note: {printf.replace_control_chars(note)}\n") }
   text.add(stages(rule, proposed.history, proposed.evidence, detail_columns))
@@ -70,7 +70,7 @@ pub fn summary(
   found: [Proposal],
   tasks: List<Task>?,
   withheld_count: Int,
-  now: Moment,
+  present: Present,
 ) -> Text {
   events = histories.sum(each => each.events.size).with_noun("event", "events")
   accounts = histories.size.with_noun("account", "accounts")
@@ -79,9 +79,9 @@ pub fn summary(
     left_out.add(" and {rows.with_noun("skipped row", "skipped rows")}")
   }
 
-  forecasts = found.count(each => each.is_forecast(now))
+  forecasts = found.count(each => each.is_forecast(present))
   var proposed = (found.size - forecasts).with_noun("proposal", "proposals")
-  if until > now {
+  if until > present.now or forecasts > 0 {
     proposed.add(" and {forecasts.with_noun("forecast", "forecasts")}")
   }
 

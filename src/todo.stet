@@ -1,13 +1,17 @@
 // Gathers the open proposals into tasks. A task refers to proposals by their position in the
 // replay's list of them, which is in order of time.
-import ./proposals { Proposal }
+import ./proposals { Present, Proposal }
 import ./rules { Action, Rule }
 
-// All of one account's open proposals of one action.
+// All of one account's open proposals of one action, apart from forecasts.
 pub data Task { account: Text, action: Action, open: List<Size>, since: Moment, due: Moment? }
 
-spec fn Task.is_for(self, proposal: Proposal) -> Bool {
-  proposal.settlement is none
+spec fn is_to_do(proposal: Proposal, present: Present) -> Bool {
+  proposal.settlement is none and not proposal.is_forecast(present)
+}
+
+spec fn Task.is_for(self, proposal: Proposal, present: Present) -> Bool {
+  is_to_do(proposal, present)
     and proposal.history.account == @account
     and proposal.rule.action == @action
 }
@@ -17,10 +21,10 @@ spec fn is_due_at(proposal: Proposal, time: Moment) -> Bool {
 }
 
 // Of the first `count` proposals, the task has each of its own once, and their earliest times.
-pub spec fn Task.sums_up(self, proposals: [Proposal], count: Int) -> Bool {
+pub spec fn Task.sums_up(self, proposals: [Proposal], present: Present, count: Int) -> Bool {
   count <= proposals.size
-    and (every at in @open { at < count and @is_for(proposals[at]) })
-    and (every at in 0..count { not @is_for(proposals[at]) or @open.has(at) })
+    and (every at in @open { at < count and @is_for(proposals[at], present) })
+    and (every at in 0..count { not @is_for(proposals[at], present) or @open.has(at) })
     and (every j in 0..@open.size {
       every i in 0..j { @open[i] < @open[j] }
     })
@@ -38,13 +42,13 @@ pub spec fn Task.sums_up(self, proposals: [Proposal], count: Int) -> Bool {
 
 spec fn are_apart(a: Task, b: Task) -> Bool { a.account != b.account or a.action != b.action }
 
-pub spec fn are_tasks_of(tasks: [Task], proposals: [Proposal]) -> Bool {
-  (every task in tasks { task.sums_up(proposals, proposals.size) })
+pub spec fn are_tasks_of(tasks: [Task], proposals: [Proposal], present: Present) -> Bool {
+  (every task in tasks { task.sums_up(proposals, present, proposals.size) })
     and (every j in 0..tasks.size {
       every i in 0..j { are_apart(tasks[i], tasks[j]) }
     })
     and every proposal in proposals {
-      proposal.settlement is not none or any task in tasks { task.is_for(proposal) }
+      not is_to_do(proposal, present) or any task in tasks { task.is_for(proposal, present) }
     }
 }
 
@@ -62,25 +66,25 @@ pub fn Task.latest(self, proposals: [Proposal], rules: [Rule]) -> List<Size> {
 }
 
 // Returns the tasks with the most urgent first.
-pub fn gather(proposals: [Proposal]) -> List<Task> {
+pub fn gather(proposals: [Proposal], present: Present) -> List<Task> {
   proved require every j in 0..proposals.size {
     every i in 0..j { proposals[i].time() <= proposals[j].time() }
   }
 
-  claim are_tasks_of(result, proposals) and are_in_due_order(result)
+  claim are_tasks_of(result, proposals, present) and are_in_due_order(result)
 
   var by_key = Map<(Text, Action), Task>()
   for at, proposal in proposals {
     invariant every key, task in by_key {
-      key == (task.account, task.action) and task.sums_up(proposals, at)
+      key == (task.account, task.action) and task.sums_up(proposals, present, at)
     }
 
     invariant every i in 0..at {
-      proposals[i].settlement is not none
+      not is_to_do(proposals[i], present)
         or by_key.has((proposals[i].history.account, proposals[i].rule.action))
     }
 
-    if proposal.settlement is not none { continue }
+    if proposal.settlement is not none or proposal.is_forecast(present) { continue }
     (account, action) = (proposal.history.account, proposal.rule.action)
     edit task = by_key.get_or_insert_by((account, action), () => Task {
       account,
@@ -96,7 +100,7 @@ pub fn gather(proposals: [Proposal]) -> List<Task> {
 
   var tasks = by_key.values()
   spec unsorted = tasks
-  prove are_tasks_of(unsorted, proposals)
+  prove are_tasks_of(unsorted, proposals, present)
   tasks.sort_by(
     task => (
       task.due is none,
