@@ -230,6 +230,9 @@ Proposals:
 - A silence is only met once its whole period has passed, with no event in it that it rules out,
   apart from duplicates. An event at the same time as the one that starts the silence is only in it
   if it's later in the file.
+- A match is a forecast just if it ends after the present, or, with bare dates, ends in a silence
+  whose last day is today or that of an `--until` with a time of day. That no later row of that day
+  can break a silence earlier in a proposal is only tested.
 - No event is in two proposals of one rule, and each starts after all that the one before used up.
 - Nothing is missed or late. Whenever an account's events meet a rule, that's proposed, unless a
   proposal of that rule has used up some of them by then.
@@ -277,7 +280,8 @@ These are only tested:
 - That a proposal cites the latest events that would do, and the order of those with the same time.
 - Which partial match is pending if several have met as many steps, which includes choosing the
   latest deadline, and the order of the list.
-- What `--duplicates` lists, and all printing, which includes calling a future match a forecast.
+- What `--duplicates` lists, and all printing, which includes the word `forecast` and the
+  summary's counts.
 
 Beside hand-written cases, the tests run random files of several rules through the whole command,
 and compare its text and JSON with a search of every combination of events (src/model.tests). They

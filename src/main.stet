@@ -162,6 +162,19 @@ fn present_for(file: events.EventFile, asked: End?, now: Moment) -> Present {
   present
 }
 
+// Returns whether more rows could still come with the date on which the match's final silence ends.
+spec fn could_still_break(
+  proposal: proposals.Proposal,
+  file: events.EventFile,
+  asked: End?,
+  now: Moment,
+) -> Bool {
+  day = time.date(proposal.time())
+  (any event in file.events { event.has_bare_date })
+    and proposal.rule.steps[proposal.rule.steps.size - 1].demand is :silence(_)
+    and (day == time.date(now) or (asked is some(:at(moment)) and day == time.date(moment)))
+}
+
 fn proposal_text(
   proposal: proposals.Proposal,
   columns: [Text],
@@ -252,6 +265,10 @@ fn run(options: Options) {
       and whole.are_of(patterns.rules, histories)
       and withholding.is_rest_of(findings, whole, doubted)
       and findings.are_in_time_order()
+      and (every each in findings.proposals {
+        each.is_forecast(present)
+          == (each.time() > clock or could_still_break(each, ended, asked, clock))
+      })
       and rules == patterns.rules
       and until == end
       and (tasks is not none) == options.todo
