@@ -1291,6 +1291,42 @@ test "a skipped row only withholds a silence that its readable cells let it brea
   })
 }
 
+test "a closure is withheld if a skipped report may cancel it during its silence" with scenarios {
+  with_tool(() => {
+    rules = """
+      events report, warning, fixed
+      rule quiet: warning then no fixed for 14d unless report propose closure
+      """
+    rows = """
+      2026-03-01T09:00:00Z,a,warning,,desk
+      05/03/2026,a,report,r1,x
+      2026-03-02T09:00:00Z,b,warning,,desk
+      2026-03-05T09:00:00Z,c,warning,,desk
+      2026-03-18T09:00:00Z,,report,r2,x
+      """
+    result = run_on(rules, "--skip-bad --until 2026-03-20", rows)
+    expect headlines(result) == ["2026-03-16T09:00:00Z b: propose closure (rule quiet)"]
+    expect result.stderr.contains("withheld closure for a (rule quiet)")
+    expect result.stderr.contains("withheld closure for c (rule quiet)")
+
+    pending = run_on(rules, "--skip-bad --until 2026-03-10 --pending", rows)
+    expect pending.stderr.contains("withheld pending closure for a (rule quiet)")
+    expect pending.stderr.ends_with(", 1 withheld.\n")
+  })
+}
+
+test "a skipped row that may be an unless event withholds nothing outside a silence"
+    with scenarios {
+  with_tool(() => {
+    rows = "2026-03-01,a,warning,,desk\n2026-03-05,a,fixed,,desk"
+    expect not is_withheld("warning then fixed unless report", "{rows}\nsoon,a,report,r1,x")
+
+    (date, is_inside) = each(("03", false), ("05", true), ("07", true), ("08", false))
+    steps = "warning then fixed then no warning for 2d unless report"
+    expect is_withheld(steps, "{rows}\n2026-03-{date},,report,r1,x") == is_inside
+  })
+}
+
 test "the file's order says whether a skipped row at a silence's start is in it" with scenarios {
   with_tool(() => {
     (warning, row) = ("2026-03-01,a,warning,,desk", "2026-03-01,a,reprot,r1,x")
