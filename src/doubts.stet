@@ -116,7 +116,7 @@ spec fn cover(
   0 <= step < rule.steps.size and every event: Event {
     if is_new_repair(event, row, file, declared)
         and rule.steps[step].demand is :silence(_)
-        and rule.steps[step].filter.matches(event) {
+        and (rule.steps[step].filter.matches(event) or rule.is_canceled_by(event)) {
       any doubt in doubts {
         doubt.target.rule == rule.name
           and doubt.target.step == step
@@ -127,7 +127,8 @@ spec fn cover(
   }
 }
 
-// However a skipped row is repaired, a doubt has its place, for each silence that it could break.
+// However a skipped row is repaired, a doubt has its place, for each silence that it could break or
+// cancel.
 pub spec fn miss_no_repair(doubts: [Doubt], file: EventFile, patterns: Patterns) -> Bool {
   cover_rows(doubts, file.skipped, file, patterns)
 }

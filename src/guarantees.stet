@@ -225,7 +225,8 @@ pub proof fn only_duplicates_fall_in_a_silence(
   }
 }
 
-// Nor is one proposed over a new report whose row was skipped, however that row is repaired.
+// Nor is one proposed over a new report whose row was skipped, however that row is repaired, and
+// whether the rule names it in the silence or in an `unless`.
 pub proof fn no_skipped_report_falls_in_a_silence(
   proposal: Proposal,
   index: Size,
@@ -241,7 +242,7 @@ pub proof fn no_skipped_report_falls_in_a_silence(
   require event.account == proposal.history.account and 0 < index < proposal.rule.steps.size
   claim if proposal.rule.steps[index].demand is :silence(period) {
     not (0s < event.time - proposal.evidence.stages[index - 1].end <= period
-      and proposal.rule.steps[index].filter.matches(event))
+      and (proposal.rule.steps[index].filter.matches(event) or proposal.rule.is_canceled_by(event)))
   }
 }
 

@@ -325,13 +325,16 @@ fn Case.repairs(self, account: Str, filter: Filter) -> List<(Int, Int)> {
   places
 }
 
-// Returns whether some repair would fall in a silence that these steps have met, or come to next.
+// Returns whether some repair would break or cancel a silence that these steps have met, or come to
+// next.
 pub fn Case.withholds(self, account: Str, rule: Str, lines: [List<Int>]) -> Bool {
   var start = (0, 0)
   for index, step in @rule_named(rule).steps.first_items(lines.size + 1) {
     if step.silence is some(days) {
       end = (start.0 + 2 * days, Int.max_value())
-      if @repairs(account, step.filter).any(place => start < place <= end) { return true }
+      places =
+        ([step.filter] + @rule_named(rule).unless).flat_map(filter => @repairs(account, filter))
+      if places.any(place => start < place <= end) { return true }
       start = end
     } else if index < lines.size {
       for line in lines[index] { start = @rows[line - 2].place() }
