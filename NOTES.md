@@ -6,8 +6,8 @@ There are none.
 ## Rules that always hold
 1. A duplicate report never counts twice toward a threshold.
 2. A pattern that requires silence fires only after the whole period has passed, with nothing in it
-   that breaks the silence, and no skipped row that may, apart from a blank row or a footer. Nothing
-   that's dated after the present is proposed. With bare dates, nor is a silence that a later row of
+   that breaks the silence, and no skipped row that may break it or be an `unless` event in it, apart
+   from a blank row or a footer. Nothing that's dated after the present is proposed. With bare dates, nor is a silence that a later row of
    its last day could still break: today, or the day of an `--until` that has a time of day.
 3. Events used up by one match never trigger the same rule again.
 4. Events from different accounts never combine.
@@ -72,7 +72,7 @@ There are none.
 - "There are no events to replay." has no count of skipped rows.
 - A withheld proposal still uses up its events, and is withheld even if it's settled. The summary
   counts it as withheld, and not as a proposal. Its line doesn't say which row is the cause, since a
-  row is only named once.
+  row is only named once, and says "may break the silence" for a possible `unless` event too.
 - A pending match is only named and counted as withheld with `--pending`.
 - One row with no account can hold back every account's silences around its time, or all of them if
   it has no good time either, unless it's blank or a footer. That includes escalations.

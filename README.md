@@ -120,16 +120,16 @@ the file's order, for the first of those mistakes, and the summary counts them:
 
     complaints: skipped events.csv:7: the account is blank
 
-A skipped row has no part in thresholds, duplicates, `unless`, settling, the end of the replay, or
-the checks for mixed dates and times and for the future. It doesn't change the exit code. Any other
-mistake is still refused, such as a broken quote or a row with the wrong number of cells.
+A skipped row cancels no match, and has no part in thresholds, duplicates, settling, the end of the
+replay, or the checks for mixed dates and times and for the future. It doesn't change the exit code.
+Any other mistake is still refused, such as a broken quote or a row with the wrong number of cells.
 
 Other mistyped dates can't be caught. A report that's dated 2025 for 2026, or has its day and month
 swapped and isn't that far ahead, is believed, and may pass for silence.
 
 A skipped report mustn't pass for silence. So a proposal, forecast or pending match is withheld
-if a skipped row may break a silence that it relies on. That's said after the skipped rows, and the
-summary ends with how many there are, as in `, 2 withheld.`
+if a skipped row may break a silence that it relies on, or may be one of its rule's `unless` events
+during that silence. That's said after the skipped rows, and the summary ends with how many there are, as in `, 2 withheld.`
 
     complaints: withheld closure for acct-42 (rule gone-quiet): a bad row may break the silence from 2026-11-05T12:00:00Z
 
@@ -140,6 +140,8 @@ kind. These withhold nothing:
 - A row that's wholly blank, or has only one cell filled, which isn't a good time, account or kind.
   So a footer such as `Total: 1,,,,,` is harmless, but so is a real report of which only the id or a
   garbled time is left. A footer with two cells filled withholds like any other bad row.
+- A row that could only be an `unless` event outside the rule's silences. So a rule with no silence
+  is never withheld, though a skipped `fixed` might have canceled it.
 - A row at a time when it would be a duplicate, after a good row with its account, kind and id.
 
 ## Patterns
@@ -258,7 +260,7 @@ With `--skip-bad`:
 - A row that was read as an event is skipped just if its kind isn't declared, and is then left out
   of the replay. Each skipped row is on the list to be named once, in the file's order.
 - A proposal is withheld, and is in no task, if correcting a skipped row's bad cells could make that
-  row break its silence. The row's other cells are believed, even if they're wrong. This is only
+  row break its silence, or match an `unless` during it. The row's other cells are believed, even if they're wrong. This is only
   tested for a row that shares an id with a good row, has the very time at which the silence starts,
   or has a bare date among times of day or the reverse. Blank rows and footers, as
   described above, are left out, and telling which those are is only tested.

@@ -1,9 +1,9 @@
 // A skipped report would look like silence. This works out which silences each skipped row may have
-// broken, by believing the cells that can be read, and letting the others be anything.
+// broken or canceled, by believing the cells that can be read, and letting the others be anything.
 import time
 import ./events { Event, EventFile, SkippedRow }
 import ./parser { Patterns }
-import ./rules { Filter, Rule }
+import ./rules { Filter, Rule, Step }
 
 // Where something comes in a replay: its time in microseconds, and then its line.
 pub type Place = (Int, Int)
@@ -71,6 +71,17 @@ fn possible_kinds(row: SkippedRow, filter: Filter, declared: [Text]) -> List<Tex
   }
 
   filter.kinds.filter(kind => kind == row.kind or not declared.has(row.kind))
+}
+
+// Returns the kinds with which the row would break this step's silence, or cancel the rule.
+fn harmful_kinds(row: SkippedRow, rule: Rule, step: Step, declared: [Text]) -> List<Text> {
+  claim every filter in [step.filter] + rule.unless {
+    every kind in possible_kinds(row, filter, declared) { result.has(kind) }
+  }
+
+  var kinds = possible_kinds(row, step.filter, declared)
+  for filter in rule.unless { kinds.append(possible_kinds(row, filter, declared)) }
+  kinds
 }
 
 // The row could be repaired to this event, in the same form as the good rows, and none of those
@@ -178,7 +189,7 @@ pub fn find(file: EventFile, patterns: Patterns) -> List<Doubt> {
 
         if step.demand is not :silence(_) { continue }
         target = Target { rule: rule.name, step: index, account: row.account }
-        added = possible_kinds(row, step.filter, patterns.kinds)
+        added = harmful_kinds(row, rule, step, patterns.kinds)
           .filter_map(kind => span_as(row, kind, sent, has_bare_dates))
           .map(span => Doubt { target, span })
         prove cover(added, rule, index, row, file, patterns.kinds)
