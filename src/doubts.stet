@@ -189,11 +189,13 @@ pub fn find(file: EventFile, patterns: Patterns) -> List<Doubt> {
 
         if step.demand is not :silence(_) { continue }
         target = Target { rule: rule.name, step: index, account: row.account }
-        added = harmful_kinds(row, rule, step, patterns.kinds)
+        spans = harmful_kinds(row, rule, step, patterns.kinds)
           .filter_map(kind => span_as(row, kind, sent, has_bare_dates))
-          .map(span => Doubt { target, span })
-        prove cover(added, rule, index, row, file, patterns.kinds)
-        doubts.append(added)
+
+        // A row's spans all start together, so the longest has the others in it.
+        span = spans.max_by(each => each.latest) else continue
+        prove cover([Doubt { target, span }], rule, index, row, file, patterns.kinds)
+        doubts.push(Doubt { target, span })
       }
     }
   }
