@@ -99,3 +99,17 @@ expect_count 150000 '^complaints: skipped garbled:'
 expect_count 50000 '^complaints: withheld closure'
 expect_count 50000 '[02468]: propose closure'
 expect_count 1 '150,000 skipped rows: 50,000 proposals, 50,000 withheld\.$'
+
+# It's the same if those reports have a mistyped year, and would cancel the rule.
+sed 's/^soon,/9020-01-05T00:00:00Z,/' garbled > mistyped
+cat > rules <<'END'
+events report, warning, fixed
+rule quiet: warning then no fixed for 14d unless report propose closure done by fixed
+END
+"$PROGRAM" rules mistyped --skip-bad --until 2020-02-01 > out 2>&1
+expect_count 50000 '^complaints: skipped mistyped:.* is in the future'
+expect_count 1 '150,000 skipped rows: 50,000 proposals, 50,000 withheld\.$'
+
+# With bare dates, none of the first file's closures is a task until its last day is over.
+"$PROGRAM" rules many --todo --until 2020-01-18T08:00:00Z > out 2>&1
+expect_count 1 ': 0 proposals and 50,000 forecasts, 0 tasks'
