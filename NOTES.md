@@ -1,14 +1,19 @@
 # Notes
 
 ## Open questions
-There are none.
+- Should the example's `gone-quiet` also wait 14 days from a later `fixed`? Only a warning and an
+  escalation were asked for, so a warning on the 1st and a fix on the 14th give a closure on the
+  15th. Since an escalation starts the wait, one with no warning before it leads to a closure too.
+- Should a late warning drop the example's phishing escalation? It doesn't, so one that's sent after
+  the 24 hours leaves "Nobody has acted on this yet" on the list.
 
 ## Rules that always hold
 1. A duplicate report never counts twice toward a threshold.
 2. A pattern that requires silence fires only after the whole period has passed, with nothing in it
-   that breaks the silence, and no skipped row that may break it or be an `unless` event in it, apart
-   from a blank row or a footer. Nothing that's dated after the present is proposed. With bare dates, nor is a silence that a later row of
-   its last day could still break: today, or the day of an `--until` that has a time of day.
+   that breaks the silence, and no skipped row that may break it or be an `unless` event in it,
+   apart from a blank row or a footer. Nothing that's dated after the present is proposed. With bare
+   dates, nothing is proposed on a silence whose last day isn't over, because it's today or the day
+   of an `--until` that has a time of day.
 3. Events used up by one match never trigger the same rule again.
 4. Events from different accounts never combine.
 5. The events printed with a proposal justify it: they meet every step of its rule, in order and
@@ -32,8 +37,8 @@ There are none.
 15. Every skipped row is named exactly once, and no good row is skipped.
 16. A skipped row never counts toward a threshold.
 17. `--skip-bad` doesn't change the standard output for a file that has no bad row.
-18. A row that's dated more than 24 hours after both the present and any `--until` has a bad time, so
-    it's never left out without being named.
+18. A row that's dated more than 24 hours after both the present and any `--until` has a bad time,
+    so it's never left out without being named.
 
 ## Other rules
 - An id names one complaint, and not a ticket that gathers several. It's unique across sources, so

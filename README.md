@@ -33,7 +33,7 @@ it prints
 
 | Option | What it does |
 |-|-|
-| `--until TIME` | Replays up to and including this time, or `now`. Without it, the replay ends at the last event. Only go past that if the file is complete up to then. A match that ends in the future is printed with `forecast` in place of `propose`, and so may one with [bare dates](#events). |
+| `--until TIME` | Replays up to and including this time, or `now`. Without it, the replay ends at the last event. Only go past that if the file is complete up to then. A match that ends in the future is printed with `forecast` in place of `propose`. With [bare dates](#events), so is one that ends in a silence whose last day isn't over. |
 | `--todo` | Prints tasks in place of the proposals. Each rule needs a `done by`, and `--until` can't be in the future. |
 | `--pending` | Also shows each rule's furthest open partial match for each account, and what it still needs. Of those that need the fewest events, it's the one with the latest deadline that isn't still in a grace period, or else the one whose grace ends first. |
 | `--duplicates` | Also lists the events that were left out as duplicates. |
@@ -111,7 +111,8 @@ forecasts. A past day that's given as a bare `--until`, or is the last event's, 
 
 ### Bad rows
 A row is bad if:
-- its time is blank, can't be read, or is more than 24 hours after both the present and any `--until`,
+- its time is blank, can't be read, or is more than 24 hours after both the present and any
+  `--until`,
 - its account is blank, or
 - its kind is blank or isn't declared.
 
@@ -127,16 +128,17 @@ Any other mistake is still refused, such as a broken quote or a row with the wro
 Other mistyped dates can't be caught. A report that's dated 2025 for 2026, or has its day and month
 swapped and isn't that far ahead, is believed, and may pass for silence.
 
-A skipped report mustn't pass for silence. So a proposal, forecast or pending match is withheld
-if a skipped row may break a silence that it relies on, or may be one of its rule's `unless` events
-during that silence. That's said after the skipped rows, and the summary ends with how many there are, as in `, 2 withheld.`
+A skipped report mustn't pass for silence. So a proposal, forecast or pending match is withheld if a
+skipped row may break a silence that it relies on, or may be one of its rule's `unless` events
+during that silence. The summary ends with how many there are, as in `, 2 withheld.`, and each is
+named after the skipped rows:
 
     complaints: withheld closure for acct-42 (rule gone-quiet): a bad row may break the silence from 2026-11-05T12:00:00Z
 
-The row's good cells are believed, and its bad ones could be anything. So one that's dated too far
-ahead could have had any time, one with no account could be anyone's, and one of an undeclared kind
-could be a misspelled report. To release what's withheld, repair the row, remove it, or declare its
-kind. These withhold nothing:
+The row's good cells are believed, and its bad ones could be anything. So one that's dated too
+far ahead could have had any time, one with no account could be anyone's, and one of an undeclared
+kind could be a misspelled report. To release what's withheld, repair the row, remove it, or
+declare its kind. These withhold nothing:
 - A row that's wholly blank, or has only one cell filled, which isn't a good time, account or kind.
   So a footer such as `Total: 1,,,,,` is harmless, but so is a real report of which only the id or a
   garbled time is left. A footer with two cells filled withholds like any other bad row.
@@ -260,10 +262,10 @@ With `--skip-bad`:
 - A row that was read as an event is skipped just if its kind isn't declared, and is then left out
   of the replay. Each skipped row is on the list to be named once, in the file's order.
 - A proposal is withheld, and is in no task, if correcting a skipped row's bad cells could make that
-  row break its silence, or match an `unless` during it. The row's other cells are believed, even if they're wrong. This is only
-  tested for a row that shares an id with a good row, has the very time at which the silence starts,
-  or has a bare date among times of day or the reverse. Blank rows and footers, as
-  described above, are left out, and telling which those are is only tested.
+  row break its silence, or match an `unless` during it. The row's other cells are believed, even if
+  they're wrong. This is only tested for a row that shares an id with a good row, has the very time
+  at which the silence starts, or has a bare date among times of day or the reverse. Blank rows and
+  footers, as described above, are left out, and telling which those are is only tested.
 - Nothing is withheld if no row is skipped.
 
 These are only tested:
@@ -273,7 +275,7 @@ These are only tested:
 - Which rows have a bad time, a blank account or a blank kind, and that each of those is skipped
   once. That `--skip-bad` doesn't change the standard output for a file with no bad row.
 - That no more is withheld than should be, which pending matches are withheld, and that all that's
-  withheld is named.
+  withheld is named and counted.
 - Which events a kind, a `where` and an `unless` pick out, which goes for `done by` and `dropped by`
   too. The proofs take that as the code has it.
 - That adding those lines or `due in` changes nothing else that's printed, such as the events cited.
@@ -282,6 +284,7 @@ These are only tested:
 - That a proposal cites the latest events that would do, and the order of those with the same time.
 - Which partial match is pending if several have met as many steps, which includes choosing the
   latest deadline, and the order of the list.
+- That the example's last two rules list just the work that's owed.
 - What `--duplicates` lists, and all printing, which includes the word `forecast` and the
   summary's counts.
 
@@ -302,4 +305,4 @@ proportion to a step's count, and so does the memory of each partial match that'
 300,000 reports about one account, `100 reports then report after 30d` took 0.3 GB, and a count of
 1,000 took 2.4 GB. With `--skip-bad`, each bad row costs time and memory for every silence that it
 might break. Two million rows, half of them of an undeclared kind, took 6 seconds and 1.3 GB with
-the example's rules, but 28 seconds and 9.4 GB with 30 rules that each had a silence.
+the example's rules, but 20 seconds and 6.5 GB with 30 rules that each had a silence.
