@@ -96,6 +96,7 @@ pub fn settle(rule: Rule, history: History, matches: [Match]) -> List<Settlement
 
     var settlement: Settlement? = none
     while position < history.events.size {
+      // So the event that's found is the first that can settle the match.
       invariant every at in 0..position { not can_settle(rule, history, found, at) }
 
       if outcome_of(rule, history, found, position) is some(outcome) {
