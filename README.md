@@ -77,6 +77,9 @@ and then warning, escalation, closure. `--pending` and `--duplicates` follow the
 counts the tasks and those overdue. In JSON, a task has `account`, `action`, `open`, `since`, any
 `due`, and `overdue`, and its proposals follow on their own lines.
 
+In the example's rules, a later `fixed` doesn't restart the wait for a closure, and an escalation
+alone starts it. A warning that's sent after the 24 hours leaves the phishing escalation open.
+
 ## Events
 The events are a CSV file with a header, or `-` for standard input. Rows may come in any order, but
 those with the same time happen in the file's order.
