@@ -2,51 +2,32 @@
 import random
 import server/scenarios { CommandResult, run_command, write_file }
 import ./cases
+import ./end_to_end/command {
+  bad_kind, bad_time, closing, headlines, refused, run_case, run_files, run_piped, run_rows,
+  sample_csv, sample_rules, skipped_at, too_far,
+}
 import ./expected { Printed }
 import ./model
 
-const patterns = """
-  events report, warning, fixed
-
-  rule first-warning:
-    3 independent reports in 7d
-    propose warning "Ask the customer to scan their machine"
-  """
-
-const complaints = """
-  time,account,kind,id,source,category
-  2027-01-01T08:00:00Z,ann,report,r1,spamcop,spam
-  2027-01-02T08:00:00Z,ann,report,r2,abusix,spam
-  2027-01-02T09:00:00Z,bo,report,r3,cert,scan
-  2027-01-03T08:00:00Z,ann,report,r1,cert,spam
-  2027-01-04T08:00:00Z,ann,report,r4,cert,
-  """
-
-fn with_tool(scene: fn()) {
-  scenarios.run(main, autostart: false, files: [("rules", patterns), ("in", complaints)], scene)
-}
-
-fn refused(exit_code: u8, message: Str) -> CommandResult {
-  CommandResult { exit_code: exit_code, stderr: "complaints: {message}\n" }
-}
+fn with_tool(scene: fn()) { scenarios.run(main, autostart: false, scene) }
 
 test "a mistake in a file is reported with its place" with scenarios {
   with_tool(() => {
-    write_file("typo", patterns.replace("reports", "reprots"))
-    expect run_command("typo in") == refused(
+    expect run_files(sample_rules.replace("reports", "reprots"), sample_csv) == refused(
       1,
-      "typo:4:17: expected a kind of event (report, warning, fixed), but found reprots",
+      "rules:4:17: expected a kind of event (report, warning, fixed), but found reprots",
     )
-    expect run_command("rules -", input: "time,account,kind,source\n2027-01-01,,report,x")
+    expect run_piped(sample_rules, "time,account,kind,source\n2027-01-01,,report,x")
       == refused(1, "standard input:2: the account is blank")
-    write_file("latin", [u8(0xe9)])
-    expect run_command("rules latin") == refused(1, "latin: the file isn't UTF-8")
-    expect run_command("latin in") == refused(1, "latin: the file isn't UTF-8")
+    latin = [u8(0xe9)]
+    expect run_files(sample_rules, latin) == refused(1, "events.csv: the file isn't UTF-8")
+    expect run_files(latin, sample_csv) == refused(1, "rules: the file isn't UTF-8")
   })
 }
 
 test "a missing file or operand ends with 2" with scenarios {
   with_tool(() => {
+    write_file("rules", sample_rules)
     expect run_command("rules x") == refused(2, "\"x\": no such file or folder")
     expect run_command("rules").exit_code == 2
     expect run_command("--help").stdout.contains("usage")
@@ -55,7 +36,7 @@ test "a missing file or operand ends with 2" with scenarios {
 
 test "a proposal is printed with the events that justify it" with scenarios {
   with_tool(() => {
-    expect run_command("rules in") == CommandResult {
+    expect run_files(sample_rules, sample_csv) == CommandResult {
       stdout: """
         2027-01-04T08:00:00Z ann: propose warning (rule first-warning)
           note: Ask the customer to scan their machine
@@ -71,16 +52,11 @@ test "a proposal is printed with the events that justify it" with scenarios {
   })
 }
 
-fn headlines(result: CommandResult) -> List<Text> {
-  expect result.exit_code == 0
-  result.stdout.lines().filter(line => line.starts_with("20")).map(line => "{line}")
-}
-
 test "rules share events, and proposals come in order of time, account and rule" with scenarios {
   with_tool(() => {
-    write_file("two", "events report rule z: report propose warning rule a: report propose closure")
-    input = "time,account,kind\n2027-01-02,al,report\n2027-01-01,cy,report\n2027-01-01,bo,report"
-    expect headlines(run_command("two -", input: input)) == [
+    rules = "events report rule z: report propose warning rule a: report propose closure"
+    csv = "time,account,kind\n2027-01-02,al,report\n2027-01-01,cy,report\n2027-01-01,bo,report"
+    expect headlines(:matches, run_piped(rules, csv)) == [
       "2027-01-01T00:00:00Z bo: propose warning (rule z)",
       "2027-01-01T00:00:00Z bo: propose closure (rule a)",
       "2027-01-01T00:00:00Z cy: propose warning (rule z)",
@@ -93,9 +69,9 @@ test "rules share events, and proposals come in order of time, account and rule"
 
 test "an event of an undeclared kind is refused" with scenarios {
   with_tool(() => {
-    write_file("in", complaints.replace("bo,report", "bo,reprot"))
-    expect run_command("rules in")
-      == refused(1, `in:4: the patterns' "events" line doesn't list the kind "reprot"`)
+    csv = sample_csv.replace("bo,report", "bo,reprot")
+    expect run_files(sample_rules, csv)
+      == refused(1, `events.csv:4: the patterns' "events" line doesn't list the kind "reprot"`)
   })
 }
 
@@ -109,33 +85,27 @@ const timed_then_bare = """
 
 test "a bare date among timed rows is refused, even after --until" with scenarios {
   with_tool(() => {
-    write_file(
-      "rules",
-      "events report, warning, fixed rule ignored: report then no warning for 24h propose escalation",
-    )
-    write_file("in", timed_then_bare)
-    expect run_command("rules in --until {each("2026-11-10", "2026-11-02T12:00:00Z")}") == refused(
-      1,
-      "in:4: this row has a bare date, but line 2 has a time of day, so the order of a day's events can't be known. Give every row a time of day, or none",
-    )
+    rules = "events report, warning, fixed rule ignored: report then no warning for 24h propose escalation"
+    expect run_files(rules, timed_then_bare, "--until {each("2026-11-10", "2026-11-02T12:00:00Z")}")
+      == refused(
+        1,
+        "events.csv:4: this row has a bare date, but line 2 has a time of day, so the order of a day's events can't be known. Give every row a time of day, or none",
+      )
   })
 }
 
 test "a file with no events proposes nothing" with scenarios {
   with_tool(() => {
-    expect run_command("rules -", input: "time,account,kind,source\n")
+    expect run_piped(sample_rules, "time,account,kind,source\n")
       == CommandResult { stderr: "There are no events to replay.\n" }
   })
 }
 
-const closing = "events report, warning rule quiet: warning then no report for 14d propose closure"
-
 test "another account's event shows that time has passed, and doesn't break the silence"
     with scenarios {
   with_tool(() => {
-    write_file("rules", closing)
-    input = "time,account,kind\n2027-01-01,ann,warning\n2027-01-15,bo,report"
-    expect run_command("rules -", input: input).stdout == """
+    csv = "time,account,kind\n2027-01-01,ann,warning\n2027-01-15,bo,report"
+    expect run_piped(closing, csv).stdout == """
       2027-01-15T00:00:00Z ann: propose closure (rule quiet)
         warning
           line 2: 2027-01-01T00:00:00Z warning
@@ -147,19 +117,17 @@ test "another account's event shows that time has passed, and doesn't break the 
   })
 }
 
-// The simulated clock starts on 2027-03-01.
 const warned = "time,account,kind\n2027-01-01,ann,warning\n"
 const closure = "2027-01-15T00:00:00Z ann: propose closure (rule quiet)"
 
 test "time only passes as far as the last event, or as far as --until says" with scenarios {
   with_tool(() => {
-    write_file("rules", closing)
-    write_file("in", warned)
-    expect headlines(run_command("rules in")) == []
-    expect headlines(run_command("rules in --until 2027-01-14T23:59:59.999999Z")) == []
-    expect headlines(run_command("rules in --until 2027-01-15")) == [closure]
-    expect headlines(run_command("rules in --until now")) == [closure]
-    expect run_command("rules in --until soon").exit_code == 2
+    expect headlines(:matches, run_files(closing, warned)) == []
+    expect headlines(:matches, run_files(closing, warned, "--until 2027-01-14T23:59:59.999999Z"))
+      == []
+    expect headlines(:matches, run_files(closing, warned, "--until 2027-01-15")) == [closure]
+    expect headlines(:matches, run_files(closing, warned, "--until now")) == [closure]
+    expect run_files(closing, warned, "--until soon").exit_code == 2
   })
 }
 
@@ -171,56 +139,48 @@ fn in_either_order(a: Str, b: Str) -> Text { each("{a}\n{b}\n", "{b}\n{a}\n") }
 
 test "a new complaint breaks a silence, even if an old one is sent again with it" with scenarios {
   with_tool(() => {
-    write_file("rules", closing)
     digest = in_either_order("2027-01-10,ann,report,r1,spamcop", "2027-01-10,ann,report,r2,spamcop")
-    write_file("in", in_either_form(first_report + "2027-01-01,ann,warning,,desk\n" + digest))
-    expect headlines(run_command("rules in --until 2027-02-01")) == []
+    csv = in_either_form(first_report + "2027-01-01,ann,warning,,desk\n" + digest)
+    expect headlines(:matches, run_files(closing, csv, "--until 2027-02-01")) == []
   })
 }
 
 test "a forwarded complaint doesn't count again, even if one copy lacks its id" with scenarios {
   with_tool(() => {
-    write_file("rules", "events report rule two: 2 independent reports propose warning")
+    rules = "events report rule two: 2 independent reports propose warning"
     copies = in_either_order("2027-01-10,ann,report,,desk", "2027-01-10,ann,report,r1,desk")
-    write_file("in", in_either_form(first_report + copies))
-    expect headlines(run_command("rules in")) == []
+    csv = in_either_form(first_report + copies)
+    expect headlines(:matches, run_files(rules, csv)) == []
   })
 }
 
 test "with bare dates, a second complaint on the day of a warning breaks the silence"
     with scenarios {
   with_tool(() => {
-    write_file("rules", closing)
-    write_file(
-      "in",
+    csv = """
+      time,account,kind,id,source
+      2026-11-03,a,report,r1,spamcop
+      2026-11-03,a,warning,,desk
+      2026-11-03,a,report,r2,spamcop
       """
-        time,account,kind,id,source
-        2026-11-03,a,report,r1,spamcop
-        2026-11-03,a,warning,,desk
-        2026-11-03,a,report,r2,spamcop
-        """,
-    )
-    expect headlines(run_command("rules in --until 2026-11-20")) == []
+    expect headlines(:matches, run_files(closing, csv, "--until 2026-11-20")) == []
   })
 }
 
 test "with bare dates, each id counts once, and a row with none gives way to it" with scenarios {
   with_tool(() => {
-    write_file("rules", closing + " rule many: 3 reports propose warning")
-    write_file(
-      "in",
+    rules = closing + " rule many: 3 reports propose warning"
+    csv = """
+      time,account,kind,id,source,category
+      2026-11-03,a,report,r1,spamcop,spam
+      2026-11-03,a,warning,,desk,
+      2026-11-03,a,report,r2,spamcop,spam
+      2026-11-03,a,report,,spamcop,spam
+      2026-11-04,a,report,r2,helpdesk,spam
+      2026-11-05,a,report,,spamcop,spam
+      2026-11-05,a,report,,spamcop,spam
       """
-        time,account,kind,id,source,category
-        2026-11-03,a,report,r1,spamcop,spam
-        2026-11-03,a,warning,,desk,
-        2026-11-03,a,report,r2,spamcop,spam
-        2026-11-03,a,report,,spamcop,spam
-        2026-11-04,a,report,r2,helpdesk,spam
-        2026-11-05,a,report,,spamcop,spam
-        2026-11-05,a,report,,spamcop,spam
-        """,
-    )
-    expect run_command("rules in --until 2026-11-20T12:00:00Z --duplicates").stdout == """
+    expect run_files(rules, csv, "--until 2026-11-20T12:00:00Z --duplicates").stdout == """
       2026-11-05T00:00:00Z a: propose warning (rule many)
         3 reports
           line 2: 2026-11-03T00:00:00Z report id=r1 source=spamcop category=spam
@@ -237,70 +197,64 @@ test "with bare dates, each id counts once, and a row with none gives way to it"
 
 test "with times of day, a complaint under two ids counts once, even at midnight" with scenarios {
   with_tool(() => {
-    write_file("rules", "events report rule many: 2 reports propose warning")
-    write_file(
-      "in",
+    rules = "events report rule many: 2 reports propose warning"
+    csv = """
+      time,account,kind,id,source,category
+      2026-11-03T00:00:00Z,a,report,r1,spamcop,spam
+      2026-11-03T00:00:00Z,a,report,r2,spamcop,spam
+      2026-11-04T09:00:00Z,a,report,r1,helpdesk,spam
       """
-        time,account,kind,id,source,category
-        2026-11-03T00:00:00Z,a,report,r1,spamcop,spam
-        2026-11-03T00:00:00Z,a,report,r2,spamcop,spam
-        2026-11-04T09:00:00Z,a,report,r1,helpdesk,spam
-        """,
-    )
-    expect run_command("rules in --duplicates").stdout
+    expect run_files(rules, csv, "--duplicates").stdout
       == "a: line 3 is a duplicate of line 2\na: line 4 is a duplicate of line 2\n"
   })
 }
 
 test "an event from the future doesn't end a silence" with scenarios {
   with_tool(() => {
-    write_file("rules", closing)
-    write_file("in", warned + "2027-03-02,bo,report")
-    expect run_command("rules in") == refused(
+    csv = warned + "2027-03-02,bo,report"
+    expect run_files(closing, csv) == refused(
       1,
-      "in:3: 2027-03-02T00:00:00Z is in the future. Correct it, or choose an end with --until",
+      "events.csv:3: 2027-03-02T00:00:00Z is in the future. Correct it, or choose an end with --until",
     )
-    expect headlines(run_command("rules in --until 2027-01-10")) == []
+    expect headlines(:matches, run_files(closing, csv, "--until 2027-01-10")) == []
 
-    write_file("in", warned + "2072-01-02,bo,report")
-    expect run_command(each("rules in", "rules in --until 2027-01-10"))
-      == refused(1, "in:3: {too_far("2072-01-02T00:00:00Z")}")
+    expect run_files(closing, warned + "2072-01-02,bo,report", each("", "--until 2027-01-10"))
+      == refused(1, "events.csv:3: {too_far("2072-01-02T00:00:00Z")}")
   })
 }
 
 test "a silence can end at the last time that can be written" with scenarios {
   with_tool(() => {
-    write_file("rules", closing)
-    write_file("in", "time,account,kind\n9999-12-17T23:59:59.999999Z,ann,warning")
-    expect run_command("rules in --until 9999-12-31T23:59:59.999998Z").stdout == ""
-    expect run_command("rules in --until 9999-12-31T23:59:59.999999Z").stdout.contains("closure")
-    expect run_command("rules in --until 10000-01-01").exit_code == 2
+    csv = "time,account,kind\n9999-12-17T23:59:59.999999Z,ann,warning"
+    expect run_files(closing, csv, "--until 9999-12-31T23:59:59.999998Z").stdout == ""
+    expect run_files(closing, csv, "--until 9999-12-31T23:59:59.999999Z").stdout.contains("closure")
+    expect run_files(closing, csv, "--until 10000-01-01").exit_code == 2
   })
 }
 
 test "a replay into the future is called a forecast" with scenarios {
   with_tool(() => {
-    expect run_command("rules in --until 2028-01-01").stderr.contains("forecast")
-    expect not run_command("rules in --until now").stderr.contains("forecast")
+    expect run_files(sample_rules, sample_csv, "--until 2028-01-01").stderr.contains("forecast")
+    expect not run_files(sample_rules, sample_csv, "--until now").stderr.contains("forecast")
   })
 }
 
 test "a silence that's still running isn't proposed, whatever --until says" with scenarios {
   with_tool(() => {
-    write_file("rules", closing)
-    write_file("in", "time,account,kind\n2027-02-28,ann,warning")
-    expect not run_command("rules in --until 2027-04-01").stdout.contains("propose closure")
-    expect not run_command("rules in --until 2027-04-01 --json").stdout.contains(`"proposal"`)
-    forecast = run_command("rules in --until 2027-04-01")
-    expect headlines(forecast) == ["2027-03-14T00:00:00Z ann: forecast closure (rule quiet)"]
+    csv = "time,account,kind\n2027-02-28,ann,warning"
+    expect not run_files(closing, csv, "--until 2027-04-01").stdout.contains("propose closure")
+    expect not run_files(closing, csv, "--until 2027-04-01 --json").stdout.contains(`"proposal"`)
+    forecast = run_files(closing, csv, "--until 2027-04-01")
+    expect headlines(:matches, forecast)
+      == ["2027-03-14T00:00:00Z ann: forecast closure (rule quiet)"]
     expect forecast.stderr.contains("0 proposals and 1 forecast.")
   })
 }
 
 // Returns the days in January on which a rule of this one step fires.
 fn days_matching(step: Str) -> List<Text> {
-  write_file("rules", "events report rule r: {step} propose warning")
-  headlines(run_command("rules in")).map(line => "{line[8..10]}")
+  rules = "events report rule r: {step} propose warning"
+  headlines(:matches, run_files(rules, sample_csv)).map(line => "{line[8..10]}")
 }
 
 test "conditions pick events by their source and details" with scenarios {
@@ -328,32 +282,26 @@ test "a rule that can never fire is refused, with its place and the reason" with
         `3:3: this step can never be met, since it needs 3 independent events, and its "where" allows 2 named sources`,
       ),
     )
-    write_file("rules", "events report, warning, fixed\nrule r:\n  {rule}\n  propose escalation\n")
-    expect run_command("rules in --pending") == refused(1, "rules:{message}")
+    rules = "events report, warning, fixed\nrule r:\n  {rule}\n  propose escalation\n"
+    expect run_files(rules, sample_csv, "--pending") == refused(1, "rules:{message}")
   })
 }
 
 test "an unless that leaves a step some events, or meets a silence, is accepted" with scenarios {
   with_tool(() => {
-    write_file(
-      "rules",
+    rules = """
+      events report, warning, fixed
+      rule acted: report then warning or fixed unless fixed propose closure
+      rule ignored: report then no warning for 24h unless warning propose escalation
+      rule real: 2 reports unless report where source is "test" propose warning
       """
-        events report, warning, fixed
-        rule acted: report then warning or fixed unless fixed propose closure
-        rule ignored: report then no warning for 24h unless warning propose escalation
-        rule real: 2 reports unless report where source is "test" propose warning
-        """,
-    )
-    write_file(
-      "in",
+    csv = """
+      time,account,kind,id,source,category
+      2026-11-02T08:00:00Z,a,report,r1,spamcop,spam
+      2026-11-04T08:00:00Z,a,report,r2,cert,scan
+      2026-11-04T09:00:00Z,a,warning,,desk,
       """
-        time,account,kind,id,source,category
-        2026-11-02T08:00:00Z,a,report,r1,spamcop,spam
-        2026-11-04T08:00:00Z,a,report,r2,cert,scan
-        2026-11-04T09:00:00Z,a,warning,,desk,
-        """,
-    )
-    expect run_command("rules in").stdout == """
+    expect run_files(rules, csv).stdout == """
       2026-11-03T08:00:00Z a: propose escalation (rule ignored)
         report
           line 2: 2026-11-02T08:00:00Z report id=r1 source=spamcop category=spam
@@ -391,10 +339,8 @@ const waiting_events = """
 
 test "--pending says what each partial match still needs" with scenarios {
   with_tool(() => {
-    write_file("rules", waiting_rules)
-    write_file("in", waiting_events)
-    expect run_command("rules in").stdout == ""
-    expect run_command("rules in --pending").stdout == """
+    expect run_files(waiting_rules, waiting_events).stdout == ""
+    expect run_files(waiting_rules, waiting_events, "--pending").stdout == """
       ann: pending escalation (rule again)
         warning
           line 4: 2027-01-05T00:00:00Z warning
@@ -422,27 +368,21 @@ test "--pending says what each partial match still needs" with scenarios {
 test "--pending gives the latest deadline that's past its grace, or the first grace to end"
     with scenarios {
   with_tool(() => {
-    write_file(
-      "rules",
+    rules = """
+      events report, warning, fixed
+      rule soon: warning then report within 7d propose escalation
+      rule graced: warning then report after 48h within 7d propose escalation
       """
-        events report, warning, fixed
-        rule soon: warning then report within 7d propose escalation
-        rule graced: warning then report after 48h within 7d propose escalation
-        """,
-    )
-    write_file(
-      "in",
+    csv = """
+      time,account,kind,id,source,category
+      2026-11-01T08:00:00Z,a,warning,,desk,
+      2026-11-05T08:00:00Z,a,warning,,desk,
+      2026-11-01T08:00:00Z,b,warning,,desk,
+      2026-11-02T08:00:00Z,b,warning,,desk,
+      2026-11-04T20:00:00Z,c,warning,,desk,
+      2026-11-05T20:00:00Z,c,warning,,desk,
       """
-        time,account,kind,id,source,category
-        2026-11-01T08:00:00Z,a,warning,,desk,
-        2026-11-05T08:00:00Z,a,warning,,desk,
-        2026-11-01T08:00:00Z,b,warning,,desk,
-        2026-11-02T08:00:00Z,b,warning,,desk,
-        2026-11-04T20:00:00Z,c,warning,,desk,
-        2026-11-05T20:00:00Z,c,warning,,desk,
-        """,
-    )
-    expect run_command("rules in --pending --until 2026-11-06").stdout == """
+    expect run_files(rules, csv, "--pending --until 2026-11-06").stdout == """
       a: pending escalation (rule soon)
         warning
           line 3: 2026-11-05T08:00:00Z warning source=desk
@@ -486,8 +426,9 @@ test "--pending gives the latest deadline that's past its grace, or the first gr
 
 test "--pending copes with the largest count" with scenarios {
   with_tool(() => {
-    write_file("rules", "events report rule r: {Int.max_value()} reports propose warning")
-    expect run_command("rules in --pending").stdout.contains("needs {Int.max_value() - 1} more")
+    rules = "events report rule r: {Int.max_value()} reports propose warning"
+    expect run_files(rules, sample_csv, "--pending").stdout
+      .contains("needs {Int.max_value() - 1} more")
   })
 }
 
@@ -502,32 +443,29 @@ test "a number of any size in a rule is refused or replayed" (bits: u8) with sce
       "9 reports within {large}min",
       "no warning for {large}min",
     )
-    write_file("rules", "events report, warning rule r: report then {step} propose warning")
-    result = run_command("rules in --pending")
+    rules = "events report, warning rule r: report then {step} propose warning"
+    result = run_files(rules, sample_csv, "--pending")
     expect result.exit_code == 0 or (result.exit_code == 1 and result.stderr.contains("too long"))
   })
 }
 
 test "--duplicates says what each one repeats" with scenarios {
   with_tool(() => {
-    expect run_command("rules in --duplicates").stdout
-      == run_command("rules in").stdout + "ann: line 5 is a duplicate of line 2\n"
+    expect run_files(sample_rules, sample_csv, "--duplicates").stdout
+      == run_files(sample_rules, sample_csv).stdout + "ann: line 5 is a duplicate of line 2\n"
   })
 }
 
 test "--json prints proposals, partial matches and duplicates" with scenarios {
   with_tool(() => {
-    write_file("rules", closing + ` "Say thanks"`)
-    write_file(
-      "in",
+    rules = closing + ` "Say thanks"`
+    csv = """
+      time,account,kind,id,source,by
+      2027-01-01,ann,warning,w1,desk,Jo
+      2027-01-02,ann,warning,w1,desk,Jo
+      2027-01-15,bo,warning,,,
       """
-        time,account,kind,id,source,by
-        2027-01-01,ann,warning,w1,desk,Jo
-        2027-01-02,ann,warning,w1,desk,Jo
-        2027-01-15,bo,warning,,,
-        """,
-    )
-    expect run_command("rules in --json --pending --duplicates").stdout.lines() == [
+    expect run_files(rules, csv, "--json --pending --duplicates").stdout.lines() == [
       `{"type":"proposal","time":"2027-01-15T00:00:00Z","account":"ann","action":"closure",`
         + `"rule":"quiet","note":"Say thanks","steps":[{"step":"warning",`
         + `"end":"2027-01-01T00:00:00Z","events":[{"line":2,"time":"2027-01-01T00:00:00Z",`
@@ -546,9 +484,9 @@ test "--json prints proposals, partial matches and duplicates" with scenarios {
 
 test "--json cites the cells of columns that have no name" with scenarios {
   with_tool(() => {
-    write_file("rules", "events report rule r: report propose warning")
-    write_file("in", "time,account,kind,,\n2027-01-01,ann,report,botnet,port 25")
-    output = run_command("rules in --json").stdout
+    rules = "events report rule r: report propose warning"
+    csv = "time,account,kind,,\n2027-01-01,ann,report,botnet,port 25"
+    output = run_files(rules, csv, "--json").stdout
     expect output.contains("botnet") and output.contains("port 25")
   })
 }
@@ -556,10 +494,10 @@ test "--json cites the cells of columns that have no name" with scenarios {
 test "every cell of a cited event is printed, whatever the headings" with scenarios {
   with_tool(() => {
     headings = [each("", " ", "a"), each("", "b", "column 4"), each("", "\u{a0}", "details")]
-    write_file("rules", "events report rule r: report propose warning")
-    write_file("in", "time,account,kind,{headings.join(",")}\n2027-01-01,ann,report,c1,c2,c3")
-    for command in ["rules in", "rules in --json"] {
-      output = run_command(command).stdout
+    rules = "events report rule r: report propose warning"
+    csv = "time,account,kind,{headings.join(",")}\n2027-01-01,ann,report,c1,c2,c3"
+    for options in ["", "--json"] {
+      output = run_files(rules, csv, options).stdout
       expect ["c1", "c2", "c3"].all(cell => output.contains(cell))
     }
   })
@@ -567,36 +505,30 @@ test "every cell of a cited event is printed, whatever the headings" with scenar
 
 test "a proposal is settled by the first event that follows it or covers it" with scenarios {
   with_tool(() => {
-    write_file(
-      "rules",
+    rules = """
+      events report, warning, fixed, escalated, closed
+      rule noisy: 2 reports propose warning
+        done by warning for 2d
+        dropped by fixed
       """
-        events report, warning, fixed, escalated, closed
-        rule noisy: 2 reports propose warning
-          done by warning for 2d
-          dropped by fixed
-        """,
-    )
-    write_file(
-      "in",
+    csv = """
+      time,account,kind,id,source
+      2026-11-02T08:00:00Z,a,report,r1,spamcop
+      2026-11-02T09:00:00Z,a,report,r2,cert
+      2026-11-02T10:00:00Z,a,warning,,desk
+      2026-11-03T08:00:00Z,a,report,r3,spamcop
+      2026-11-04T10:00:00Z,a,report,r4,cert
+      2026-11-04T10:00:00Z,a,report,r5,abusix
+      2026-11-04T10:00:01Z,a,report,r6,cert
+      2026-11-05T08:00:00Z,b,report,r7,cert
+      2026-11-05T09:00:00Z,b,report,r8,cert
+      2026-11-05T09:00:00Z,b,fixed,,customer
+      2026-11-05T11:00:00Z,b,warning,,desk
+      2026-11-06T08:00:00Z,c,report,r9,cert
+      2026-11-06T09:00:00Z,c,fixed,,customer
+      2026-11-06T09:00:00Z,c,report,r10,cert
       """
-        time,account,kind,id,source
-        2026-11-02T08:00:00Z,a,report,r1,spamcop
-        2026-11-02T09:00:00Z,a,report,r2,cert
-        2026-11-02T10:00:00Z,a,warning,,desk
-        2026-11-03T08:00:00Z,a,report,r3,spamcop
-        2026-11-04T10:00:00Z,a,report,r4,cert
-        2026-11-04T10:00:00Z,a,report,r5,abusix
-        2026-11-04T10:00:01Z,a,report,r6,cert
-        2026-11-05T08:00:00Z,b,report,r7,cert
-        2026-11-05T09:00:00Z,b,report,r8,cert
-        2026-11-05T09:00:00Z,b,fixed,,customer
-        2026-11-05T11:00:00Z,b,warning,,desk
-        2026-11-06T08:00:00Z,c,report,r9,cert
-        2026-11-06T09:00:00Z,c,fixed,,customer
-        2026-11-06T09:00:00Z,c,report,r10,cert
-        """,
-    )
-    expect run_command("rules in").stdout == """
+    expect run_files(rules, csv).stdout == """
       2026-11-02T09:00:00Z a: propose warning (rule noisy)
         2 reports
           line 2: 2026-11-02T08:00:00Z report id=r1 source=spamcop
@@ -632,31 +564,25 @@ test "a proposal is settled by the first event that follows it or covers it" wit
 
 test "--json ends a settled proposal with its event, and done wins over dropped" with scenarios {
   with_tool(() => {
-    write_file(
-      "rules",
+    rules = """
+      events report, warning, fixed, escalated, closed
+      rule from-cert: report where source is "cert" propose escalation
+        dropped by report or escalated
+        done by escalated where source is "desk"
+        due in 1h
+      rule seen: report propose warning
+        done by warning
+        done by escalated
       """
-        events report, warning, fixed, escalated, closed
-        rule from-cert: report where source is "cert" propose escalation
-          dropped by report or escalated
-          done by escalated where source is "desk"
-          due in 1h
-        rule seen: report propose warning
-          done by warning
-          done by escalated
-        """,
-    )
-    write_file(
-      "in",
+    csv = """
+      time,account,kind,id,source
+      2026-11-02T08:00:00Z,a,report,r1,cert
+      2026-11-02T09:00:00Z,a,escalated,,desk
+      2026-11-02T10:00:00Z,b,report,r2,cert
+      2026-11-02T11:00:00Z,b,report,r3,cert
+      2026-11-02T12:30:00Z,c,warning,,desk
       """
-        time,account,kind,id,source
-        2026-11-02T08:00:00Z,a,report,r1,cert
-        2026-11-02T09:00:00Z,a,escalated,,desk
-        2026-11-02T10:00:00Z,b,report,r2,cert
-        2026-11-02T11:00:00Z,b,report,r3,cert
-        2026-11-02T12:30:00Z,c,warning,,desk
-        """,
-    )
-    expect run_command("rules in --json").stdout.lines() == [
+    expect run_files(rules, csv, "--json").stdout.lines() == [
       `{"type":"proposal","time":"2026-11-02T08:00:00Z","account":"a","action":"escalation",`
         + `"rule":"from-cert","steps":[{"step":"report where source is \"cert\"",`
         + `"end":"2026-11-02T08:00:00Z","events":[{"line":2,"time":"2026-11-02T08:00:00Z",`
@@ -691,10 +617,10 @@ test "--json ends a settled proposal with its event, and done wins over dropped"
 
 // Returns the last line of the one proposal or forecast, if it says how that was settled.
 fn settled(rule: Str, rows: [Text]) -> Text {
-  write_file("rules", "events report, warning, fixed rule r: {rule}")
-  write_file("in", "time,account,kind,id\n{rows.join("\n")}")
-  result = run_command("rules in --until 2027-04-01")
-  expect headlines(result).size == 1
+  rules = "events report, warning, fixed rule r: {rule}"
+  csv = "time,account,kind,id\n{rows.join("\n")}"
+  result = run_files(rules, csv, "--until 2027-04-01")
+  expect headlines(:matches, result).size == 1
   last = result.stdout.trim().lines().last() else ""
   if last.starts_with("    ") { "open" } else { last.trim() }
 }
@@ -738,39 +664,33 @@ test "an event that a proposal cites can cover it, but doesn't follow it" with s
 
 test "--todo gathers open proposals into tasks, with the most urgent first" with scenarios {
   with_tool(() => {
-    write_file(
-      "rules",
+    rules = """
+      events report, warning, fixed, escalated, closed
+      rule noisy: 2 reports propose warning "Ask for a scan"
+        done by warning
+        due in 3d
+      rule from-cert: report where source is "cert" propose warning
+        due in 24h
+        done by warning
+      rule quiet: fixed then no report for 2d propose closure
+        done by closed
+        dropped by report
       """
-        events report, warning, fixed, escalated, closed
-        rule noisy: 2 reports propose warning "Ask for a scan"
-          done by warning
-          due in 3d
-        rule from-cert: report where source is "cert" propose warning
-          due in 24h
-          done by warning
-        rule quiet: fixed then no report for 2d propose closure
-          done by closed
-          dropped by report
-        """,
-    )
-    write_file(
-      "in",
+    csv = """
+      time,account,kind,id,source
+      2026-11-01T06:00:00Z,a,fixed,,customer
+      2026-11-02T08:00:00Z,b,report,r1,spamcop
+      2026-11-02T09:00:00Z,b,report,r2,abusix
+      2026-11-04T08:00:00Z,c,report,r3,spamcop
+      2026-11-04T12:00:00Z,c,report,r4,spamcop
+      2026-11-05T08:00:00Z,c,report,r5,cert
+      2026-11-05T09:00:00Z,c,report,r6,spamcop
+      2026-11-03T11:00:00Z,d,report,r7,spamcop
+      2026-11-03T12:00:00Z,d,report,r8,spamcop
+      2026-11-02T10:00:00Z,b,warning,,desk
+      2026-11-07T08:00:00Z,c,warning,,desk
       """
-        time,account,kind,id,source
-        2026-11-01T06:00:00Z,a,fixed,,customer
-        2026-11-02T08:00:00Z,b,report,r1,spamcop
-        2026-11-02T09:00:00Z,b,report,r2,abusix
-        2026-11-04T08:00:00Z,c,report,r3,spamcop
-        2026-11-04T12:00:00Z,c,report,r4,spamcop
-        2026-11-05T08:00:00Z,c,report,r5,cert
-        2026-11-05T09:00:00Z,c,report,r6,spamcop
-        2026-11-03T11:00:00Z,d,report,r7,spamcop
-        2026-11-03T12:00:00Z,d,report,r8,spamcop
-        2026-11-02T10:00:00Z,b,warning,,desk
-        2026-11-07T08:00:00Z,c,warning,,desk
-        """,
-    )
-    expect run_command("rules in --until 2026-11-06T12:00:00Z --todo").stdout == """
+    expect run_files(rules, csv, "--until 2026-11-06T12:00:00Z --todo").stdout == """
       c: to do warning (3 open since 2026-11-04T12:00:00Z, due 2026-11-06T08:00:00Z, overdue)
       2026-11-05T09:00:00Z c: propose warning (rule noisy)
         note: Ask for a scan
@@ -798,40 +718,34 @@ test "--todo gathers open proposals into tasks, with the most urgent first" with
 
 
       """
-    expect run_command("rules in --until 2026-11-06T12:00:00Z --todo").stderr
+    expect run_files(rules, csv, "--until 2026-11-06T12:00:00Z --todo").stderr
       == "Replayed 10 events of 4 accounts up to 2026-11-06T12:00:00Z, leaving out 0 duplicates: 6 proposals, 3 tasks, 1 overdue.\n"
   })
 }
 
 test "--pending and --duplicates follow the tasks" with scenarios {
   with_tool(() => {
-    write_file(
-      "rules",
+    rules = """
+      events report, warning, fixed, escalated, closed
+      rule quiet: warning then no report for 14d propose closure
+        done by closed
+        dropped by report
+        due in 7d
       """
-        events report, warning, fixed, escalated, closed
-        rule quiet: warning then no report for 14d propose closure
-          done by closed
-          dropped by report
-          due in 7d
-        """,
-    )
-    write_file(
-      "in",
+    csv = """
+      time,account,kind,id,source
+      2026-11-01,a,warning,,desk
+      2026-11-15,a,closed,,desk
+      2026-11-01,b,report,r1,spamcop
+      2026-11-02,b,warning,,desk
+      2026-11-18,b,report,r1,helpdesk
+      2026-11-01,c,warning,,desk
+      2026-11-18,c,report,r2,spamcop
+      2026-11-01,d,warning,,desk
+      2026-11-14,d,closed,,desk
+      2026-11-19,e,warning,,desk
       """
-        time,account,kind,id,source
-        2026-11-01,a,warning,,desk
-        2026-11-15,a,closed,,desk
-        2026-11-01,b,report,r1,spamcop
-        2026-11-02,b,warning,,desk
-        2026-11-18,b,report,r1,helpdesk
-        2026-11-01,c,warning,,desk
-        2026-11-18,c,report,r2,spamcop
-        2026-11-01,d,warning,,desk
-        2026-11-14,d,closed,,desk
-        2026-11-19,e,warning,,desk
-        """,
-    )
-    expect run_command("rules in --until 2026-11-23 --todo --pending --duplicates").stdout == """
+    expect run_files(rules, csv, "--until 2026-11-23 --todo --pending --duplicates").stdout == """
       d: to do closure (1 open since 2026-11-15T00:00:00Z, due 2026-11-22T00:00:00Z, overdue)
       2026-11-15T00:00:00Z d: propose closure (rule quiet)
         warning
@@ -860,31 +774,25 @@ test "--pending and --duplicates follow the tasks" with scenarios {
 
 test "--todo --json gives each task and each of its proposals a line" with scenarios {
   with_tool(() => {
-    write_file(
-      "rules",
+    rules = """
+      events report, warning, fixed, escalated, closed
+      rule from-cert: report where source is "cert" propose escalation
+        dropped by report or escalated
+        done by escalated where source is "desk"
+        due in 1h
+      rule seen: report propose warning
+        done by warning
+        done by escalated
       """
-        events report, warning, fixed, escalated, closed
-        rule from-cert: report where source is "cert" propose escalation
-          dropped by report or escalated
-          done by escalated where source is "desk"
-          due in 1h
-        rule seen: report propose warning
-          done by warning
-          done by escalated
-        """,
-    )
-    write_file(
-      "in",
+    csv = """
+      time,account,kind,id,source
+      2026-11-02T08:00:00Z,a,report,r1,cert
+      2026-11-02T09:00:00Z,a,escalated,,desk
+      2026-11-02T10:00:00Z,b,report,r2,cert
+      2026-11-02T11:00:00Z,b,report,r3,cert
+      2026-11-02T12:30:00Z,c,warning,,desk
       """
-        time,account,kind,id,source
-        2026-11-02T08:00:00Z,a,report,r1,cert
-        2026-11-02T09:00:00Z,a,escalated,,desk
-        2026-11-02T10:00:00Z,b,report,r2,cert
-        2026-11-02T11:00:00Z,b,report,r3,cert
-        2026-11-02T12:30:00Z,c,warning,,desk
-        """,
-    )
-    expect run_command("rules in --json --todo").stdout.lines() == [
+    expect run_files(rules, csv, "--json --todo").stdout.lines() == [
       `{"type":"task","account":"b","action":"escalation","open":1,`
         + `"since":"2026-11-02T11:00:00Z","due":"2026-11-02T12:00:00Z","overdue":true}`,
       `{"type":"proposal","time":"2026-11-02T11:00:00Z","account":"b","action":"escalation",`
@@ -903,25 +811,19 @@ test "--todo --json gives each task and each of its proposals a line" with scena
 
 test "kinds called done and due work with --todo" with scenarios {
   with_tool(() => {
-    write_file(
-      "rules",
+    rules = """
+      events report, done, due
+      rule late: due propose warning
+        done by done
+        due in 1d
       """
-        events report, done, due
-        rule late: due propose warning
-          done by done
-          due in 1d
-        """,
-    )
-    write_file(
-      "in",
+    csv = """
+      time,account,kind,id,source
+      2026-11-02T08:00:00Z,a,due,,desk
+      2026-11-02T09:00:00Z,a,done,,desk
+      2026-11-02T10:00:00Z,b,due,,desk
       """
-        time,account,kind,id,source
-        2026-11-02T08:00:00Z,a,due,,desk
-        2026-11-02T09:00:00Z,a,done,,desk
-        2026-11-02T10:00:00Z,b,due,,desk
-        """,
-    )
-    expect run_command("rules in --todo").stdout == """
+    expect run_files(rules, csv, "--todo").stdout == """
       b: to do warning (1 open since 2026-11-02T10:00:00Z, due 2026-11-03T10:00:00Z)
       2026-11-02T10:00:00Z b: propose warning (rule late)
         due
@@ -934,25 +836,21 @@ test "kinds called done and due work with --todo" with scenarios {
 
 test "--todo refuses a rule that has no done by, even if there are no events" with scenarios {
   with_tool(() => {
-    write_file(
-      "rules",
+    rules = """
+      events report, warning, fixed, escalated, closed
+      rule seen: report propose warning
+        done by warning
+      rule unfinished: 2 reports propose escalation
+        dropped by fixed
       """
-        events report, warning, fixed, escalated, closed
-        rule seen: report propose warning
-          done by warning
-        rule unfinished: 2 reports propose escalation
-          dropped by fixed
-        """,
-    )
-    write_file(
-      "in",
+    csv = """
+      time,account,kind,id,source
+      2026-11-02T08:00:00Z,a,report,r1,cert
       """
-        time,account,kind,id,source
-        2026-11-02T08:00:00Z,a,report,r1,cert
-        """,
-    )
-    expect run_command("rules in").exit_code == 0
-    expect run_command("rules {each("in", "-")} --todo", input: "time,account,kind\n") == refused(
+    expect run_files(rules, csv).exit_code == 0
+    result =
+      each(run_files(rules, csv, "--todo"), run_piped(rules, "time,account,kind\n", "--todo"))
+    expect result == refused(
       1,
       `rules:4:6: rule unfinished has no "done by", so --todo can't tell when staff have acted on it`,
     )
@@ -961,47 +859,31 @@ test "--todo refuses a rule that has no done by, even if there are no events" wi
 
 test "--todo refuses an --until that's later than the present" with scenarios {
   with_tool(() => {
-    write_file(
-      "rules",
+    rules = """
+      events report, warning, fixed, escalated, closed
+      rule seen: report propose warning
+        done by warning
       """
-        events report, warning, fixed, escalated, closed
-        rule seen: report propose warning
-          done by warning
-        """,
-    )
-    write_file(
-      "in",
+    csv = """
+      time,account,kind,id,source
+      2026-11-02T08:00:00Z,a,report,r1,cert
       """
-        time,account,kind,id,source
-        2026-11-02T08:00:00Z,a,report,r1,cert
-        """,
-    )
-    expect run_command("rules in --todo --until {each("2999-01-01", "2027-03-02")}")
+    expect run_files(rules, csv, "--todo --until {each("2999-01-01", "2027-03-02")}")
       == refused(2, "with --todo, --until can't be later than the present")
-    expect run_command("rules in --todo --until {each("now", "2027-03-01")}").stdout
+    expect run_files(rules, csv, "--todo --until {each("now", "2027-03-01")}").stdout
       .starts_with("a: to do warning (1 open since 2026-11-02T08:00:00Z)\n")
   })
 }
 
-fn task_lines(result: CommandResult) -> List<Text> {
-  expect result.exit_code == 0
-  result.stdout.lines().filter(line => line.contains(": to do ")).map(line => "{line}")
-}
-
-fn tasks_of(rules: Str, rows: Str) -> List<Text> {
-  write_file("rules", "events report, warning {rules}")
-  write_file("in", "time,account,kind\n{rows}")
-  task_lines(run_command("rules in --todo --until 2027-01-03"))
-}
-
 test "tasks with the same times are in order of account, and then of action" with scenarios {
   with_tool(() => {
-    var rules = ""
+    var rules = "events report, warning "
     for action in ["closure", "escalation", "warning"] {
       rules.add("rule {action}: report propose {action} done by warning\n")
     }
 
-    tasks = tasks_of(rules, "2027-01-01,bo,report\n2027-01-01,al b,report")
+    csv = "time,account,kind\n2027-01-01,bo,report\n2027-01-01,al b,report"
+    tasks = headlines(:tasks, run_files(rules, csv, "--todo --until 2027-01-03"))
     expect tasks.map(line => "{line.cut('(').0.trim()}") == [
       `"al b": to do warning`,
       `"al b": to do escalation`,
@@ -1016,32 +898,17 @@ test "tasks with the same times are in order of account, and then of action" wit
 test "the longest periods cover every later proposal, and are never overdue" with scenarios {
   with_tool(() => {
     longest = "{(Int.max_value() * 1us) / 1m}min"
-    expect tasks_of(
-      "rule r: report propose warning done by warning for {longest} due in {longest}",
-      "0001-01-01,a,warning\n2027-01-01,a,report\n2027-01-01,b,report",
-    ) == ["b: to do warning (1 open since 2027-01-01T00:00:00Z, due beyond the year 9999)"]
+    rules = """
+      events report, warning
+      rule r: report propose warning done by warning for {longest} due in {longest}
+      """
+    csv = "time,account,kind\n0001-01-01,a,warning\n2027-01-01,a,report\n2027-01-01,b,report"
+    expect headlines(:tasks, run_files(rules, csv, "--todo --until 2027-01-03"))
+      == ["b: to do warning (1 open since 2027-01-01T00:00:00Z, due beyond the year 9999)"]
   })
 }
 
 const twice = "events report, warning rule twice: 2 reports in 7d propose warning"
-
-fn run_on(rules: Str, options: Str, rows: Str) -> CommandResult {
-  write_file("rules", rules)
-  write_file("events.csv", "time,account,kind,id,source\n{rows}\n")
-  run_command("rules events.csv {options}".trim())
-}
-
-fn skipped_at(line: Int, reason: Str) -> Text {
-  "complaints: skipped events.csv:{line}: {reason}\n"
-}
-
-fn bad_time(cell: Str) -> Text {
-  "expected a date such as 2027-01-31, or a time such as 2027-01-31T09:30:00Z, not \"{cell}\""
-}
-
-fn bad_kind(cell: Str) -> Text {
-  "the patterns' \"events\" line doesn't list the kind \"{cell}\""
-}
 
 test "a garbled time refuses the file, unless --skip-bad skips its row" with scenarios {
   with_tool(() => {
@@ -1050,8 +917,8 @@ test "a garbled time refuses the file, unless --skip-bad skips its row" with sce
       01/03/2026 10:00,b,report,r2,x
       2026-03-02T09:00:00Z,a,report,r3,y
       """
-    expect run_on(twice, "", rows) == refused(1, "events.csv:3: {bad_time("01/03/2026 10:00")}")
-    expect run_on(twice, "--skip-bad", rows) == CommandResult {
+    expect run_rows(twice, rows) == refused(1, "events.csv:3: {bad_time("01/03/2026 10:00")}")
+    expect run_rows(twice, rows, "--skip-bad") == CommandResult {
       stdout: """
         2026-03-02T09:00:00Z a: propose warning (rule twice)
           2 reports in 7d
@@ -1078,7 +945,7 @@ test "skipped rows are named in order, and don't count toward a threshold" with 
       time,account,kind,id,source
       2026-03-02T09:00:00Z,a,report,r6,y
       """
-    expect run_on(rules, "--skip-bad --pending", rows) == CommandResult {
+    expect run_rows(rules, rows, "--skip-bad --pending") == CommandResult {
       stdout: """
         a: pending warning (rule thrice)
           3 reports in 7d
@@ -1106,7 +973,7 @@ test "a corrected copy of a skipped row counts" with scenarios {
       2026-03-01T10:00:00Z,a,report,r2,y
       2026-03-01T11:00:00Z,a,report,r2,helpdesk
       """
-    expect run_on(twice, "--skip-bad --duplicates", rows) == CommandResult {
+    expect run_rows(twice, rows, "--skip-bad --duplicates") == CommandResult {
       stdout: """
         2026-03-01T10:00:00Z a: propose warning (rule twice)
           2 reports in 7d
@@ -1135,7 +1002,7 @@ test "a skipped row may have a bare date or be in the future, and doesn't set th
     named = skipped_at(2, bad_kind("note"))
       + skipped_at(5, too_far("2099-01-01T00:00:00Z"))
       + skipped_at(6, bad_kind("note"))
-    expect run_on("{twice} done by warning due in 24h", "--skip-bad --todo", rows)
+    expect run_rows("{twice} done by warning due in 24h", rows, "--skip-bad --todo")
       == CommandResult {
         stdout: """
           a: to do warning (1 open since 2026-03-02T09:00:00Z, due 2026-03-03T09:00:00Z)
@@ -1150,14 +1017,14 @@ test "a skipped row may have a bare date or be in the future, and doesn't set th
           + "Replayed 2 events of 1 account up to 2026-03-02T09:00:00Z, leaving out 0 duplicates and 3 skipped rows: 1 proposal, 1 task, 0 overdue.\n",
       }
 
-    expect run_on(twice, "--skip-bad --until 2026-02-01", rows).stderr.starts_with(named)
+    expect run_rows(twice, rows, "--skip-bad --until 2026-02-01").stderr.starts_with(named)
   })
 }
 
 test "another account's skipped row doesn't break a silence" with scenarios {
   with_tool(() => {
     rows = "2026-03-01T09:00:00Z,a,warning,,desk\nyesterday,b,report,r1,x"
-    expect run_on(closing, "--skip-bad --until 2026-03-20", rows) == CommandResult {
+    expect run_rows(closing, rows, "--skip-bad --until 2026-03-20") == CommandResult {
       stdout: """
         2026-03-15T09:00:00Z a: propose closure (rule quiet)
           warning
@@ -1183,20 +1050,20 @@ test "--skip-bad refuses every other mistake in the same words" with scenarios {
       "2027-03-01T10:00:00Z,b,report,r2,x",
     )
     rows = "2026-03-01T09:00:00Z,a,report,r1,x\n{row}\n2026-03-02T09:00:00Z,a,report,r3,y"
-    result = run_on(twice, "--skip-bad", rows)
+    result = run_rows(twice, rows, "--skip-bad")
     expect result.exit_code == 1 and result.stdout == ""
     expect result.stderr.starts_with("complaints: events.csv:3:")
-    expect result == run_on(twice, "", rows)
+    expect result == run_rows(twice, rows)
 
-    expect run_command("rules - --skip-bad", input: "time,kind\n")
+    expect run_piped(sample_rules, "time,kind\n", "--skip-bad")
       == refused(1, "standard input:1: the header has no column called account")
-    expect run_on("rule", "--skip-bad", ",,,,") == run_on("rule", "", "")
+    expect run_rows("rule", ",,,,", "--skip-bad") == run_rows("rule", "")
   })
 }
 
 test "if every row is skipped, there are no events to replay" with scenarios {
   with_tool(() => {
-    expect run_on(twice, "--skip-bad --json", "soon,a,report,r1,x\n,,,,") == CommandResult {
+    expect run_rows(twice, "soon,a,report,r1,x\n,,,,", "--skip-bad --json") == CommandResult {
       stderr: skipped_at(2, bad_time("soon"))
         + skipped_at(3, bad_time(""))
         + "There are no events to replay.\n",
@@ -1206,11 +1073,12 @@ test "if every row is skipped, there are no events to replay" with scenarios {
 
 test "with no bad row, --skip-bad only changes the summary" with scenarios {
   with_tool(() => {
-    plain = run_command("rules in --pending --duplicates")
-    expect run_command("rules in --pending --duplicates --skip-bad") == CommandResult {
-      stdout: plain.stdout,
-      stderr: plain.stderr.replace("1 duplicate:", "1 duplicate and 0 skipped rows:"),
-    }
+    plain = run_files(sample_rules, sample_csv, "--pending --duplicates")
+    expect run_files(sample_rules, sample_csv, "--pending --duplicates --skip-bad")
+      == CommandResult {
+        stdout: plain.stdout,
+        stderr: plain.stderr.replace("1 duplicate:", "1 duplicate and 0 skipped rows:"),
+      }
 
     expect run_command("--help").stdout.contains("--skip-bad")
   })
@@ -1218,8 +1086,8 @@ test "with no bad row, --skip-bad only changes the summary" with scenarios {
 
 test "a skipped row gets one line, whatever its cells hold" with scenarios {
   with_tool(() => {
-    input = "time,account,kind,source\n\"1\n2\u{1b}[31m\",a,report,x\n2026-03-01,,report,x"
-    expect run_command("rules - --skip-bad", input: input).stderr.lines() == [
+    csv = "time,account,kind,source\n\"1\n2\u{1b}[31m\",a,report,x\n2026-03-01,,report,x"
+    expect run_piped(sample_rules, csv, "--skip-bad").stderr.lines() == [
       "complaints: skipped standard input:2: " + bad_time(`1\x0a2\x1b[31m`),
       "complaints: skipped standard input:4: the account is blank",
       "There are no events to replay.",
@@ -1236,17 +1104,17 @@ test "a closure is withheld and named if a skipped report may break its silence"
       """
     named = skipped_at(3, bad_time("yesterday"))
     why = "for a (rule quiet): a bad row may break the silence from 2026-03-01T09:00:00Z\n"
-    result = run_on("{closing} done by warning", "--skip-bad --todo --until 2026-03-20", rows)
-    expect task_lines(result) == ["b: to do closure (1 open since 2026-03-15T09:00:00Z)"]
+    result = run_rows("{closing} done by warning", rows, "--skip-bad --todo --until 2026-03-20")
+    expect headlines(:tasks, result) == ["b: to do closure (1 open since 2026-03-15T09:00:00Z)"]
     expect result.stderr
       == "{named}complaints: withheld closure {why}"
         + "Replayed 2 events of 2 accounts up to 2026-03-20T00:00:00Z, leaving out 0 duplicates and 1 skipped row: 1 proposal, 1 task, 0 overdue, 1 withheld.\n"
 
     until = each("2026-03-01T09:00:00Z", "2026-03-10")
-    pending = run_on(closing, "--skip-bad --pending --until {until}", rows)
+    pending = run_rows(closing, rows, "--skip-bad --pending --until {until}")
     expect pending.stdout.starts_with("b: pending closure")
     expect pending.stderr.starts_with("{named}complaints: withheld pending closure {why}Replayed")
-    expect run_on(closing, "--skip-bad --until 2026-03-10", rows).stderr
+    expect run_rows(closing, rows, "--skip-bad --until 2026-03-10").stderr
       .starts_with("{named}Replayed")
   })
 }
@@ -1254,9 +1122,9 @@ test "a closure is withheld and named if a skipped report may break its silence"
 // Without its bad rows, the file has to make exactly one proposal.
 fn is_withheld(steps: Str, rows: Str) -> Bool {
   rules = "events report, warning, fixed rule r: {steps} propose closure"
-  result = run_on(rules, "--skip-bad --until 2026-04-01", rows)
+  result = run_rows(rules, rows, "--skip-bad --until 2026-04-01")
   withheld = result.stderr.count("complaints: withheld")
-  expect headlines(result).size + withheld == 1
+  expect headlines(:matches, result).size + withheld == 1
   withheld == 1
 }
 
@@ -1304,12 +1172,12 @@ test "a closure is withheld if a skipped report may cancel it during its silence
       2026-03-05T09:00:00Z,c,warning,,desk
       2026-03-18T09:00:00Z,,report,r2,x
       """
-    result = run_on(rules, "--skip-bad --until 2026-03-20", rows)
-    expect headlines(result) == ["2026-03-16T09:00:00Z b: propose closure (rule quiet)"]
+    result = run_rows(rules, rows, "--skip-bad --until 2026-03-20")
+    expect headlines(:matches, result) == ["2026-03-16T09:00:00Z b: propose closure (rule quiet)"]
     expect result.stderr.contains("withheld closure for a (rule quiet)")
     expect result.stderr.contains("withheld closure for c (rule quiet)")
 
-    pending = run_on(rules, "--skip-bad --until 2026-03-10 --pending", rows)
+    pending = run_rows(rules, rows, "--skip-bad --until 2026-03-10 --pending")
     expect pending.stderr.contains("withheld pending closure for a (rule quiet)")
     expect pending.stderr.ends_with(", 1 withheld.\n")
   })
@@ -1364,19 +1232,15 @@ test "with bare dates, there may be no room for a skipped row before its id come
   })
 }
 
-fn too_far(time: Str) -> Text {
-  "{time} is in the future, more than 24 hours after the present and any --until"
-}
-
 test "a mistyped year refuses the file, or is skipped and may break any silence" with scenarios {
   with_tool(() => {
     rules = "{closing} done by warning"
     rows = "2026-11-01,a,warning,,desk\n2026-11-02,b,warning,,desk\n2062-11-05,a,report,r1,x"
     reason = too_far("2062-11-05T00:00:00Z")
-    expect run_on(rules, "--todo --until now", rows) == refused(1, "events.csv:4: {reason}")
+    expect run_rows(rules, rows, "--todo --until now") == refused(1, "events.csv:4: {reason}")
 
-    result = run_on(rules, "--todo --until now --skip-bad", rows)
-    expect task_lines(result) == ["b: to do closure (1 open since 2026-11-16T00:00:00Z)"]
+    result = run_rows(rules, rows, "--todo --until now --skip-bad")
+    expect headlines(:tasks, result) == ["b: to do closure (1 open since 2026-11-16T00:00:00Z)"]
     expect result.stderr.starts_with(skipped_at(4, reason) + "complaints: withheld closure for a ")
   })
 }
@@ -1389,18 +1253,17 @@ test "a row may be dated up to 24 hours after a future --until" with scenarios {
       2062-11-05T09:00:00Z,a,report,r1,x
       2062-11-05T09:00:01Z,b,report,r2,x
       """
-    result = run_on(closing, "--until 2062-11-04T09:00:00Z --skip-bad", rows)
-    expect headlines(result) == ["2026-11-15T09:00:00Z a: propose closure (rule quiet)"]
+    result = run_rows(closing, rows, "--until 2062-11-04T09:00:00Z --skip-bad")
+    expect headlines(:matches, result) == ["2026-11-15T09:00:00Z a: propose closure (rule quiet)"]
     expect result.stderr.starts_with(skipped_at(5, too_far("2062-11-05T09:00:01Z")))
   })
 }
 
-// The simulated clock starts at 09:00.
 test "a row may be dated up to 24 hours after the present" with scenarios {
   with_tool(() => {
     options = "--until {each("now", "2026-11-20")}"
-    expect run_on(closing, options, "2027-03-02T09:00:00Z,a,report,r1,x").exit_code == 0
-    expect run_on(closing, options, "2027-03-02T09:01:00Z,a,report,r1,x")
+    expect run_rows(closing, "2027-03-02T09:00:00Z,a,report,r1,x", options).exit_code == 0
+    expect run_rows(closing, "2027-03-02T09:01:00Z,a,report,r1,x", options)
       == refused(1, "events.csv:2: {too_far("2027-03-02T09:01:00Z")}")
   })
 }
@@ -1419,8 +1282,8 @@ const three_reports = """
 test "a footer is named, and withholds nothing" with scenarios {
   with_tool(() => {
     options = "--todo --until 2026-11-10 --skip-bad"
-    expect run_on(ignored, options, "{three_reports}\nTotal: 3,,,,") == CommandResult {
-      stdout: run_on(ignored, options, three_reports).stdout,
+    expect run_rows(ignored, "{three_reports}\nTotal: 3,,,,", options) == CommandResult {
+      stdout: run_rows(ignored, three_reports, options).stdout,
       stderr: skipped_at(5, bad_time("Total: 3"))
         + "Replayed 3 events of 3 accounts up to 2026-11-10T00:00:00Z, leaving out 0 duplicates and 1 skipped row: 3 proposals, 3 tasks, 0 overdue.\n",
     }
@@ -1447,8 +1310,8 @@ test "a bad row withholds just if it has a good time, account or kind, or two ce
 test "the summary ends with how many were withheld" with scenarios {
   with_tool(() => {
     rows = "{three_reports}\nsoon,b,warning,,desk\n2026-11-05T10:00:00Z,,,,\nTotal: 5,,,,"
-    result = run_on(ignored, "--todo --until 2026-11-10 --skip-bad", rows)
-    expect task_lines(result) == ["a: to do escalation (1 open since 2026-11-02T09:00:00Z)"]
+    result = run_rows(ignored, rows, "--todo --until 2026-11-10 --skip-bad")
+    expect headlines(:tasks, result) == ["a: to do escalation (1 open since 2026-11-02T09:00:00Z)"]
     expect result.stderr.ends_with(": 1 proposal, 1 task, 0 overdue, 2 withheld.\n")
   })
 }
@@ -1463,21 +1326,21 @@ test "with bare dates, a silence is a forecast on the day of an --until with a t
     with scenarios {
   with_tool(() => {
     rows = "2026-10-31,a,warning,,desk\n2026-11-01,b,warning,,desk\n2026-11-15,c,report,r1,x"
-    over = run_on(quiet_and_any, "--until 2026-11-15", rows)
-    expect headlines(over) == [
+    over = run_rows(quiet_and_any, rows, "--until 2026-11-15")
+    expect headlines(:matches, over) == [
       "2026-11-14T00:00:00Z a: propose closure (rule quiet)",
       "2026-11-15T00:00:00Z b: propose closure (rule quiet)",
       "2026-11-15T00:00:00Z c: propose warning (rule any)",
     ]
-    expect run_on(quiet_and_any, "", rows) == over
+    expect run_rows(quiet_and_any, rows) == over
 
     until = each("2026-11-15T08:00:00Z", "2026-11-15T00:00:00Z", "2026-11-16T01:00:00+02:00")
-    result = run_on(quiet_and_any, "--until {until}", rows)
+    result = run_rows(quiet_and_any, rows, "--until {until}")
     expect result.stdout == over.stdout.replace("b: propose", "b: forecast")
     expect result.stderr.ends_with(": 2 proposals and 1 forecast.\n")
 
-    listed = run_on(quiet_and_any, "--until {until} --todo", rows)
-    expect task_lines(listed) == [
+    listed = run_rows(quiet_and_any, rows, "--until {until} --todo")
+    expect headlines(:tasks, listed) == [
       "a: to do closure (1 open since 2026-11-14T00:00:00Z)",
       "c: to do warning (1 open since 2026-11-15T00:00:00Z)",
     ]
@@ -1489,15 +1352,15 @@ test "with bare dates, a silence that ends today is a forecast until tomorrow" w
   with_tool(() => {
     rows = "2027-02-15,a,warning,,desk\n2027-03-01,b,closed,,desk"
     options = each("", "--until now", "--until 2027-03-01")
-    expect headlines(run_on(quiet_and_any, options, rows))
+    expect headlines(:matches, run_rows(quiet_and_any, rows, options))
       == ["2027-03-01T00:00:00Z a: forecast closure (rule quiet)"]
-    expect run_on(quiet_and_any, "--todo {options}", rows).stdout == ""
+    expect run_rows(quiet_and_any, rows, "--todo {options}").stdout == ""
 
     proposed_closure: List<Text> = ["2027-03-01T00:00:00Z a: propose closure (rule quiet)"]
     timed = rows.replace(",a,", "T00:00:00Z,a,").replace(",b,", "T00:00:00Z,b,")
-    expect headlines(run_on(quiet_and_any, options, timed)) == proposed_closure
+    expect headlines(:matches, run_rows(quiet_and_any, timed, options)) == proposed_closure
     scenarios.move_clock(15h)
-    expect headlines(run_on(quiet_and_any, options, rows)) == proposed_closure
+    expect headlines(:matches, run_rows(quiet_and_any, rows, options)) == proposed_closure
   })
 }
 
@@ -1531,10 +1394,8 @@ fn expect_printed(case: model.Case, options: Str, first: [Printed]) {
     parts.push(choices)
   }
 
-  write_file("rules", cases.patterns_file(case.rules))
-  write_file("in", cases.events_file(case))
-  command = "rules in {options} {expected.until_option(case)}"
-  (text, json) = (run_command(command), run_command("{command} --json"))
+  asked = "{options} {expected.until_option(case)}"
+  (text, json) = (run_case(case, asked), run_case(case, "{asked} --json"))
   expect text.exit_code == 0 and json.exit_code == 0
   expect_withheld_counted(text.stderr)
   forecasts = case.proposals().count(each => case.is_forecast(each))
@@ -1593,9 +1454,9 @@ test "with bad rows, what's printed and named agrees with the model" (seed: u64)
 
         named = case.rows
           .filter(row => case.is_bad(row))
-          .map(row => "complaints: skipped in:{row.line}: {first_mistake(case, row)}\n")
-        stderr = run_command("rules in --skip-bad --until {expected.time_of(case.until)}").stderr
-        expect stderr.starts_with(named.join("")) and stderr.count(" in:") == named.size
+          .map(row => skipped_at(row.line, first_mistake(case, row)))
+        stderr = run_case(case, "--skip-bad --until {expected.time_of(case.until)}").stderr
+        expect stderr.starts_with(named.join("")) and stderr.count(" events.csv:") == named.size
         expect stderr.count("complaints: withheld") == case.matched().size - proposals.size
         expect_withheld_counted(stderr)
       }
@@ -1603,32 +1464,17 @@ test "with bad rows, what's printed and named agrees with the model" (seed: u64)
   })
 }
 
-// Returns the first line of each proposal, in text or in JSON.
-fn proposed(command: Str) -> List<Text> {
-  result = run_command(command)
-  expect result.exit_code == 0
-  result.stdout.lines()
-    .filter(line => line.contains(": propose ") or line.starts_with(`{"type":"proposal"`))
-    .map(line => "{line}")
-}
-
 test "a replay into the future proposes just what's due now" (seed: u64) with scenarios {
   with_tool(() => {
     var rng = random.new(seed)
     for _ in 0..5 {
       case = cases.random_case(edit rng)
-      write_file("rules", cases.patterns_file(case.rules))
       later = model.today + 1 + rng.below(20)
-      for (name, until) in [("in", model.today), ("ahead", later)] {
-        write_file(name, cases.events_file(cases.without_mistyped_dates(model.Case {
-          ..case,
-          until,
-        })))
-      }
-
-      for command in ["rules", "--json rules"] {
-        expect proposed("{command} ahead --until {expected.time_of(later)}")
-          == proposed("{command} in --until now")
+      current = cases.without_mistyped_dates(model.Case { ..case, until: model.today })
+      ahead = cases.without_mistyped_dates(model.Case { ..case, until: later })
+      for format in ["", "--json"] {
+        expect headlines(:proposals, run_case(ahead, "--until {expected.time_of(later)} {format}"))
+          == headlines(:proposals, run_case(current, "--until now {format}"))
       }
     }
   })
@@ -1643,7 +1489,7 @@ test "with bare dates, no row that comes later in the day takes a proposal back"
       (first, second) = (1 + rng.below(48), 1 + rng.below(48))
       rest = ["", "then no fixed for {second}h", "then fixed", "unless fixed"][rng.below(4)]
       steps = "warning then no report for {first}h {rest}"
-      write_file("rules", "events report, warning, fixed rule r: {steps} propose closure")
+      rules = "events report, warning, fixed rule r: {steps} propose closure"
 
       day = model.today - rng.below(2)
       date = expected.time_of(day)[..10]
@@ -1656,14 +1502,12 @@ test "with bare dates, no row that comes later in the day takes a proposal back"
       }
 
       until = if day == model.today { "now" } else { "{date}T{rng.below(24).zero_pad(2)}:00:00Z" }
-      write_file("in", rows)
-      before = proposed("rules in --until {until}")
+      before = headlines(:proposals, run_files(rules, rows, "--until {until}"))
       for account in 0..12 {
         rows.add("{date},{account},report\n{date},{account},fixed\n")
       }
 
-      write_file("in", rows)
-      after = proposed("rules in --until {until}")
+      after = headlines(:proposals, run_files(rules, rows, "--until {until}"))
       expect before.all(line => after.has(line))
     }
   })
@@ -1674,42 +1518,43 @@ const example_events: [u8] = embed "../example/events.csv"
 
 test "the example" with scenarios {
   with_tool(() => {
-    write_file("rules", example_patterns)
-    write_file("in", example_events)
-    expect headlines(run_command("rules in --until 2026-11-22 --pending --duplicates")) == [
-      "2026-11-04T14:20:00Z acct-17: propose warning (rule first-warning)",
-      "2026-11-09T07:15:00Z acct-17: propose escalation (rule still-infected)",
-      "2026-11-19T12:00:00Z acct-42: propose closure (rule gone-quiet)",
-      "2026-11-21T13:00:00Z acct-58: propose escalation (rule phishing)",
-    ]
+    expect headlines(
+      :matches,
+      run_files(example_patterns, example_events, "--until 2026-11-22 --pending --duplicates"),
+    )
+      == [
+        "2026-11-04T14:20:00Z acct-17: propose warning (rule first-warning)",
+        "2026-11-09T07:15:00Z acct-17: propose escalation (rule still-infected)",
+        "2026-11-19T12:00:00Z acct-42: propose closure (rule gone-quiet)",
+        "2026-11-21T13:00:00Z acct-58: propose escalation (rule phishing)",
+      ]
   })
 }
 
 test "the morning's routine in README.md" with scenarios {
   with_tool(() => {
-    write_file("rules", example_patterns)
-    write_file("in", example_events)
     tasks: List<Text> = [
       "acct-17: to do escalation (1 open since 2026-11-09T07:15:00Z, due 2026-11-11T07:15:00Z, overdue)",
       "acct-58: to do escalation (1 open since 2026-11-21T13:00:00Z, due 2026-11-21T17:00:00Z, overdue)",
       "acct-42: to do closure (1 open since 2026-11-19T12:00:00Z, due 2026-11-26T12:00:00Z)",
     ]
-    start = each("rules in", "rules in --skip-bad")
-    expect task_lines(run_command("{start} --todo --until 2026-11-22T08:00:00Z")) == tasks
+    skip = each("", "--skip-bad")
+    morning =
+      run_files(example_patterns, example_events, "--todo --until 2026-11-22T08:00:00Z {skip}")
+    expect headlines(:tasks, morning) == tasks
 
-    write_file("in", concat([example_events, "2026-11-22T08:30:00Z,acct-17,escalated,,desk,\n"]))
-    command = "{start} --until 2026-11-22T09:00:00Z"
-    expect task_lines(run_command("{command} --todo")) == tasks[1..]
-    expect run_command(command).stdout
+    csv = concat([example_events, "2026-11-22T08:30:00Z,acct-17,escalated,,desk,\n"])
+    later = "--until 2026-11-22T09:00:00Z {skip}"
+    expect headlines(:tasks, run_files(example_patterns, csv, "--todo {later}")) == tasks[1..]
+    expect run_files(example_patterns, csv, later).stdout
       .contains("\n  done: line 12: 2026-11-22T08:30:00Z escalated source=desk\n")
   })
 }
 
 // Returns the morning's list, by the example's rules.
 fn example_tasks(rows: [Text], more_columns: Str = "") -> List<Text> {
-  write_file("rules", example_patterns)
-  write_file("in", "time,account,kind,id,source,category{more_columns}\n{rows.join("\n")}")
-  task_lines(run_command("rules in --todo --until now --skip-bad"))
+  csv = "time,account,kind,id,source,category{more_columns}\n{rows.join("\n")}"
+  headlines(:tasks, run_files(example_patterns, csv, "--todo --until now --skip-bad"))
 }
 
 const phishing = "2026-11-01T08:00:00Z,a,report,r1,netcraft,phishing"
