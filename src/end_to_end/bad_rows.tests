@@ -6,6 +6,11 @@ import ./command {
   too_far,
 }
 
+fn mixed(form: Str, first_line: Int, first_form: Str) -> Text {
+  "this row has {form}, but line {first_line} has {first_form}, so the order of a day's events"
+    + " can't be known. Give every row a time of day, or none"
+}
+
 test "an event of an undeclared kind is refused" with scenarios {
   with_tool(() => {
     csv = sample_csv.replace("bo,report", "bo,reprot")
@@ -26,10 +31,7 @@ test "a bare date among timed rows is refused, even after --until" with scenario
   with_tool(() => {
     rules = "events report, warning, fixed rule ignored: report then no warning for 24h propose escalation"
     expect run_files(rules, timed_then_bare, "--until {each("2026-11-10", "2026-11-02T12:00:00Z")}")
-      == refused(
-        1,
-        "events.csv:4: this row has a bare date, but line 2 has a time of day, so the order of a day's events can't be known. Give every row a time of day, or none",
-      )
+      == refused(1, "events.csv:4: {mixed("a bare date", 2, "a time of day")}")
   })
 }
 
@@ -198,5 +200,53 @@ test "a skipped row gets one line, whatever its cells hold" with scenarios {
       "complaints: skipped standard input:4: the account is blank",
       "There are no events to replay.",
     ]
+  })
+}
+
+test "a row of an undeclared kind only sets the form if it isn't skipped" with scenarios {
+  with_tool(() => {
+    rules = """
+      events report, warning
+      rule quiet: warning then no report for 14d propose closure
+      """
+    csv = """
+      time,account,kind,id,source,category
+      2026-11-01T08:00:00Z,a,note,,desk,
+      2026-11-02,a,warning,,desk,
+      soon,a,report,r1,x,
+      2026-11-03T08:00:00Z,a,report,r2,x,
+      """
+    expect run_files(rules, csv)
+      == refused(1, "events.csv:3: {mixed("a bare date", 2, "a time of day")}")
+    expect run_files(rules, csv, "--skip-bad") == CommandResult {
+      exit_code: 1,
+      stderr: skipped_at(2, bad_kind("note"))
+        + skipped_at(4, bad_time("soon"))
+        + "complaints: events.csv:5: {mixed("a time of day", 3, "a bare date")}\n",
+    }
+  })
+}
+
+test "mistakes are reported in a fixed order" with scenarios {
+  with_tool(() => {
+    (good, bare) = ("2026-03-01T09:00:00Z,a,report,,", "2026-03-01,a,report,,")
+    (future, note) = ("2027-03-01T10:00:00Z,a,report,,", "2026-03-01T09:00:00Z,a,note,,")
+    (garbled, broken) = ("soon,a,report,,", `"`)
+    mixed_forms = mixed("a bare date", 2, "a time of day")
+    (rules, rows, options, last_line) = each(
+      (twice, [good, bare, garbled], "", "events.csv:3: {mixed_forms}"),
+      (twice, [good, garbled, bare], "", "events.csv:3: {bad_time("soon")}"),
+      (twice, [good, bare, broken], "", "events.csv:3: {mixed_forms}"),
+      ("rule", [note, good, bare], "", "events.csv:4: {mixed_forms}"),
+      ("rule", [future, note, good], "", "rules:1:1:"),
+      (twice, [future, note, good], "", "events.csv:3: {bad_kind("note")}"),
+      ("rule", [good, bare, broken], "--skip-bad", "events.csv:4: a quote isn't closed"),
+      ("rule", [good, bare, garbled], "--skip-bad", "rules:1:1:"),
+      (twice, [future, note, bare], "--skip-bad", "events.csv:4: {mixed_forms}"),
+    )
+    result = run_rows(rules, rows.join("\n"), options)
+    expect result.exit_code == 1
+    expect result.stderr.lines().last() is some(line)
+      and line.starts_with("complaints: {last_line}")
   })
 }

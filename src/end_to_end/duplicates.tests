@@ -87,3 +87,30 @@ test "--duplicates says what each one repeats" with scenarios {
       == run_files(sample_rules, sample_csv).stdout + "ann: line 5 is a duplicate of line 2\n"
   })
 }
+
+test "row numbers make copies differ, and a column headed Complaint ID is only a detail"
+    with scenarios {
+  with_tool(() => {
+    rules = """
+      events report
+      rule twice: 2 reports propose warning
+      """
+    csv = """
+      ,time,account,kind,Complaint ID
+      0,2026-11-01T08:00:00Z,a,report,c1
+      1,2026-11-01T08:00:00Z,a,report,c1
+      2,2026-11-02T00:00:00Z,a,report,c2
+      3,2026-11-02T08:00:00Z,a,report,c3
+      """
+    result = run_files(rules, csv, "--duplicates --until 2026-11-02")
+    expect result.exit_code == 0 and result.stderr.contains("Replayed 3 events")
+    expect result.stdout == """
+      2026-11-01T08:00:00Z a: propose warning (rule twice)
+        2 reports
+          line 2: 2026-11-01T08:00:00Z report "Column 1"=0 "complaint id"=c1
+          line 3: 2026-11-01T08:00:00Z report "Column 1"=1 "complaint id"=c1
+
+
+      """
+  })
+}

@@ -82,3 +82,33 @@ test "every cell of a cited event is printed, whatever the headings" with scenar
     }
   })
 }
+
+test "--json prints a forecast before the pending matches and duplicates" with scenarios {
+  with_tool(() => {
+    rules = """
+      events report, warning
+      rule quiet: warning then no report for 14d propose closure
+      """
+    csv = """
+      time,account,kind,id,source,category
+      2026-11-01,a,warning,w1,desk,
+      2026-11-05,a,warning,w1,desk,
+      2026-11-10,b,warning,w2,desk,
+      """
+    result = run_files(rules, csv, "--json --pending --duplicates --until 2026-11-15T08:00:00Z")
+    expect result.exit_code == 0 and result.stderr.contains("0 proposals and 1 forecast.")
+    expect result.stdout.lines() == [
+      `{"type":"forecast","time":"2026-11-15T00:00:00Z","account":"a","action":"closure",`
+        + `"rule":"quiet","steps":[{"step":"warning","end":"2026-11-01T00:00:00Z",`
+        + `"events":[{"line":2,"time":"2026-11-01T00:00:00Z","kind":"warning","id":"w1",`
+        + `"source":"desk","details":{"category":""}}]},{"step":"no report for 14d",`
+        + `"silent_from":"2026-11-01T00:00:00Z","end":"2026-11-15T00:00:00Z","events":[]}]}`,
+      `{"type":"pending","account":"b","action":"closure","rule":"quiet","steps":[`
+        + `{"step":"warning","end":"2026-11-10T00:00:00Z","events":[{"line":4,`
+        + `"time":"2026-11-10T00:00:00Z","kind":"warning","id":"w2","source":"desk",`
+        + `"details":{"category":""}}]}],"next":{"step":"no report for 14d","events":[],`
+        + `"events_needed":0,"end":"2026-11-24T00:00:00Z"}}`,
+      `{"type":"duplicate","account":"a","line":3,"duplicate_of":2}`,
+    ]
+  })
+}

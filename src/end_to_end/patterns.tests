@@ -1,7 +1,7 @@
 // Which rules are accepted, and which events they pick out.
 import server/scenarios
 import ../main { with_tool }
-import ./command { headlines, refused, run_files, sample_csv }
+import ./command { headlines, refused, run_files, run_piped, sample_csv }
 
 // Returns the days in January on which a rule of this one step fires.
 fn days_matching(step: Str) -> List<Text> {
@@ -90,5 +90,73 @@ test "a number of any size in a rule is refused or replayed" (bits: u8) with sce
     rules = "events report, warning rule r: report then {step} propose warning"
     result = run_files(rules, sample_csv, "--pending")
     expect result.exit_code == 0 or (result.exit_code == 1 and result.stderr.contains("too long"))
+  })
+}
+
+test "three independent reports, a warning and a report after the grace are escalated"
+    with scenarios {
+  with_tool(() => {
+    rules = """
+      events report, warning
+      rule again: 3 independent reports in 7d then warning then report after 48h propose escalation
+      """
+    csv = """
+      time,account,kind,id,source,category
+      2026-11-10T11:00:01+02:00,a,report,r6,cert,spam
+      2026-11-01T08:00:00Z,a,report,r1,spamcop,spam
+      2026-11-02T08:00:00Z,a,report,r2,abusix,spam
+      2026-11-03T08:00:00Z,a,report,r3,Abusix,port scan
+      2026-11-08T08:00:00Z,a,report,r4,cert,spam
+      2026-11-08T09:00:00Z,a,warning,,desk,
+      2026-11-10T09:00:00Z,a,report,r5,cert,spam
+      """
+    result = run_piped(rules, csv)
+    expect result.exit_code == 0
+    expect result.stdout == """
+      2026-11-10T09:00:01Z a: propose escalation (rule again)
+        3 independent reports in 7d
+          line 3: 2026-11-01T08:00:00Z report id=r1 source=spamcop category=spam
+          line 5: 2026-11-03T08:00:00Z report id=r3 source=Abusix category="port scan"
+          line 6: 2026-11-08T08:00:00Z report id=r4 source=cert category=spam
+        then warning
+          line 7: 2026-11-08T09:00:00Z warning source=desk
+        then report after 48h
+          line 2: 2026-11-10T09:00:01Z report id=r6 source=cert category=spam
+
+
+      """
+  })
+}
+
+test "a where after an or tests every kind" with scenarios {
+  with_tool(() => {
+    rules = """
+      events report, warning, fixed
+      rule relapse: fixed then no warning or report where category is "spam" for 1w then report within 2d propose escalation
+      """
+    csv = """
+      time,account,kind,id,source,category
+      2026-11-01T08:00:00Z,a,fixed,,customer,
+      2026-11-03T08:00:00Z,a,warning,,desk,
+      2026-11-10T08:00:00Z,a,report,r1,cert,spam
+      2026-11-01T08:00:00Z,b,fixed,,customer,
+      2026-11-03T08:00:00Z,b,warning,,desk,SPAM
+      2026-11-10T08:00:00Z,b,report,r2,cert,spam
+      2026-11-01T08:00:00Z,c,fixed,,customer,
+      2026-11-10T08:00:01Z,c,report,r3,cert,spam
+      """
+    result = run_files(rules, csv)
+    expect result.exit_code == 0
+    expect result.stdout == """
+      2026-11-10T08:00:00Z a: propose escalation (rule relapse)
+        fixed
+          line 2: 2026-11-01T08:00:00Z fixed source=customer
+        then no warning or report where category is "spam" for 1w
+          silent from 2026-11-01T08:00:00Z to 2026-11-08T08:00:00Z
+        then report within 2d
+          line 4: 2026-11-10T08:00:00Z report id=r1 source=cert category=spam
+
+
+      """
   })
 }

@@ -1,7 +1,7 @@
 // What's withheld because of a skipped row, and what isn't.
 import server/scenarios { CommandResult }
 import ../main { with_tool }
-import ./command { bad_time, closing, headlines, run_rows, skipped_at }
+import ./command { bad_time, closing, headlines, run_files, run_rows, skipped_at }
 
 // Without its bad rows, the file has to make exactly one proposal.
 fn is_withheld(steps: Str, rows: Str) -> Bool {
@@ -204,5 +204,23 @@ test "the summary ends with how many were withheld" with scenarios {
     result = run_rows(ignored, rows, "--todo --until 2026-11-10 --skip-bad")
     expect headlines(:tasks, result) == ["a: to do escalation (1 open since 2026-11-02T09:00:00Z)"]
     expect result.stderr.ends_with(": 1 proposal, 1 task, 0 overdue, 2 withheld.\n")
+  })
+}
+
+test "a footer with two cells filled withholds every account's silences" with scenarios {
+  with_tool(() => {
+    rules = """
+      events report, warning
+      rule quiet: warning then no report for 14d propose closure
+      """
+    csv = """
+      time,account,kind,id,source,category
+      2026-11-01,a,warning,,desk,
+      2026-11-10,b,warning,,desk,
+      Total,,,2,,
+      """
+    result = run_files(rules, csv, "--skip-bad --pending --until 2026-11-20")
+    expect result.exit_code == 0 and result.stderr.contains("0 proposals, 2 withheld.")
+    expect result.stdout == ""
   })
 }
