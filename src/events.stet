@@ -244,26 +244,3 @@ pub fn EventFile.check_forms(self) {
     fail mixed_forms(first, event)
   }
 }
-
-pub spec fn EventFile.ends_at(self, end: Moment?) -> Bool {
-  if end is some(time) {
-    (any event in @events { event.time == time }) and every event in @events { event.time <= time }
-  } else {
-    @events.size == 0
-  }
-}
-
-// An event from the future is refused, since one mistyped year would end every account's silence.
-pub fn EventFile.last_time(self, now: Moment) -> Moment? {
-  claim succeeds == every event in @events { event.time <= now }
-  claim if succeeds { @ends_at(result) }
-
-  last = try @events.max_by(event => event.time)
-  if last.time > now {
-    message =
-      "{moments.format(last.time)} is in the future. Correct it, or choose an end with --until"
-    fail BadRow { line: last.line, message }
-  }
-
-  last.time
-}

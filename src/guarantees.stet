@@ -5,13 +5,14 @@ import ./history {
   History, are_histories_of, has_new_id, in_order, is_duplicate, is_same_complaint, is_sent_again,
   new_id_is_kept, originals, timeline,
 }
+import ./horizon { Horizon }
 import ./impossible
 import ./matches {
   Match, Pending, Stage, cites, counts, end_of, is_open, is_within, justifies, meets_threshold,
   next_free, start_time,
 }
 import ./parser { Patterns }
-import ./proposals { Findings, Need, Present, Proposal, Watch }
+import ./proposals { Findings, Need, Proposal, Watch }
 import ./rules { Rule, Threshold }
 import ./todo { Task, are_tasks_of }
 import ./withholding { is_in_doubt }
@@ -340,12 +341,12 @@ pub proof fn follow_up_changes_no_match(a: Rule, b: Rule, history: History) {
 pub proof fn each_open_proposal_is_in_one_task(
   tasks: [Task],
   proposals: [Proposal],
-  present: Present,
+  horizon: Horizon,
   at: Size,
 ) {
-  require are_tasks_of(tasks, proposals, present) and at < proposals.size
+  require are_tasks_of(tasks, proposals, horizon) and at < proposals.size
   claim (any task in tasks { task.open.has(at) })
-    == (proposals[at].settlement is none and not proposals[at].is_forecast(present))
+    == (proposals[at].settlement is none and not horizon.is_forecast(proposals[at]))
   claim every i, a in tasks {
     every j, b in tasks {
       every m, first in a.open {
@@ -359,10 +360,10 @@ pub proof fn each_open_proposal_is_in_one_task(
 pub proof fn no_late_work_looks_on_time(
   task: Task,
   proposals: [Proposal],
-  present: Present,
+  horizon: Horizon,
   end: Moment,
 ) {
-  require task.sums_up(proposals, present, proposals.size)
+  require task.sums_up(proposals, horizon, proposals.size)
   claim task.is_overdue(end) == any at in task.open {
     proposals[at].rule.follow_up.due_in is some(period) and proposals[at].time() + period < end
   }

@@ -2,9 +2,10 @@
 import json { Json }
 import ./events { Event }
 import ./history { Duplicate, History }
+import ./horizon { Horizon }
 import ./matches { Match }
 import ./moments
-import ./proposals { Present, Proposal, Watch }
+import ./proposals { Proposal, Watch }
 import ./rules { Action, Rule }
 import ./todo { Task }
 
@@ -43,7 +44,7 @@ data CitedEvent {
   details: Map<Text, Text>,
 }
 
-pub fn proposal(proposed: Proposal, detail_columns: [Text], present: Present) -> Text {
+pub fn proposal(proposed: Proposal, detail_columns: [Text], horizon: Horizon) -> Text {
   var line = ProposalLine {
     time: moments.format(proposed.time()),
     account: proposed.history.account,
@@ -61,7 +62,7 @@ pub fn proposal(proposed: Proposal, detail_columns: [Text], present: Present) ->
     }
   }
 
-  encode(if proposed.is_forecast(present) { :forecast(line) } else { :proposal(line) })
+  encode(if horizon.is_forecast(proposed) { :forecast(line) } else { :proposal(line) })
 }
 
 pub fn task(to_do: Task, end: Moment) -> Text {

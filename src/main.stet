@@ -1,14 +1,13 @@
 import cli
 import io
 import system
-import time
 import ./doubts
 import ./events
 import ./history
+import ./horizon { Horizon, Until, latest_good_time }
 import ./json_report
-import ./moments
 import ./parser
-import ./proposals { Present }
+import ./proposals
 import ./rules { Rule }
 import ./text_report
 import ./todo
@@ -19,7 +18,7 @@ import ./withholding { DoubtIndex }
 data Options {
   patterns: cli.File,      // the rules
   events: cli.FileOrDash,  // CSV with the columns time, account and kind, or - for standard input
-  until: End?,             // replay to this date or time, or "now", instead of to the last event
+  until: Until?,           // replay to this date or time, or "now", instead of to the last event
   todo: Bool,              // list what's still to be done, in place of every proposal
   pending: Bool,           // also list the partial matches that are still open at the end
   duplicates: Bool,        // also list the events that were left out as duplicates
@@ -29,35 +28,6 @@ data Options {
 
 Options is cli.Cli {
   patterns as "PATTERNS", events as "EVENTS", until as "--until TIME"
-}
-
-type End = now | on(time.Date) | at(Moment)
-
-fn End.moment(self, now: Moment) -> Moment {
-  match self {
-    :now => now
-    :on(date) => date.start_of_day()
-    :at(moment) => moment
-  }
-}
-
-End is Shown {
-  fn text(self) -> Text {
-    match self {
-      :now => "now"
-      :on(date) => "{date}"
-      :at(moment) => moments.format(moment)
-    }
-  }
-}
-
-End is FromText {
-  misfit = "must be now, a date such as 2027-01-31, or a time such as 2027-01-31T09:30:00Z"
-
-  fn read(text: Str) -> End? {
-    if text == "now" { return :now }
-    if time.Date.parse(text) is some(date) { :on(date) } else { :at(try moments.parse(text)) }
-  }
 }
 
 // A mistake in one of the files, with its place.
@@ -72,12 +42,6 @@ fn bad_row(file: cli.FileOrDash, row: events.BadRow) -> BadInput {
 
 fn name_of(file: cli.FileOrDash) -> Str {
   if file.file() is none { "standard input" } else { file.text() }
-}
-
-// A row that's dated later than this is taken to be mistyped. It mustn't just be left out, like one
-// after the end, or a report with the wrong year would pass for silence.
-fn latest_good_time(asked: End?, now: Moment) -> Moment {
-  max((asked else :now).moment(now), now) + 24h
 }
 
 fn read_text(file: cli.FileOrDash) -> Text {
@@ -131,60 +95,16 @@ fn read_patterns(file: cli.File, columns: events.Columns, needs_done_by: Bool) -
   }
 }
 
-// Returns none if nothing was asked for and there are no events.
-fn end_of_replay(asked: End?, file: events.EventFile, now: Moment) -> Moment? {
-  // Time only passes beyond the last event, or the present, if --until says so.
-  claim if succeeds and asked is none { file.ends_at(result) and (result else now) <= now }
-  claim if asked is none {
-    succeeds == every event in file.events { event.time <= now }
-  }
-
-  claim if asked is some(end) {
-    succeeds
-      and result == match end {
-        :now => now
-        :on(date) => date.start_of_day()
-        :at(moment) => moment
-      }
-  }
-
-  if asked is some(end) { end.moment(now) } else { file.last_time(now) }
-}
-
-// A past day is taken as over, unless the replay was asked to stop partway through it.
-fn present_for(file: events.EventFile, asked: End?, now: Moment) -> Present {
-  var present = Present { now, open_days: [] }
-  if file.has_bare_dates() {
-    present.open_days.push(time.date(now))
-    if asked is some(:at(moment)) { present.open_days.push(time.date(moment)) }
-  }
-
-  present
-}
-
-// Returns whether more rows could still come with the date on which the match's final silence ends.
-spec fn could_still_break(
-  proposal: proposals.Proposal,
-  file: events.EventFile,
-  asked: End?,
-  now: Moment,
-) -> Bool {
-  day = time.date(proposal.time())
-  (any event in file.events { event.has_bare_date })
-    and proposal.rule.steps[proposal.rule.steps.size - 1].demand is :silence(_)
-    and (day == time.date(now) or (asked is some(:at(moment)) and day == time.date(moment)))
-}
-
 fn proposal_text(
   proposal: proposals.Proposal,
   columns: [Text],
-  present: Present,
+  horizon: Horizon,
   options: Options,
 ) -> Text {
   if options.json {
-    json_report.proposal(proposal, columns, present)
+    json_report.proposal(proposal, columns, horizon)
   } else {
-    text_report.proposal(proposal, columns, present)
+    text_report.proposal(proposal, columns, horizon)
   }
 }
 
@@ -195,20 +115,25 @@ fn print(
   rules: [Rule],
   histories: [history.History],
   columns: [Text],
-  end: Moment,
-  present: Present,
+  horizon: Horizon,
   options: Options,
 ) {
   io.with_stdout(add => {
     if tasks is some(listed) {
       for task in listed {
-        add(if options.json { json_report.task(task, end) } else { text_report.task(task, end) })
+        add(
+          if options.json {
+            json_report.task(task, horizon.end)
+          } else {
+            text_report.task(task, horizon.end)
+          }
+        )
         for at in task.latest(findings.proposals, rules) {
-          add(proposal_text(findings.proposals[at], columns, present, options))
+          add(proposal_text(findings.proposals[at], columns, horizon, options))
         }
       }
     } else {
-      for each in findings.proposals { add(proposal_text(each, columns, present, options)) }
+      for each in findings.proposals { add(proposal_text(each, columns, horizon, options)) }
     }
 
     if options.pending {
@@ -241,14 +166,12 @@ fn print(
 
 fn run(options: Options) {
   // What's handed to `print` is the whole replay of the good rows, less what's in doubt.
-  claim before print(findings, tasks, rules, histories, _, until, present, _) {
+  claim before print(findings, tasks, rules, histories, _, horizon, _) {
     last read_events(_, _, _) returned given
       and last read_patterns(_, _, _) returned patterns
-      and last end_of_replay(asked, ended, assumed) returned some(end)
+      and last Horizon.of(_, ended, _) returned _
       and last Clock.now() returned clock
-      and assumed == clock
-      and present.now == clock
-      and asked == options.until
+      and horizon.is_for(options.until, ended.events, clock)
       and (if options.skip_bad {
         ended.is_sifted_from(given, patterns.kinds)
       } else {
@@ -256,8 +179,8 @@ fn run(options: Options) {
       })
       and events.have_one_form(ended.events)
       and (every event in ended.events { patterns.kinds.has(event.kind) })
-      and (every event in ended.events { event.time <= max(clock, end) + 24h })
-      and history.are_histories_of(histories, ended.events, end)
+      and (every event in ended.events { event.time <= max(clock, horizon.end) + 24h })
+      and history.are_histories_of(histories, ended.events, horizon.end)
       and (if ended.skipped.is_empty() { findings.are_of(patterns.rules, histories) })
       and last doubts.find(ended, patterns) returned doubted
       and doubts.miss_no_repair(doubted, ended, patterns)
@@ -265,28 +188,23 @@ fn run(options: Options) {
       and whole.are_of(patterns.rules, histories)
       and withholding.is_rest_of(findings, whole, doubted)
       and findings.are_in_time_order()
-      and (every each in findings.proposals {
-        each.is_forecast(present)
-          == (each.time() > clock or could_still_break(each, ended, asked, clock))
-      })
       and rules == patterns.rules
-      and until == end
       and (tasks is not none) == options.todo
       and if tasks is some(listed) {
-        todo.are_tasks_of(listed, findings.proposals, present)
+        todo.are_tasks_of(listed, findings.proposals, horizon)
           and todo.are_in_due_order(listed)
-          and end <= clock
+          and horizon.end <= clock
       }
   }
 
   // The skipped rows are named once, even if none is left to replay.
-  claim before end_of_replay(_, ended, _) {
+  claim before Horizon.of(_, ended, _) {
     ended.skipped.is_empty() or name_skipped(_, ended.skipped) returned _
   }
 
   claim name_skipped.calls.size <= 1
   claim print.calls.size <= 1
-  claim if succeeds { print returned _ or end_of_replay returned none }
+  claim if succeeds { print returned _ or Horizon.of returned none }
 
   text = read_text(options.events)
   now = Clock.now()  // This comes second, since a slow feed may send rows from after the run began.
@@ -300,22 +218,21 @@ fn run(options: Options) {
     file.check_kinds(patterns.kinds) catch row { fail bad_row(options.events, row) }
   }
 
-  until = end_of_replay(options.until, file, now) catch row { fail bad_row(options.events, row) }
-  end = until else return io.print_error("There are no events to replay.")
-  if options.todo and end > now { fail FutureTodo {} }
-  present = present_for(file, options.until, now)
+  found = Horizon.of(options.until, file, now) catch row { fail bad_row(options.events, row) }
+  horizon = found else return io.print_error("There are no events to replay.")
+  if options.todo and horizon.ends_in_future() { fail FutureTodo {} }
   doubted = DoubtIndex.of(doubts.find(file, patterns))
-  histories = history.by_account(take file.events, end)
+  histories = history.by_account(take file.events, horizon.end)
   var findings = proposals.replay(patterns.rules, histories)
   withheld = name_withheld(findings, doubted, options.pending)
   doubted.withhold(edit findings)
-  tasks = if options.todo { todo.gather(findings.proposals, present) } else { none }
-  print(findings, tasks, patterns.rules, histories, file.columns.details, end, present, options)
+  tasks = if options.todo { todo.gather(findings.proposals, horizon) } else { none }
+  print(findings, tasks, patterns.rules, histories, file.columns.details, horizon, options)
   skipped = if options.skip_bad { file.skipped.size } else { none }
   io.print_error(
-    text_report.summary(histories, skipped, end, findings.proposals, tasks, withheld, present)
+    text_report.summary(histories, skipped, findings.proposals, tasks, withheld, horizon)
   )
-  if end > now {
+  if horizon.ends_in_future() {
     io.print_error("That time is still to come, so whatever is dated after now is only a forecast.")
   }
 }

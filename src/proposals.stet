@@ -3,7 +3,6 @@ must only panic explicitly
 
 part proofs/proposals
 
-import time
 import ./history { History, have_different_accounts }
 import ./matcher
 import ./matches {
@@ -30,16 +29,6 @@ pub fn Proposal.time(self) -> Moment {
 }
 
 pub fn Proposal.due(self) -> Moment? { @time() + try @rule.follow_up.due_in }
-
-// A row with a bare date counts from the start of its day, but may be added until that day is over.
-// `open_days` are those for which that may still happen, so a file with times has none.
-pub data Present { now: Moment, open_days: List<time.Date> }
-
-// A replay can go past the present, but what it finds there isn't due yet, and may never be. Nor is
-// a silence that a later row of its last day could still break.
-pub fn Proposal.is_forecast(self, present: Present) -> Bool {
-  @time() > present.now or (@rule.ends_in_silence() and present.open_days.has(time.date(@time())))
-}
 
 // A rule that an account had begun to meet when the replay ended.
 pub type Watch {

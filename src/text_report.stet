@@ -3,16 +3,17 @@ import json
 import printf
 import ./events { Event }
 import ./history { Duplicate, History }
+import ./horizon { Horizon }
 import ./matches { Match }
 import ./moments
-import ./proposals { Present, Proposal, Watch }
+import ./proposals { Proposal, Watch }
 import ./rules { Rule }
 import ./todo { Task }
 
-pub fn proposal(proposed: Proposal, detail_columns: [Text], present: Present) -> Text {
+pub fn proposal(proposed: Proposal, detail_columns: [Text], horizon: Horizon) -> Text {
   rule = proposed.rule
   var text = "{moments.format(proposed.time())} {quoted(proposed.history.account)}: "
-  verb = if proposed.is_forecast(present) { "forecast" } else { "propose" }
+  verb = if horizon.is_forecast(proposed) { "forecast" } else { "propose" }
   text.add("{verb} {rule.action.name} (rule {rule.name})\n")
   if rule.note is some(note) { text.add("  note: {printf.replace_control_chars(note)}\n") }
   text.add(stages(rule, proposed.history, proposed.evidence, detail_columns))
@@ -66,11 +67,10 @@ pub fn withheld(rule: Rule, account: Str, found: Match, step: Size) -> Text {
 pub fn summary(
   histories: [History],
   skipped: Int?,
-  until: Moment,
   found: [Proposal],
   tasks: List<Task>?,
   withheld_count: Int,
-  present: Present,
+  horizon: Horizon,
 ) -> Text {
   events = histories.sum(each => each.events.size).with_noun("event", "events")
   accounts = histories.size.with_noun("account", "accounts")
@@ -79,19 +79,19 @@ pub fn summary(
     left_out.add(" and {rows.with_noun("skipped row", "skipped rows")}")
   }
 
-  forecasts = found.count(each => each.is_forecast(present))
+  forecasts = found.count(each => horizon.is_forecast(each))
   var proposed = (found.size - forecasts).with_noun("proposal", "proposals")
-  if until > present.now or forecasts > 0 {
+  if horizon.ends_in_future() or forecasts > 0 {
     proposed.add(" and {forecasts.with_noun("forecast", "forecasts")}")
   }
 
   if tasks is some(listed) {
-    overdue = listed.count(each => each.is_overdue(until))
+    overdue = listed.count(each => each.is_overdue(horizon.end))
     proposed.add(", {listed.size.with_noun("task", "tasks")}, {overdue.with_commas()} overdue")
   }
 
   if withheld_count > 0 { proposed.add(", {withheld_count.with_commas()} withheld") }
-  "Replayed {events} of {accounts} up to {moments.format(until)}, leaving out {left_out}: {proposed}."
+  "Replayed {events} of {accounts} up to {moments.format(horizon.end)}, leaving out {left_out}: {proposed}."
 }
 
 fn stages(rule: Rule, history: History, evidence: Match, detail_columns: [Text]) -> Text {

@@ -1,17 +1,18 @@
 // Gathers the open proposals into tasks. A task refers to proposals by their position in the
 // replay's list of them, which is in order of time.
-import ./proposals { Present, Proposal }
+import ./horizon { Horizon }
+import ./proposals { Proposal }
 import ./rules { Action, Rule }
 
 // All of one account's open proposals of one action, apart from forecasts.
 pub data Task { account: Text, action: Action, open: List<Size>, since: Moment, due: Moment? }
 
-spec fn is_to_do(proposal: Proposal, present: Present) -> Bool {
-  proposal.settlement is none and not proposal.is_forecast(present)
+spec fn is_to_do(proposal: Proposal, horizon: Horizon) -> Bool {
+  proposal.settlement is none and not horizon.is_forecast(proposal)
 }
 
-spec fn Task.is_for(self, proposal: Proposal, present: Present) -> Bool {
-  is_to_do(proposal, present)
+spec fn Task.is_for(self, proposal: Proposal, horizon: Horizon) -> Bool {
+  is_to_do(proposal, horizon)
     and proposal.history.account == @account
     and proposal.rule.action == @action
 }
@@ -21,10 +22,10 @@ spec fn is_due_at(proposal: Proposal, time: Moment) -> Bool {
 }
 
 // Of the first `count` proposals, the task has each of its own once, and their earliest times.
-pub spec fn Task.sums_up(self, proposals: [Proposal], present: Present, count: Int) -> Bool {
+pub spec fn Task.sums_up(self, proposals: [Proposal], horizon: Horizon, count: Int) -> Bool {
   count <= proposals.size
-    and (every at in @open { at < count and @is_for(proposals[at], present) })
-    and (every at in 0..count { not @is_for(proposals[at], present) or @open.has(at) })
+    and (every at in @open { at < count and @is_for(proposals[at], horizon) })
+    and (every at in 0..count { not @is_for(proposals[at], horizon) or @open.has(at) })
     and (every j in 0..@open.size {
       every i in 0..j { @open[i] < @open[j] }
     })
@@ -42,13 +43,13 @@ pub spec fn Task.sums_up(self, proposals: [Proposal], present: Present, count: I
 
 spec fn are_apart(a: Task, b: Task) -> Bool { a.account != b.account or a.action != b.action }
 
-pub spec fn are_tasks_of(tasks: [Task], proposals: [Proposal], present: Present) -> Bool {
-  (every task in tasks { task.sums_up(proposals, present, proposals.size) })
+pub spec fn are_tasks_of(tasks: [Task], proposals: [Proposal], horizon: Horizon) -> Bool {
+  (every task in tasks { task.sums_up(proposals, horizon, proposals.size) })
     and (every j in 0..tasks.size {
       every i in 0..j { are_apart(tasks[i], tasks[j]) }
     })
     and every proposal in proposals {
-      not is_to_do(proposal, present) or any task in tasks { task.is_for(proposal, present) }
+      not is_to_do(proposal, horizon) or any task in tasks { task.is_for(proposal, horizon) }
     }
 }
 
@@ -66,25 +67,25 @@ pub fn Task.latest(self, proposals: [Proposal], rules: [Rule]) -> List<Size> {
 }
 
 // Returns the tasks with the most urgent first.
-pub fn gather(proposals: [Proposal], present: Present) -> List<Task> {
+pub fn gather(proposals: [Proposal], horizon: Horizon) -> List<Task> {
   proved require every j in 0..proposals.size {
     every i in 0..j { proposals[i].time() <= proposals[j].time() }
   }
 
-  claim are_tasks_of(result, proposals, present) and are_in_due_order(result)
+  claim are_tasks_of(result, proposals, horizon) and are_in_due_order(result)
 
   var by_key = Map<(Text, Action), Task>()
   for at, proposal in proposals {
     invariant every key, task in by_key {
-      key == (task.account, task.action) and task.sums_up(proposals, present, at)
+      key == (task.account, task.action) and task.sums_up(proposals, horizon, at)
     }
 
     invariant every i in 0..at {
-      not is_to_do(proposals[i], present)
+      not is_to_do(proposals[i], horizon)
         or by_key.has((proposals[i].history.account, proposals[i].rule.action))
     }
 
-    if proposal.settlement is not none or proposal.is_forecast(present) { continue }
+    if proposal.settlement is not none or horizon.is_forecast(proposal) { continue }
     (account, action) = (proposal.history.account, proposal.rule.action)
     edit task = by_key.get_or_insert_by((account, action), () => Task {
       account,
@@ -100,7 +101,7 @@ pub fn gather(proposals: [Proposal], present: Present) -> List<Task> {
 
   var tasks = by_key.values()
   spec unsorted = tasks
-  prove are_tasks_of(unsorted, proposals, present)
+  prove are_tasks_of(unsorted, proposals, horizon)
   tasks.sort_by(
     task => (
       task.due is none,
