@@ -65,7 +65,7 @@ fn last_place_before(other: Place, line: Size, has_bare_dates: Bool) -> Place {
 
 // Returns the kinds that the row could have, and be picked out by the filter.
 fn possible_kinds(row: SkippedRow, filter: Filter, declared: [Text]) -> List<Text> {
-  if row.is_filler(declared)
+  if row.is_blank_or_footer(declared)
       or not filter.conditions.all(each => each.holds_for(row.reporter, row.details)) {
     return []
   }
@@ -92,7 +92,7 @@ pub spec fn is_new_repair(
   file: EventFile,
   declared: [Text],
 ) -> Bool {
-  not row.is_filler(declared)
+  not row.is_blank_or_footer(declared)
     and (if row.time is some(moment) {
       event.time == moment and row.has_bare_date == any good in file.events { good.has_bare_date }
     })

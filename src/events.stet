@@ -1,7 +1,7 @@
 // Reads the desk's events from CSV.
 import csv
 import unicode
-import ./moments
+import ./rows { Layout }
 
 pub data Event {
   line: Size,  // where its row starts in the file
@@ -26,8 +26,8 @@ pub data BadRow { line: Size, message: Text }
 pub data SkippedRow {
   line: Size,
   reason: Text,
-  is_sparse: Bool = false,  // at most one of its cells is filled
-  time: Moment?,            // none if it's bad
+  fills_several_cells: Bool = true,
+  time: Moment?,  // none if it's bad
   has_bare_date: Bool,
   account: Text,
   kind: Text,
@@ -37,8 +37,8 @@ pub data SkippedRow {
 }
 
 // A blank row or a footer has nothing to suggest that it was meant as an event.
-pub fn SkippedRow.is_filler(self, declared: [Text]) -> Bool {
-  @is_sparse and @time is none and @account.is_empty() and not declared.has(@kind)
+pub fn SkippedRow.is_blank_or_footer(self, declared: [Text]) -> Bool {
+  not @fills_several_cells and @time is none and @account.is_empty() and not declared.has(@kind)
 }
 
 // Nothing says where a bare date falls among that day's times, so the two can't be put in order.
@@ -46,92 +46,6 @@ pub spec fn have_one_form(events: [Event]) -> Bool {
   every a in events {
     every b in events { a.has_bare_date == b.has_bare_date }
   }
-}
-
-// Where each column is in a row.
-data Layout { time: Size, account: Size, kind: Size, id: Size?, source: Size?, details: List<Size> }
-
-const standard_columns: List<Text> = ["time", "account", "kind", "id", "source"]
-
-fn required_column(names: [Text], name: Str, line: Size) -> Size {
-  names.find_where(each => each == name)
-    else fail BadRow { line, message: "the header has no column called {name}" }
-}
-
-fn Layout.of(names: [Text], line: Size) -> Layout {
-  var details = List<Size>()
-  for index, name in names {
-    if not standard_columns.has(name) { details.push(index) }
-  }
-
-  Layout {
-    time: required_column(names, "time", line),
-    account: required_column(names, "account", line),
-    kind: required_column(names, "kind", line),
-    id: names.find_where(name => name == "id"),
-    source: names.find_where(name => name == "source"),
-    details,
-  }
-}
-
-fn cell(row: [Text], column: Size?) -> Text {
-  if column is some(index) { unicode.trim(row[index]) } else { "" }
-}
-
-fn is_too_late(time: Moment, latest: Moment?) -> Bool { latest is some(limit) and time > limit }
-
-fn Layout.event(self, row: [Text], line: Size, latest: Moment?) -> Event {
-  written_time = cell(row, @time)
-  time = moments.parse(written_time)
-    else fail BadRow { line, message: "expected {moments.expected_form}, not \"{written_time}\"" }
-  if is_too_late(time, latest) {
-    how_far = "more than 24 hours after the present and any --until"
-    fail BadRow { line, message: "{moments.format(time)} is in the future, {how_far}" }
-  }
-
-  account = cell(row, @account)
-  if account.is_empty() { fail BadRow { line, message: "the account is blank" } }
-  kind = cell(row, @kind).lower_ascii()
-  if kind.is_empty() { fail BadRow { line, message: "the kind is blank" } }
-  source = cell(row, @source)
-
-  Event {
-    line,
-    time,
-    has_bare_date: moments.is_bare_date(written_time),
-    account,
-    kind,
-    id: cell(row, @id),
-    reporter: unicode.name_key(source),
-    source,
-    details: @details.map(column => cell(row, column)),
-  }
-}
-
-fn Layout.skipped_row(self, row: [Text], bad: BadRow, latest: Moment?) -> SkippedRow {
-  written_time = cell(row, @time)
-  SkippedRow {
-    line: bad.line,
-    reason: bad.message,
-    is_sparse: row.count(each => not unicode.trim(each).is_empty()) <= 1,
-    time: if moments.parse(written_time) is some(time) and not is_too_late(time, latest) {
-      time
-    } else {
-      none
-    },
-    has_bare_date: moments.is_bare_date(written_time),
-    account: cell(row, @account),
-    kind: cell(row, @kind).lower_ascii(),
-    id: cell(row, @id),
-    reporter: unicode.name_key(cell(row, @source)),
-    details: @details.map(column => cell(row, column)),
-  }
-}
-
-// Only blank headings may be repeated, so those get names of their own. The others are in lower
-// case, and can't clash with these.
-fn heading(names: [Text], column: Size) -> Text {
-  if names[column].is_empty() { "Column {column + 1}" } else { names[column] }
 }
 
 fn form_of(event: Event) -> Str {
@@ -156,10 +70,13 @@ fn read_rows(text: Str, skip_bad: Bool, latest: Moment?) -> EventFile {
   layout = Layout.of(reader.names, reader.line)
   var events = List<Event>(), skipped = List<SkippedRow>()
   while reader.next() {
-    event = layout.event(reader.row, reader.line, latest) catch bad {
-      if not skip_bad { fail bad }
-      skipped.push(layout.skipped_row(reader.row, bad, latest))
-      continue
+    event = match layout.read(reader.row, reader.line, latest) {
+      :good(good) => good
+      :bad(row) => {
+        if not skip_bad { fail BadRow { line: row.line, message: row.reason } }
+        skipped.push(row)
+        continue
+      }
     }
 
     if not skip_bad
@@ -171,14 +88,7 @@ fn read_rows(text: Str, skip_bad: Bool, latest: Moment?) -> EventFile {
     events.push(event)
   }
 
-  EventFile {
-    columns: Columns {
-      has_source: layout.source is not none,
-      details: layout.details.map(column => heading(reader.names, column)),
-    },
-    events,
-    skipped,
-  }
+  EventFile { columns: layout.columns(reader.names), events, skipped }
 }
 
 // One bad row refuses the whole file, unless `skip_bad` sets it aside. In that case the forms of

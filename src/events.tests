@@ -1,3 +1,5 @@
+import ./moments
+
 test "columns are found by name, and the others are details" {
   file =
     parse("Category, Kind ,source,account,id,time\nspam, Report ,SpamCop, A-1 ,r1,1970-01-02\n")

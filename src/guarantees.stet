@@ -36,7 +36,7 @@ pub proof fn silence_is_whole(rule: Rule, history: History, found: Match, index:
   require justifies(rule, history, found) and index < rule.steps.size
   claim if rule.steps[index].demand is :silence(period) {
     index > 0
-      and history.until - found.stages[index - 1].end >= period
+      and history.end - found.stages[index - 1].end >= period
       and every event in history.events {
         not (0s < event.time - found.stages[index - 1].end <= period
           and rule.steps[index].filter.matches(event))
@@ -76,8 +76,8 @@ pub proof fn no_account_is_overlooked(
   }
 }
 
-pub proof fn no_event_is_made_up(histories: [History], events: [Event], until: Moment) {
-  require are_histories_of(histories, events, until)
+pub proof fn no_event_is_made_up(histories: [History], events: [Event], end: Moment) {
+  require are_histories_of(histories, events, end)
   claim every history in histories {
     every event in history.events { events.has(event) }
   }
@@ -92,10 +92,10 @@ spec fn are_alike(a: Event, b: Event) -> Bool {
 pub proof fn copies_never_drop_each_other(
   histories: [History],
   events: [Event],
-  until: Moment,
+  end: Moment,
   event: Event,
 ) {
-  require are_histories_of(histories, events, until) and events.has(event) and event.time <= until
+  require are_histories_of(histories, events, end) and events.has(event) and event.time <= end
   require every other in events {
     every earlier in events {
       not (are_alike(other, event)
@@ -108,7 +108,7 @@ pub proof fn copies_never_drop_each_other(
     any kept in history.events { are_alike(kept, event) }
   }
 
-  happened = timeline(events, event.account, until)
+  happened = timeline(events, event.account, end)
   if happened.find_where(each => are_alike(each, event) and not each.id.is_empty()) is some(first) {
     new_id_is_kept(happened, first)
   } else if happened.find_where(each => are_alike(each, event)) is some(first) {
@@ -129,10 +129,10 @@ spec fn share_an_id(a: Event, b: Event) -> Bool {
 pub proof fn a_new_complaint_is_never_lost(
   histories: [History],
   events: [Event],
-  until: Moment,
+  end: Moment,
   event: Event,
 ) {
-  require are_histories_of(histories, events, until) and events.has(event) and event.time <= until
+  require are_histories_of(histories, events, end) and events.has(event) and event.time <= end
   require not event.id.is_empty()
   require every other in events {
     if share_an_id(other, event) { other.time > event.time or say_the_same(other, event) }
@@ -142,7 +142,7 @@ pub proof fn a_new_complaint_is_never_lost(
     any kept in history.events { say_the_same(kept, event) }
   }
 
-  happened = timeline(events, event.account, until)
+  happened = timeline(events, event.account, end)
   if happened.find_where(each => share_an_id(each, event)) is some(first) {
     prove say_the_same(happened[first], event)
     new_id_is_kept(happened, first)
@@ -153,17 +153,17 @@ pub proof fn a_new_complaint_is_never_lost(
 pub proof fn with_bare_dates_no_id_is_lost(
   histories: [History],
   events: [Event],
-  until: Moment,
+  end: Moment,
   event: Event,
 ) {
-  require are_histories_of(histories, events, until) and events.has(event) and event.time <= until
+  require are_histories_of(histories, events, end) and events.has(event) and event.time <= end
   require every each in events { each.has_bare_date }
   require not event.id.is_empty()
   claim any history in histories {
     any kept in history.events { share_an_id(kept, event) and kept.time <= event.time }
   }
 
-  happened = timeline(events, event.account, until)
+  happened = timeline(events, event.account, end)
   if happened.find_where(each => share_an_id(each, event)) is some(first) {
     prove not is_duplicate(happened, first)
   }
@@ -179,10 +179,10 @@ pub proof fn no_id_is_replayed_twice(history: History) {
 pub proof fn an_old_complaint_never_comes_back(
   histories: [History],
   events: [Event],
-  until: Moment,
+  end: Moment,
   event: Event,
 ) {
-  require are_histories_of(histories, events, until) and events.has(event)
+  require are_histories_of(histories, events, end) and events.has(event)
   require not event.id.is_empty()
   require every other in events {
     if say_the_same(other, event) and not other.id.is_empty() {
@@ -194,8 +194,8 @@ pub proof fn an_old_complaint_never_comes_back(
     every kept in history.events { not say_the_same(kept, event) }
   }
 
-  if event.time > until { return }
-  happened = timeline(events, event.account, until)
+  if event.time > end { return }
+  happened = timeline(events, event.account, end)
   prove every at, other in happened {
     if say_the_same(other, event) and not other.id.is_empty() { is_sent_again(happened, at) }
   }
@@ -266,7 +266,7 @@ pub proof fn doing_what_is_needed_meets_the_step(
   require stage.positions == watch.pending.counted + range_list(known, events.size)
   require stage.next == events.size and stage.end == events[events.size - 1].time
   require every at in known..events.size {
-    events[at].time > watch.history.until
+    events[at].time > watch.history.end
       and need.allows(events[at].time)
       and counts(threshold, step.filter, events[at])
   }
@@ -314,7 +314,7 @@ pub proof fn no_rule_that_could_fire_is_impossible(
 pub proof fn nothing_stale_or_foreign_settles(proposal: Proposal, event: Event) {
   require proposal.settlement is some(settlement)
     and proposal.history.events.get(settlement.position) == event
-  claim event.account == proposal.history.account and event.time <= proposal.history.until
+  claim event.account == proposal.history.account and event.time <= proposal.history.end
   claim event.time >= proposal.time() or any line in proposal.rule.follow_up.done_by {
     line.cover is some(cover) and proposal.time() - event.time <= cover
   }

@@ -7,14 +7,14 @@ pub data Duplicate { line: Size, kept_line: Size }
 // there is after every time that can be written, since a Moment goes on for 10,000 years longer.
 pub type Cutoff = Moment where it + 1us > it
 
-// All that happened to one account up to and including `until`. A rule only ever sees one of these.
+// All that happened to one account up to and including `end`. A rule only ever sees one of these.
 pub type History {
   pub readonly account: Text,
-  pub readonly until: Cutoff,
+  pub readonly end: Cutoff,
   pub readonly events: List<Event>,
   pub readonly duplicates: List<Duplicate>,
 }
-  claim every event in @events { event.account == @account and event.time <= @until }
+  claim every event in @events { event.account == @account and event.time <= @end }
   claim in_order(@events)
   claim every j in 0..@events.size {
     every i in 0..j { not is_same_complaint(@events[i], @events[j]) }
@@ -44,20 +44,20 @@ pub spec fn is_same_complaint(a: Event, b: Event) -> Bool {
   have_same_id(a, b) or (have_same_content(a, b) and not ids_decide)
 }
 
-pub spec fn is_replayed(event: Event, account: Str, until: Moment) -> Bool {
-  event.account == account and event.time <= until
+pub spec fn is_replayed(event: Event, account: Str, end: Moment) -> Bool {
+  event.account == account and event.time <= end
 }
 
 // The events by time. Those with the same time stay in the file's order.
 spec fn by_time(events: [Event]) -> [Event] { events.sorted_by(event => event.time.micros()) }
 
 // One account's events as they happened, with the duplicates still among them.
-pub spec fn timeline(events: [Event], account: Str, until: Moment) -> [Event] {
+pub spec fn timeline(events: [Event], account: Str, end: Moment) -> [Event] {
   claim in_order(result)
-  claim every event in result { events.has(event) and is_replayed(event, account, until) }
-  claim every event in events { not is_replayed(event, account, until) or result.has(event) }
+  claim every event in result { events.has(event) and is_replayed(event, account, end) }
+  claim every event in events { not is_replayed(event, account, end) or result.has(event) }
 
-  by_time(events.filter(event => is_replayed(event, account, until)))
+  by_time(events.filter(event => is_replayed(event, account, end)))
 }
 
 pub spec fn is_sent_again(happened: [Event], at: Int) -> Bool {
@@ -140,16 +140,16 @@ pub spec fn History.keeps_originals(self, happened: [Event]) -> Bool {
   @events == originals(happened, happened.size)
 }
 
-// Each account with an event up to `until` has one history, which is all of its timeline but the
+// Each account with an event up to `end` has one history, which is all of its timeline but the
 // duplicates.
-pub spec fn are_histories_of(histories: [History], events: [Event], until: Moment) -> Bool {
+pub spec fn are_histories_of(histories: [History], events: [Event], end: Moment) -> Bool {
   have_one_form(events)
     and have_different_accounts(histories)
     and every history in histories {
-      history.until == until and history.keeps_originals(timeline(events, history.account, until))
+      history.end == end and history.keeps_originals(timeline(events, history.account, end))
     }
     and every event in events {
-      event.time > until or any history in histories { history.account == event.account }
+      event.time > end or any history in histories { history.account == event.account }
     }
 }
 
@@ -317,10 +317,10 @@ fn duplicates_with_times(events: [Event]) -> List<Size?> {
   kept_lines
 }
 
-fn History.of(account: Str, take events: List<Event>, until: Cutoff) -> History {
-  proved require every event in events { event.account == account and event.time <= until }
+fn History.of(account: Str, take events: List<Event>, end: Cutoff) -> History {
+  proved require every event in events { event.account == account and event.time <= end }
   proved require have_one_form(events)
-  claim result.account == account and result.until == until
+  claim result.account == account and result.end == end
   claim result.keeps_originals(by_time(old events))
 
   // The sort is stable, so events with the same time stay in the file's order.
@@ -348,24 +348,24 @@ fn History.of(account: Str, take events: List<Event>, until: Cutoff) -> History 
     }
   }
 
-  History { account, until, events: kept, duplicates }
+  History { account, end, events: kept, duplicates }
 }
 
-// Events after `until` are left out.
-pub fn by_account(take events: List<Event>, until: Cutoff) -> List<History> {
+// Events after `end` are left out.
+pub fn by_account(take events: List<Event>, end: Cutoff) -> List<History> {
   proved require have_one_form(events)
-  claim are_histories_of(result, old events, until)
+  claim are_histories_of(result, old events, end)
 
   spec all = events
   var groups = Map<Text, List<Event>>()
   for at, event in take events {
     invariant every account, group in groups {
-      group == all[..at].filter(each => is_replayed(each, account, until))
+      group == all[..at].filter(each => is_replayed(each, account, end))
     }
 
-    invariant every i in 0..at { all[i].time > until or groups.has(all[i].account) }
+    invariant every i in 0..at { all[i].time > end or groups.has(all[i].account) }
 
-    if event.time <= until { groups.get_or_insert(event.account, []).push(event) }
+    if event.time <= end { groups.get_or_insert(event.account, []).push(event) }
   }
 
   spec entries = groups.entry_list()
@@ -374,11 +374,11 @@ pub fn by_account(take events: List<Event>, until: Cutoff) -> List<History> {
     invariant every i, history in histories {
       i < entries.size
         and history.account == entries[i].key
-        and history.until == until
+        and history.end == end
         and history.keeps_originals(by_time(entries[i].value))
     }
 
-    histories.push(History.of(account, group, until))
+    histories.push(History.of(account, group, end))
   }
 
   histories

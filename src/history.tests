@@ -4,15 +4,13 @@ import ./events
 import ./moments
 
 // Returns each account with the lines that it keeps. The first row is line 2.
-fn kept_lines(rows: [Str], until: Str = "2030-01-01") -> Text {
-  histories(rows, until)
-    .map(each => "{each.account}{each.events.map(event => event.line)}")
-    .join(" ")
+fn kept_lines(rows: [Str], end: Str = "2030-01-01") -> Text {
+  histories(rows, end).map(each => "{each.account}{each.events.map(event => event.line)}").join(" ")
 }
 
-fn histories(rows: [Str], until: Str = "2030-01-01") -> List<History> {
+fn histories(rows: [Str], end: Str = "2030-01-01") -> List<History> {
   file = events.parse("time,account,kind,id,source,note\n" + rows.join("\n"))
-  by_account(file.events, moments.parse(until) else panic("that's a date"))
+  by_account(file.events, moments.parse(end) else panic("that's a date"))
 }
 
 // Returns what to put after each date of a file, for a test that holds in both of its forms.
@@ -29,7 +27,7 @@ test "each account's events are in order of time, and ties keep the file's order
 
 test "an event at the end of the replay is kept, and a later one isn't" {
   rows = ["2027-01-02T00:00:00Z,a,report,,x,", "2027-01-02T00:00:01Z,a,report,,x,"]
-  expect kept_lines(rows, until: "2027-01-02") == "a[2]"
+  expect kept_lines(rows, end: "2027-01-02") == "a[2]"
 }
 
 test "the earliest event with an id is kept, whoever forwards it later" {

@@ -195,7 +195,7 @@ fn Attempt.pass_time(edit self, now: Moment, next: Size, since: ProofOnly<Moment
 
 // Returns the partial match that has come furthest.
 fn Attempt.pending(self, now: Moment) -> Pending? {
-  proved require now == @scope.history.until + 1us
+  proved require now == @scope.history.end + 1us
   proved require @is_sound(@scope.history.events.size, now)
     and @misses_nothing(@scope.history.events.size, now)
   claim if result is some(pending) { is_open_in(pending, @scope) }
@@ -254,7 +254,7 @@ pub fn replay(rule: Rule, history: History) -> Replay {
   }
 
   var matches = List<Match>(), attempt = Attempt(Scope { rule, history, start: 0 })
-  spec var since = history.events.first()?.time else history.until
+  spec var since = history.events.first()?.time else history.end
   for position, event in history.events {
     invariant identical(attempt.scope.rule, rule) and identical(attempt.scope.history, history)
     invariant attempt.is_sound(position, since) and attempt.misses_nothing(position, since)
@@ -289,7 +289,7 @@ pub fn replay(rule: Rule, history: History) -> Replay {
   }
 
   // The history includes its last instant.
-  after_end = history.until + 1us
+  after_end = history.end + 1us
   if attempt.pass_time(after_end, history.events.size, proof_only(since)) is some(found) {
     matches.push(found)
     proof all_are_used_up(matches, rule, history)

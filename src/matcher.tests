@@ -4,7 +4,7 @@ import ./parser
 
 // Reads events such as "3 report x", which is a report from x on day 3. Each one's line is its
 // place in the list, from 1, and also its detail, so that none is a duplicate.
-fn history_of(story: Str, until_day: Int) -> History {
+fn history_of(story: Str, end_day: Int) -> History {
   var events = List<Event>()
   for line, written in story.split(',').list() {
     words = written.words().list()
@@ -19,7 +19,7 @@ fn history_of(story: Str, until_day: Int) -> History {
     })
   }
 
-  history.by_account(events, Moment.epoch() + 24h * until_day)[0]
+  history.by_account(events, Moment.epoch() + 24h * end_day)[0]
 }
 
 fn rule_of(pattern: Str) -> Rule {
@@ -28,8 +28,8 @@ fn rule_of(pattern: Str) -> Rule {
 }
 
 // Returns the day of each match, and the lines that it cites.
-fn fires(pattern: Str, story: Str, until_day: Int = 99) -> Text {
-  account = history_of(story, until_day)
+fn fires(pattern: Str, story: Str, end_day: Int = 99) -> Text {
+  account = history_of(story, end_day)
   replay(rule_of(pattern), account).matches
     .map(found => {
       lines = found.stages.flat_map(stage => stage.positions.map(at => account.events[at].line))
@@ -89,8 +89,8 @@ test "of several partial matches, the one that fits is found" {
 const quiet = "warning then no report for 14d"
 
 test "a silence fires only once its whole period has passed" {
-  expect fires(quiet, "0 warning", until_day: 13) == ""
-  expect fires(quiet, "0 warning", until_day: 14) == "day 14 [1]"
+  expect fires(quiet, "0 warning", end_day: 13) == ""
+  expect fires(quiet, "0 warning", end_day: 14) == "day 14 [1]"
   expect fires(quiet, "0 warning, 5 fixed, 15 report") == "day 14 [1]"
 }
 
@@ -115,7 +115,7 @@ test "other steps may follow a silence" {
 }
 
 test "a silence of thousands of years doesn't fire early" {
-  expect fires("warning then no report for 1900000w", "0 warning", until_day: 2_900_000) == ""
+  expect fires("warning then no report for 1900000w", "0 warning", end_day: 2_900_000) == ""
 }
 
 test "an event named by unless drops every partial match" {
@@ -130,8 +130,8 @@ test "an event that cancels a match doesn't also count toward one" {
 }
 
 // Returns the lines of each step that has been met, and then those that count toward the next.
-fn waits(pattern: Str, story: Str, until_day: Int) -> Text {
-  account = history_of(story, until_day)
+fn waits(pattern: Str, story: Str, end_day: Int) -> Text {
+  account = history_of(story, end_day)
   pending = replay(rule_of(pattern), account).pending else return "nothing"
   met = pending.partial.stages.map(stage => stage.positions.map(at => account.events[at].line))
   "{met} + {pending.counted.map(at => account.events[at].line)}"

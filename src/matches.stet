@@ -106,7 +106,7 @@ pub spec fn meets_step(
   stage: Stage,
 ) -> Bool {
   from <= stage.next <= history.events.size
-    and stage.end <= history.until
+    and stage.end <= history.end
     and every at in 0..stage.next { history.events[at].time <= stage.end }
     and match step.demand {
       :events(threshold) =>
@@ -203,10 +203,10 @@ pub spec fn can_go_on(step: Step, history: History, pending: Pending) -> Bool {
       history.events,
       pending.partial,
       pending.counted,
-      history.until + 1us,
+      history.end + 1us,
     )
     :silence(period) => pending.counted.size == 0
-      and history.until - end_of(pending.partial) < period
+      and history.end - end_of(pending.partial) < period
       and has_none(step.filter, history.events, next_free(pending.partial), history.events.size)
   }
 }

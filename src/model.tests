@@ -294,7 +294,7 @@ fn Case.half_days(self, row: Row) -> List<Int> {
 }
 
 // A blank row or a footer has at most one cell filled, and no good time, account or kind.
-fn Case.is_filler(self, row: Row) -> Bool {
+fn Case.is_blank_or_footer(self, row: Row) -> Bool {
   others = [row.id, row.source, row.category, row.note, row.serial].count(cell => cell != "")
   Cell.all.size - row.blank.size + others <= 1
     and @has_bad_time(row)
@@ -308,7 +308,7 @@ fn Case.repairs(self, account: Str, filter: Filter) -> List<(Int, Int)> {
   good = @rows.filter(row => not @is_bad(row) and row.account == account and row.id != "")
   var places = List<(Int, Int)>()
   for row in @rows {
-    if not @is_bad(row) or @is_filler(row) { continue }
+    if not @is_bad(row) or @is_blank_or_footer(row) { continue }
     if row.account != account and not row.garbled.has(:account) { continue }
     for kind in ["report", "warning", "fixed"] {
       if kind != row.kind and not row.garbled.has(:kind) { continue }

@@ -261,7 +261,7 @@ pub fn Progress.end_silence(
 // Returns the partial match that's nearest to meeting this step, of those that still can.
 pub fn Progress.pending(self, scope: Scope, index: Size, now: Moment) -> Pending? {
   proved require @is_sound(scope, index, scope.history.events.size)
-  proved require now == scope.history.until + 1us and @is_open_at(scope, index, now)
+  proved require now == scope.history.end + 1us and @is_open_at(scope, index, now)
   claim if result is some(pending) {
     reaches(pending.partial, scope, index, scope.history.events.size)
       and has_begun(pending)

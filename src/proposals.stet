@@ -61,7 +61,7 @@ pub spec fn Watch.takes(self, need: Need) -> Bool {
       need.events == 0 and need.after is none and need.end == end_of(@pending.partial) + period
     :events(threshold) => need.events + @pending.counted.size == threshold.count
       and every time: Moment {
-        time <= @history.until or need.allows(time) == @is_on_time(threshold, time)
+        time <= @history.end or need.allows(time) == @is_on_time(threshold, time)
       }
   }
 }
@@ -74,7 +74,7 @@ pub fn Watch.need(self) -> Need {
     :silence(period) => Need { events: 0, end: partial.end() + period }
     :events(threshold) => {
       var need = Need { events: threshold.count - counted.size }
-      if threshold.grace is some(grace) and partial.end() + grace > @history.until {
+      if threshold.grace is some(grace) and partial.end() + grace > @history.end {
         need.after = partial.end() + grace
       }
 

@@ -18,7 +18,7 @@ pub fn silence_at(rule: Rule, history: History, found: Match, index: Size) -> Si
     last_place_at(previous.end)
   }
 
-  Silence { start, end: last_place_at(min(previous.end + period, history.until)) }
+  Silence { start, end: last_place_at(min(previous.end + period, history.end)) }
 }
 
 spec fn overlap(span: Span, silence: Silence) -> Bool {

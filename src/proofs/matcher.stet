@@ -161,7 +161,7 @@ proof fn cancel_loses_nothing(matches: [Match], attempt: Attempt, scope: Scope, 
 proof fn no_rival_is_left(matches: [Match], attempt: Attempt, scope: Scope) {
   require identical(scope, attempt.scope)
   require attempt.steps.size == scope.rule.steps.size
-  require attempt.misses_nothing(scope.history.events.size, scope.history.until + 1us)
+  require attempt.misses_nothing(scope.history.events.size, scope.history.end + 1us)
   require forestall_before(matches, scope.rule, scope.history, scope.start)
   claim miss_nothing(matches, scope.rule, scope.history)
 }

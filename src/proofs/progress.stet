@@ -16,7 +16,7 @@ pub spec fn has_just_met(partial: Match, scope: Scope, index: Int, seen: Int) ->
 pub spec fn is_quiet_between(history: History, seen: Int, since: Moment, now: Moment) -> Bool {
   0 <= seen <= history.events.size
     and since <= now
-    and now - history.until <= 1us
+    and now - history.end <= 1us
     and every at in 0..seen { history.events[at].time <= since }
     and every at in seen..history.events.size { history.events[at].time >= now }
 }
