@@ -1,7 +1,7 @@
 import random
 import ./cases
-import ./events
 import ./moments
+import ./screening { good_file }
 
 // Returns each account with the lines that it keeps. The first row is line 2.
 fn kept_lines(rows: [Str], end: Str = "2030-01-01") -> Text {
@@ -9,7 +9,7 @@ fn kept_lines(rows: [Str], end: Str = "2030-01-01") -> Text {
 }
 
 fn histories(rows: [Str], end: Str = "2030-01-01") -> List<History> {
-  file = events.parse("time,account,kind,id,source,note\n" + rows.join("\n"))
+  file = good_file("time,account,kind,id,source,note\n" + rows.join("\n"))
   by_account(file.events, moments.parse(end) else panic("that's a date"))
 }
 
@@ -89,7 +89,7 @@ test "each duplicate is listed once, with an event that it repeats" (seed: u64) 
   var rng = random.new(seed), total = 0
   for _ in 0..30 {
     case = cases.random_case(edit rng)
-    listed = by_account(events.parse(cases.events_file(case)).events, cases.moment_of(case.until))
+    listed = by_account(good_file(cases.events_file(case)).events, cases.moment_of(case.until))
       .flat_map(each => each.duplicates)
     expected = case.duplicates()
     expect listed.map(each => Int(each.line)).sorted() == expected.keys().sorted()

@@ -9,6 +9,7 @@ import ./json_report
 import ./parser
 import ./proposals
 import ./rules { Rule }
+import ./screening
 import ./text_report
 import ./todo
 import ./withholding { DoubtIndex }
@@ -50,9 +51,10 @@ fn read_text(file: cli.FileOrDash) -> Text {
 }
 
 // The text is taken, so that it's freed before the replay.
-fn read_events(take text: Text, options: Options, now: Moment) -> events.EventFile {
+fn read_events(take text: Text, options: Options, now: Moment) -> screening.Draft {
   latest = latest_good_time(options.until, now)
-  events.parse(text, options.skip_bad, latest) catch row { fail bad_row(options.events, row) }
+  policy: screening.Policy = if options.skip_bad { :skip } else { :refuse }
+  screening.parse(text, policy, latest) catch row { fail bad_row(options.events, row) }
 }
 
 // A message may quote a cell, which mustn't be able to forge a line.
@@ -172,11 +174,8 @@ fn run(options: Options) {
       and last Horizon.of(_, ended, _) returned _
       and last Clock.now() returned clock
       and horizon.is_for(options.until, ended.events, clock)
-      and (if options.skip_bad {
-        ended.is_sifted_from(given, patterns.kinds)
-      } else {
-        ended == given and given.skipped.is_empty()
-      })
+      and (given.policy is :skip) == options.skip_bad
+      and given.leads_to(ended, patterns.kinds)
       and events.have_one_form(ended.events)
       and (every event in ended.events { patterns.kinds.has(event.kind) })
       and (every event in ended.events { event.time <= max(clock, horizon.end) + 24h })
@@ -208,14 +207,10 @@ fn run(options: Options) {
 
   text = read_text(options.events)
   now = Clock.now()  // This comes second, since a slow feed may send rows from after the run began.
-  var file = read_events(text, options, now)
-  patterns = read_patterns(options.patterns, file.columns, needs_done_by: options.todo)
-  if options.skip_bad {
-    file.skip_undeclared(patterns.kinds)
-    name_skipped(options.events, file.skipped)
-    file.check_forms() catch row { fail bad_row(options.events, row) }
-  } else {
-    file.check_kinds(patterns.kinds) catch row { fail bad_row(options.events, row) }
+  draft = read_events(text, options, now)
+  patterns = read_patterns(options.patterns, draft.columns, needs_done_by: options.todo)
+  file = draft.finish(patterns.kinds, rows => name_skipped(options.events, rows)) catch row {
+    fail bad_row(options.events, row)
   }
 
   found = Horizon.of(options.until, file, now) catch row { fail bad_row(options.events, row) }

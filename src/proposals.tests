@@ -1,10 +1,10 @@
 // Compares the program, from the text of both files to what it finds, with the model.
 import random
 import ./cases { day_of }
-import ./events
 import ./history
 import ./model { Case, Proposed, Row, Settled, Waiting }
 import ./parser
+import ./screening { good_file }
 
 data Outcome { proposals: List<Proposed>, waiting: List<Waiting> }
 
@@ -13,7 +13,7 @@ fn lines_of(account: History, positions: [Size]) -> List<Int> {
 }
 
 fn outcome(case: Case) -> Outcome {
-  file = events.parse(cases.events_file(case))
+  file = good_file(cases.events_file(case))
   patterns = parser.parse(cases.patterns_file(case.rules), file.columns)
   histories = history.by_account(file.events, cases.moment_of(case.until))
   findings = replay(patterns.rules, histories)

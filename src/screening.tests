@@ -1,5 +1,10 @@
 import ./moments
 
+// Other modules' tests read their events with this.
+pub fn good_file(text: Str) -> EventFile {
+  parse(text).finish(["report", "warning", "fixed"], _ => {})
+}
+
 test "columns are found by name, and the others are details" {
   file =
     parse("Category, Kind ,source,account,id,time\nspam, Report ,SpamCop, A-1 ,r1,1970-01-02\n")
@@ -105,8 +110,7 @@ test "each row is an event, or is skipped once for its first mistake" (rows: Lis
     }
   }
 
-  var file = parse(text, skip_bad: true)
-  file.skip_undeclared(["report"])
+  file = parse(text, :skip).finish(["report"], _ => {})
   expect file.events.map(event => Int(event.line)) == good
   expect file.skipped.map(row => "{row.line}: {row.reason}") == bad
 }
