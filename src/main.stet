@@ -12,7 +12,7 @@ import ./rules { Rule }
 import ./screening
 import ./text_report
 import ./todo
-import ./withholding { DoubtIndex }
+import ./withholding { DoubtIndex, Withheld }
 
 // Replays an abuse desk's events against its patterns, and proposes warnings, escalations and
 // closures.
@@ -69,20 +69,13 @@ fn name_skipped(file: cli.FileOrDash, rows: [events.SkippedRow]) {
 }
 
 // Returns how many it named.
-fn name_withheld(findings: proposals.Findings, doubted: DoubtIndex, with_pending: Bool) -> Int {
+fn name_withheld(withheld: [Withheld], with_pending: Bool) -> Int {
   claim result == warn.calls.size
 
   var named = 0
-  for each in findings.proposals {
-    step = doubted.step_in_doubt(each.rule, each.history, each.evidence) else continue
-    warn(text_report.withheld(each.rule, each.history.account, each.evidence, step))
-    named += 1
-  }
-
-  if not with_pending { return named }
-  for each in findings.watches {
-    step = doubted.step_in_doubt(each.rule, each.history, each.pending.partial) else continue
-    warn(text_report.withheld(each.rule, each.history.account, each.pending.partial, step))
+  for each in withheld {
+    if each.is_pending and not with_pending { continue }
+    warn(text_report.withheld(each))
     named += 1
   }
 
@@ -219,8 +212,7 @@ fn run(options: Options) {
   doubted = DoubtIndex.of(doubts.find(file, patterns))
   histories = history.by_account(take file.events, horizon.end)
   var findings = proposals.replay(patterns.rules, histories)
-  withheld = name_withheld(findings, doubted, options.pending)
-  doubted.withhold(edit findings)
+  withheld = name_withheld(doubted.withhold(edit findings), options.pending)
   tasks = if options.todo { todo.gather(findings.proposals, horizon) } else { none }
   print(findings, tasks, patterns.rules, histories, file.columns.details, horizon, options)
   skipped = if options.skip_bad { file.skipped.size } else { none }

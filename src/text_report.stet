@@ -9,6 +9,7 @@ import ./moments
 import ./proposals { Proposal, Watch }
 import ./rules { Rule }
 import ./todo { Task }
+import ./withholding { Withheld }
 
 pub fn proposal(proposed: Proposal, detail_columns: [Text], horizon: Horizon) -> Text {
   rule = proposed.rule
@@ -57,11 +58,11 @@ pub fn duplicate(account: Str, repeat: Duplicate) -> Text {
   "{quoted(account)}: line {repeat.line} is a duplicate of line {repeat.kept_line}\n"
 }
 
-// `step` is the silence that may have been broken.
-pub fn withheld(rule: Rule, account: Str, found: Match, step: Size) -> Text {
-  pending = if found.stages.size < rule.steps.size { "pending " } else { "" }
-  "withheld {pending}{rule.action.name} for {quoted(account)} (rule {rule.name}): "
-    + "a bad row may break the silence from {moments.format(found.stages[step - 1].end)}"
+pub fn withheld(finding: Withheld) -> Text {
+  Withheld { rule, action, account, is_pending, silent_from } = finding
+  pending = if is_pending { "pending " } else { "" }
+  "withheld {pending}{action.name} for {quoted(account)} (rule {rule}): "
+    + "a bad row may break the silence from {moments.format(silent_from)}"
 }
 
 pub fn summary(

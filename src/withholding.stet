@@ -1,9 +1,10 @@
-// Withholds the findings that rely on a silence which a skipped row may have broken.
+// Withholds the findings that rely on a silence which is in doubt. It's in doubt if a skipped row
+// may fall in it, and either break it or be one of the rule's `unless` events.
 import ./doubts { Doubt, Place, Span, Target, last_place_at, place_of }
 import ./history { History }
 import ./matches { Match }
 import ./proposals { Findings }
-import ./rules { Rule }
+import ./rules { Action, Rule }
 
 // The places after `start`, up to and including `end`.
 pub data Silence { start: Place, end: Place }
@@ -95,11 +96,10 @@ fn DoubtIndex.has_any_in(self, silence: Silence, target: Target) -> Bool {
   begun > 0 and spans[begun - 1].latest > silence.start
 }
 
-// Returns the first step of a whole or partial match whose silence may have been broken.
-pub fn DoubtIndex.step_in_doubt(self, rule: Rule, history: History, found: Match) -> Size? {
+// Returns the first step of a whole or partial match whose silence is in doubt.
+fn DoubtIndex.step_in_doubt(self, rule: Rule, history: History, found: Match) -> Size? {
   claim (result is not none) == is_in_doubt(@all, rule, history, found)
 
-  if @spans.is_empty() { return none }
   for step in 1..rule.steps.size {
     silence = silence_at(rule, history, found, step) else continue
     if @has_any_in(silence, Target { rule: rule.name, step, account: history.account })
@@ -111,13 +111,52 @@ pub fn DoubtIndex.step_in_doubt(self, rule: Rule, history: History, found: Match
   none
 }
 
-pub fn DoubtIndex.withhold(self, edit findings: Findings) {
+// A proposal or a pending match that was withheld, and when its silence that's in doubt began.
+pub data Withheld {
+  rule: Text,
+  action: Action,
+  account: Text,
+  is_pending: Bool,
+  silent_from: Moment,
+}
+
+fn Withheld.of(rule: Rule, history: History, found: Match, step: Size) -> Withheld {
+  Withheld {
+    rule: rule.name,
+    action: rule.action,
+    account: history.account,
+    is_pending: found.stages.size < rule.steps.size,
+    silent_from: found.stages[step - 1].end,
+  }
+}
+
+// Takes what's in doubt out of the findings, and returns it, with the proposals first.
+pub fn DoubtIndex.withhold(self, edit findings: Findings) -> List<Withheld> {
   claim is_rest_of(findings, old findings, @all)
   claim if @all.is_empty() { identical(findings, old findings) }
   claim if (old findings).are_in_time_order() { findings.are_in_time_order() }
 
-  findings.proposals.retain(each => @step_in_doubt(each.rule, each.history, each.evidence) is none)
-  findings.watches.retain(
-    each => @step_in_doubt(each.rule, each.history, each.pending.partial) is none
-  )
+  // Whatever is taken out is returned, so that it can be named.
+  claim result.count(each => not each.is_pending)
+    == old findings.proposals.size - findings.proposals.size
+  claim result.count(each => each.is_pending) == old findings.watches.size - findings.watches.size
+
+  if @spans.is_empty() { return [] }
+  Findings { proposals, watches } = replace(edit findings, Findings { proposals: [], watches: [] })
+  var withheld = List<Withheld>()
+  for each in take proposals {
+    match @step_in_doubt(each.rule, each.history, each.evidence) {
+      some(step) => withheld.push(Withheld.of(each.rule, each.history, each.evidence, step))
+      none => findings.proposals.push(each)
+    }
+  }
+
+  for each in take watches {
+    match @step_in_doubt(each.rule, each.history, each.pending.partial) {
+      some(step) => withheld.push(Withheld.of(each.rule, each.history, each.pending.partial, step))
+      none => findings.watches.push(each)
+    }
+  }
+
+  withheld
 }
