@@ -116,7 +116,7 @@ fn span_as(row: SkippedRow, kind: Str, sent: Map<Complaint, Place>, has_bare_dat
   if limit < span.latest { Span { ..span, latest: limit } } else { span }
 }
 
-spec fn cover(
+spec fn miss_no_repair_at_step(
   doubts: [Doubt],
   rule: Rule,
   step: Int,
@@ -141,21 +141,21 @@ spec fn cover(
 // However a skipped row is repaired, a doubt has its place, for each silence that it could break or
 // cancel.
 pub spec fn miss_no_repair(doubts: [Doubt], file: EventFile, patterns: Patterns) -> Bool {
-  cover_rows(doubts, file.skipped, file, patterns)
+  miss_no_repair_of_rows(doubts, file.skipped, file, patterns)
 }
 
-spec fn cover_rows(
+spec fn miss_no_repair_of_rows(
   doubts: [Doubt],
   rows: [SkippedRow],
   file: EventFile,
   patterns: Patterns,
 ) -> Bool {
   every row in rows {
-    cover_rules(doubts, patterns.rules, row, file, patterns.kinds)
+    miss_no_repair_in_rules(doubts, patterns.rules, row, file, patterns.kinds)
   }
 }
 
-spec fn cover_rules(
+spec fn miss_no_repair_in_rules(
   doubts: [Doubt],
   rules: [Rule],
   row: SkippedRow,
@@ -163,7 +163,9 @@ spec fn cover_rules(
   declared: [Text],
 ) -> Bool {
   every rule in rules {
-    every step in 0..rule.steps.size { cover(doubts, rule, step, row, file, declared) }
+    every step in 0..rule.steps.size {
+      miss_no_repair_at_step(doubts, rule, step, row, file, declared)
+    }
   }
 }
 
@@ -176,16 +178,18 @@ pub fn find(file: EventFile, patterns: Patterns) -> List<Doubt> {
   sent = first_sendings(file)
   var doubts = List<Doubt>()
   for at, row in file.skipped {
-    invariant cover_rows(doubts, file.skipped[..at], file, patterns)
+    invariant miss_no_repair_of_rows(doubts, file.skipped[..at], file, patterns)
 
     for done, rule in patterns.rules {
-      invariant cover_rows(doubts, file.skipped[..at], file, patterns)
-      invariant cover_rules(doubts, patterns.rules[..done], row, file, patterns.kinds)
+      invariant miss_no_repair_of_rows(doubts, file.skipped[..at], file, patterns)
+      invariant miss_no_repair_in_rules(doubts, patterns.rules[..done], row, file, patterns.kinds)
 
       for index, step in rule.steps {
-        invariant cover_rows(doubts, file.skipped[..at], file, patterns)
-        invariant cover_rules(doubts, patterns.rules[..done], row, file, patterns.kinds)
-        invariant every i in 0..index { cover(doubts, rule, i, row, file, patterns.kinds) }
+        invariant miss_no_repair_of_rows(doubts, file.skipped[..at], file, patterns)
+        invariant miss_no_repair_in_rules(doubts, patterns.rules[..done], row, file, patterns.kinds)
+        invariant every i in 0..index {
+          miss_no_repair_at_step(doubts, rule, i, row, file, patterns.kinds)
+        }
 
         if step.demand is not :silence(_) { continue }
         target = Target { rule: rule.name, step: index, account: row.account }
@@ -194,7 +198,14 @@ pub fn find(file: EventFile, patterns: Patterns) -> List<Doubt> {
 
         // A row's spans all start together, so the longest has the others in it.
         span = spans.max_by(each => each.latest) else continue
-        prove cover([Doubt { target, span }], rule, index, row, file, patterns.kinds)
+        prove miss_no_repair_at_step(
+          [Doubt { target, span }],
+          rule,
+          index,
+          row,
+          file,
+          patterns.kinds,
+        )
         doubts.push(Doubt { target, span })
       }
     }

@@ -226,9 +226,9 @@ pub proof fn only_duplicates_fall_in_a_silence(
   }
 }
 
-// Nor is one proposed over a new report whose row was skipped, however that row is repaired, and
-// whether the rule names it in the silence or in an `unless`.
-pub proof fn no_skipped_report_falls_in_a_silence(
+// Nor is anything proposed over a new event whose row was skipped, however that row is repaired,
+// and whether the rule names it in the silence or in an `unless`.
+pub proof fn no_skipped_row_breaks_or_cancels_a_silence(
   proposal: Proposal,
   index: Size,
   all: [Doubt],

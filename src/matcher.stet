@@ -5,8 +5,8 @@ part proofs/matcher
 
 import ./history { History }
 import ./matches {
-  Match, Pending, cites, comes_after, end_of, forestalls, is_as_far, is_no_later, is_not_canceled,
-  is_open, justifies, meets_steps, miss_nothing, next_free,
+  Match, Pending, cites, starts_after_all, end_of, forestalls, is_as_far, is_no_later,
+  is_not_canceled, is_open, justifies, meets_steps, miss_nothing, next_free,
 }
 import ./progress {
   Progress, Scope, arrives_with, ends_at_event, ends_in_silence, goes_on, is_over, is_quiet_between,
@@ -217,7 +217,7 @@ fn Attempt.pending(self, now: Moment) -> Pending? {
 }
 
 // Each match starts after the one before it has ended.
-pub spec fn are_apart(matches: [Match]) -> Bool {
+pub spec fn are_in_sequence(matches: [Match]) -> Bool {
   every j in 0..matches.size {
     every i in 0..j { next_free(matches[i]) <= matches[j].start }
   }
@@ -229,10 +229,10 @@ pub data Replay { matches: List<Match>, pending: Pending? }
 // more steps.
 pub spec fn Replay.shows_furthest(self, rule: Rule, history: History) -> Bool {
   (if @pending is some(pending) {
-    is_open(rule, history, pending) and comes_after(pending.partial, @matches)
+    is_open(rule, history, pending) and starts_after_all(pending.partial, @matches)
   })
     and every rival: Pending {
-      if is_open(rule, history, rival) and comes_after(rival.partial, @matches) {
+      if is_open(rule, history, rival) and starts_after_all(rival.partial, @matches) {
         is_as_far(@pending, rival)
       }
     }
@@ -240,7 +240,7 @@ pub spec fn Replay.shows_furthest(self, rule: Rule, history: History) -> Bool {
 
 pub fn replay(rule: Rule, history: History) -> Replay {
   claim every found in result.matches { justifies(rule, history, found) }
-  claim are_apart(result.matches)
+  claim are_in_sequence(result.matches)
   claim miss_nothing(result.matches, rule, history)
   claim result.shows_furthest(rule, history)
 
@@ -264,7 +264,7 @@ pub fn replay(rule: Rule, history: History) -> Replay {
     invariant had_to_restart(matches, attempt.scope)
 
     // Every match so far ended before the current attempt began, so the next can't overlap them.
-    invariant are_apart(matches)
+    invariant are_in_sequence(matches)
     invariant every found in matches {
       justifies(rule, history, found) and next_free(found) <= attempt.scope.start
     }

@@ -224,7 +224,7 @@ pub spec fn is_open(rule: Rule, history: History, pending: Pending) -> Bool {
     and can_go_on(rule.steps[index], history, pending)
 }
 
-pub spec fn comes_after(partial: Match, matches: [Match]) -> Bool {
+pub spec fn starts_after_all(partial: Match, matches: [Match]) -> Bool {
   every found in matches { next_free(found) <= partial.start }
 }
 

@@ -99,7 +99,7 @@ pub spec fn Watch.is_for(self, rule: Rule, history: History) -> Bool {
   @rule.name == rule.name and @history.account == history.account
 }
 
-pub spec fn are_apart(a: Proposal, b: Proposal) -> Bool {
+pub spec fn reuse_no_event(a: Proposal, b: Proposal) -> Bool {
   not a.is_for(b.rule, b.history)
     or next_free(a.evidence) <= b.evidence.start
     or next_free(b.evidence) <= a.evidence.start
@@ -115,7 +115,7 @@ spec fn Findings.leave_free(self, partial: Match, rule: Rule, history: History) 
 // For one rule and account, no event serves twice, and there's at most one watch.
 pub spec fn Findings.repeat_nothing(self) -> Bool {
   (every j in 0..@proposals.size {
-    every i in 0..j { are_apart(@proposals[i], @proposals[j]) }
+    every i in 0..j { reuse_no_event(@proposals[i], @proposals[j]) }
   })
     and (every j in 0..@watches.size {
       every i in 0..j {

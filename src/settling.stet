@@ -2,7 +2,7 @@
 must only panic explicitly
 
 import ./history { History }
-import ./matcher { are_apart }
+import ./matcher { are_in_sequence }
 import ./matches { Match, cites, end_of, justifies, next_free }
 import ./rules { Rule }
 
@@ -11,7 +11,7 @@ pub type Outcome = done | dropped
 // `position` is the event's place in the account's history.
 pub data Settlement { outcome: Outcome, position: Size }
 
-spec fn comes_after(rule: Rule, history: History, found: Match, at: Int) -> Bool {
+spec fn event_follows(rule: Rule, history: History, found: Match, at: Int) -> Bool {
   0 <= at < history.events.size and match rule.steps[rule.steps.size - 1].demand {
     :events(_) => every stage in found.stages {
       every cited in stage.positions { cited < at }
@@ -23,13 +23,13 @@ spec fn comes_after(rule: Rule, history: History, found: Match, at: Int) -> Bool
 spec fn shows_done(rule: Rule, history: History, found: Match, at: Int) -> Bool {
   0 <= at < history.events.size and any line in rule.follow_up.done_by {
     line.filter.matches(history.events[at])
-      and (comes_after(rule, history, found, at)
+      and (event_follows(rule, history, found, at)
         or (line.cover is some(cover) and 0s <= end_of(found) - history.events[at].time <= cover))
   }
 }
 
 spec fn shows_dropped(rule: Rule, history: History, found: Match, at: Int) -> Bool {
-  comes_after(rule, history, found, at)
+  event_follows(rule, history, found, at)
     and any filter in rule.follow_up.dropped_by { filter.matches(history.events[at]) }
 }
 
@@ -77,7 +77,8 @@ fn outcome_of(rule: Rule, history: History, found: Match, position: Size) -> Out
 
 // Returns the settlement of each of one rule's matches for an account, or none if it's open.
 pub fn settle(rule: Rule, history: History, matches: [Match]) -> List<Settlement?> {
-  proved require are_apart(matches) and every found in matches { justifies(rule, history, found) }
+  proved require are_in_sequence(matches)
+    and every found in matches { justifies(rule, history, found) }
   claim result.size == matches.size
   claim every index, found in matches { is_settled_by(rule, history, found, result[index]) }
 

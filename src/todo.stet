@@ -41,12 +41,14 @@ pub spec fn Task.sums_up(self, proposals: [Proposal], horizon: Horizon, count: I
     }
 }
 
-spec fn are_apart(a: Task, b: Task) -> Bool { a.account != b.account or a.action != b.action }
+spec fn are_different_work(a: Task, b: Task) -> Bool {
+  a.account != b.account or a.action != b.action
+}
 
 pub spec fn are_tasks_of(tasks: [Task], proposals: [Proposal], horizon: Horizon) -> Bool {
   (every task in tasks { task.sums_up(proposals, horizon, proposals.size) })
     and (every j in 0..tasks.size {
-      every i in 0..j { are_apart(tasks[i], tasks[j]) }
+      every i in 0..j { are_different_work(tasks[i], tasks[j]) }
     })
     and every proposal in proposals {
       not is_to_do(proposal, horizon) or any task in tasks { task.is_for(proposal, horizon) }
@@ -112,6 +114,6 @@ pub fn gather(proposals: [Proposal], horizon: Horizon) -> List<Task> {
     )
   )
   proof permutation_has_same_items(tasks, unsorted)
-  proof permutation_all_pairs(tasks, unsorted, (a, b) => are_apart(a, b))
+  proof permutation_all_pairs(tasks, unsorted, (a, b) => are_different_work(a, b))
   tasks
 }

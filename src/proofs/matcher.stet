@@ -186,6 +186,6 @@ spec fn is_open_in(pending: Pending, scope: Scope) -> Bool {
 proof fn nothing_is_open(matches: [Match], rule: Rule, history: History) {
   require matches.size > 0 and next_free(matches[matches.size - 1]) == history.events.size
   claim every rival: Pending {
-    not (is_open(rule, history, rival) and comes_after(rival.partial, matches))
+    not (is_open(rule, history, rival) and starts_after_all(rival.partial, matches))
   }
 }

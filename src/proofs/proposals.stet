@@ -59,6 +59,6 @@ proof fn order_is_ignored(
 
   permutation_has_same_items(sorted.proposals, unsorted.proposals)
   permutation_has_same_items(sorted.watches, unsorted.watches)
-  permutation_all_pairs(sorted.proposals, unsorted.proposals, (a, b) => are_apart(a, b))
+  permutation_all_pairs(sorted.proposals, unsorted.proposals, (a, b) => reuse_no_event(a, b))
   permutation_all_pairs(sorted.watches, unsorted.watches, (a, b) => not a.is_for(b.rule, b.history))
 }
