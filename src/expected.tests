@@ -103,7 +103,7 @@ pub fn task(case: Case, to_do: Task) -> List<Printed> {
   [finished(text, json)] + shown.map(each => proposal(case, each))
 }
 
-pub fn watch(case: Case, waiting: Waiting) -> Printed {
+pub fn pending_match(case: Case, waiting: Waiting) -> Printed {
   Waiting { account, rule, lines, counted, needed, after, end } = waiting
   action = case.rule_named(rule).action
   steps = met_steps(case, rule, lines)

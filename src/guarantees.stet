@@ -12,7 +12,7 @@ import ./matches {
   next_free, start_time,
 }
 import ./parser { Patterns }
-import ./proposals { Findings, Need, Proposal, Watch }
+import ./proposals { Findings, Need, Proposal, PendingMatch }
 import ./rules { Rule, Threshold }
 import ./todo { Task, are_tasks_of }
 import ./withholding { is_in_doubt }
@@ -250,23 +250,23 @@ pub proof fn no_skipped_row_breaks_or_cancels_a_silence(
 // The step is met by those that were counted and as many new events as a need asks for, at times
 // that it allows. `events` is the history with the new ones added, and `stage` cites them all.
 pub proof fn doing_what_is_needed_meets_the_step(
-  watch: Watch,
+  pending: PendingMatch,
   need: Need,
   threshold: Threshold,
   events: [Event],
   stage: Stage,
 ) {
-  spec step = watch.rule.steps[watch.pending.partial.stages.size]
-  spec known = watch.history.events.size
+  spec step = pending.rule.steps[pending.evidence.partial.stages.size]
+  spec known = pending.history.events.size
 
-  require step.demand == :events(threshold) and watch.takes(need)
+  require step.demand == :events(threshold) and pending.takes(need)
   require events.size == known + need.events
-    and events[..known] == watch.history.events
+    and events[..known] == pending.history.events
     and in_order(events)
-  require stage.positions == watch.pending.counted + range_list(known, events.size)
+  require stage.positions == pending.evidence.counted + range_list(known, events.size)
   require stage.next == events.size and stage.end == events[events.size - 1].time
   require every at in known..events.size {
-    events[at].time > watch.history.end
+    events[at].time > pending.history.end
       and need.allows(events[at].time)
       and counts(threshold, step.filter, events[at])
   }
@@ -284,8 +284,8 @@ pub proof fn doing_what_is_needed_meets_the_step(
     threshold,
     step.filter,
     events,
-    next_free(watch.pending.partial),
-    start_time(watch.pending.partial, watch.pending.partial.stages.size),
+    next_free(pending.evidence.partial),
+    start_time(pending.evidence.partial, pending.evidence.partial.stages.size),
     stage,
   )
 }

@@ -5,7 +5,7 @@ import ./history { Duplicate, History }
 import ./horizon { Horizon }
 import ./matches { Match }
 import ./moments
-import ./proposals { Proposal, Watch }
+import ./proposals { Proposal, PendingMatch }
 import ./rules { Action, Rule }
 import ./todo { Task }
 
@@ -76,18 +76,18 @@ pub fn task(to_do: Task, end: Moment) -> Text {
   }))
 }
 
-pub fn watch(watched: Watch, detail_columns: [Text]) -> Text {
-  Watch { rule, history, pending } = watched
-  need = watched.need()
+pub fn pending_match(pending: PendingMatch, detail_columns: [Text]) -> Text {
+  PendingMatch { rule, history, evidence } = pending
+  need = pending.need()
   next = NextStep {
-    step: rule.steps[pending.partial.stages.size].text,
-    events: pending.counted.map(at => cite(history.events[at], detail_columns)),
+    step: rule.steps[evidence.partial.stages.size].text,
+    events: evidence.counted.map(at => cite(history.events[at], detail_columns)),
     events_needed: need.events,
     after: need.after.map(time => moments.format(time)),
     end: need.end.map(time => moments.format(time)),
   }
 
-  steps = met_steps(rule, history, pending.partial, detail_columns)
+  steps = met_steps(rule, history, evidence.partial, detail_columns)
   encode(:pending(PendingLine {
     account: history.account,
     action: rule.action,

@@ -132,12 +132,12 @@ fn print(
     }
 
     if options.pending {
-      for each in findings.watches {
+      for each in findings.pending {
         add(
           if options.json {
-            json_report.watch(each, columns)
+            json_report.pending_match(each, columns)
           } else {
-            text_report.watch(each, columns)
+            text_report.pending_match(each, columns)
           }
         )
       }

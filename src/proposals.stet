@@ -31,12 +31,12 @@ pub fn Proposal.time(self) -> Moment {
 pub fn Proposal.due(self) -> Moment? { @time() + try @rule.follow_up.due_in }
 
 // A rule that an account had begun to meet when the replay ended.
-pub type Watch {
+pub type PendingMatch {
   pub readonly rule: read Rule,
   pub readonly history: read History,
-  pub readonly pending: Pending,
+  pub readonly evidence: Pending,
 }
-  claim is_open(@rule, @history, @pending)
+  claim is_open(@rule, @history, @evidence)
 
 // What the next step still takes: this many events between these times, or with 0, silence until
 // `end`. `after` is only given while a grace period is running.
@@ -47,29 +47,31 @@ pub spec fn Need.allows(self, time: Moment) -> Bool {
 }
 
 // An event at this time would count toward the next step, with those that have been counted.
-pub spec fn Watch.is_on_time(self, threshold: Threshold, time: Moment) -> Bool {
-  start = start_time(@pending.partial, @pending.partial.stages.size)
+pub spec fn PendingMatch.is_on_time(self, threshold: Threshold, time: Moment) -> Bool {
+  start = start_time(@evidence.partial, @evidence.partial.stages.size)
   outlasts(threshold.grace, start, time)
     and is_within(threshold.deadline, start, time)
-    and every at in @pending.counted { is_within(threshold.window, @history.events[at].time, time) }
+    and every at in @evidence.counted {
+      is_within(threshold.window, @history.events[at].time, time)
+    }
 }
 
 // Of the times still to come, a need allows just those that would do.
-pub spec fn Watch.takes(self, need: Need) -> Bool {
-  match @rule.steps[@pending.partial.stages.size].demand {
+pub spec fn PendingMatch.takes(self, need: Need) -> Bool {
+  match @rule.steps[@evidence.partial.stages.size].demand {
     :silence(period) =>
-      need.events == 0 and need.after is none and need.end == end_of(@pending.partial) + period
-    :events(threshold) => need.events + @pending.counted.size == threshold.count
+      need.events == 0 and need.after is none and need.end == end_of(@evidence.partial) + period
+    :events(threshold) => need.events + @evidence.counted.size == threshold.count
       and every time: Moment {
         time <= @history.end or need.allows(time) == @is_on_time(threshold, time)
       }
   }
 }
 
-pub fn Watch.need(self) -> Need {
+pub fn PendingMatch.need(self) -> Need {
   claim @takes(result)
 
-  Pending { partial, counted } = @pending
+  Pending { partial, counted } = @evidence
   match @rule.steps[partial.stages.size].demand {
     :silence(period) => Need { events: 0, end: partial.end() + period }
     :events(threshold) => {
@@ -89,13 +91,13 @@ pub fn Watch.need(self) -> Need {
   }
 }
 
-pub data Findings { proposals: List<Proposal>, watches: List<Watch> }
+pub data Findings { proposals: List<Proposal>, pending: List<PendingMatch> }
 
 pub spec fn Proposal.is_for(self, rule: Rule, history: History) -> Bool {
   @rule.name == rule.name and @history.account == history.account
 }
 
-pub spec fn Watch.is_for(self, rule: Rule, history: History) -> Bool {
+pub spec fn PendingMatch.is_for(self, rule: Rule, history: History) -> Bool {
   @rule.name == rule.name and @history.account == history.account
 }
 
@@ -112,22 +114,22 @@ spec fn Findings.leave_free(self, partial: Match, rule: Rule, history: History) 
   }
 }
 
-// For one rule and account, no event serves twice, and there's at most one watch.
+// For one rule and account, no event serves twice, and there's at most one pending match.
 pub spec fn Findings.repeat_nothing(self) -> Bool {
   (every j in 0..@proposals.size {
     every i in 0..j { reuse_no_event(@proposals[i], @proposals[j]) }
   })
-    and (every j in 0..@watches.size {
+    and (every j in 0..@pending.size {
       every i in 0..j {
-        not @watches[i].is_for(@watches[j].rule, @watches[j].history)
+        not @pending[i].is_for(@pending[j].rule, @pending[j].history)
       }
     })
-    and every watch in @watches {
-      @leave_free(watch.pending.partial, watch.rule, watch.history)
+    and every pending in @pending {
+      @leave_free(pending.evidence.partial, pending.rule, pending.history)
     }
 }
 
-// Each way to meet the rule is proposed or forestalled, and the furthest open one is watched.
+// Each way to meet the rule is proposed or forestalled, and the furthest open one is pending.
 pub spec fn Findings.miss_nothing(self, rule: Rule, history: History) -> Bool {
   (every rival: Match {
     if justifies(rule, history, rival) {
@@ -138,8 +140,8 @@ pub spec fn Findings.miss_nothing(self, rule: Rule, history: History) -> Bool {
   })
     and every rival: Pending {
       if is_open(rule, history, rival) and @leave_free(rival.partial, rule, history) {
-        any watch in @watches {
-          watch.is_for(rule, history) and is_as_far(watch.pending, rival)
+        any pending in @pending {
+          pending.is_for(rule, history) and is_as_far(pending.evidence, rival)
         }
       }
     }
@@ -147,7 +149,7 @@ pub spec fn Findings.miss_nothing(self, rule: Rule, history: History) -> Bool {
 
 pub spec fn Findings.come_from(self, rules: [Rule], histories: [History]) -> Bool {
   (every proposal in @proposals { rules.has(proposal.rule) and histories.has(proposal.history) })
-    and every watch in @watches { rules.has(watch.rule) and histories.has(watch.history) }
+    and every pending in @pending { rules.has(pending.rule) and histories.has(pending.history) }
 }
 
 pub spec fn Findings.are_of(self, rules: [Rule], histories: [History]) -> Bool {
@@ -182,11 +184,13 @@ fn Findings.add(edit self, rule: Rule, history: History) {
     @proposals.push(Proposal { rule, history, evidence, settlement: settlements[at] })
   }
 
-  if pending is some(begun) { @watches.push(Watch { rule, history, pending: begun }) }
+  if pending is some(begun) {
+    @pending.push(PendingMatch { rule, history, evidence: begun })
+  }
 }
 
 // The proposals come in order of time, then of account, and then of rule as they were given. The
-// watches come in order of account and rule.
+// pending matches come in order of account and rule.
 pub fn replay(rules: [Rule], histories: [History]) -> Findings {
   proved require have_different_names(rules) and have_different_accounts(histories)
   claim result.are_of(rules, histories)
@@ -194,7 +198,7 @@ pub fn replay(rules: [Rule], histories: [History]) -> Findings {
     result.proposals[i - 1].time() <= result.proposals[i].time()
   }
 
-  var findings = Findings { proposals: [], watches: [] }
+  var findings = Findings { proposals: [], pending: [] }
   for at, history in histories {
     for index, rule in rules {
       invariant findings.are_done_to(rules, histories, at, index)
@@ -205,7 +209,7 @@ pub fn replay(rules: [Rule], histories: [History]) -> Findings {
 
   spec unsorted = findings
   findings.proposals.sort_by(each => (each.time(), each.history.account[..]))
-  findings.watches.sort_by(each => each.history.account[..])
+  findings.pending.sort_by(each => each.history.account[..])
   proof order_is_ignored(unsorted, findings, rules, histories)
   findings
 }

@@ -29,13 +29,13 @@ fn outcome(case: Case) -> Outcome {
         line: each.history.events[settlement.position].line,
       }),
     }),
-    waiting: findings.watches.map(each => {
+    waiting: findings.pending.map(each => {
       need = each.need()
       Waiting {
         account: each.history.account,
         rule: each.rule.name,
-        lines: each.pending.partial.stages.map(stage => lines_of(each.history, stage.positions)),
-        counted: lines_of(each.history, each.pending.counted),
+        lines: each.evidence.partial.stages.map(stage => lines_of(each.history, stage.positions)),
+        counted: lines_of(each.history, each.evidence.counted),
         needed: need.events,
         after: need.after.map(time => day_of(time)),
         end: need.end.map(time => day_of(time)),

@@ -6,7 +6,7 @@ import ./history { Duplicate, History }
 import ./horizon { Horizon }
 import ./matches { Match }
 import ./moments
-import ./proposals { Proposal, Watch }
+import ./proposals { Proposal, PendingMatch }
 import ./rules { Rule }
 import ./todo { Task }
 import ./withholding { Withheld }
@@ -34,17 +34,17 @@ pub fn task(to_do: Task, end: Moment) -> Text {
   text + ")\n"
 }
 
-pub fn watch(watched: Watch, detail_columns: [Text]) -> Text {
-  Watch { rule, history, pending } = watched
-  index = pending.partial.stages.size
+pub fn pending_match(pending: PendingMatch, detail_columns: [Text]) -> Text {
+  PendingMatch { rule, history, evidence } = pending
+  index = evidence.partial.stages.size
   var text = "{quoted(history.account)}: pending {rule.action.name} (rule {rule.name})\n"
-  text.add(stages(rule, history, pending.partial, detail_columns))
+  text.add(stages(rule, history, evidence.partial, detail_columns))
   text.add("  {step_title(rule, index)}\n")
-  for at in pending.counted {
+  for at in evidence.counted {
     text.add("    {event_line(history.events[at], detail_columns)}\n")
   }
 
-  need = watched.need()
+  need = pending.need()
   text.add(if need.events > 0 { "    needs {need.events} more" } else { "    needs silence" })
   if need.after is some(time) { text.add(" after {moments.format(time)}") }
   if need.end is some(time) {

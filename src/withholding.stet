@@ -40,8 +40,8 @@ pub spec fn is_rest_of(rest: Findings, whole: Findings, all: [Doubt]) -> Bool {
   rest.proposals == whole.proposals.filter(
     each => not is_in_doubt(all, each.rule, each.history, each.evidence)
   )
-    and rest.watches == whole.watches.filter(
-      each => not is_in_doubt(all, each.rule, each.history, each.pending.partial)
+    and rest.pending == whole.pending.filter(
+      each => not is_in_doubt(all, each.rule, each.history, each.evidence.partial)
     )
 }
 
@@ -139,10 +139,10 @@ pub fn DoubtIndex.withhold(self, edit findings: Findings) -> List<Withheld> {
   // Whatever is taken out is returned, so that it can be named.
   claim result.count(each => not each.is_pending)
     == old findings.proposals.size - findings.proposals.size
-  claim result.count(each => each.is_pending) == old findings.watches.size - findings.watches.size
+  claim result.count(each => each.is_pending) == old findings.pending.size - findings.pending.size
 
   if @spans.is_empty() { return [] }
-  Findings { proposals, watches } = replace(edit findings, Findings { proposals: [], watches: [] })
+  Findings { proposals, pending } = replace(edit findings, Findings { proposals: [], pending: [] })
   var withheld = List<Withheld>()
   for each in take proposals {
     match @step_in_doubt(each.rule, each.history, each.evidence) {
@@ -151,10 +151,10 @@ pub fn DoubtIndex.withhold(self, edit findings: Findings) -> List<Withheld> {
     }
   }
 
-  for each in take watches {
-    match @step_in_doubt(each.rule, each.history, each.pending.partial) {
-      some(step) => withheld.push(Withheld.of(each.rule, each.history, each.pending.partial, step))
-      none => findings.watches.push(each)
+  for each in take pending {
+    match @step_in_doubt(each.rule, each.history, each.evidence.partial) {
+      some(step) => withheld.push(Withheld.of(each.rule, each.history, each.evidence.partial, step))
+      none => findings.pending.push(each)
     }
   }
 

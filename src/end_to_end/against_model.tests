@@ -32,7 +32,7 @@ fn expect_printed(case: model.Case, options: Str, first: [Printed]) {
   for each in first { parts.push([each]) }
   for open in case.waiting() {
     shown = open.filter(each => not case.withholds(each.account, each.rule, each.lines))
-    var choices = shown.map(each => expected.watch(case, each))
+    var choices = shown.map(each => expected.pending_match(case, each))
     if shown.size < open.size { choices.push(Printed { text: "", json: "" }) }
     parts.push(choices)
   }

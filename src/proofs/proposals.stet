@@ -4,13 +4,13 @@ part of proposals
 
 spec fn Findings.have_none_for(self, rule: Rule, history: History) -> Bool {
   (every proposal in @proposals { not proposal.is_for(rule, history) })
-    and every watch in @watches { not watch.is_for(rule, history) }
+    and every pending in @pending { not pending.is_for(rule, history) }
 }
 
 // These are the findings from before, and then some for this rule and history.
 spec fn Findings.extend(self, before: Findings, rule: Rule, history: History) -> Bool {
   before.proposals.size <= @proposals.size
-    and before.watches.size <= @watches.size
+    and before.pending.size <= @pending.size
     and (every at, proposal in @proposals {
       if at < before.proposals.size {
         identical(proposal, before.proposals[at])
@@ -18,11 +18,11 @@ spec fn Findings.extend(self, before: Findings, rule: Rule, history: History) ->
         identical(proposal.rule, rule) and identical(proposal.history, history)
       }
     })
-    and every at, watch in @watches {
-      if at < before.watches.size {
-        identical(watch, before.watches[at])
+    and every at, pending in @pending {
+      if at < before.pending.size {
+        identical(pending, before.pending[at])
       } else {
-        identical(watch.rule, rule) and identical(watch.history, history)
+        identical(pending.rule, rule) and identical(pending.history, history)
       }
     }
 }
@@ -53,12 +53,12 @@ proof fn order_is_ignored(
   histories: [History],
 ) {
   require is_permutation(sorted.proposals, unsorted.proposals)
-    and is_permutation(sorted.watches, unsorted.watches)
+    and is_permutation(sorted.pending, unsorted.pending)
   require unsorted.are_of(rules, histories)
   claim sorted.are_of(rules, histories)
 
   permutation_has_same_items(sorted.proposals, unsorted.proposals)
-  permutation_has_same_items(sorted.watches, unsorted.watches)
+  permutation_has_same_items(sorted.pending, unsorted.pending)
   permutation_all_pairs(sorted.proposals, unsorted.proposals, (a, b) => reuse_no_event(a, b))
-  permutation_all_pairs(sorted.watches, unsorted.watches, (a, b) => not a.is_for(b.rule, b.history))
+  permutation_all_pairs(sorted.pending, unsorted.pending, (a, b) => not a.is_for(b.rule, b.history))
 }
