@@ -2,8 +2,8 @@
 import ./doubts { Doubt, is_new_repair, miss_no_repair }
 import ./events { Event, EventFile, SkippedRow }
 import ./history {
-  History, are_histories_of, has_new_id, in_order, is_duplicate, is_same_complaint, is_sent_again,
-  new_id_is_kept, originals, timeline,
+  History, are_histories_of, in_order, is_duplicate, is_same_complaint, is_sent_again,
+  new_id_is_kept, timeline,
 }
 import ./horizon { Horizon }
 import ./impossible

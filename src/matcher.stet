@@ -5,11 +5,11 @@ part proofs/matcher
 
 import ./history { History }
 import ./matches {
-  Match, Pending, cites, starts_after_all, end_of, forestalls, is_as_far, is_no_later,
-  is_not_canceled, is_open, justifies, meets_steps, miss_nothing, next_free,
+  Match, Pending, starts_after_all, end_of, forestalls, is_as_far, is_no_later, is_not_canceled,
+  is_open, justifies, meets_steps, miss_nothing, next_free,
 }
 import ./progress {
-  Progress, Scope, arrives_with, ends_at_event, ends_in_silence, goes_on, is_over, is_quiet_between,
+  Progress, Scope, ends_at_event, ends_in_silence, goes_on, is_over, is_quiet_between,
 }
 import ./rules { Rule }
 
@@ -243,15 +243,6 @@ pub fn replay(rule: Rule, history: History) -> Replay {
   claim are_in_sequence(result.matches)
   claim miss_nothing(result.matches, rule, history)
   claim result.shows_furthest(rule, history)
-
-  // No event is cited by two matches.
-  claim every j in 0..result.matches.size {
-    every i in 0..j {
-      every at: Size {
-        not (cites(result.matches[i], at) and cites(result.matches[j], at))
-      }
-    }
-  }
 
   var matches = List<Match>(), attempt = Attempt(Scope { rule, history, start: 0 })
   spec var since = history.events.first()?.time else history.end

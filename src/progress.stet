@@ -7,10 +7,10 @@ part proofs/progress, proofs/covering
 import ./events { Event }
 import ./history { History }
 import ./matches {
-  Match, Pending, Stage, are_a_start, can_go_on, counts, end_of, first_free, has_begun, has_none,
-  is_within, meets_step, meets_steps, next_free, outlasts, start_time,
+  Match, Pending, Stage, can_go_on, counts, end_of, first_free, has_begun, has_none, is_within,
+  meets_step, meets_steps, next_free, outlasts, start_time,
 }
-import ./rules { Period, Rule, Threshold }
+import ./rules { Rule, Threshold }
 
 // What an attempt at a match has to work with: one rule, and one history from `start` on.
 pub data Scope { rule: read Rule, history: read History, start: Size }

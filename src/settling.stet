@@ -3,7 +3,7 @@ must only panic explicitly
 
 import ./history { History }
 import ./matcher { are_in_sequence }
-import ./matches { Match, cites, end_of, justifies, next_free }
+import ./matches { Match, end_of, justifies, next_free }
 import ./rules { Rule }
 
 pub type Outcome = done | dropped
