@@ -2,93 +2,20 @@ import cli
 import io
 import system
 import ./doubts
-import ./events
 import ./history
-import ./horizon { Horizon, Until, latest_good_time }
+import ./horizon { Horizon }
+import ./input { BadInput, Input }
 import ./json_report
-import ./parser
+import ./notices { name_skipped, name_withheld }
+import ./options { Options }
 import ./proposals
 import ./rules { Rule }
-import ./screening
 import ./text_report
 import ./todo
-import ./withholding { DoubtIndex, Withheld }
-
-// Replays an abuse desk's events against its patterns, and proposes warnings, escalations and
-// closures.
-data Options {
-  patterns: cli.File,      // the rules
-  events: cli.FileOrDash,  // CSV with the columns time, account and kind, or - for standard input
-  until: Until?,           // replay to this date or time, or "now", instead of to the last event
-  todo: Bool,              // list what's still to be done, in place of every proposal
-  pending: Bool,           // also list the partial matches that are still open at the end
-  duplicates: Bool,        // also list the events that were left out as duplicates
-  skip_bad: Bool,          // skip and name each row that has a bad time, account or kind
-  json: Bool,              // print one JSON object on each line
-}
-
-Options is cli.Cli {
-  patterns as "PATTERNS", events as "EVENTS", until as "--until TIME"
-}
-
-// A mistake in one of the files, with its place.
-data BadInput { message: Text }
+import ./withholding { DoubtIndex }
 
 // A to-do list can't be made for a time that's still to come, as it would have forecasts in it.
 data FutureTodo {}
-
-fn bad_row(file: cli.FileOrDash, row: events.BadRow) -> BadInput {
-  BadInput { message: "{name_of(file)}:{row.line}: {row.message}" }
-}
-
-fn name_of(file: cli.FileOrDash) -> Str {
-  if file.file() is none { "standard input" } else { file.text() }
-}
-
-fn read_text(file: cli.FileOrDash) -> Text {
-  io.reader_or_stdin(file.path()).read_all().into_text()
-    else fail BadInput { message: "{name_of(file)}: the file isn't UTF-8" }
-}
-
-// The text is taken, so that it's freed before the replay.
-fn read_events(take text: Text, options: Options, now: Moment) -> screening.Draft {
-  latest = latest_good_time(options.until, now)
-  policy: screening.Policy = if options.skip_bad { :skip } else { :refuse }
-  screening.parse(text, policy, latest) catch row { fail bad_row(options.events, row) }
-}
-
-// A message may quote a cell, which mustn't be able to forge a line.
-fn warn(message: Str) {
-  io.print_error(system.unquoted_line("complaints: {message}"))
-}
-
-fn name_skipped(file: cli.FileOrDash, rows: [events.SkippedRow]) {
-  claim warn.calls.size == rows.size
-
-  for row in rows { warn("skipped {name_of(file)}:{row.line}: {row.reason}") }
-}
-
-// Returns how many it named.
-fn name_withheld(withheld: [Withheld], with_pending: Bool) -> Int {
-  claim result == warn.calls.size
-
-  var named = 0
-  for each in withheld {
-    if each.is_pending and not with_pending { continue }
-    warn(text_report.withheld(each))
-    named += 1
-  }
-
-  named
-}
-
-fn read_patterns(file: cli.File, columns: events.Columns, needs_done_by: Bool) -> parser.Patterns {
-  text = io.read(file.path()).into_text()
-    else fail BadInput { message: "{file.text()}: the file isn't UTF-8" }
-  parser.parse(text, columns, needs_done_by) catch e {
-    fail BadInput { message: "{file.text()}:{e.line}:{e.column}: {e.message}" }
-  }
-}
 
 fn proposal_text(
   proposal: proposals.Proposal,
@@ -162,52 +89,33 @@ fn print(
 fn run(options: Options) {
   // What's handed to `print` is the whole replay of the good rows, less what's in doubt.
   claim before print(findings, tasks, rules, histories, _, horizon, _) {
-    last read_events(_, _, _) returned given
-      and last read_patterns(_, _, _) returned patterns
-      and last Horizon.of(_, ended, _) returned _
-      and last Clock.now() returned clock
-      and horizon.is_for(options.until, ended.events, clock)
-      and (given.policy is :skip) == options.skip_bad
-      and given.leads_to(ended, patterns.kinds)
-      and events.have_one_form(ended.events)
-      and (every event in ended.events { patterns.kinds.has(event.kind) })
-      and (every event in ended.events { event.time <= max(clock, horizon.end) + 24h })
-      and history.are_histories_of(histories, ended.events, horizon.end)
-      and (if ended.skipped.is_empty() { findings.are_of(patterns.rules, histories) })
-      and last doubts.find(ended, patterns) returned doubted
-      and doubts.miss_no_repair(doubted, ended, patterns)
+    last input.load(options) returned some(given)
+      and given.is_what_was_read(options)
+      and given.has_only_good_events()
+      and horizon == given.horizon
+      and history.are_histories_of(histories, given.file.events, horizon.end)
+      and (if given.file.skipped.is_empty() { findings.are_of(given.patterns.rules, histories) })
+      and last doubts.find(given.file, given.patterns) returned doubted
+      and doubts.miss_no_repair(doubted, given.file, given.patterns)
       and last proposals.replay(_, _) returned whole
-      and whole.are_of(patterns.rules, histories)
+      and whole.are_of(given.patterns.rules, histories)
       and withholding.is_rest_of(findings, whole, doubted)
       and findings.are_in_time_order()
-      and rules == patterns.rules
+      and rules == given.patterns.rules
       and (tasks is not none) == options.todo
       and if tasks is some(listed) {
         todo.are_tasks_of(listed, findings.proposals, horizon)
           and todo.are_in_due_order(listed)
-          and horizon.end <= clock
+          and horizon.end <= horizon.now
       }
-  }
-
-  // The skipped rows are named once, even if none is left to replay.
-  claim before Horizon.of(_, ended, _) {
-    ended.skipped.is_empty() or name_skipped(_, ended.skipped) returned _
   }
 
   claim name_skipped.calls.size <= 1
   claim print.calls.size <= 1
   claim if succeeds { print returned _ or Horizon.of returned none }
 
-  text = read_text(options.events)
-  now = Clock.now()  // This comes second, since a slow feed may send rows from after the run began.
-  draft = read_events(text, options, now)
-  patterns = read_patterns(options.patterns, draft.columns, needs_done_by: options.todo)
-  file = draft.finish(patterns.kinds, rows => name_skipped(options.events, rows)) catch row {
-    fail bad_row(options.events, row)
-  }
-
-  found = Horizon.of(options.until, file, now) catch row { fail bad_row(options.events, row) }
-  horizon = found else return io.print_error("There are no events to replay.")
+  loaded = input.load(options) else return io.print_error("There are no events to replay.")
+  Input { file, patterns, horizon } = take loaded
   if options.todo and horizon.ends_in_future() { fail FutureTodo {} }
   doubted = DoubtIndex.of(doubts.find(file, patterns))
   histories = history.by_account(take file.events, horizon.end)
