@@ -41,14 +41,6 @@ Reading the files:
 - A line of the patterns may end with LF, CR LF or CR.
 - `m` isn't a unit, since it could mean minutes or months.
 
-Duplicates:
-- Of an event and its duplicates, the earliest is kept, except that with bare dates, a row with no
-  id gives way to one of that day that has one. The others are left out of the replay altogether, so
-  they don't break a silence. A copy of a duplicate is a duplicate, whichever is first in the file,
-  unless it has a new id.
-- A duplicate has the same kind, so `2 reports or complaints` counts an id twice if it's filed as
-  both.
-
 The end of a replay, and future dates:
 - A row that's at most 24 hours ahead isn't a bad row, so without `--until` it refuses the file even
   with `--skip-bad`. How far ahead a bare date is counts from the start of its day, and so does a

@@ -1,25 +1,47 @@
 # complaints
 
-Replays an abuse desk's dated events against patterns that its staff write, and proposes warnings,
-escalations and closures, each with the events that justify it. It can also list what's still to be
-done. It only reads and prints.
+An internet provider's abuse desk gets many complaints about the same few accounts. This command
+helps its staff decide what to do about them. Staff write patterns, such as three independent
+reports, then a warning, then another report. The command replays the desk's dated events against
+those patterns, and proposes warnings, escalations and closures, each with the events that justify
+it. It can also list what's still to be done. It only reads and prints.
+
+## A first run
+The events are a CSV file, with a row for each complaint and for each thing that staff did. These
+are the first rows of example/events.csv:
+
+    time,account,kind,id,source,category
+    2026-11-02T08:10:00Z,acct-17,report,sc-901,spamcop,spam
+    2026-11-02T11:45:00Z,acct-42,report,ax-310,abusix,spam
+    2026-11-03T06:00:00Z,acct-17,report,ax-322,abusix,spam
+    2026-11-03T09:30:00Z,acct-17,report,sc-901,helpdesk,spam
+    2026-11-04T14:20:00Z,acct-17,report,ce-77,cert,botnet
+    2026-11-04T16:00:00Z,acct-17,warning,,desk,
+
+The patterns are a file of rules. This is the first of the four in example/desk.patterns:
+
+    rule first-warning:
+      3 independent reports in 7d
+      unless warning
+      propose warning "Ask the customer to scan their machines"
+      done by warning for 7d
+      dropped by fixed or closed
+      due in 24h
+
+Build the command, and give it both files:
 
     stet build -o complaints
     ./complaints example/desk.patterns example/events.csv
 
-With this rule, among others,
+It prints three proposals, and then a summary:
 
-    rule still-infected:
+    2026-11-04T14:20:00Z acct-17: propose warning (rule first-warning)
+      note: Ask the customer to scan their machines
       3 independent reports in 7d
-      then warning
-      then report after 48h within 30d
-      unless fixed
-      propose escalation
-      done by escalated for 7d
-      dropped by fixed or closed
-      due in 2d
-
-it prints
+        line 2: 2026-11-02T08:10:00Z report id=sc-901 source=spamcop category=spam
+        line 4: 2026-11-03T06:00:00Z report id=ax-322 source=abusix category=spam
+        line 6: 2026-11-04T14:20:00Z report id=ce-77 source=cert category=botnet
+      done: line 7: 2026-11-04T16:00:00Z warning source=desk
 
     2026-11-09T07:15:00Z acct-17: propose escalation (rule still-infected)
       3 independent reports in 7d
@@ -31,26 +53,31 @@ it prints
       then report after 48h within 30d
         line 10: 2026-11-09T07:15:00Z report id=ax-371 source=abusix category=spam
 
-| Option | What it does |
-|-|-|
-| `--until TIME` | Replays up to and including this time, or `now`. Without it, the replay ends at the last event. Only go past that if the file is complete up to then. A match that ends in the future is printed with `forecast` in place of `propose`. With [bare dates](#events), so is one that ends in a silence whose last day isn't over. |
-| `--todo` | Prints tasks in place of the proposals. Each rule needs a `done by`, and `--until` can't be in the future. |
-| `--pending` | Also shows each rule's furthest open partial match for each account, and what it still needs. Of those that need the fewest events, it's the one with the latest deadline that isn't still in a grace period, or else the one whose grace ends first. |
-| `--duplicates` | Also lists the events that were left out as duplicates. |
-| `--skip-bad` | Skips and names each row that has a bad time, account or kind, in place of refusing the file. See [Bad rows](#bad-rows). |
-| `--json` | Prints one JSON object on each line, whose `type` is `proposal`, `forecast`, `task`, `pending` or `duplicate`. |
+    2026-11-19T12:00:00Z acct-42: propose closure (rule gone-quiet)
+      warning or fixed or escalated
+        line 9: 2026-11-05T12:00:00Z warning source=desk
+      then no report or warning or escalated or closed for 14d
+        silent from 2026-11-05T12:00:00Z to 2026-11-19T12:00:00Z
 
-A summary goes to standard error. The exit code is 0 after a replay, 1 for a mistake in either file,
-2 for a wrong option, a file that can't be read or output that can't be written, and 141 if the
-output's pipe is closed.
+    Replayed 9 events of 3 accounts up to 2026-11-20T13:00:00Z, leaving out 1 duplicate: 3 proposals.
+
+Line 5 isn't cited, since it's a copy of the complaint on line 2. The first proposal is marked done,
+since line 7 shows that the warning was sent.
+
+The rest of this page covers [the morning's routine](#a-mornings-routine), [the options](#options),
+[the events](#events), [the patterns](#patterns), [the limits](#limits) and
+[what's proved](#whats-proved-and-whats-tested).
 
 ## A morning's routine
-1. Bring the events up to date, and ask for the day's work. Without `--until now`, the replay ends
-   at the last event, so it misses the silences that have ended since, and what has become overdue.
+These commands name a time on 22 November 2026, so that they print the same whenever you run them.
+On a real morning, write `--until now`. Without it, the replay ends at the last event, so it misses
+the silences that have ended since, and what has become overdue.
 
-       ./complaints example/desk.patterns example/events.csv --todo --until now --skip-bad
+1. Bring the events up to date, and ask for the day's work.
 
-   At 08:00 on 22 November 2026, that printed these tasks, each with its proposals under it:
+       ./complaints example/desk.patterns example/events.csv --todo --until 2026-11-22T08:00:00Z --skip-bad
+
+   That prints these tasks, each with its proposals under it:
 
        acct-17: to do escalation (1 open since 2026-11-09T07:15:00Z, due 2026-11-11T07:15:00Z, overdue)
        acct-58: to do escalation (1 open since 2026-11-21T13:00:00Z, due 2026-11-21T17:00:00Z, overdue)
@@ -59,11 +86,17 @@ output's pipe is closed.
    The warning that was proposed for acct-17 isn't there, since line 7 shows that it was sent.
 2. Repair any rows that standard error says were skipped, and run it again. Until then, the list
    may lack a task that rests on one of them, or have one that it would have canceled or settled.
-3. Work from the top, and add a row to the events for each thing that you do:
+3. Work from the top, and add a row to the events for each thing that you do. To try that, use a
+   copy of the example:
 
-       2026-11-22T08:30:00Z,acct-17,escalated,,desk,
+       mkdir -p tmp && cp example/events.csv tmp/events.csv
+       echo '2026-11-22T08:30:00Z,acct-17,escalated,,desk,' >> tmp/events.csv
 
-4. Run it again, and that task is gone. Without `--todo`, its proposal now ends with
+4. Ask again an hour later, and acct-17's task is gone.
+
+       ./complaints example/desk.patterns tmp/events.csv --todo --until 2026-11-22T09:00:00Z --skip-bad
+
+   Without `--todo`, its proposal now ends with this line:
 
        done: line 12: 2026-11-22T08:30:00Z escalated source=desk
 
@@ -77,8 +110,19 @@ and then warning, escalation, closure. `--pending` and `--duplicates` follow the
 counts the tasks and those overdue. In JSON, a task has `account`, `action`, `open`, `since`, any
 `due`, and `overdue`, and its proposals follow on their own lines.
 
-In the example's rules, a later `fixed` doesn't restart the wait for a closure, and an escalation
-alone starts it. A warning that's sent after the 24 hours leaves the phishing escalation open.
+## Options
+| Option | What it does |
+|-|-|
+| `--until TIME` | Replays up to and including this time, or `now`. Without it, the replay ends at the last event. Only go past that if the file is complete up to then. A match that ends in the future is printed with `forecast` in place of `propose`. With [bare dates](#events), so is one that ends in a silence whose last day isn't over. |
+| `--todo` | Prints tasks in place of the proposals. Each rule needs a `done by`, and `--until` can't be in the future. |
+| `--pending` | Also shows each rule's furthest open partial match for each account, and what it still needs. Of those that need the fewest events, it's the one with the latest deadline that isn't still in a grace period, or else the one whose grace ends first. |
+| `--duplicates` | Also lists the events that were left out as duplicates. |
+| `--skip-bad` | Skips and names each row that has a bad time, account or kind, in place of refusing the file. See [Bad rows](#bad-rows). |
+| `--json` | Prints one JSON object on each line, whose `type` is `proposal`, `forecast`, `task`, `pending` or `duplicate`. |
+
+A summary goes to standard error. The exit code is 0 after a replay, 1 for a mistake in either file,
+2 for a wrong option, a file that can't be read or output that can't be written, and 141 if the
+output's pipe is closed.
 
 ## Events
 The events are a CSV file with a header, or `-` for standard input. Rows may come in any order, but
@@ -98,19 +142,19 @@ that day's times. A file with both is refused, even if they're for different acc
 `--until`, which itself takes either form with either file.
 
 An event is a duplicate if an earlier one of its account and kind has the same id, whatever its
-source. So if two reporters' numbers can collide, put the reporter's name in the id, as in
-`spamcop-1001`. Rows are also compared by their account, kind, time, source and details:
+source. Rows are also compared by their account, kind, time, source and details:
 - With times of day, those that agree are one complaint. It counts once if it has a new id among
   them, or no id at all, and doesn't count if all of its ids have come before.
 - With bare dates, a new id always counts. A row with no id is a duplicate if it agrees with any row
   that has one, or with an earlier row that has none. `--duplicates` names the row that's kept for
   the first of those with an id, if there is one.
 
-Bare dates have their limits: a complaint that's logged under two ids counts twice, and a silence is
-measured between the starts of days. A later row could still break a silence on its last day. So a
-match that ends in a silence is only a forecast, and in no task, if that silence ends today, or on
-the day of an `--until` that has a time of day. Days are in UTC, and the summary counts these
-forecasts. A past day that's given as a bare `--until`, or is the last event's, is taken as over.
+A duplicate is left out of the replay altogether, so it doesn't break a silence.
+
+With bare dates, a later row could still break a silence on its last day. So a match that ends in a
+silence is only a forecast, and in no task, if that silence ends today, or on the day of an
+`--until` that has a time of day. Days are in UTC, and the summary counts these forecasts. A past
+day that's given as a bare `--until`, or is the last event's, is taken as over.
 
 ### Bad rows
 A row is bad if:
@@ -127,9 +171,6 @@ the file's order, for the first of those mistakes, and the summary counts them:
 A skipped row cancels no match, and has no part in thresholds, duplicates, settling, the end of the
 replay, or the checks for mixed dates and times and for the future. It doesn't change the exit code.
 Any other mistake is still refused, such as a broken quote or a row with the wrong number of cells.
-
-Other mistyped dates can't be caught. A report that's dated 2025 for 2026, or has its day and month
-swapped and isn't that far ahead, is believed, and may pass for silence.
 
 A skipped report mustn't pass for silence. So a proposal, forecast or pending match is withheld if a
 skipped row may break a silence that it relies on, or may be one of its rule's `unless` events
@@ -207,19 +248,80 @@ matching.
   fixed` may go with `unless fixed`, and `no warning for 24h` with `unless warning`.
 - A `within` that's no longer than its `after`.
 
-A rule that's impossible only in another way, such as by two `unless` lines together, is accepted.
-It never fires, though `--pending` may list it.
+## Limits
+### Ids and duplicates
+- Only a column headed `id` is an id. One headed `Complaint ID` is just a detail. A column of row
+  numbers is a detail too, so it makes copies differ, and they count twice unless they share an id.
+- `-`, `N/A` and `unknown` are believed as ids, sources and accounts. So reports with the id `-` are
+  duplicates of each other, and those three words are three independent sources. Leave the cell
+  blank if you don't know an id or a source.
+- The first copy of a complaint is kept, even if a later one is fuller. A category that only the
+  later copy has is never seen.
+- An id names one event, and not a ticket that gathers several. So a second warning under one ticket
+  number is a duplicate.
+- An id is the same whichever source gives it. If two reporters' numbers can collide, put the
+  reporter's name in the id, as in `spamcop-1001`.
+- A complaint counts twice if it's sent again at another time without its id, or, with bare dates,
+  if it's logged under two ids. It also does in `2 reports or complaints`, if it's filed as both.
+
+### Dates
+- With bare dates, each day's events happen in the file's order, so a file that's newest first runs
+  each day backward. A silence is measured between the starts of days.
+- In a file with times, a bare `--until` is the start of that day. So `--until 2026-11-02` leaves
+  out a report at 08:00 on 2 November.
+- A mistyped date is only caught if it can't be read or is too far ahead, as described above. A
+  report that's dated 2025 for 2026, or has its day and month swapped and isn't that far ahead, is
+  believed, and may pass for silence.
+
+### Rules
+- A `where` after `or` tests every kind. So `no warning or report where category is "spam" for 7d`
+  isn't broken by a warning that has no category.
+- A rule that's impossible only in a way that isn't listed above, such as by two `unless` lines
+  together, is accepted. It never fires, though `--pending` may list it.
+- A skipped row only withholds what relies on a silence. Until it's repaired, there may be a task
+  that it would have canceled or settled. [Bad rows](#bad-rows) has the details.
+
+### The example's rules
+- They never close a case whose last event is a report, however long it has been quiet since.
+- A later `fixed` doesn't restart the wait for a closure. A warning on the 1st and a fix on the 14th
+  give a closure on the 15th.
+- An escalation alone starts that wait, even with no warning before it.
+- A late warning leaves the phishing escalation open. One that's sent after the 24 hours doesn't
+  take "Nobody has acted on this yet" off the list.
+
+### Time and memory
+The events are held in memory. Two million took about 6 seconds and 1 GB. Settling and `--todo`
+added nothing to that, even with most proposals in one account. Each event also costs time in
+proportion to a step's count, and so does the memory of each partial match that's waiting. For
+300,000 reports about one account, `100 reports then report after 30d` took 0.3 GB, and a count of
+1,000 took 2.4 GB. With `--skip-bad`, each bad row costs time and memory for every silence that it
+might break. Two million rows, half of them of an undeclared kind, took 6 seconds and 1.3 GB with
+the example's rules, but 20 seconds and 6.5 GB with 30 rules that each had a silence.
 
 ## What's proved, and what's tested
+A proved statement has been checked by Stet's prover for every input, and a tested one only on some.
+`stet prove --thorough` runs the proofs, and `stet test --thorough --scripts` runs the tests.
+
 The proofs begin once the rules and events have been read, and stop before anything is printed. In
 between, these hold for any rules and events. A skipped row isn't an event, and what's called
 proposed or pending here may still be withheld because of one.
 
-Events and duplicates:
+### The four promises
+SPEC.md makes four promises, and src/guarantees.stet proves each of them.
+1. **Duplicate reports never count twice toward a threshold.** [Events](#events) says what a
+   duplicate is, and [Limits](#limits) says which copies aren't recognized.
+2. **A pattern that requires silence fires only after the whole period has passed.** The period has
+   no event in it that the silence rules out, apart from duplicates. An event at the same time as
+   the one that starts the silence is only in it if it's later in the file.
+3. **Events used up by one match never trigger the same rule again.** No event is in two proposals
+   of one rule, and each proposal starts after all that the one before it used up.
+4. **Events from different accounts never combine.** A proposal's events all come from one account's
+   history.
+
+### What else is proved
+These are proved of events and duplicates:
 - Each account's history is exactly its events up to the end, in order of time and then of the file,
   less the duplicates.
-- Duplicate reports never count twice toward a threshold. [Events](#events) says what a duplicate
-  is. A complaint that's sent again at another time, without its id, isn't one.
 - Copies can't drop each other. A complaint with a new id is replayed, or else a copy with its time,
   source and details is. One whose ids have all come before isn't, and nor is such a copy of it.
 - An id is never replayed twice for one account and kind. With bare dates, each id that has come by
@@ -230,13 +332,9 @@ Events and duplicates:
 - Without `--skip-bad`, an event of an undeclared kind is refused, and no row is skipped.
 - Bare dates and times of day are never replayed together.
 
-Proposals:
-- A proposal's events all come from one account's history. They meet every step of its rule, in
-  order, in number, from different sources if it asks for that, and on time, with no `unless` event
-  among them.
-- A silence is only met once its whole period has passed, with no event in it that it rules out,
-  apart from duplicates. An event at the same time as the one that starts the silence is only in it
-  if it's later in the file.
+These are proved of proposals:
+- A proposal's events meet every step of its rule, in order, in number, from different sources if it
+  asks for that, and on time, with no `unless` event among them.
 - A match is a forecast just if it ends after the present, or, with bare dates, ends in a silence
   whose last day is today or that of an `--until` with a time of day. That no later row of that day
   can break a silence earlier in a proposal is only tested.
@@ -251,7 +349,7 @@ Proposals:
 - A `where` is only found impossible if no event could meet it. A step is only found to have too few
   sources, or to be always canceled, if no events at all could make its rule fire.
 
-Settling and tasks:
+These are proved of settling and tasks:
 - A proposal is settled by the first event of its account's history that its rule allows, and always
   if there is one. If that event could make it either done or dropped, it's done.
 - `done by`, `dropped by` and `due in` have no part in what meets a rule, or in which partial
@@ -261,7 +359,7 @@ Settling and tasks:
 - A task's "since" and "due" are the earliest of its proposals', and it's overdue just if one of
   them is. Tasks are in order of due time, with those that have none last.
 
-With `--skip-bad`:
+These are proved of `--skip-bad`:
 - A row that was read as an event is skipped just if its kind isn't declared, and is then left out
   of the replay. Each skipped row is on the list to be named once, in the file's order.
 - A proposal is withheld, and is in no task, if correcting a skipped row's bad cells could make that
@@ -271,41 +369,39 @@ With `--skip-bad`:
   footers, as described above, are left out, and telling which those are is only tested.
 - Nothing is withheld if no row is skipped.
 
-These are only tested:
-- That each impossible pattern in the list above is found, and that the parser refuses just those.
-- Reading the options, the clock and the two files, which includes accepting good files, telling a
-  bare date from a time, and which sources count as the same.
-- Which rows have a bad time, a blank account or a blank kind, and that each of those is skipped
-  once. That `--skip-bad` doesn't change the standard output for a file with no bad row.
-- That no more is withheld than should be, which pending matches are withheld, and that all that's
-  withheld is named and counted.
-- Which events a kind, a `where` and an `unless` pick out, which goes for `done by` and `dropped by`
-  too. The proofs take that as the code has it.
-- That adding those lines or `due in` changes nothing else that's printed, such as the events cited.
-- Which proposals are shown under a task, the order of tasks with the same due time or none, and
-  that `--todo` refuses a rule with no `done by`.
-- That a proposal cites the latest events that would do, and the order of those with the same time.
-- Which partial match is pending if several have met as many steps, which includes choosing the
-  latest deadline, and the order of the list.
-- That the example's last two rules list just the work that's owed.
-- What `--duplicates` lists, and all printing, which includes the word `forecast` and the
+### What's only tested
+- Reading the options, the clock and the two files is only tested. That includes accepting good
+  files, which mistake is reported first, telling a bare date from a time, and which sources count
+  as the same.
+- So is which events a kind, a `where` and an `unless` pick out, which goes for `done by` and
+  `dropped by` too. The proofs take that as the code has it.
+- So is all printing, which includes what `--duplicates` lists, the word `forecast` and the
   summary's counts.
+- Tests check that each impossible pattern in the list above is found, and that the parser refuses
+  just those.
+- They check which rows have a bad time, a blank account or a blank kind, that each of those is
+  skipped once, and that `--skip-bad` doesn't change the standard output for a file with no bad row.
+- They check that no more is withheld than should be, which pending matches are withheld, and that
+  all that's withheld is named and counted.
+- They check that adding `done by`, `dropped by` or `due in` changes nothing else that's printed,
+  such as the events cited.
+- They check which proposals are shown under a task, the order of tasks with the same due time or
+  none, and that `--todo` refuses a rule with no `done by`.
+- They check that a proposal cites the latest events that would do, and the order of proposals with
+  the same time.
+- They check which partial match is pending if several have met as many steps, which includes
+  choosing the latest deadline, and the order of that list.
+- They check that the example's last two rules list just the work that's owed, and that the commands
+  on this page print what's shown.
 
 Beside hand-written cases, the tests run random files of several rules through the whole command,
 and compare its text and JSON with a search of every combination of events (src/model.tests). They
 also add the events that `--pending` asks for, and replay again, and they try random rules on every
-sort of event, to see which have to be refused. With bad rows, the search tries every repair.
+sort of event, to see which have to be refused. With bad rows, the search tries every repair. The
+tests of the whole command are in src/end_to_end/, with a file for each subject.
 
 Two things are checked at run time: that a rule's first step needs no earlier one, and that a replay
 doesn't end at the last instant that the program can hold, some 18,000 years from now. Input that
 breaks either is refused before that. It isn't proved that the program never panics, though no index
 or arithmetic in src/parser.stet, rules.stet, matcher.stet, proposals.stet or settling.stet can make
 it, apart from counters.
-
-The events are held in memory. Two million took about 6 seconds and 1 GB. Settling and `--todo`
-added nothing to that, even with most proposals in one account. Each event also costs time in
-proportion to a step's count, and so does the memory of each partial match that's waiting. For
-300,000 reports about one account, `100 reports then report after 30d` took 0.3 GB, and a count of
-1,000 took 2.4 GB. With `--skip-bad`, each bad row costs time and memory for every silence that it
-might break. Two million rows, half of them of an undeclared kind, took 6 seconds and 1.3 GB with
-the example's rules, but 20 seconds and 6.5 GB with 30 rules that each had a silence.

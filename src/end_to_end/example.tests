@@ -8,6 +8,7 @@ import ./command { headlines, run_files }
 
 const example_patterns: [u8] = embed "../../example/desk.patterns"
 const example_events: [u8] = embed "../../example/events.csv"
+const readme: [u8] = embed "../../README.md"
 
 test "the example" with scenarios {
   with_tool(() => {
@@ -24,6 +25,15 @@ test "the example" with scenarios {
   })
 }
 
+test "README.md shows all that its first command prints" with scenarios {
+  with_tool(() => {
+    result = run_files(example_patterns, example_events)
+    expect headlines(:proposals, result).size == 3
+    printed = result.stdout + result.stderr
+    expect readme.replace("\n    ", "\n").contains(printed)
+  })
+}
+
 test "the morning's routine in README.md" with scenarios {
   with_tool(() => {
     tasks: List<Text> = [
@@ -35,6 +45,7 @@ test "the morning's routine in README.md" with scenarios {
     morning =
       run_files(example_patterns, example_events, "--todo --until 2026-11-22T08:00:00Z {skip}")
     expect headlines(:tasks, morning) == tasks
+    expect readme.contains(tasks.join("\n       "))
 
     csv = concat([example_events, "2026-11-22T08:30:00Z,acct-17,escalated,,desk,\n"])
     later = "--until 2026-11-22T09:00:00Z {skip}"
